@@ -1,0 +1,47 @@
+# Notes
+
+## Open questions
+The brief is silent on these. Each says what the app does today.
+
+- **What happens when the person who started a conversation leaves it?** They stay its *host*, and can rejoin by themselves, since nobody else could add them. While they're out they see nothing new, and nobody can be added or removed.
+- **Does someone who has left keep their history?** Yes, and so does someone who was removed. They can still mark it read, or a message that they hadn't got to could never be read by all.
+- **Should a gap say how much was missed?** It doesn't. It looks the same whether or not anything was said.
+- **How do people find each other?** By email address, since names aren't unique and a directory would list everyone. So a signed-in person can learn whether an address has an account, and people who share a conversation see each other's addresses.
+- **Can someone refuse to be added?** No. They can leave, but can't block a host who keeps adding them. Staff can disable that host's account.
+
+## Rules that must always hold
+
+### Who may see and do what
+| Who | Sees | Can |
+|-|-|-|
+| A visitor | Nothing | Join, or sign in |
+| Anyone signed in | The conversations that they're in, or once were | Start a conversation |
+| Someone in a conversation | Who is in it, and all that happened while they were | Write, quote, mark it read, and leave |
+| Its host, while in it | The same, and who used to be in it | Also add people and remove them |
+| Someone who is out of it | What happened while they were in it, and who has read that | Mark that read. The host can also rejoin |
+| Staff and admins | Everyone's account, and no more of any conversation than anyone else | Invite people and disable accounts |
+
+### Messages
+- Nobody sees a message that was sent while they were out of the group, or before they first joined it.
+- That goes for a quotation too. They see that something was quoted, but not its words, its writer or its time.
+- Nobody can quote a message that they can't see.
+- Only someone who is in a conversation can write in it, and only in their own name.
+- History is never rewritten: not what was said, not its order, and not who was there.
+- A stranger can't tell that a conversation exists.
+
+### People
+- Only the host adds or removes other people, and the host never changes.
+- Anyone can leave, and can be added again.
+- Nobody comes or goes without a line in the history.
+
+### Reading
+- A message is read by all only when everyone who was there at its sending has read it. Leaving doesn't let anyone off, and joining later doesn't hold it up.
+- Nobody's read position ever moves backward, whatever an old screen sends.
+- Only you move your read position, and only to something that you can see. So an old screen never marks a newer message read.
+- An unread count has only other people's messages that you can see.
+
+## Other rules
+- Opening a conversation doesn't mark it read. Pressing "Mark as read" does, and so does writing in it, each as far as that screen went.
+- A writer counts as having read their own message.
+- A conversation has up to 20 people at a time, a name of up to 60 characters, and messages of up to 4,000.
+- Only someone with a working account can be added. If one address in a list can't be, nobody in that list is.
