@@ -1,7 +1,10 @@
-// What the server saves, and the rules that it follows. Rows are held in memory, and each change is
-// synced to a log on disk before the reply is sent.
+// What the server saves. Rows are held in memory, and each change is synced to a log on disk before
+// the reply is sent. Only this module's parts can reach the tables that conversations are in.
+part rules
+
 import server/members
-import server/saved_state
+import server/private_rows { Private }
+import server/saved_state { Tx }
 import server/store
 import ./roles { Role }
 
@@ -12,12 +15,56 @@ pub type UserName = Text
 pub type Title = Text
   where not it.is_blank() and it.char_count() <= 60, "Enter a name of up to 60 characters."
 
-// The host is whoever started it. `present` has the ids of the people who are in it now.
-pub data Conversation { title: Title, host_id: Text, present: List<Text> }
+pub type MessageText = Text
+  where not it.is_blank() and it.char_count() <= 4_000, "Write a message of up to 4,000 characters."
+
+// An entry's place in its conversation: the millisecond in which it was made, or else the next free
+// one. With 1, 2, 3 and so on, someone who had been away could count the messages that they missed.
+pub type Position = Int
+
+// The host is whoever started it. `present` has the ids of the people who are in it now, and
+// `latest` is the position of its newest entry.
+pub data Conversation { title: Title, host_id: Text, present: List<Text>, latest: Position = 0 }
+
+// Everyone who has ever been in a conversation has one of these.
+pub data Membership { read_through: Position = 0 }
+
+data MembershipIndexes { person: store.Index<Text> }
+
+MembershipIndexes is store.Indexes<(Text, Text), Membership> {
+  fn add_keys(edit self, key: (Text, Text), _membership: Membership) { @person.add(key.1) }
+}
+
+pub type Event = wrote(quoting: Position?) | started | added(List<Text>) | removed(Text) | left
+
+// One line of a history. `audience` has the ids of everyone who was there when it happened. That
+// alone decides who may see it, and who has to read it, however they come and go afterward.
+pub data Entry { author_id: Text, at: Moment, audience: List<Text>, event: Event }
+
+// `seen_by` finds a person's own history, and `sent_to` just the messages that others wrote in it.
+data EntryIndexes { seen_by: store.Index<Text>, sent_to: store.Index<Text> }
+
+EntryIndexes is store.Indexes<(Text, Position), Entry> {
+  fn add_keys(edit self, _key: (Text, Position), entry: Entry) {
+    for person_id in entry.audience {
+      @seen_by.add(person_id)
+      if entry.event is :wrote(_) and person_id != entry.author_id { @sent_to.add(person_id) }
+    }
+  }
+}
 
 pub type State {
-  pub names: store.Table<Text, UserName> = store.Table(),              // by user id
-  pub conversations: store.Table<Text, Conversation> = store.Table(),  // by id
+  pub names: store.Table<Text, UserName> = store.Table(),          // by user id
+  conversations: store.Table<Text, Conversation> = store.Table(),  // by id
+
+  // By conversation and user id.
+  memberships: store.Table<(Text, Text), Membership, store.InMemory, MembershipIndexes> =
+    store.Table(),
+
+  // By conversation and position. A message's words are kept apart from its entry, so that code
+  // which counts or lists entries has no way to show them.
+  entries: store.Table<(Text, Position), Entry, store.InMemory, EntryIndexes> = store.Table(),
+  texts: store.Table<(Text, Position), Private<MessageText>> = store.Table(),
 }
 
 pub State is store.Tables
@@ -29,9 +76,7 @@ pub const store_options: saved_state.Options = saved_state.Options {
   members: members.Options {
     token_transport: :cookie,
     names: :confirmed_emails,
-    // So that an admin who leaves can be removed by another. Any admin can then demote or disable
-    // the rest, so say that in your README.
-    top_role: Role.admin.rank(),
+    top_role: Role.admin.rank(),  // so that an admin who leaves can be removed by another
   },
 }
 
@@ -40,11 +85,11 @@ pub State is saved_state.Stored {
   keeps_jobs = true
   staff_role = Role.staff.rank()  // The lowest rank for an export that takes `Staff`.
 
-  // This runs after every change, whichever mutation, job or sign-up made it. If a rule is broken,
-  // nothing is saved. To add a rule, copy one of these, and test it in state.tests.
-  fn rules(before: State, after: State, edit tx: saved_state.Tx) {
-    // A new table won't compile until it's listed here. Give it a rule, or write `name: _`.
-    State { names, conversations } = after
+  // This runs after every change, and saves nothing if a rule is broken. It's also proved that no
+  // mutation breaks one. The tests that the rules make are in rules.stet.
+  fn rules(before: State, after: State, edit tx: Tx) {
+    // A new table won't compile until it's listed here.
+    State { names, conversations, memberships, entries, texts } = after
 
     only_own_name = names.all_changes(before.names, (member_id, _, _) => member_id == tx.user_id)
     tx.guard_rule(
@@ -52,10 +97,83 @@ pub State is saved_state.Stored {
       only_own_name or tx.role >= Role.staff.rank(),
     )
 
-    same_host = conversations.all_changes(before.conversations, (_, was, now) => {
-      now?.host_id == (was?.host_id else tx.user_id)
-    })
+    host_decides = conversations.all_changes(
+      before.conversations,
+      (_, was, now) => may_change(tx.user_id, was, now),
+    )
+    kept_host = tx.keeps_rule("only the host adds or removes other people", host_decides)
+    proved require kept_host
 
-    tx.guard_rule("whoever starts a conversation stays its host", same_host)
+    announced = conversations.all_changes(
+      before.conversations,
+      (id, _, _) => has_new_entry(before, after, id),
+    )
+    kept_announced = tx.keeps_rule("nobody comes or goes without a line in the history", announced)
+    proved require kept_announced
+
+    fixed = entries.all_old_rows(before.entries, _ => false)
+      and texts.all_changes(
+        before.texts,
+        (key, was, _) => was is none and entries.has(key) and not before.entries.has(key),
+      )
+    kept_fixed = tx.keeps_rule("history is never rewritten", fixed)
+    proved require kept_fixed
+
+    in_order = entries.all_changes(before.entries, (key, _, _) => is_at_end(before, after, key))
+    kept_order = tx.keeps_rule("what's new comes after all that's old", in_order)
+    proved require kept_order
+
+    witnessed = entries.all_changes(
+      before.entries,
+      (key, _, now) => now is some(entry) and is_for_those_present(before, after, key.0, entry),
+    )
+    kept_audience = tx.keeps_rule("a message is for just the people who are there", witnessed)
+    proved require kept_audience
+
+    signed = entries.all_changes(
+      before.entries,
+      (_, _, now) => now is some(entry)
+        and entry.author_id == tx.user_id
+        and entry.audience.has(tx.user_id),
+    )
+    kept_signed = tx.keeps_rule("only someone who is there writes, in their own name", signed)
+    proved require kept_signed
+
+    fair_quotes = entries.all_changes(
+      before.entries,
+      (key, _, now) => now is some(entry) and quotes_what_was_seen(before, key.0, entry),
+    )
+    kept_quotes = tx.keeps_rule("nobody quotes a message that they can't see", fair_quotes)
+    proved require kept_quotes
+
+    forward = memberships.all_changes(
+      before.memberships,
+      (_, was, now) => now is some(moved) and moved.read_through >= (was?.read_through else 0),
+    )
+    kept_forward = tx.keeps_rule("a read position never moves backward", forward)
+    proved require kept_forward
+
+    own_reading = memberships.all_changes(
+      before.memberships,
+      (key, was, now) => is_own_reading(after, tx.user_id, key, was, now),
+    )
+    kept_reading =
+      tx.keeps_rule("only you move your read position, to what you can see", own_reading)
+    proved require kept_reading
   }
+}
+
+// Returns the new conversation's id.
+pub fn State.start(edit self, edit tx: Tx, title: Title) -> Text {
+  (id, latest) = (tx.new_id(), max(tx.now.ms(), 1))
+  present: List<Text> = [tx.user_id]
+  @entries.insert((id, latest), Entry {
+    author_id: tx.user_id,
+    at: tx.now,
+    audience: present,
+    event: :started,
+  })
+
+  @conversations.insert(id, Conversation { title, host_id: tx.user_id, present, latest })
+  id
 }

@@ -1,30 +1,125 @@
 // These tests break each rule in `State.rules` on purpose. The mutations never do, so nothing else
-// would notice if a rule were weakened or removed. The same works for a rule that you add.
+// would notice if a rule were weakened or removed.
 
-// Returns whether the rules let `user_id` make this edit, starting from a State in which Ann has
-// a conversation.
-fn is_allowed(user_id: Str, role: Int = 0, make_edit: fn(edit State)) -> Bool {
-  var before = State {}
-  before.conversations.insert("trip", hosted_by("ann"))
+// Ann hosts a trip. She wrote at 10, before Bo was in it, and at 20 and 30. He has read up to 20.
+fn sample_state() -> State {
+  var db = State {}
+  db.conversations.insert("trip", Conversation {
+    title: "Trip",
+    host_id: "ann",
+    present: ["ann", "bo"],
+  })
+
+  force_entry(edit db, 10, "ann", ["ann"])
+  for position in [20, 30] { force_entry(edit db, position, "ann", ["ann", "bo"]) }
+  db.texts.insert(("trip", 30), Private("trip", "Hello"))
+  force_read(edit db, "bo", 20)
+  db
+}
+
+fn force_entry(
+  edit db: State,
+  position: Position,
+  author_id: Str,
+  audience: List<Text>,
+  event: Event = :wrote(none),
+) {
+  db.entries.put(("trip", position), Entry { author_id, at: Moment.epoch(), audience, event })
+  _ = db.conversations.update("trip", trip => { trip.latest = max(trip.latest, position) })
+}
+
+fn force_present(edit db: State, present: List<Text>) {
+  _ = db.conversations.update("trip", trip => { trip.present = present })
+}
+
+fn force_read(edit db: State, person_id: Str, read_through: Position) {
+  db.memberships.put(("trip", person_id), Membership { read_through })
+}
+
+// Returns the name of the rule that stops `user_id` from making this edit, if one does.
+fn broken_rule(user_id: Str, role: Int = 0, make_edit: fn(edit State)) -> Text? {
+  before = sample_state()
   var after = copy before, tx = saved_state.fake_tx(user_id, Moment.epoch(), role)
   make_edit(edit after)
   saved_state.run_rules(before, after, edit tx)
-  tx.broken_rule is none  // It's an Error, whose text() is the rule's message, or else its name.
+  tx.broken_rule.map(rule => "{rule.text()}")
 }
 
 test "only staff can set someone else's name" {
-  expect is_allowed("ann", current => current.names.put("ann", "Ann"))
-  expect not is_allowed("bo", current => current.names.put("ann", "Ann"))
-  expect is_allowed("bo", Role.staff.rank(), current => current.names.put("ann", "Ann"))
+  expect broken_rule("ann", db => db.names.put("ann", "Ann")) is none
+  expect broken_rule("bo", db => db.names.put("ann", "Ann")) is not none
+  expect broken_rule("bo", Role.staff.rank(), db => db.names.put("ann", "Ann")) is none
 }
 
-fn hosted_by(host_id: Str) -> Conversation {
-  Conversation { title: "Trip", host_id, present: [host_id] }
+test "only the host adds or removes other people, and the host never changes" {
+  rule = "only the host adds or removes other people"
+  for (user_id, expected) in [("ann", none), ("bo", some(rule))] {
+    expect expected == broken_rule(user_id, db => {
+      force_present(edit db, ["ann", "bo", "cy"])
+      force_entry(edit db, 40, user_id, ["ann", "bo", "cy"], :added(["cy"]))
+    })
+  }
+
+  expect broken_rule("bo", db => force_present(edit db, ["bo"])) == rule
+  expect broken_rule("ann", db => db.conversations.remove("trip")) == rule
+  expect rule == broken_rule(each("ann", "bo"), db => {
+    _ = db.conversations.update("trip", trip => { trip.host_id = "bo" })
+  })
 }
 
-test "whoever starts a conversation stays its host" {
-  expect is_allowed("bo", db => db.conversations.put("new", hosted_by("bo")))
-  expect not is_allowed("bo", db => db.conversations.put("new", hosted_by("ann")))
-  expect not is_allowed(each("ann", "bo"), db => db.conversations.put("trip", hosted_by("bo")))
-  expect not is_allowed("ann", db => db.conversations.remove("trip"))
+test "anyone can leave, but not without a line in the history" {
+  expect broken_rule("bo", db => force_present(edit db, ["ann"]))
+    == "nobody comes or goes without a line in the history"
+  expect broken_rule("bo", db => {
+    force_present(edit db, ["ann"])
+    force_entry(edit db, 40, "bo", ["ann", "bo"], :left)
+  }) is none
+}
+
+test "history is never rewritten" {
+  rule = "history is never rewritten"
+  expect broken_rule("ann", db => force_entry(edit db, 10, "ann", ["ann", "bo"])) == rule
+  expect broken_rule("ann", db => db.entries.remove(("trip", 10))) == rule
+  expect broken_rule("ann", db => db.texts.put(("trip", each(20, 30, 40)), Private("trip", "Bye")))
+    == rule
+}
+
+test "what's new comes after all that's old" {
+  expect broken_rule("ann", db => force_entry(edit db, 40, "ann", ["ann", "bo"])) is none
+  expect broken_rule("ann", db => force_entry(edit db, 15, "ann", ["ann", "bo"]))
+    == "what's new comes after all that's old"
+}
+
+test "a message is for just the people who are there" {
+  rule = "a message is for just the people who are there"
+  expect broken_rule("ann", db => force_entry(edit db, 40, "ann", ["ann"])) == rule
+  expect broken_rule("ann", db => force_entry(edit db, 40, "ann", ["ann", "bo", "cy"])) == rule
+}
+
+test "only someone who is there writes, in their own name" {
+  rule = "only someone who is there writes, in their own name"
+  expect broken_rule("cy", db => force_entry(edit db, 40, "cy", ["ann", "bo"])) == rule
+  expect broken_rule("bo", db => force_entry(edit db, 40, "ann", ["ann", "bo"])) == rule
+}
+
+test "nobody quotes a message that they can't see" {
+  expect broken_rule("bo", db => force_entry(edit db, 40, "bo", ["ann", "bo"], :wrote(20))) is none
+  expect broken_rule(
+    "bo",
+    db => force_entry(edit db, 40, "bo", ["ann", "bo"], :wrote(each(10, 15))),
+  ) == "nobody quotes a message that they can't see"
+}
+
+test "a read position never moves backward" {
+  rule = "a read position never moves backward"
+  expect broken_rule("bo", db => force_read(edit db, "bo", each(0, 10))) == rule
+  expect broken_rule("ann", db => db.memberships.remove(("trip", "bo"))) == rule
+}
+
+test "only you move your read position, to what you can see" {
+  rule = "only you move your read position, to what you can see"
+  expect broken_rule("bo", db => force_read(edit db, "bo", 30)) is none
+  expect broken_rule("ann", db => force_read(edit db, "bo", 30)) == rule
+  expect broken_rule("bo", db => force_read(edit db, "bo", 31)) == rule
+  expect broken_rule("cy", db => force_read(edit db, "cy", 30)) == rule
 }

@@ -1,0 +1,59 @@
+// The tests that `State.rules` makes of each changed row. Nothing else calls them, so a mistake in
+// a mutation can't be repeated in the rule that should stop it. `was` is none for a new row, and
+// `now` is none for one that was removed.
+part of state
+
+// Whoever starts a conversation stays its host. All that anyone else can change is to leave it.
+fn may_change(user_id: Str, was: Conversation?, now: Conversation?) -> Bool {
+  changed = now else return false
+  previous = was else return changed.host_id == user_id
+  if changed.host_id != previous.host_id { return false }
+  if user_id == previous.host_id { return true }
+
+  changed.title == previous.title
+    and (changed.present == previous.present
+      or changed.present == previous.present.filter(id => id != user_id))
+}
+
+fn has_new_entry(before: State, after: State, id: Str) -> Bool {
+  conversation = after.conversations.get(id) else return false
+  after.entries.has((id, conversation.latest)) and not before.entries.has((id, conversation.latest))
+}
+
+fn is_at_end(before: State, after: State, key: (Text, Position)) -> Bool {
+  (id, position) = key
+  position > (before.conversations.get(id)?.latest else 0)
+    and after.conversations.get(id)?.latest == position
+}
+
+// People see the line that brings them in, and the one that sees them out.
+fn is_for_those_present(before: State, after: State, id: Str, entry: Entry) -> Bool {
+  were_present = before.conversations.get(id)?.present == entry.audience
+  are_present = after.conversations.get(id)?.present == entry.audience
+  match entry.event {
+    :wrote(_) => were_present and are_present
+    :started | :added(_) => are_present
+    :removed(_) | :left => were_present
+  }
+}
+
+fn quotes_what_was_seen(before: State, id: Str, entry: Entry) -> Bool {
+  :wrote(some(position)) = entry.event else return true
+  quoted = before.entries.get((id, position)) else return false
+  quoted.event is :wrote(_) and quoted.audience.has(entry.author_id)
+}
+
+fn is_own_reading(
+  after: State,
+  user_id: Str,
+  key: (Text, Text),
+  was: Membership?,
+  now: Membership?,
+) -> Bool {
+  (id, reader_id) = key
+  position = now?.read_through else 0
+  if position == (was?.read_through else 0) { return true }
+  reader_id == user_id
+    and after.entries.get((id, position)) is some(entry)
+    and entry.audience.has(reader_id)
+}
