@@ -1,10 +1,57 @@
-// Starting a conversation.
-import server/backend { Tx }
+// Starting a conversation, and who is in it.
+import calls
+import server/backend { Tx, User }
+import ./contacts { Contact }
 import ./state { State }
 
 pub type Title = state.Title
 
-// Returns the new conversation's id.
-export mutation start(edit db: State, edit tx: Tx, title: Title) -> Text {
-  db.start(edit tx, title)
+// For someone who is out of the conversation, this is as they left it.
+pub data Details {
+  key id: Text,
+  title: Title,
+  my_id: Text,
+  host: Contact,
+  present: List<Contact>,
+  former: List<Contact>,
+  is_present: Bool,
+  may_manage: Bool,
+  may_rejoin: Bool,
 }
+
+export query details(user: User, db: State, id: Text) -> Details {
+  viewer = db.viewer(user, id)
+  conversation = db.conversation(viewer)
+  is_present = conversation.present.has(user.id)
+  Details {
+    id,
+    title: conversation.title,
+    my_id: user.id,
+    host: contacts.contact(db, conversation.host_id),
+    present: conversation.present.map(it => contacts.contact(db, it)),
+    former: db.former_members(viewer).map(it => contacts.contact(db, it)),
+    is_present,
+    may_manage: conversation.is_managed_by(user.id),
+    may_rejoin: not is_present and conversation.host_id == user.id,
+  }
+}
+
+// Returns the new conversation's id.
+export mutation start(edit db: State, edit tx: Tx, title: Title, emails: List<Text>) -> Text {
+  guest_ids = contacts.find_all(tx, emails)
+  db.start(edit tx, title, guest_ids)
+}
+
+export mutation add_people(edit db: State, edit tx: Tx, id: Text, emails: List<Text>) {
+  if emails.is_empty() { fail calls.invalid("Choose someone to add.") }
+  db.add_people(tx, id, contacts.find_all(tx, emails))
+}
+
+export mutation remove_person(edit db: State, edit tx: Tx, id: Text, person_id: Text) {
+  db.remove_person(tx, id, person_id)
+}
+
+export mutation leave(edit db: State, edit tx: Tx, id: Text) { db.leave(tx, id) }
+
+// For a host who has left, since nobody else could add them back.
+export mutation rejoin(edit db: State, edit tx: Tx, id: Text) { db.rejoin(tx, id) }

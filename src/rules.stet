@@ -20,7 +20,7 @@ fn has_new_entry(before: State, after: State, id: Str) -> Bool {
   after.entries.has((id, conversation.latest)) and not before.entries.has((id, conversation.latest))
 }
 
-fn is_at_end(before: State, after: State, key: (Text, Position)) -> Bool {
+fn is_at_end(before: State, after: State, key: EntryKey) -> Bool {
   (id, position) = key
   position > (before.conversations.get(id)?.latest else 0)
     and after.conversations.get(id)?.latest == position

@@ -1,7 +1,11 @@
 // What the server saves. Rows are held in memory, and each change is synced to a log on disk before
 // the reply is sent. Only this module's parts can reach the tables that conversations are in.
+part access
+part changes
 part rules
 
+import calls { CallError }
+import server/backend { User }
 import server/members
 import server/private_rows { Private }
 import server/saved_state { Tx }
@@ -18,9 +22,13 @@ pub type Title = Text
 pub type MessageText = Text
   where not it.is_blank() and it.char_count() <= 4_000, "Write a message of up to 4,000 characters."
 
+pub data Profile { name: UserName, email: Text }
+
 // An entry's place in its conversation: the millisecond in which it was made, or else the next free
 // one. With 1, 2, 3 and so on, someone who had been away could count the messages that they missed.
 pub type Position = Int
+
+type EntryKey = (Text, Position)  // a conversation's id, and a position in it
 
 // The host is whoever started it. `present` has the ids of the people who are in it now, and
 // `latest` is the position of its newest entry.
@@ -44,8 +52,8 @@ pub data Entry { author_id: Text, at: Moment, audience: List<Text>, event: Event
 // `seen_by` finds a person's own history, and `sent_to` just the messages that others wrote in it.
 data EntryIndexes { seen_by: store.Index<Text>, sent_to: store.Index<Text> }
 
-EntryIndexes is store.Indexes<(Text, Position), Entry> {
-  fn add_keys(edit self, _key: (Text, Position), entry: Entry) {
+EntryIndexes is store.Indexes<EntryKey, Entry> {
+  fn add_keys(edit self, _key: EntryKey, entry: Entry) {
     for person_id in entry.audience {
       @seen_by.add(person_id)
       if entry.event is :wrote(_) and person_id != entry.author_id { @sent_to.add(person_id) }
@@ -54,17 +62,17 @@ EntryIndexes is store.Indexes<(Text, Position), Entry> {
 }
 
 pub type State {
-  pub names: store.Table<Text, UserName> = store.Table(),          // by user id
+  pub profiles: store.Table<Text, Profile> = store.Table(),        // by user id
   conversations: store.Table<Text, Conversation> = store.Table(),  // by id
 
   // By conversation and user id.
   memberships: store.Table<(Text, Text), Membership, store.InMemory, MembershipIndexes> =
     store.Table(),
 
-  // By conversation and position. A message's words are kept apart from its entry, so that code
+  // A message's words are kept apart from its entry, so that code
   // which counts or lists entries has no way to show them.
-  entries: store.Table<(Text, Position), Entry, store.InMemory, EntryIndexes> = store.Table(),
-  texts: store.Table<(Text, Position), Private<MessageText>> = store.Table(),
+  entries: store.Table<EntryKey, Entry, store.InMemory, EntryIndexes> = store.Table(),
+  texts: store.Table<EntryKey, Private<MessageText>> = store.Table(),
 }
 
 pub State is store.Tables
@@ -89,9 +97,10 @@ pub State is saved_state.Stored {
   // mutation breaks one. The tests that the rules make are in rules.stet.
   fn rules(before: State, after: State, edit tx: Tx) {
     // A new table won't compile until it's listed here.
-    State { names, conversations, memberships, entries, texts } = after
+    State { profiles, conversations, memberships, entries, texts } = after
 
-    only_own_name = names.all_changes(before.names, (member_id, _, _) => member_id == tx.user_id)
+    only_own_name =
+      profiles.all_changes(before.profiles, (member_id, _, _) => member_id == tx.user_id)
     tx.guard_rule(
       "only staff can set someone else's name",
       only_own_name or tx.role >= Role.staff.rank(),
@@ -161,19 +170,4 @@ pub State is saved_state.Stored {
       tx.keeps_rule("only you move your read position, to what you can see", own_reading)
     proved require kept_reading
   }
-}
-
-// Returns the new conversation's id.
-pub fn State.start(edit self, edit tx: Tx, title: Title) -> Text {
-  (id, latest) = (tx.new_id(), max(tx.now.ms(), 1))
-  present: List<Text> = [tx.user_id]
-  @entries.insert((id, latest), Entry {
-    author_id: tx.user_id,
-    at: tx.now,
-    audience: present,
-    event: :started,
-  })
-
-  @conversations.insert(id, Conversation { title, host_id: tx.user_id, present, latest })
-  id
 }

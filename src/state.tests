@@ -46,9 +46,10 @@ fn broken_rule(user_id: Str, role: Int = 0, make_edit: fn(edit State)) -> Text? 
 }
 
 test "only staff can set someone else's name" {
-  expect broken_rule("ann", db => db.names.put("ann", "Ann")) is none
-  expect broken_rule("bo", db => db.names.put("ann", "Ann")) is not none
-  expect broken_rule("bo", Role.staff.rank(), db => db.names.put("ann", "Ann")) is none
+  ann = Profile { name: "Ann", email: "ann@example.com" }
+  expect broken_rule("ann", db => db.profiles.put("ann", ann)) is none
+  expect broken_rule("bo", db => db.profiles.put("ann", ann)) is not none
+  expect broken_rule("bo", Role.staff.rank(), db => db.profiles.put("ann", ann)) is none
 }
 
 test "only the host adds or removes other people, and the host never changes" {
@@ -122,4 +123,15 @@ test "only you move your read position, to what you can see" {
   expect broken_rule("ann", db => force_read(edit db, "bo", 30)) == rule
   expect broken_rule("bo", db => force_read(edit db, "bo", 31)) == rule
   expect broken_rule("cy", db => force_read(edit db, "cy", 30)) == rule
+}
+
+test "a conversation has room for 20 people at a time" {
+  var db = sample_state()
+  force_read(edit db, "ann", 0)
+  tx = saved_state.fake_tx("ann", Moment.epoch())
+  db.add_people(tx, "trip", List.filled_by(18, i => "guest {i}"))
+  expect db.add_people(tx, "trip", ["cy"]) fails e
+    and e.message == "A conversation can have up to 20 people."
+  db.remove_person(tx, "trip", "bo")
+  db.add_people(tx, "trip", ["cy"])
 }

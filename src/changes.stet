@@ -1,0 +1,95 @@
+// Every change that can be made to a conversation, each on behalf of `tx.user_id`.
+part of state
+
+const max_people = 20
+
+// Returns the new conversation's id.
+pub fn State.start(edit self, edit tx: Tx, title: Title, guest_ids: [Text]) -> Text {
+  id = tx.new_id()
+  if @conversations.has(id) { panic("an id is only given out once") }
+
+  var conversation = Conversation { title, host_id: tx.user_id, present: [] }
+  host_ids: List<Text> = [tx.user_id]
+  _ = @admit(id, edit conversation.present, host_ids + guest_ids)
+  _ = @record(tx, id, edit conversation, :started)
+  @conversations.put(id, conversation)
+  id
+}
+
+// Anyone who is in it already is passed over, since the host's screen may have been out of date.
+pub fn State.add_people(edit self, tx: Tx, id: Str, person_ids: [Text]) {
+  var conversation = @as_host(tx, id)
+  newcomers = @admit(id, edit conversation.present, person_ids)
+  if newcomers.is_empty() { fail calls.invalid("They're already in this conversation.") }
+
+  _ = @record(tx, id, edit conversation, :added(newcomers))
+  @conversations.put(id, conversation)
+}
+
+pub fn State.rejoin(edit self, tx: Tx, id: Str) {
+  var conversation = @as_known(tx, id)
+  if conversation.present.has(tx.user_id) {
+    fail calls.invalid("You're already in this conversation.")
+  }
+
+  if conversation.host_id != tx.user_id {
+    fail calls.forbidden("Only the person who started this conversation can add you back.")
+  }
+
+  newcomers = @admit(id, edit conversation.present, [tx.user_id])
+  _ = @record(tx, id, edit conversation, :added(newcomers))
+  @conversations.put(id, conversation)
+}
+
+pub fn State.remove_person(edit self, tx: Tx, id: Str, person_id: Str) {
+  var conversation = @as_host(tx, id)
+  if person_id == tx.user_id { return @leave(tx, id) }
+  if not conversation.present.has(person_id) {
+    fail calls.invalid("They're no longer in this conversation.")
+  }
+
+  _ = @record(tx, id, edit conversation, :removed(person_id))
+  conversation.present = conversation.present.filter(other => other != person_id)
+  @conversations.put(id, conversation)
+}
+
+pub fn State.leave(edit self, tx: Tx, id: Str) {
+  var conversation = @as_member(tx, id)
+  _ = @record(tx, id, edit conversation, :left)
+  conversation.present = conversation.present.filter(other => other != tx.user_id)
+  @conversations.put(id, conversation)
+}
+
+// Adds people to `present`, and returns those who weren't there. Someone who is coming back keeps
+// their read position.
+fn State.admit(edit self, id: Str, edit present: List<Text>, person_ids: [Text]) -> List<Text> {
+  var newcomers = List<Text>()
+  for done, person_id in person_ids {
+    invariant every i in 0..done { present.has(person_ids[i]) }
+
+    if present.has(person_id) { continue }
+    if present.size >= max_people {
+      fail calls.invalid("A conversation can have up to {max_people} people.")
+    }
+
+    present.push(person_id)
+    newcomers.push(person_id)
+    if not @memberships.has((id, person_id)) { @memberships.insert((id, person_id), Membership {}) }
+  }
+
+  newcomers
+}
+
+// Adds an entry for the people who are in `conversation`, which the caller then has to save.
+fn State.record(
+  edit self,
+  tx: Tx,
+  id: Str,
+  edit conversation: Conversation,
+  event: Event,
+) -> Position {
+  conversation.latest = max(tx.now.ms(), conversation.latest + 1)
+  entry = Entry { author_id: tx.user_id, at: tx.now, audience: conversation.present, event }
+  @entries.insert((id, conversation.latest), entry)
+  conversation.latest
+}

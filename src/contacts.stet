@@ -1,0 +1,42 @@
+// Finding people to talk to. There's no directory, so the first time takes their email address.
+import calls
+import unicode
+import server/backend { Tx, User }
+import ./state { State }
+
+pub data Contact { key id: Text, name: Text, email: Text }
+
+pub fn contact(db: State, id: Str) -> Contact {
+  profile = db.profiles.get(id) else panic("everyone who has joined has a profile")
+  Contact { id, name: profile.name, email: profile.email }
+}
+
+// The people whom the user knows from their conversations, by name.
+export query mine(user: User, db: State) -> List<Contact> {
+  var ids = Set<Text>()
+  for viewer in db.viewers(user) {
+    for id in db.conversation(viewer).present + db.former_members(viewer) { ids.add(id) }
+  }
+
+  var contacts = List<Contact>()
+  for id in ids {
+    if id != user.id { contacts.push(contact(db, id)) }
+  }
+
+  contacts.sorted_by(it => (unicode.lower(it.name), it.email))
+}
+
+// Returns the ids of the accounts that have these addresses, or fails at one that can't be added.
+pub fn find_all(tx: Tx, emails: [Text]) -> List<Text> { emails.map(email => find(tx, email)) }
+
+fn find(tx: Tx, email: Str) -> Text {
+  if tx.members.by_name(unicode.trim(email)) is some(member)
+      and not member.invited
+      and not member.disabled {
+    return member.id
+  }
+
+  fail calls.invalid(
+    "Nobody can be reached here at {email.first_bytes(100)}. Check the address, or ask them to join."
+  )
+}
