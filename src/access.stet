@@ -45,11 +45,46 @@ pub fn State.former_members(self, viewer: Viewer) -> List<Text> {
   everyone.filter(id => not conversation.present.has(id))
 }
 
-// This goes by an index, so what the viewer missed doesn't even make it slower.
-fn State.seen_by(
-  self,
-  viewer: Viewer,
-) -> store.Iter<EntryKey, Entry, store.InMemory, store.ByIndex<EntryKey>> {
+// Returns none for an entry that the viewer missed, just as if there weren't one.
+pub fn State.entry(self, viewer: Viewer, position: Position) -> Entry? {
+  @entry_for(viewer.user_id, (viewer.conversation_id, position))
+}
+
+fn State.entry_for(self, user_id: Str, key: EntryKey) -> Entry? {
+  claim (result is not none) == (@entries.row(key) is some(saved) and saved.audience.has(user_id))
+
+  entry = try @entries.get(key)
+  if entry.audience.has(user_id) { entry } else { none }
+}
+
+// This is the only way to a message's words, as main.stet claims.
+pub fn State.text(self, viewer: Viewer, position: Position) -> Text? {
+  // Nobody gets the words of a message that they weren't there for.
+  claim if result is not none {
+    @entries.row((viewer.conversation_id, position)) is some(saved)
+      and saved.audience.has(viewer.user_id)
+  }
+
+  if @entry(viewer, position) is none { return none }
+  stored = try @texts.get((viewer.conversation_id, position))
+  Text(try stored.read(private_rows.read_as(viewer.conversation_id)))
+}
+
+// Up to `limit` positions from the viewer's history, oldest first.
+pub fn State.positions_from(self, viewer: Viewer, first: Position, limit: Int) -> List<Position> {
+  @seen_by(viewer).from((viewer.conversation_id, first)).limit(limit).keys().map(key => key.1)
+}
+
+// The same for those just before `end`, or else the newest.
+pub fn State.positions_before(self, viewer: Viewer, end: Position?, limit: Int) -> List<Position> {
+  earlier = @seen_by(viewer).before((viewer.conversation_id, end else Int.max_value()))
+  earlier.reversed().limit(limit).keys().map(key => key.1).reversed()
+}
+
+type EntryWalk = store.Iter<EntryKey, Entry, store.InMemory, store.ByIndex<EntryKey>>
+
+// This goes by an index, so it never has to step over what the viewer missed.
+fn State.seen_by(self, viewer: Viewer) -> EntryWalk {
   from self
   claim not result.has_started
 

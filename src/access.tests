@@ -4,6 +4,7 @@ import server/two_worlds
 import ./account { joined, signed_in }
 import ./conversations { add, started }
 import ./main { play }
+import ./messages { write }
 import ./people { id_of, invited }
 
 // This fails if a user can see or change what's another's, or use what's only for staff. It finds
@@ -22,7 +23,9 @@ test "a stranger isn't shown a member's email address" with scenarios {
   set_time_limit(5m)
   two_worlds.run(play, worlds => {
     (admin, (bo, _)) = (signed_in("admin"), invited("bo"))
-    add(bo, started(bo, []), "admin")
+    id = started(bo, [])
+    add(bo, id, "admin")
+    bo.send(Server.messages.mark_read(id, write(bo, id, "Hello")))
     _ = worlds.secretly_either(
       owner: admin,
       outsiders: [bo, anonymous()],
@@ -47,7 +50,12 @@ fn set_up_users(name: Str) -> Customer {
     (invited("clerk-{name}", :staff), invited("left-{name}", :staff))
 
   _ = joined("guest-{name}")
-  add(user, started(user, ["old-{name}"], "Trip for {name}"), "guest-{name}")
+  id = started(user, ["guest-{name}"], "Trip for {name}")
+  add(user, id, "left-{name}")
+  _ = write(leaver, id, "Goodbye from {name}")
+  hello = write(user, id, "Hello from {name}")
+  user.send(Server.messages.send(id, "Again from {name}", hello, hello))
+  user.send(Server.messages.mark_read(id, hello))
   admin.send(Server.people.invite("new-{name}", "new-{name}@example.com", :member))
   admin.send(Server.people.withdraw(id_of(admin, "new-{name}")))
   Customer {

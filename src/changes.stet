@@ -60,6 +60,18 @@ pub fn State.leave(edit self, tx: Tx, id: Str) {
   @conversations.put(id, conversation)
 }
 
+pub fn State.write(edit self, tx: Tx, id: Str, text: MessageText, quoting: Position?) {
+  var conversation = @as_member(tx, id)
+  if quoting is some(quoted)
+      and @entry_for(tx.user_id, (id, quoted))?.event is not some(:wrote(_)) {
+    fail calls.invalid("You can only quote a message that you can see.")
+  }
+
+  position = @record(tx, id, edit conversation, :wrote(quoting))
+  @texts.insert((id, position), Private(id, text))
+  @conversations.put(id, conversation)
+}
+
 // Adds people to `present`, and returns those who weren't there. Someone who is coming back keeps
 // their read position.
 fn State.admit(edit self, id: Str, edit present: List<Text>, person_ids: [Text]) -> List<Text> {

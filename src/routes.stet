@@ -5,6 +5,9 @@ import ./account
 import ./account_mail
 import ./contacts
 import ./conversations
+import ./history
+import ./inbox
+import ./messages
 import ./people
 import ./reset
 import ./state { database }
@@ -21,6 +24,9 @@ pub fn add(edit router: backend.Router) {
   account.add_routes(edit router)
   contacts.add_routes(edit router)
   conversations.add_routes(edit router)
+  history.add_routes(edit router)
+  inbox.add_routes(edit router)
+  messages.add_routes(edit router)
   people.add_routes(edit router)
   reset.add_routes(edit router)
   backend.add_sign_out(edit router, database)

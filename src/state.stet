@@ -2,6 +2,7 @@
 // the reply is sent. Only this module's parts can reach the tables that conversations are in.
 part access
 part changes
+part reading
 part rules
 
 import calls { CallError }

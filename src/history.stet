@@ -1,0 +1,126 @@
+// A conversation's history, as one person sees it.
+import server/backend { User }
+import ./account
+import ./messages { Position }
+import ./receipts { Receipt }
+import ./state { Entry, State, Viewer }
+
+const page_size = 50
+const max_lines = 200
+const excerpt_bytes = 240
+
+pub data Participant { key id: Text, name: Text, is_me: Bool }
+
+// The start of a message, with which to find it again.
+pub data Excerpt { position: Position, author: Participant, text: Text }
+
+// A quotation is hidden from someone who wasn't there for the message that it quotes.
+pub type Quote = shown(Excerpt) | hidden
+
+pub data Message { text: Text, quote: Quote?, receipt: Receipt }
+
+pub type Content =
+  | message(Message)
+  | started(List<Participant>)
+  | added(List<Participant>)
+  | rejoined
+  | removed(Participant)
+  | left
+
+pub type Gap = before_joining | away(since: Moment)
+
+pub data Line {
+  key position: Position,
+  at: Moment,
+  author: Participant,
+  content: Content,
+  gap_before: Gap?,
+}
+
+// If there's more at either end, `earlier` or `later` is what to pass as `start` to see it.
+pub data History {
+  lines: List<Line>,
+  earlier: Position?,
+  later: Position?,
+  unread_count: Int,
+  first_unread: Position?,
+}
+
+// Gives the lines from `start` onward, or else the newest ones.
+export query page(user: User, db: State, id: Text, start: Position?) -> History {
+  viewer = db.viewer(user, id)
+  positions = match start {
+    some(first) => db.positions_from(viewer, first, max_lines)
+    none => db.positions_before(viewer, none, page_size)
+  }
+
+  History {
+    lines: positions.map(position => line_at(db, viewer, position)),
+    earlier: db.positions_before(viewer, positions.first(), page_size).first(),
+    later: if positions.last() == db.conversation(viewer).latest {
+      none
+    } else {
+      positions.get(page_size)
+    },
+    unread_count: db.unread_count(viewer),
+    first_unread: db.first_unread(viewer),
+  }
+}
+
+pub fn line_at(db: State, viewer: Viewer, position: Position) -> Line {
+  entry = db.entry(viewer, position) else panic("the position is from the viewer's history")
+  Line {
+    position,
+    at: entry.at,
+    author: participant(db, viewer, entry.author_id),
+    content: content_of(db, viewer, position, entry),
+    gap_before: gap_before(db, viewer, position, entry),
+  }
+}
+
+pub fn participant(db: State, viewer: Viewer, id: Str) -> Participant {
+  Participant { id, name: account.name_of(db, id), is_me: id == viewer.user_id }
+}
+
+fn content_of(db: State, viewer: Viewer, position: Position, entry: Entry) -> Content {
+  match entry.event {
+    :wrote(quoting) => :message(Message {
+      text: db.text(viewer, position) else panic("a message is saved with its text"),
+      quote: quoting.map(quoted => quote_of(db, viewer, quoted)),
+      receipt: receipts.receipt_for(db, viewer, position, entry),
+    })
+    :started => {
+      guest_ids = entry.audience.filter(id => id != entry.author_id)
+      :started(guest_ids.map(id => participant(db, viewer, id)))
+    }
+    :added(ids) if ids.has(entry.author_id) => :rejoined
+    :added(ids) => :added(ids.map(id => participant(db, viewer, id)))
+    :removed(id) => :removed(participant(db, viewer, id))
+    :left => :left
+  }
+}
+
+// A message saves only the position of what it quotes, so each reader looks that up for themselves.
+fn quote_of(db: State, viewer: Viewer, position: Position) -> Quote {
+  entry = db.entry(viewer, position) else return :hidden
+  text = db.text(viewer, position) else return :hidden
+  :shown(Excerpt {
+    position,
+    author: participant(db, viewer, entry.author_id),
+    text: shortened(text),
+  })
+}
+
+fn shortened(text: Str) -> Text {
+  if text.size <= excerpt_bytes { Text(text) } else { "{text.first_bytes(excerpt_bytes)}…" }
+}
+
+// Whenever the viewer was added, they had been away since the last line that they saw.
+fn gap_before(db: State, viewer: Viewer, position: Position, entry: Entry) -> Gap? {
+  :added(ids) = entry.event else return none
+  if not ids.has(viewer.user_id) { return none }
+
+  [previous] = db.positions_before(viewer, position, 1) else return :before_joining
+  departure = db.entry(viewer, previous) else panic("the position is from the viewer's history")
+  :away(departure.at)
+}

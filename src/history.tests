@@ -1,0 +1,83 @@
+import server/scenarios { TestClient, wait }
+import ./account { joined }
+import ./conversations { add, remove, started }
+import ./main { play }
+import ./messages { write }
+
+with scenarios
+
+pub fn lines_of(reader: TestClient, id: Str) -> List<Line> {
+  reader.send(Server.history.page(id, none)).lines
+}
+
+pub fn messages_in(lines: [Line]) -> List<Message> {
+  lines.filter_map(line => if line.content is :message(message) {
+    some(copy message)
+  } else {
+    none
+  })
+}
+
+pub fn texts_of(reader: TestClient, id: Str) -> List<Text> {
+  messages_in(lines_of(reader, id)).map(message => message.text)
+}
+
+test "a history has a gap for each time that its reader was out" {
+  play(() => {
+    (ann, bo) = (joined("ann"), joined("bo"))
+    id = started(ann, [])
+    _ = write(ann, id, "Before")
+    add(ann, id, "bo")
+    _ = write(ann, id, "During")
+    wait(1m)
+    remove(ann, id, bo)
+    wait(1h)
+    _ = write(ann, id, "Away")
+    expect texts_of(bo, id) == ["During"]
+
+    add(ann, id, "bo")
+    _ = write(ann, id, "Back")
+    expect texts_of(bo, id) == ["During", "Back"]
+    lines = lines_of(bo, id)
+    gaps: List<Gap?> = [:before_joining, none, none, :away(lines[2].at), none]
+    expect lines.map(line => line.gap_before) == gaps
+    expect lines_of(ann, id).all(line => line.gap_before is none)
+  })
+}
+
+test "a quotation is hidden from someone who missed it, even inside another" {
+  play(() => {
+    (ann, bo) = (joined("ann"), joined("bo"))
+    id = started(ann, [])
+    secret = write(ann, id, "Secret")
+    add(ann, id, "bo")
+    _ = write(bo, id, "Said what?", quoting: write(ann, id, "As I said", quoting: secret))
+
+    expect messages_in(lines_of(ann, id))[1].quote is some(:shown(excerpt))
+      and excerpt.text == "Secret"
+    for_bo = messages_in(lines_of(bo, id))
+    expect for_bo[0].quote is some(:hidden)
+    expect for_bo[1].quote is some(:shown(reply)) and reply.text == "As I said"
+    expect not bo.post_call(Server.history.page(id, none)).contains("Secret")
+  })
+}
+
+test "a long history can be walked in both directions, and no line is skipped" {
+  play(() => {
+    ann = joined("ann")
+    id = started(ann, [])
+    for number in 1..=260 { ann.send(Server.messages.send(id, "{number}", none, none)) }
+
+    var history = ann.send(Server.history.page(id, none))
+    for (first, last) in [(211, 260), (161, 260), (111, 260), (61, 260), (11, 210)] {
+      expect messages_in(history.lines).map(it => it.text)
+        == List.filled_by(last - first + 1, i => "{first + i}")
+      expect (history.later is none) == (last == 260)
+      history = ann.send(Server.history.page(id, history.earlier))
+    }
+
+    expect history.lines[0].content is :started(_) and history.earlier is none
+    expect messages_in(ann.send(Server.history.page(id, history.later)).lines)[0].text == "50"
+    expect ann.send(Server.history.page(id, Int.max_value())).lines.is_empty()
+  })
+}

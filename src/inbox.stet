@@ -1,0 +1,23 @@
+// A person's conversations, with what's new in each.
+import server/backend { User }
+import ./history { Line }
+import ./state { State, Viewer }
+
+pub data Summary { key id: Text, title: Text, is_present: Bool, unread_count: Int, last_line: Line }
+
+// The most recently active come first, going by what the user can see.
+export query list(user: User, db: State) -> List<Summary> {
+  summaries = db.viewers(user).map(viewer => summary(db, viewer))
+  summaries.sorted_by(it => it.last_line.position).reversed()
+}
+
+fn summary(db: State, viewer: Viewer) -> Summary {
+  conversation = db.conversation(viewer)
+  Summary {
+    id: viewer.conversation_id,
+    title: conversation.title,
+    is_present: conversation.present.has(viewer.user_id),
+    unread_count: db.unread_count(viewer),
+    last_line: history.line_at(db, viewer, conversation.latest),
+  }
+}

@@ -1,0 +1,24 @@
+// Writing in a conversation, and marking it read.
+import server/backend { Tx }
+import ./state { State }
+
+pub type MessageText = state.MessageText
+pub type Position = state.Position
+
+// Writing also marks it read, as far as `seen_through`.
+export mutation send(
+  edit db: State,
+  edit tx: Tx,
+  id: Text,
+  text: MessageText,
+  quoting: Position?,
+  seen_through: Position?,
+) {
+  db.write(tx, id, text, quoting)
+  if seen_through is some(position) { db.mark_read(tx, id, position) }
+}
+
+// `through` is the last line that the screen showed, so a message that has come since stays unread.
+export mutation mark_read(edit db: State, edit tx: Tx, id: Text, through: Position) {
+  db.mark_read(tx, id, through)
+}

@@ -1,0 +1,49 @@
+// Read positions, and the receipts and unread counts that follow from them.
+part of state
+
+// Someone who is out of the conversation may do this too, for the messages that they were sent.
+pub fn State.mark_read(edit self, tx: Tx, id: Str, through: Position) {
+  // It always works for something that the user can see, and goes just that far, but never back.
+  claim succeeds
+    == (old @memberships.has((id, tx.user_id))
+      and old @entry_for(tx.user_id, (id, through)) is not none)
+  claim if succeeds {
+    @read_through(id, tx.user_id) == max(old @read_through(id, tx.user_id), through)
+  }
+
+  membership = @memberships.get((id, tx.user_id)) else fail no_such_conversation()
+  if @entry_for(tx.user_id, (id, through)) is none {
+    fail calls.invalid("You can only mark a message read if you can see it.")
+  }
+
+  if through > membership.read_through {
+    @memberships.put((id, tx.user_id), Membership { ..membership, read_through: through })
+  }
+}
+
+fn State.read_through(self, id: Str, person_id: Str) -> Position {
+  claim if @memberships.row((id, person_id)) is some(saved) { result == saved.read_through }
+
+  @memberships.get((id, person_id))?.read_through else 0
+}
+
+pub fn State.has_read(self, viewer: Viewer, person_id: Str, position: Position) -> Bool {
+  claim result == (position <= @read_through(viewer.conversation_id, person_id))
+
+  @read_through(viewer.conversation_id, person_id) >= position
+}
+
+pub fn State.unread_count(self, viewer: Viewer) -> Int { @unread(viewer).count() }
+
+pub fn State.first_unread(self, viewer: Viewer) -> Position? {
+  @unread(viewer).limit(1).keys().first()?.1
+}
+
+fn State.unread(self, viewer: Viewer) -> EntryWalk {
+  from self
+  claim not result.has_started
+
+  id = viewer.conversation_id
+  received = @entries.all_with_key(it => it.sent_to, viewer.user_id).under(id)
+  received.after((id, @read_through(id, viewer.user_id)))
+}

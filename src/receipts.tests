@@ -1,0 +1,114 @@
+import tasks
+import server/scenarios { TestClient, kill, start }
+import ./account { joined }
+import ./conversations { add, remove, started }
+import ./history { lines_of, messages_in, texts_of }
+import ./main { play }
+import ./messages { write }
+import ./inbox
+
+with scenarios
+
+pub fn unread_count(reader: TestClient) -> Int { reader.send(Server.inbox.list())[0].unread_count }
+
+// Who has read the first message, who hasn't, and whether it's read by all.
+fn first_receipt(viewer: TestClient, id: Str) -> (List<Text>, List<Text>, Bool) {
+  receipt = copy messages_in(lines_of(viewer, id))[0].receipt
+  (
+    receipt.read_by.map(it => it.name),
+    receipt.waiting_for.map(it => it.name),
+    receipt.is_read_by_all,
+  )
+}
+
+test "a message waits for someone who has left since, and not for someone who has joined" {
+  play(() => {
+    (ann, bo, cy, _) = (joined("ann"), joined("bo"), joined("cy"), joined("di"))
+    id = started(ann, ["bo", "cy"])
+    hello = write(ann, id, "Hello")
+    expect first_receipt(ann, id) == ([], ["bo", "cy"], false)
+
+    bo.send(Server.messages.mark_read(id, hello))
+    remove(ann, id, cy)
+    add(ann, id, "di")
+    expect first_receipt(ann, id) == (["bo"], ["cy"], false)
+
+    cy.send(Server.messages.mark_read(id, hello))
+    expect first_receipt(ann, id) == (["bo", "cy"], [], true)
+  })
+}
+
+test "coming back neither marks anything read nor counts what was missed" {
+  play(() => {
+    (ann, bo) = (joined("ann"), joined("bo"))
+    id = started(ann, ["bo"])
+    bo.send(Server.messages.mark_read(id, write(ann, id, "Read")))
+    _ = write(ann, id, "Unread")
+    remove(ann, id, bo)
+    _ = write(ann, id, "Missed")
+    add(ann, id, "bo")
+    expect unread_count(bo) == 1 and unread_count(ann) == 0
+  })
+}
+
+test "an old screen neither moves a read position back, nor marks a newer message" {
+  play(() => {
+    (ann, bo) = (joined("ann"), joined("bo"))
+    id = started(ann, ["bo"])
+    (first, second, _) = (write(ann, id, "1"), write(ann, id, "2"), write(ann, id, "3"))
+    bo.send(Server.messages.send(id, "Seen two", none, second))
+    expect unread_count(bo) == 1
+
+    kill()
+    start([])
+    bo.send(Server.messages.mark_read(id, first))
+    bo.send(Server.messages.send(id, "Seen one", none, first))
+    expect unread_count(bo) == 1
+  })
+}
+
+test "nobody can mark the future read, or a message that they can't see" {
+  play(() => {
+    (ann, bo, mal) = (joined("ann"), joined("bo"), joined("mal"))
+    id = started(ann, ["bo"])
+    remove(ann, id, bo)
+    for position in [write(ann, id, "Missed"), Int.max_value()] {
+      expect bo.send(Server.messages.mark_read(id, position)) fails e
+        and e.message == "You can only mark a message read if you can see it."
+      expect mal.send(Server.messages.mark_read(id, position)) fails e and e.kind is :not_found
+    }
+  })
+}
+
+test "when several devices mark it read at once, the furthest wins" {
+  play(() => {
+    simulate(only: [], () => {
+      (ann, bo) = (joined("ann"), joined("bo"))
+      id = started(ann, ["bo"])
+      positions = List.filled_by(5, i => write(ann, id, "{i}"))
+      _ = tasks.map_index(4, i => bo.post_call(Server.messages.mark_read(id, positions[i])))
+      expect unread_count(bo) == 1
+    })
+  })
+}
+
+test "a message that races a departure waits for that person just if they can see it" {
+  play(() => {
+    simulate(only: [], () => {
+      (ann, bo, cy) = (joined("ann"), joined("bo"), joined("cy"))
+      id = started(ann, ["bo", "cy"])
+      _ = tasks.map_index(2, i => {
+        if i == 0 {
+          bo.post_call(Server.messages.send(id, "Hello", none, none))
+        } else {
+          cy.post_call(Server.conversations.leave(id))
+        }
+      })
+
+      was_there = texts_of(cy, id) == ["Hello"]
+      expect first_receipt(bo, id).1.has("cy") == was_there
+      expect (unread_count(cy) == 1) == was_there
+      expect (lines_of(ann, id)[2].content is :left) == was_there
+    })
+  })
+}
