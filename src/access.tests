@@ -1,8 +1,9 @@
 import server/access_test { Customer }
-import server/scenarios { anonymous }
+import server/scenarios { anonymous, wait }
 import server/two_worlds
 import ./account { joined, signed_in }
-import ./conversations { add, started }
+import ./conversations { add, remove, started }
+import ./history { lines_of }
 import ./main { play }
 import ./messages { write }
 import ./people { id_of, invited }
@@ -32,6 +33,48 @@ test "a stranger isn't shown a member's email address" with scenarios {
       () => admin.post_call(Server.people.invite("Ann", "ann@example.com", :member)),
       () => admin.post_call(Server.people.invite("Ann", "amy@example.com", :member)),
     )
+  })
+}
+
+test "someone who was away can't tell whether anything was said" with scenarios {
+  set_time_limit(5m)
+  is_added_back = each(false, true)
+  two_worlds.run(play, worlds => {
+    (ann, bo) = (joined("ann"), invited("bo").0)
+    id = started(ann, ["bo"])
+    hello = write(ann, id, "Hello")
+    remove(ann, id, bo)
+    _ = worlds.secretly(
+      owner: ann,
+      outsiders: [bo],
+      () => ann.post_call(Server.messages.send(id, "Party", none, none)),
+    )
+
+    wait(1s)
+    if is_added_back { add(ann, id, "bo") }
+    bo.send(Server.messages.mark_read(id, hello))
+    add(bo, started(bo, []), "ann")
+  })
+}
+
+test "a quotation tells a latecomer, or an admin, nothing of the message" with scenarios {
+  set_time_limit(5m)
+  two_worlds.run(play, worlds => {
+    (ann, bo, admin) = (joined("ann"), invited("bo").0, signed_in("admin"))
+    id = started(ann, [])
+    _ = worlds.secretly_either(
+      owner: ann,
+      outsiders: [bo, admin],
+      () => ann.post_call(Server.messages.send(id, "Party", none, none)),
+      () => ann.post_call(Server.messages.send(id, "A quiet dinner", none, none)),
+    )
+
+    secret = lines_of(ann, id)[1].position
+    add(ann, id, "bo")
+    bo.send(Server.messages.mark_read(id, write(ann, id, "As I said", quoting: secret)))
+    _ = bo.post_call(Server.messages.send(id, "What?", secret, secret))
+    _ = bo.post_call(Server.history.page(id, secret))
+    add(bo, started(bo, []), "ann")
   })
 }
 
