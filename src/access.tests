@@ -74,6 +74,7 @@ test "a quotation tells a latecomer, or an admin, nothing of the message" with s
     bo.send(Server.messages.mark_read(id, write(ann, id, "As I said", quoting: secret)))
     _ = bo.post_call(Server.messages.send(id, "What?", secret, secret))
     _ = bo.post_call(Server.history.page(id, secret))
+    expect remove(bo, id, ann) fails e and e.kind is :forbidden
     add(bo, started(bo, []), "ann")
   })
 }

@@ -11,6 +11,8 @@ pub fn contact(db: State, id: Str) -> Contact {
   Contact { id, name: profile.name, email: profile.email }
 }
 
+export query me(user: User, db: State) -> Contact { contact(db, user.id) }
+
 // The people whom the user knows from their conversations, by name.
 export query mine(user: User, db: State) -> List<Contact> {
   var ids = Set<Text>()

@@ -23,7 +23,8 @@ test "an admin invites someone as staff, demotes them, and disables them"
     with scenarios, test_tabs {
   play(() => {
     (office, since) = (signed_in("admin").open_tab("/account"), checkpoint())
-    office.click("People")
+    office.click("Account menu")
+    office.click("All accounts")
     office.type("Their name", "ann")
     office.type("Their email", "ann@example.com")
     office.type("Their role", "staff")

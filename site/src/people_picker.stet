@@ -1,0 +1,44 @@
+// A field that takes people whom the user knows by name, and anyone else by email address.
+import avatar { Avatar }
+import text_search
+import widgets/combobox { MultiSelect, Option }
+import ../../src/contacts { Contact }
+
+// Its form reads the choice as `emails`. Those in `except` aren't offered.
+pub view PeoplePicker(label: Str, edit chosen: List<Option>, except: [Contact] = []) {
+  var typed = ""
+  live known = Server.contacts.mine()
+  live options = @known.map(all => matches(all.filter(it => not except.has(it)), @typed))
+
+  <div class="picker">
+    <label for="people">{label}</label>
+    <MultiSelect
+      id="people"
+      name="emails"
+      allows_custom={true}
+      no_options=""
+      placeholder="Name or email address"
+      options={@options}
+      chosen={@chosen}
+      on.search={@typed = value}
+      on.change={@chosen = value}
+    >
+      view row(option) { <PersonLabel name={option.label} detail={option.value}/> }
+    </MultiSelect>
+  </div>
+}
+
+fn matches(known: [Contact], typed: Str) -> List<Option> {
+  found = known.filter(it => text_search.contains("{it.name} {it.email}", typed.trim()))
+  found.map(it => Option { value: it.email, label: it.name })
+}
+
+pub view PersonLabel(name: Str, detail: Str) {
+  <span class="person">
+    <Avatar name={name} aria-hidden="true"/>
+    <span class="person-text">
+      <span class="person-name clipped">{name}</span>
+      if not detail.is_empty() { <small class="clipped muted">{detail}</small> }
+    </span>
+  </span>
+}

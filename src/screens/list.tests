@@ -1,0 +1,69 @@
+// The list of conversations, and the form that starts one.
+import test_tabs { css }
+import server/scenarios { becomes_true, wait }
+import ../account { joined }
+import ../conversations { remove, started }
+import ../main { play }
+import ../messages { write }
+
+with scenarios, test_tabs
+
+test "the list has each conversation's last line and unread count, and can be narrowed" {
+  play(() => {
+    (ann, bo) = (joined("ann"), joined("bo"))
+    (trip, books) = (started(ann, ["bo"], "Trip"), started(ann, ["bo"], "Books"))
+    _ = (write(ann, trip, "One"), write(bo, trip, "Mine"), write(ann, trip, "Two"))
+    _ = write(ann, books, "Goodbye")
+    remove(ann, books, bo)
+    _ = write(ann, books, "Missed")
+    _ = started(bo, [], "Notes")
+
+    tab = bo.open_tab("/")
+    expect tab.texts(css(".summary strong")) == ["Notes", "Books", "Trip"]
+    expect tab.texts(css(".preview"))
+      == ["You started the conversation", "ann removed you", "ann: Two"]
+    expect tab.texts(css(".count")) == ["1 unread", "2 unread"]
+    expect tab.title() == "(3) Conversations · Alcove"
+
+    tab.click("Past")
+    expect tab.texts(css(".summary strong")) == ["Books"]
+    tab.click("Unread")
+    expect tab.texts(css(".summary strong")) == ["Books", "Trip"]
+    tab.type("Find a conversation", "TR")
+    expect tab.texts(css(".summary strong")) == ["Trip"]
+  })
+}
+
+test "a new conversation appears by itself, and a hidden tab's title keeps count" {
+  play(() => {
+    (ann, tab) = (joined("ann"), joined("bo").open_tab("/"))
+    expect tab.is_visible("You have no conversations yet.")
+    id = started(ann, ["bo"])
+    expect becomes_true(2s, () => tab.is_visible("ann started the conversation with you"))
+    tab.hide()
+    _ = write(ann, id, "Hello")
+    wait(35s)
+    expect tab.title() == "(1) Conversations · Alcove"
+  })
+}
+
+test "people are picked by name or by address, and a wrong address is explained" {
+  play(() => {
+    (ann, _, _) = (joined("ann"), joined("bo"), joined("cy"))
+    _ = started(ann, ["bo"])
+    tab = ann.open_tab("/new")
+    tab.type("Name", "Books")
+    tab.type("People", "b")
+    tab.click(css("[role=option]"))
+    tab.type("People", "sy@example.com,")
+    tab.click("Start")
+    expect tab.has_text(css("form"), "Nobody can be reached here at sy@example.com.")
+
+    tab.click("sy@example.com")
+    tab.type("People", "cy@example.com")
+    tab.click("Start")
+    expect tab.address().starts_with("/c/")
+    tab.visit("/")
+    expect tab.is_visible("You started the conversation with bo and cy")
+  })
+}
