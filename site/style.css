@@ -1,4 +1,5 @@
 @import "stet/look";
+@import "./styles/conversation.css";
 @import "./styles/frame.css";
 @import "./styles/welcome.css";
 

@@ -57,10 +57,10 @@ export query page(user: User, db: State, id: Text, start: Position?) -> History 
   History {
     lines: positions.map(position => line_at(db, viewer, position)),
     earlier: db.positions_before(viewer, positions.first(), page_size).first(),
-    later: if positions.last() == db.conversation(viewer).latest {
-      none
+    later: if positions.last() is some(last) {
+      db.positions_from(viewer, last + 1, 1).first()
     } else {
-      positions.get(page_size)
+      none
     },
     unread_count: db.unread_count(viewer),
     first_unread: db.first_unread(viewer),

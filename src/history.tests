@@ -77,7 +77,7 @@ test "a long history can be walked in both directions, and no line is skipped" {
     }
 
     expect history.lines[0].content is :started(_) and history.earlier is none
-    expect messages_in(ann.send(Server.history.page(id, history.later)).lines)[0].text == "50"
+    expect messages_in(ann.send(Server.history.page(id, history.later)).lines)[0].text == "200"
     expect ann.send(Server.history.page(id, Int.max_value())).lines.is_empty()
   })
 }

@@ -3,6 +3,7 @@ import calls { CallError }
 import site
 import ./layout { Brand, Layout }
 import ./account_screen
+import ./conversation_screen
 import ./home_screen { Promises }
 import ./new_screen
 import ./people_screen

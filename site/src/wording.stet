@@ -25,3 +25,9 @@ pub fn describe(line: Line) -> Text {
     :left => "{who} left"
   }
 }
+
+pub fn period(from: Moment, to: Moment) -> Text {
+  is_one_day = locale.local_date(from) == locale.local_date(to)
+  end = if is_one_day { locale.moment_time(to) } else { locale.date_time(to) }
+  "{locale.date_time(from)} to {end}"
+}

@@ -1,0 +1,78 @@
+// Writing a message, which may quote another.
+import calls
+import icons { Icon }
+import locale
+import ../../src/conversations { Details }
+import ../../src/history { Line, Message }
+import ../../src/messages { MessageText, Position }
+import ./wording
+
+pub view Composer(details: Details, edit quoting: Line?, seen_through: Position?, on.sent) {
+  var draft = ""
+
+  // The field is cleared at once, since a quick typist is on to the next message before this one is
+  // saved. A tab's mutations keep their order.
+  action send() {
+    overlap if running
+
+    if @draft.is_blank() { return }
+    text = MessageText.of(Text(@draft.trim())) else fail calls.invalid("Keep a message to 4,000 characters.")
+    quoted = @quoting.take()
+    @draft = ""
+    await Server.messages.send(details.id, text, quoted?.position, seen_through) catch error {
+      @draft = if @draft.is_blank() { "{text}" } else { "{@draft}\n{text}" }
+      if @quoting is none { @quoting = quoted }
+      fail error
+    }
+
+    await on.sent()
+  }
+
+  for call in Server.messages.send.pending key call.number {
+    if call.args.id == details.id { <p class="sending clipped">"Sending: {call.args.text}"</p> }
+  }
+  <form class="composer" key={details.id} on.submit={send()}>
+    if @quoting is some(line) and line.content is :message(message) {
+      <QuotePreview details={details} line={line} message={message} on.cancel={@quoting = none}/>
+    }
+    <div class="compose-row">
+      <textarea
+        id="draft"
+        aria-label="Message"
+        placeholder="Write a message"
+        dir="auto"
+        rows="1"
+        enterkeyhint="send"
+        value={edit @draft}
+        on.keydown.enter.prevent={send()}
+        on.keydown.escape={@quoting = none}
+      ></textarea>
+      <button class="primary icon" aria-label="Send" disabled={@draft.is_blank()}>
+        <Icon name={icons.arrow_up}/>
+      </button>
+    </div>
+  </form>
+}
+
+view QuotePreview(details: Details, line: Line, message: Message, on.cancel) {
+  live recipients = message.receipt.read_by + message.receipt.waiting_for
+  live missed_it = details.present.filter(
+    person => person.id != line.author.id and not @recipients.any(it => it.id == person.id)
+  )
+
+  <div class="quote-preview">
+    <div class="quotation">
+      <strong>{wording.subject(line.author)}</strong>
+      <span class="quoted-words">{message.text}</span>
+      if not @missed_it.is_empty() {
+        <small class="quote-warning">
+          <Icon name={icons.eye_off}/>
+          "{locale.list(@missed_it.map(it => it.name))} missed this, and won't see the quotation."
+        </small>
+      }
+    </div>
+    <button type="button" class="ghost icon" aria-label="Stop quoting" on.click={on.cancel()}>
+      <Icon name={icons.x}/>
+    </button>
+  </div>
+}

@@ -1,0 +1,118 @@
+// The scrolling history, with its days, its notices and its gaps.
+import icons { Icon }
+import locale
+import ../../src/conversations { Details }
+import ../../src/history { Gap, History, Line }
+import ../../src/messages { Position }
+import ./bubble { Bubble }
+import ./wording
+
+pub view Timeline(
+  details: Details,
+  page: History,
+  target: Position?,
+  returns: Int,
+  on.show_earlier: Position,
+  on.go_to: Position,
+  on.go_to_latest,
+  on.quote: Line,
+) {
+  var is_at_end = true
+  var old_top: Position? = none
+  live top = page.lines.first()?.position
+  live has_target = page.lines.any(line => line.position == target)
+
+  // When earlier lines arrive, the reader stays at the one that was at the top.
+  task keep_place {
+    run while @old_top is not none and @old_top != @top
+
+    if @old_top is some(position) { Window.scroll_to("line-{position}") }
+    @old_top = none
+  }
+
+  // A line that's far back can only be scrolled to once its page has come.
+  task show_target {
+    run while @has_target
+    restart on target
+
+    if target is some(position) { Window.scroll_to("line-{position}") }
+  }
+
+  <div
+    class="timeline"
+    role="log"
+    aria-label="Messages"
+    tabindex="0"
+    follow={returns}
+    on.scroll={@is_at_end = event.is_following}
+  >
+    <div class="lines">
+      if page.earlier is some(earlier) {
+        <button class="small more" on.click={@old_top = @top; on.show_earlier(earlier)}>
+          "Show earlier messages"
+        </button>
+      }
+      for i, line in page.lines {
+        previous = if i > 0 { page.lines.get(i - 1) } else { none }
+        if line.gap_before is some(gap) { <GapBefore gap={gap} until={line.at}/> }
+        if starts_day(line, previous) { <h2 class="day">{locale.moment_date(line.at, :full)}</h2> }
+        <div id="line-{line.position}" class="line" class.target={line.position == target}>
+          if line.content is :message(message) {
+            <Bubble
+              line={line}
+              message={message}
+              details={details}
+              is_continued={continues(line, previous)}
+              on.quote={on.quote(line)}
+              on.go_to={on.go_to(value)}
+            />
+          } else {
+            <p class="notice">
+              <span>{wording.describe(line)}</span><time>{locale.moment_time(line.at)}</time>
+            </p>
+          }
+        </div>
+      }
+      if page.later is some(later) {
+        <button class="small more" on.click={on.go_to(later)}>"Show later messages"</button>
+      } else if not details.is_present {
+        <GapBand title="You're away" detail="Anything sent now stays with those who are there."/>
+      }
+    </div>
+  </div>
+  if not @is_at_end or page.later is not none or page.lines.is_empty() {
+    <div class="to-latest">
+      <button class="small" on.click={on.go_to_latest()}>
+        <Icon name={icons.arrow_down}/>"Jump to latest"
+      </button>
+    </div>
+  }
+}
+
+fn starts_day(line: Line, previous: read Line?) -> Bool {
+  earlier = previous else return true
+  locale.local_date(earlier.at) != locale.local_date(line.at)
+}
+
+// Messages that one person sends in quick succession share a heading.
+fn continues(line: Line, previous: read Line?) -> Bool {
+  earlier = previous else return false
+  earlier.content is :message(_)
+    and earlier.author == line.author
+    and line.at - earlier.at < 5m
+    and not starts_day(line, previous)
+}
+
+view GapBefore(gap: Gap, until: Moment) {
+  match gap {
+    :before_joining => <GapBand
+      title="Before you joined"
+      detail="Anything sent earlier stays with those who were there."
+    />
+    :away(since) => <GapBand title="You were away" detail={wording.period(since, until)}/>
+  }
+}
+
+view GapBand(title: Str, detail: Str) {
+  <div class="gap"><strong><Icon name={icons.eye_off}/>{title}</strong><small>{detail}</small></div>
+}

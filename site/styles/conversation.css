@@ -1,0 +1,63 @@
+/* A conversation's history, and the place to write. */
+.timeline { position: relative; flex: 1; min-height: 0; overflow-y: auto; outline-offset: -2px }
+.lines { display: flex; flex-direction: column; justify-content: end; max-width: 52rem; min-height: 100%; margin-inline: auto; padding: 1rem }
+.more { align-self: center; margin-block: .75rem }
+.to-latest { position: relative }
+.to-latest button { position: absolute; bottom: .75rem; left: 50%; translate: -50%; border-radius: 2rem; background: var(--card); box-shadow: 0 2px 10px #0003 }
+
+.line { margin-inline: -.5rem; padding-inline: .5rem; border-radius: var(--radius); scroll-margin-top: 3.5rem }
+.line.target { animation: point-out 2.5s }
+@keyframes point-out { 0%, 50% { background: color-mix(in oklab, gold 30%, transparent) } }
+
+.day { margin-block: 1.1rem .3rem; color: var(--muted-foreground); font-size: .78rem; font-weight: 600; letter-spacing: 0; text-align: center }
+.notice { margin-block: .4rem; color: var(--muted-foreground); font-size: .85rem; text-align: center; overflow-wrap: anywhere }
+.notice time { margin-inline-start: .5rem; font-size: .72rem; white-space: nowrap }
+
+.gap {
+  display: grid; justify-items: center; margin-block: .6rem; padding: .9rem;
+  border: 1px dashed var(--input); border-radius: var(--radius); text-align: center;
+  background: repeating-linear-gradient(135deg, var(--wash) 0 8px, transparent 8px 16px);
+}
+.gap strong { display: flex; align-items: center; gap: .4rem; font-size: .9rem }
+.gap small { color: var(--muted-foreground) }
+
+.message { display: grid; grid-template-columns: 2.2rem minmax(0, 1fr); gap: .15rem .55rem; justify-items: start; padding-block: .65rem .15rem }
+.message > * { grid-column: 2; max-width: 100% }
+.message > .avatar { grid-area: 1 / 1 / 3; width: 2.2rem; height: 2.2rem; margin-top: .2rem; font-size: .8rem }
+.message.continued { padding-top: .15rem }
+.message.mine { justify-items: end }
+.byline { display: flex; align-items: baseline; gap: .5rem; font-size: .85rem }
+.byline time { flex: none; color: var(--muted-foreground); font-size: .72rem }
+
+.bubble-row { display: flex; align-items: center; gap: .25rem }
+.bubble { display: grid; gap: .4rem; min-width: 0; max-width: 34rem; padding: .5rem .8rem; border-radius: .3rem 1rem 1rem; background: var(--muted) }
+.mine .bubble-row { flex-direction: row-reverse }
+.mine .bubble { border-radius: 1rem .3rem 1rem 1rem; background: color-mix(in oklab, var(--primary) 20%, var(--background)) }
+.words { white-space: pre-wrap; overflow-wrap: anywhere }
+.quote-button { flex: none; color: var(--muted-foreground) }
+@media (hover: hover) {
+  .message:not(:hover, :focus-within) .quote-button { opacity: 0 }
+}
+
+.quotation {
+  display: grid; justify-content: stretch; gap: 0; width: 100%; padding: .35rem .6rem;
+  border-inline-start: 3px solid var(--primary); border-radius: .35rem;
+  background: color-mix(in oklab, var(--background) 65%, transparent); font-size: .85rem; text-align: start;
+}
+.bubble .quotation { margin-top: .25rem }
+.quotation strong { color: var(--primary-text) }
+.quoted-words { display: -webkit-box; -webkit-box-orient: vertical; -webkit-line-clamp: 2; overflow: hidden; overflow-wrap: anywhere }
+.quotation.withheld { display: flex; align-items: center; gap: .4rem; border: 1px dashed var(--input); color: var(--muted-foreground) }
+
+.dock { display: flex; flex-direction: column; gap: .5rem; width: 100%; max-width: 52rem; margin-inline: auto; padding: .25rem 1rem 1rem }
+.composer { display: grid; gap: .5rem; max-width: none }
+.compose-row { display: flex; align-items: end; gap: .5rem }
+.compose-row textarea { flex: 1; min-height: 2.8rem; max-height: 11rem; padding: .62rem 1rem; border-radius: 1.4rem; resize: none }
+.compose-row button { flex: none; width: 2.8rem; height: 2.8rem; border-radius: 50% }
+.quote-preview { display: flex; align-items: center; gap: .7rem; padding-inline-end: .25rem }
+.quote-preview .quotation { background: var(--muted) }
+.quote-warning { display: flex; align-items: center; gap: .35rem; margin-top: .25rem; font-size: inherit; font-weight: 600 }
+
+/* A message is usually saved before this would show. */
+.sending { padding-inline: 1rem; color: var(--muted-foreground); font-size: .85rem; animation: not-yet .4s step-end }
+@keyframes not-yet { from { height: 0; margin-bottom: -.5rem } }

@@ -1,0 +1,138 @@
+// Reading a history, writing and quoting, through the page. A timeline needs real layout, so these
+// run in Chromium, which takes longer.
+import test_tabs { BrowserTab, css, open_blank_tab }
+import server/scenarios { becomes_true, wait }
+import ../account { joined, sign_in_by_form }
+import ../conversations { add, remove, started }
+import ../history { texts_of }
+import ../main { play }
+import ../messages { write }
+
+with scenarios, test_tabs
+
+pub fn say(tab: BrowserTab, text: Str) {
+  tab.type("Message", text)
+  tab.press_in("Message", "enter")
+}
+
+test "messages appear for everyone, and a quotation only for those who were there" {
+  set_time_limit(3m)
+  play(() => {
+    (ann, bo, cy) = (joined("ann"), joined("bo"), joined("cy"))
+    id = started(ann, ["bo"])
+    (anns, bos) = (ann.open_tab("/c/{id}"), bo.open_tab("/c/{id}"))
+    say(bos, "Cake for Cy")
+    add(ann, id, "cy")
+    cys = cy.open_tab("/c/{id}")
+    wait(2s)
+
+    anns.click("Quote Cake for Cy")
+    expect anns.is_visible("cy missed this, and won't see the quotation.")
+    say(anns, "Agreed")
+    expect anns.value("Message") == "" and not anns.is_visible("Stop quoting")
+    expect becomes_true(2s, () => bos.texts(css(".words")) == ["Cake for Cy", "Agreed"])
+    expect bos.texts(css(".byline strong")) == ["You", "ann"]
+    expect bos.texts(css(".quotation > *")) == ["You", "Cake for Cy"]
+    expect becomes_true(2s, () => cys.is_visible("Quotes a message that you weren't here for"))
+    expect cys.is_visible("Before you joined") and not cys.received_text().contains("Cake")
+  })
+}
+
+test "a gap says when its reader was away, in their own time zone" {
+  set_time_limit(3m)
+  play(() => {
+    (ann, bo) = (joined("ann"), joined("bo"))
+    id = started(ann, ["bo"])
+    _ = write(ann, id, "Hello")
+    wait(10m)
+    remove(ann, id, bo)
+    while_away = bo.open_tab("/c/{id}")
+    expect while_away.is_visible("You're away")
+    expect not while_away.is_visible("Message") and not while_away.is_visible("Quote Hello")
+    while_away.close()
+
+    wait(1h)
+    add(ann, id, "bo")
+    tab = open_blank_tab(browser: "abroad")
+    tab.set_time_zone("Pacific/Honolulu")
+    tab.visit("/c/{id}")
+    sign_in_by_form(tab, "bo", "a-password")
+    expect tab.texts(css(".gap > *"))
+      == ["You were away", "Feb 28, 2027, 11:10 PM to Mar 1, 2027, 12:10 AM"]
+    expect tab.texts(css(".day")) == ["Sunday, February 28, 2027", "Monday, March 1, 2027"]
+    expect tab.texts(css(".notice span"))
+      == ["ann started the conversation with you", "ann removed you", "ann added you"]
+    expect tab.is_visible("Message") and tab.is_enabled("Quote Hello")
+  })
+}
+
+test "each message is sent once and in order, whatever the network does" {
+  set_time_limit(3m)
+  play(() => {
+    ann = joined("ann")
+    id = started(ann, [])
+    tab = ann.open_tab("/c/{id}")
+    tab.set_network(each(:lost_request(1), :lost_reply(1), :late_reply(1s), :repeat(5s)))
+    say(tab, "One")
+    say(tab, "Two")
+    tab.press_in("Message", "enter")
+    wait(20s)
+    expect texts_of(ann, id) == ["One", "Two"] and tab.value("Message") == ""
+  })
+}
+
+test "a message that can't be sent is kept, with the reason" {
+  set_time_limit(3m)
+  play(() => {
+    ann = joined("ann")
+    tab = ann.open_tab("/c/{started(ann, [])}")
+    tab.paste("Message", "x".repeat(4_001))
+    tab.click("Send")
+    expect tab.has_text(css("body"), "Keep a message to 4,000 characters.")
+    tab.set_network(:offline)
+    say(tab, "Hello")
+    expect becomes_true(2s, () => tab.is_visible("Sending: Hello"))
+    wait(1m)
+    expect tab.has_text(css("body"), "can't be reached") and tab.value("Message") == "Hello"
+  })
+}
+
+test "a quotation leads to its message, however far back that is" {
+  set_time_limit(3m)
+  play(() => {
+    ann = joined("ann")
+    id = started(ann, [])
+    first = write(ann, id, "The plan")
+    for number in 1..=210 { ann.send(Server.messages.send(id, "{number}", none, none)) }
+    _ = write(ann, id, "See above", quoting: first)
+
+    tab = ann.open_tab("/c/{id}")
+    expect tab.count(css(".words")) == 50 and is_in_view(tab, "See above")
+    tab.click("Show earlier messages")
+    expect tab.count(css(".words")) == 100 and is_in_view(tab, "162")
+    tab.click(css(".quotation"))
+    expect is_in_view(tab, "The plan")
+    tab.click("Show later messages")
+    expect is_in_view(tab, "200")
+    tab.click(css(".quotation"))
+    tab.click("Jump to latest")
+    expect is_in_view(tab, "See above")
+  })
+}
+
+fn is_in_view(tab: BrowserTab, text: Str) -> Bool {
+  becomes_true(
+    2s,
+    () => tab.bounding_box(css(".words", text: text)).overlaps(tab.bounding_box(css(".timeline"))),
+  )
+}
+
+test "a stranger who opens the address is told only that it wasn't found" {
+  set_time_limit(3m)
+  play(() => {
+    id = started(joined("ann"), [], "Surprise party")
+    tab = joined("mal").open_tab("/c/{id}")
+    expect tab.is_visible("We couldn't find that conversation.")
+    expect not tab.received_text().contains("Surprise party")
+  })
+}
