@@ -27,3 +27,5 @@
 .person { display: flex; align-items: center; gap: .65rem; min-width: 0 }
 .person-text { display: grid; line-height: 1.3 }
 .picker { display: grid; gap: .4rem }
+.roster { display: grid; grid-template-columns: 100%; gap: .6rem }
+.roster h3 { margin: 0; color: var(--muted-foreground); font-size: .8rem }

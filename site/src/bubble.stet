@@ -1,10 +1,11 @@
-// One message, with what it quotes.
+// One message, with what it quotes and who has read it.
 import avatar { Avatar }
 import icons { Icon }
 import locale
 import ../../src/conversations { Details }
 import ../../src/history { Line, Message, Quote }
 import ../../src/messages { Position }
+import ./receipt { ReceiptLine }
 import ./wording
 
 pub view Bubble(
@@ -39,6 +40,7 @@ pub view Bubble(
         </button>
       }
     </div>
+    <ReceiptLine receipt={message.receipt} details={details}/>
   </article>
 }
 

@@ -1,4 +1,5 @@
 // One conversation: its history, and a place to write.
+import icons { Icon }
 import ../../src/conversations
 import ../../src/history { Line }
 import ../../src/messages { Position }
@@ -10,6 +11,7 @@ import ./timeline { Timeline }
 view ConversationScreen(id: Text, edit start: Position? = none) at "/c/{id}" in Shell {
   live details = await Server.conversations.details(id)
   live page = await Server.history.page(id, @start)
+  live last_shown = @page.lines.last()?.position
   var quoting: Line? = none
   var target: Position? = none  // the line to scroll to and point out
   var returns = 0               // how many times the timeline has been sent back to its end
@@ -46,11 +48,22 @@ view ConversationScreen(id: Text, edit start: Position? = none) at "/c/{id}" in 
       }
     />
     <footer class="dock">
+      if @page.first_unread is some(first) {
+        <div class="unread-bar">
+          <button class="link" data-tip="Go to the first" on.click={go_to(first)}>{@page.unread_count.with_noun("unread message", "unread messages")}</button>
+          if @last_shown is some(last) and last >= first {
+            <button class="small" on.click={await Server.messages.mark_read(id, last)}>
+              <Icon name={icons.check_check}/>
+              if @page.later is none { "Mark as read" } else { "Mark these as read" }
+            </button>
+          }
+        </div>
+      }
       if @details.is_present {
         <Composer
           details={@details}
           quoting={edit @quoting}
-          seen_through={@page.lines.last()?.position}
+          seen_through={@last_shown}
           on.sent={go_to_latest()}
         />
       }

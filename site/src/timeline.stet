@@ -56,7 +56,7 @@ pub view Timeline(
         previous = if i > 0 { page.lines.get(i - 1) } else { none }
         if line.gap_before is some(gap) { <GapBefore gap={gap} until={line.at}/> }
         if starts_day(line, previous) { <h2 class="day">{locale.moment_date(line.at, :full)}</h2> }
-        <div id="line-{line.position}" class="line" class.target={line.position == target}>
+        <div id="line-{line.position}" class="line" class.target={line.position == target} class.first-unread={line.position == page.first_unread}>
           if line.content is :message(message) {
             <Bubble
               line={line}

@@ -1,6 +1,7 @@
 // Puts people and events into words.
 import locale
 import ../../src/history { Line, Participant }
+import ../../src/receipts { Receipt }
 
 // For the start of a sentence.
 pub fn subject(person: Participant) -> Text {
@@ -24,6 +25,18 @@ pub fn describe(line: Line) -> Text {
     :removed(person) => "{who} removed {object(person)}"
     :left => "{who} left"
   }
+}
+
+pub fn describe_receipt(receipt: Receipt) -> Text {
+  (readers, others) = (a_few_names(receipt.read_by), a_few_names(receipt.waiting_for))
+  if receipt.is_read_by_all { return "Read by all · {readers}" }
+  if receipt.read_by.is_empty() { return "Not read yet by {others}" }
+  "Read by {readers} · Not yet by {others}"
+}
+
+fn a_few_names(people: [Participant]) -> Text {
+  if people.size <= 4 { return names(people) }
+  locale.list(people[..3].map(object) + ["{people.size - 3} others"])
 }
 
 pub fn period(from: Moment, to: Moment) -> Text {

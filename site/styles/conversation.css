@@ -49,6 +49,18 @@
 .quoted-words { display: -webkit-box; -webkit-box-orient: vertical; -webkit-line-clamp: 2; overflow: hidden; overflow-wrap: anywhere }
 .quotation.withheld { display: flex; align-items: center; gap: .4rem; border: 1px dashed var(--input); color: var(--muted-foreground) }
 
+.receipt { display: flex; align-items: start; gap: .25rem; width: auto; color: var(--muted-foreground); font-size: .76rem; text-align: start; white-space: normal; overflow-wrap: anywhere }
+.receipt svg { flex: none; width: 1.15em; height: 1lh }
+.receipt.by-all { color: var(--primary-text) }
+button.receipt:hover { text-decoration: underline }
+
+.first-unread::before {
+  content: "Unread"; display: block; margin-top: .5rem; border-bottom: 1px solid var(--primary);
+  color: var(--primary-text); font-size: .75rem; font-weight: 700;
+}
+.unread-bar { display: flex; align-items: center; justify-content: space-between; min-height: 2.7rem; padding-inline: 1rem .4rem; border-radius: 1.4rem; background: var(--tint) }
+.unread-bar .small { border-radius: 1rem }
+
 .dock { display: flex; flex-direction: column; gap: .5rem; width: 100%; max-width: 52rem; margin-inline: auto; padding: .25rem 1rem 1rem }
 .composer { display: grid; gap: .5rem; max-width: none }
 .compose-row { display: flex; align-items: end; gap: .5rem }

@@ -1,0 +1,38 @@
+// Who has read a message: a line under it, which opens the whole list.
+import icons { Icon }
+import widgets/menus
+import ../../src/conversations { Details }
+import ../../src/history { Participant }
+import ../../src/receipts { Receipt }
+import ./people_picker { PersonLabel }
+import ./wording
+
+pub view ReceiptLine(receipt: Receipt, details: Details) {
+  if receipt.read_by.is_empty() and receipt.waiting_for.is_empty() {
+    <p class="receipt">"Only you were here"</p>
+  } else {
+    <menus.Popover class={if receipt.is_read_by_all { "plain receipt by-all" } else { "plain receipt" }} popup_label="Who has read this">
+      view label() {
+        <Icon name={if receipt.is_read_by_all { icons.check_check } else { icons.check }}/>
+        <span>{wording.describe_receipt(receipt)}</span>
+      }
+      <div class="stack">
+        <Readers title="Read by" people={receipt.read_by} details={details}/>
+        <Readers title="Not read yet by" people={receipt.waiting_for} details={details}/>
+        <small class="muted">"Only the people who were here when it was sent count."</small>
+      </div>
+    </menus.Popover>
+  }
+}
+
+view Readers(title: Str, people: [Participant], details: Details) {
+  if people.is_empty() { return }
+
+  <section class="roster">
+    <h3>{title}</h3>
+    for person in people {
+      is_here = details.present.any(it => it.id == person.id)
+      <PersonLabel name={person.name} detail={if is_here { "" } else { "No longer in the conversation" }}/>
+    }
+  </section>
+}

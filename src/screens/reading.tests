@@ -1,0 +1,81 @@
+// Receipts, unread counts and marking read, through the page.
+import test_tabs { css }
+import server/scenarios { becomes_true, wait }
+import ../account { joined }
+import ../conversations { add, remove, started }
+import ../main { play }
+import ../messages { write }
+import ../receipts { unread_count }
+import ./writing { say }
+
+with scenarios, test_tabs
+
+test "each message says who has read it, and follows them as they do" {
+  set_time_limit(3m)
+  play(() => {
+    (ann, bo, cy, _) = (joined("ann"), joined("bo"), joined("cy"), joined("di"))
+    id = started(ann, [])
+    _ = write(ann, id, "Alone")
+    for name in ["bo", "cy"] { add(ann, id, name) }
+    bo.send(Server.messages.mark_read(id, write(ann, id, "With Cy")))
+    remove(ann, id, cy)
+    add(ann, id, "di")
+    _ = write(bo, id, "With Di")
+
+    tab = ann.open_tab("/c/{id}")
+    expect tab.texts(css(".receipt"))
+      == ["Only you were here", "Read by bo · Not yet by cy", "Not read yet by you and di"]
+    tab.click("Read by bo · Not yet by cy")
+    expect tab.texts(css(".roster :is(h3, .person-text > *)"))
+      == ["Read by", "bo", "Not read yet by", "cy", "No longer in the conversation"]
+
+    cy.open_tab("/c/{id}").click("Mark as read")
+    expect becomes_true(2s, () => tab.texts(css(".by-all")) == ["Read by all · bo and cy"])
+  })
+}
+
+test "a long list of names is cut short, with a count of the rest" {
+  set_time_limit(3m)
+  play(() => {
+    (ann, guests) = (joined("ann"), ["bo", "cy", "di", "ed", "flo"])
+    for name in guests { _ = joined(name) }
+    id = started(ann, guests)
+    _ = write(ann, id, "Hello")
+    expect ann.open_tab("/c/{id}").is_visible("Not read yet by bo, cy, di, and 2 others")
+  })
+}
+
+test "opening a conversation leaves it unread, but the button or a reply marks it" {
+  set_time_limit(3m)
+  play(() => {
+    (ann, bo) = (joined("ann"), joined("bo"))
+    id = started(ann, ["bo"])
+    bo.send(Server.messages.mark_read(id, write(ann, id, "One")))
+    _ = (write(ann, id, "Two"), write(ann, id, "Three"))
+
+    tab = bo.open_tab("/c/{id}")
+    expect tab.is_visible("2 unread messages") and unread_count(bo) == 2
+    expect tab.texts(css(".first-unread .words")) == ["Two"]
+    if each(true, false) { tab.click("Mark as read") } else { say(tab, "Got it") }
+    expect tab.count(css(".count, .first-unread, .unread-bar")) == 0 and unread_count(bo) == 0
+  })
+}
+
+test "a press that arrives late marks only what was shown, and undoes nothing" {
+  set_time_limit(3m)
+  play(() => {
+    (ann, bo) = (joined("ann"), joined("bo"))
+    id = started(ann, ["bo"])
+    _ = write(ann, id, "One")
+    tab = bo.open_tab("/c/{id}")
+    tab.set_network(:late_request(1500ms))
+    tab.click("Mark as read")
+    (second, _) = (write(ann, id, "Two"), write(ann, id, "Three"))
+    has_read_elsewhere = each(false, true)
+    if has_read_elsewhere { bo.send(Server.messages.mark_read(id, second)) }
+
+    if not has_read_elsewhere { expect unread_count(bo) == 3 }
+    wait(5s)
+    expect unread_count(bo) == if has_read_elsewhere { 1 } else { 2 }
+  })
+}
