@@ -4,7 +4,7 @@ import ../../src/conversations
 import ../../src/history { Line }
 import ../../src/messages { Position }
 import ./composer { Composer }
-import ./layout { BackToList }
+import ./conversation_header { ConversationHeader, WayBack }
 import ./shell { ScreenTitle, Shell }
 import ./timeline { Timeline }
 
@@ -33,7 +33,7 @@ view ConversationScreen(id: Text, edit start: Position? = none) at "/c/{id}" in 
 
   <ScreenTitle text={@details.title}/>
   <main class="pane">
-    <header class="bar"><BackToList/><h1>{@details.title}</h1></header>
+    <ConversationHeader details={@details}/>
     <Timeline
       details={@details}
       page={@page}
@@ -66,6 +66,8 @@ view ConversationScreen(id: Text, edit start: Position? = none) at "/c/{id}" in 
           seen_through={@last_shown}
           on.sent={go_to_latest()}
         />
+      } else {
+        <WayBack details={@details}/>
       }
     </footer>
   </main>

@@ -73,3 +73,11 @@ button.receipt:hover { text-decoration: underline }
 /* A message is usually saved before this would show. */
 .sending { padding-inline: 1rem; color: var(--muted-foreground); font-size: .85rem; animation: not-yet .4s step-end }
 @keyframes not-yet { from { height: 0; margin-bottom: -.5rem } }
+
+.heading { display: grid; flex: 1; min-width: 0 }
+.faces { display: flex }
+.faces .avatar { width: 1.9rem; height: 1.9rem; margin-inline-start: -.2rem; outline: 2px solid var(--background); font-size: .7rem }
+.members > .stack { --gap: 1.5rem; outline: 0 }
+.member, .way-back { display: flex; align-items: center; justify-content: space-between; gap: .75rem }
+:is(.member, .way-back) > button { flex: none }
+.way-back { justify-content: center; padding: .75rem 1rem; border-radius: var(--radius); background: var(--muted) }

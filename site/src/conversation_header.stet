@@ -1,0 +1,71 @@
+// A conversation's name and people, and the ways out of it and back in.
+import avatar { Avatar }
+import icons { Icon }
+import locale
+import widgets/dialog
+import widgets/floating { Placement }
+import widgets/menus
+import ../../src/conversations { Details }
+import ./layout { BackToList }
+import ./members_sheet { MembersSheet }
+
+type Panel = members
+
+pub view ConversationHeader(details: Details) {
+  var open: Panel? = none
+  live names = details.present.filter(it => it.id != details.my_id).map(it => it.name)
+
+  <header class="bar">
+    <BackToList/>
+    <div class="heading">
+      <h1 class="clipped">{details.title}</h1>
+      <small class="clipped muted">
+        if not details.is_present { "You're no longer in it" } else if @names.is_empty() { "Just you" } else { "With {locale.list(@names)}" }
+      </small>
+    </div>
+    <button class="ghost" aria-label="People" data-tip="People" on.click={@open = :members}>
+      <span class="faces wide-only" aria-hidden="true">
+        for person in details.present[..min(details.present.size, 4)] { <Avatar name={person.name}/> }
+      </span>
+      <Icon name={icons.users} class="narrow-only"/>
+      <span class="head-count">"{details.present.size}"</span>
+    </button>
+    if details.is_present {
+      <menus.Menu class="ghost icon" aria-label="More" placement={Placement { align: :end }}>
+        view label() { <Icon name={icons.ellipsis_vertical}/> }
+        if details.may_manage {
+          <menus.MenuItem on.click={@open = :members}>"Add or remove people"</menus.MenuItem>
+        }
+        <menus.MenuItem on.click={leave(details)}>"Leave conversation"</menus.MenuItem>
+      </menus.Menu>
+    }
+  </header>
+  if @open == :members { <MembersSheet details={details} on.close={@open = none}/> }
+}
+
+action leave(details: Details) {
+  skip if running
+
+  way_back: Text = if details.may_manage {
+    "You can rejoin whenever you like. Until then, nobody can be added or removed."
+  } else {
+    "Only {details.host.name} can add you back."
+  }
+
+  detail = "You'll keep what you have, but you'll never see what's sent while you're away. {way_back}"
+  if await dialog.confirm("Leave “{details.title}”?", detail: detail, accept: "Leave", is_destructive: true) {
+    await Server.conversations.leave(details.id)
+  }
+}
+
+// This takes the composer's place for someone who is out of the conversation.
+pub view WayBack(details: Details) {
+  <div class="way-back">
+    if details.may_rejoin {
+      <p>"You're the host, so you can come back whenever you like."</p>
+      <button class="primary" on.click={await Server.conversations.rejoin(details.id)}>"Rejoin"</button>
+    } else {
+      <p>"You can write again if {details.host.name} adds you back."</p>
+    }
+  </div>
+}
