@@ -17,7 +17,7 @@ The brief is silent on these. Each says what the app does today.
 | A visitor | Nothing | Join, or sign in |
 | Anyone signed in | The conversations that they're in, or once were | Start a conversation |
 | Someone in a conversation | Who is in it, and all that happened while they were | Write, quote, mark it read, and leave |
-| Its host, while in it | The same, and who used to be in it | Also add people and remove them |
+| Its host, while in it | The same, and who used to be in it | Also add people, remove them and rename it |
 | Someone who is out of it | What happened while they were in it, and who has read that | Mark that read. The host can also rejoin |
 | Staff and admins | Everyone's account, and no more of any conversation than anyone else | Invite people and disable accounts |
 
@@ -42,6 +42,7 @@ The brief is silent on these. Each says what the app does today.
 
 ## Other rules
 - Opening a conversation doesn't mark it read. Pressing "Mark as read" does, and so does writing in it, each as far as that screen went.
+- Someone who is out of a conversation sees its name and its people as they were when they left.
 - A writer counts as having read their own message.
 - A conversation has up to 20 people at a time, a name of up to 60 characters, and messages of up to 4,000.
 - Only someone with a working account can be added. If one address in a list can't be, nobody in that list is.

@@ -26,10 +26,11 @@ pub fn State.conversation(self, viewer: Viewer) -> Conversation {
   current = @conversations.get(viewer.conversation_id) else panic("a conversation is never removed")
   if current.present.has(viewer.user_id) { return current }
 
+  membership = @memberships.get((viewer.conversation_id, viewer.user_id))
   [(key, departure)] =
     @seen_by(viewer).reversed().limit(1).to_list() else panic("leaving adds an entry")
   Conversation {
-    title: current.title,
+    title: membership?.parting_title else panic("leaving saves the title"),
     host_id: current.host_id,
     present: departure.audience.filter(id => id != viewer.user_id),
     latest: key.1,

@@ -42,22 +42,29 @@ pub fn State.rejoin(edit self, tx: Tx, id: Str) {
 }
 
 pub fn State.remove_person(edit self, tx: Tx, id: Str, person_id: Str) {
-  var conversation = @as_host(tx, id)
-  if person_id == tx.user_id { return @leave(tx, id) }
+  conversation = @as_host(tx, id)
   if not conversation.present.has(person_id) {
     fail calls.invalid("They're no longer in this conversation.")
   }
 
-  _ = @record(tx, id, edit conversation, :removed(person_id))
-  conversation.present = conversation.present.filter(other => other != person_id)
-  @conversations.put(id, conversation)
+  @see_out(tx, id, conversation, person_id)
 }
 
 pub fn State.leave(edit self, tx: Tx, id: Str) {
-  var conversation = @as_member(tx, id)
-  _ = @record(tx, id, edit conversation, :left)
-  conversation.present = conversation.present.filter(other => other != tx.user_id)
+  conversation = @as_member(tx, id)
+  @see_out(tx, id, conversation, tx.user_id)
+}
+
+// Returns the name as it's saved.
+pub fn State.rename(edit self, tx: Tx, id: Str, change: Edit<Title>) -> Title {
+  var conversation = @as_host(tx, id)
+  title = change.over(conversation.title)
+  if title == conversation.title { return title }
+
+  conversation.title = title
+  _ = @record(tx, id, edit conversation, :renamed(title))
   @conversations.put(id, conversation)
+  title
 }
 
 pub fn State.write(edit self, tx: Tx, id: Str, text: MessageText, quoting: Position?) {
@@ -90,6 +97,14 @@ fn State.admit(edit self, id: Str, edit present: List<Text>, person_ids: [Text])
   }
 
   newcomers
+}
+
+fn State.see_out(edit self, tx: Tx, id: Str, take conversation: Conversation, person_id: Str) {
+  event: Event = if person_id == tx.user_id { :left } else { :removed(person_id) }
+  _ = @record(tx, id, edit conversation, event)
+  _ = @memberships.update((id, person_id), it => { it.parting_title = conversation.title })
+  conversation.present = conversation.present.filter(other => other != person_id)
+  @conversations.put(id, conversation)
 }
 
 // Adds an entry for the people who are in `conversation`, which the caller then has to save.

@@ -1,5 +1,5 @@
 // Starting a conversation, and who is in it.
-import calls
+import calls { Edit }
 import server/backend { Tx, User }
 import ./contacts { Contact }
 import ./state { State }
@@ -40,6 +40,10 @@ export query details(user: User, db: State, id: Text) -> Details {
 export mutation start(edit db: State, edit tx: Tx, title: Title, emails: List<Text>) -> Text {
   guest_ids = contacts.find_all(tx, emails)
   db.start(edit tx, title, guest_ids)
+}
+
+export mutation rename(edit db: State, edit tx: Tx, id: Text, title: Edit<Title>) -> Title {
+  db.rename(tx, id, title)
 }
 
 export mutation add_people(edit db: State, edit tx: Tx, id: Text, emails: List<Text>) {

@@ -104,3 +104,19 @@ test "if one address is unknown, disabled or only invited, nobody is added" {
     expect names_present(ann, id) == ["ann"]
   })
 }
+
+test "only the host renames it, and someone who is out keeps the old name" {
+  play(() => {
+    (ann, bo) = (joined("ann"), joined("bo"))
+    id = started(ann, ["bo"])
+    renaming = Server.conversations.rename(id, Edit.of("Trip", "Bo's party"))
+    expect bo.send(renaming) fails e and e.kind is :forbidden
+    remove(ann, id, bo)
+    _ = ann.send(renaming)
+    expect bo.send(Server.conversations.details(id)).title == "Trip"
+    expect ann.send(Server.conversations.rename(id, Edit.of("Trip", "Late"))) fails e
+      and e.code == "changed_elsewhere"
+    add(ann, id, "bo")
+    expect bo.send(Server.conversations.details(id)).title == "Bo's party"
+  })
+}

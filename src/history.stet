@@ -23,6 +23,7 @@ pub type Content =
   | message(Message)
   | started(List<Participant>)
   | added(List<Participant>)
+  | renamed(Text)
   | rejoined
   | removed(Participant)
   | left
@@ -96,6 +97,7 @@ fn content_of(db: State, viewer: Viewer, position: Position, entry: Entry) -> Co
     :added(ids) if ids.has(entry.author_id) => :rejoined
     :added(ids) => :added(ids.map(id => participant(db, viewer, id)))
     :removed(id) => :removed(participant(db, viewer, id))
+    :renamed(title) => :renamed(title)
     :left => :left
   }
 }

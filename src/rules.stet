@@ -31,7 +31,7 @@ fn is_for_those_present(before: State, after: State, id: Str, entry: Entry) -> B
   were_present = before.conversations.get(id)?.present == entry.audience
   are_present = after.conversations.get(id)?.present == entry.audience
   match entry.event {
-    :wrote(_) => were_present and are_present
+    :wrote(_) | :renamed(_) => were_present and are_present
     :started | :added(_) => are_present
     :removed(_) | :left => were_present
   }

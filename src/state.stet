@@ -5,7 +5,7 @@ part changes
 part reading
 part rules
 
-import calls { CallError }
+import calls { CallError, Edit }
 import server/backend { User }
 import server/members
 import server/private_rows { Private }
@@ -35,8 +35,9 @@ type EntryKey = (Text, Position)  // a conversation's id, and a position in it
 // `latest` is the position of its newest entry.
 pub data Conversation { title: Title, host_id: Text, present: List<Text>, latest: Position = 0 }
 
-// Everyone who has ever been in a conversation has one of these.
-pub data Membership { read_through: Position = 0 }
+// Everyone who has ever been in a conversation has one of these. `parting_title` is its name when
+// they last left, since a new name could tell them what they're missing.
+pub data Membership { read_through: Position = 0, parting_title: Title? = none }
 
 data MembershipIndexes { person: store.Index<Text> }
 
@@ -44,7 +45,13 @@ MembershipIndexes is store.Indexes<(Text, Text), Membership> {
   fn add_keys(edit self, key: (Text, Text), _membership: Membership) { @person.add(key.1) }
 }
 
-pub type Event = wrote(quoting: Position?) | started | added(List<Text>) | removed(Text) | left
+pub type Event =
+  | wrote(quoting: Position?)
+  | started
+  | renamed(Title)
+  | added(List<Text>)
+  | removed(Text)
+  | left
 
 // One line of a history. `audience` has the ids of everyone who was there when it happened. That
 // alone decides who may see it, and who has to read it, however they come and go afterward.

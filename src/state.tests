@@ -62,6 +62,10 @@ test "only the host adds or removes other people, and the host never changes" {
   }
 
   expect broken_rule("bo", db => force_present(edit db, ["bo"])) == rule
+  expect rule == broken_rule("bo", db => {
+    _ = db.conversations.update("trip", trip => { trip.title = "Mine" })
+  })
+
   expect broken_rule("ann", db => db.conversations.remove("trip")) == rule
   expect rule == broken_rule(each("ann", "bo"), db => {
     _ = db.conversations.update("trip", trip => { trip.host_id = "bo" })

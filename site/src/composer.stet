@@ -16,7 +16,8 @@ pub view Composer(details: Details, edit quoting: Line?, seen_through: Position?
     overlap if running
 
     if @draft.is_blank() { return }
-    text = MessageText.of(Text(@draft.trim())) else fail calls.invalid("Keep a message to 4,000 characters.")
+    text = MessageText.of(Text(@draft.trim()))
+      else fail calls.invalid("Keep a message to 4,000 characters.")
     quoted = @quoting.take()
     @draft = ""
     await Server.messages.send(details.id, text, quoted?.position, seen_through) catch error {

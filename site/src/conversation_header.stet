@@ -8,8 +8,9 @@ import widgets/menus
 import ../../src/conversations { Details }
 import ./layout { BackToList }
 import ./members_sheet { MembersSheet }
+import ./rename_dialog { RenameDialog }
 
-type Panel = members
+type Panel = members | rename
 
 pub view ConversationHeader(details: Details) {
   var open: Panel? = none
@@ -20,12 +21,20 @@ pub view ConversationHeader(details: Details) {
     <div class="heading">
       <h1 class="clipped">{details.title}</h1>
       <small class="clipped muted">
-        if not details.is_present { "You're no longer in it" } else if @names.is_empty() { "Just you" } else { "With {locale.list(@names)}" }
+        if not details.is_present {
+          "You're no longer in it"
+        } else if @names.is_empty() {
+          "Just you"
+        } else {
+          "With {locale.list(@names)}"
+        }
       </small>
     </div>
     <button class="ghost" aria-label="People" data-tip="People" on.click={@open = :members}>
       <span class="faces wide-only" aria-hidden="true">
-        for person in details.present[..min(details.present.size, 4)] { <Avatar name={person.name}/> }
+        for person in details.present[..min(details.present.size, 4)] {
+          <Avatar name={person.name}/>
+        }
       </span>
       <Icon name={icons.users} class="narrow-only"/>
       <span class="head-count">"{details.present.size}"</span>
@@ -35,12 +44,18 @@ pub view ConversationHeader(details: Details) {
         view label() { <Icon name={icons.ellipsis_vertical}/> }
         if details.may_manage {
           <menus.MenuItem on.click={@open = :members}>"Add or remove people"</menus.MenuItem>
+          <menus.MenuItem on.click={@open = :rename}>"Rename"</menus.MenuItem>
         }
         <menus.MenuItem on.click={leave(details)}>"Leave conversation"</menus.MenuItem>
       </menus.Menu>
     }
   </header>
-  if @open == :members { <MembersSheet details={details} on.close={@open = none}/> }
+  if @open == :rename {
+    <RenameDialog details={details} on.close={@open = none}/>
+  }
+  if @open == :members {
+    <MembersSheet details={details} on.close={@open = none}/>
+  }
 }
 
 action leave(details: Details) {
@@ -52,8 +67,14 @@ action leave(details: Details) {
     "Only {details.host.name} can add you back."
   }
 
-  detail = "You'll keep what you have, but you'll never see what's sent while you're away. {way_back}"
-  if await dialog.confirm("Leave “{details.title}”?", detail: detail, accept: "Leave", is_destructive: true) {
+  detail =
+    "You'll keep what you have, but you'll never see what's sent while you're away. {way_back}"
+  if await dialog.confirm(
+    "Leave “{details.title}”?",
+    detail: detail,
+    accept: "Leave",
+    is_destructive: true,
+  ) {
     await Server.conversations.leave(details.id)
   }
 }
@@ -63,7 +84,9 @@ pub view WayBack(details: Details) {
   <div class="way-back">
     if details.may_rejoin {
       <p>"You're the host, so you can come back whenever you like."</p>
-      <button class="primary" on.click={await Server.conversations.rejoin(details.id)}>"Rejoin"</button>
+      <button class="primary" on.click={await Server.conversations.rejoin(details.id)}>
+        "Rejoin"
+      </button>
     } else {
       <p>"You can write again if {details.host.name} adds you back."</p>
     }

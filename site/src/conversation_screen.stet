@@ -50,7 +50,9 @@ view ConversationScreen(id: Text, edit start: Position? = none) at "/c/{id}" in 
     <footer class="dock">
       if @page.first_unread is some(first) {
         <div class="unread-bar">
-          <button class="link" data-tip="Go to the first" on.click={go_to(first)}>{@page.unread_count.with_noun("unread message", "unread messages")}</button>
+          <button class="link" data-tip="Go to the first" on.click={go_to(first)}>
+            {@page.unread_count.with_noun("unread message", "unread messages")}
+          </button>
           if @last_shown is some(last) and last >= first {
             <button class="small" on.click={await Server.messages.mark_read(id, last)}>
               <Icon name={icons.check_check}/>

@@ -12,7 +12,12 @@ pub view MembersSheet(details: Details, on.close) {
     skip if running
 
     detail = "They'll keep what they have, but they'll never see what's sent while they're out."
-    if await dialog.confirm("Remove {person.name}?", detail: detail, accept: "Remove", is_destructive: true) {
+    if await dialog.confirm(
+      "Remove {person.name}?",
+      detail: detail,
+      accept: "Remove",
+      is_destructive: true,
+    ) {
       await Server.conversations.remove_person(details.id, person.id)
     }
   }
@@ -24,15 +29,24 @@ pub view MembersSheet(details: Details, on.close) {
     toasts.show("{person.name} is back.", kind: :success)
   }
 
-  <dialog.Sheet side={:right} class="members" aria-label="People in this conversation" on.close={on.close()}>
+  <dialog.Sheet
+    side={:right}
+    class="members"
+    aria-label="People in this conversation"
+    on.close={on.close()}
+  >
     <div class="stack" tabindex="-1">
       <div class="row">
         <h2>"People"</h2>
-        <button class="ghost icon end" aria-label="Close" on.click={on.close()}><Icon name={icons.x}/></button>
+        <button class="ghost icon end" aria-label="Close" on.click={on.close()}>
+          <Icon name={icons.x}/>
+        </button>
       </div>
       if details.may_manage { <AddForm details={details}/> }
       <section class="roster">
-        <h3>if details.is_present { "In the conversation" } else { "In it when you left" }</h3>
+        <h3>
+          if details.is_present { "In the conversation" } else { "In it when you left" }
+        </h3>
         if details.present.is_empty() { <p class="muted">"Nobody else."</p> }
         for person in details.present {
           <div class="member">
@@ -40,7 +54,13 @@ pub view MembersSheet(details: Details, on.close) {
             if person.id == details.host.id {
               <span class="badge primary">"Host"</span>
             } else if details.may_manage {
-              <button class="ghost small" aria-label="Remove {person.name}" on.click={remove(person)}>"Remove"</button>
+              <button
+                class="ghost small"
+                aria-label="Remove {person.name}"
+                on.click={remove(person)}
+              >
+                "Remove"
+              </button>
             }
           </div>
         }
@@ -51,7 +71,9 @@ pub view MembersSheet(details: Details, on.close) {
           for person in details.former {
             <div class="member">
               <PersonLabel name={person.name} detail={person.email}/>
-              <button class="small" aria-label="Add {person.name} back" on.click={add_back(person)}>"Add back"</button>
+              <button class="small" aria-label="Add {person.name} back" on.click={add_back(person)}>
+                "Add back"
+              </button>
             </div>
           }
         </section>

@@ -11,7 +11,10 @@ pub view ReceiptLine(receipt: Receipt, details: Details) {
   if receipt.read_by.is_empty() and receipt.waiting_for.is_empty() {
     <p class="receipt">"Only you were here"</p>
   } else {
-    <menus.Popover class={if receipt.is_read_by_all { "plain receipt by-all" } else { "plain receipt" }} popup_label="Who has read this">
+    <menus.Popover
+      class={if receipt.is_read_by_all { "plain receipt by-all" } else { "plain receipt" }}
+      popup_label="Who has read this"
+    >
       view label() {
         <Icon name={if receipt.is_read_by_all { icons.check_check } else { icons.check }}/>
         <span>{wording.describe_receipt(receipt)}</span>
@@ -32,7 +35,10 @@ view Readers(title: Str, people: [Participant], details: Details) {
     <h3>{title}</h3>
     for person in people {
       is_here = details.present.any(it => it.id == person.id)
-      <PersonLabel name={person.name} detail={if is_here { "" } else { "No longer in the conversation" }}/>
+      <PersonLabel
+        name={person.name}
+        detail={if is_here { "" } else { "No longer in the conversation" }}
+      />
     }
   </section>
 }

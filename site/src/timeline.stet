@@ -35,6 +35,8 @@ pub view Timeline(
     run while @has_target
     restart on target
 
+    // A box that was at its end goes back there when the new lines are laid out, so wait for that.
+    for _ in 0..2 { _ = await Window.next_frame() }
     if target is some(position) { Window.scroll_to("line-{position}") }
   }
 
@@ -48,7 +50,13 @@ pub view Timeline(
   >
     <div class="lines">
       if page.earlier is some(earlier) {
-        <button class="small more" on.click={@old_top = @top; on.show_earlier(earlier)}>
+        <button
+          class="small more"
+          on.click={
+            @old_top = @top
+            on.show_earlier(earlier)
+          }
+        >
           "Show earlier messages"
         </button>
       }
@@ -56,7 +64,12 @@ pub view Timeline(
         previous = if i > 0 { page.lines.get(i - 1) } else { none }
         if line.gap_before is some(gap) { <GapBefore gap={gap} until={line.at}/> }
         if starts_day(line, previous) { <h2 class="day">{locale.moment_date(line.at, :full)}</h2> }
-        <div id="line-{line.position}" class="line" class.target={line.position == target} class.first-unread={line.position == page.first_unread}>
+        <div
+          id="line-{line.position}"
+          class="line"
+          class.target={line.position == target}
+          class.first-unread={line.position == page.first_unread}
+        >
           if line.content is :message(message) {
             <Bubble
               line={line}

@@ -21,6 +21,7 @@ pub fn describe(line: Line) -> Text {
     :started([]) => "{who} started the conversation"
     :started(guests) => "{who} started the conversation with {names(guests)}"
     :added(people) => "{who} added {names(people)}"
+    :renamed(title) => "{who} renamed the conversation to “{title}”"
     :rejoined => "{who} rejoined"
     :removed(person) => "{who} removed {object(person)}"
     :left => "{who} left"

@@ -1,4 +1,4 @@
-// Coming and going, through the page.
+// Coming, going and what the host can do, through the page.
 import test_tabs { BrowserTab, css }
 import server/scenarios { becomes_true, wait }
 import ../account { joined }
@@ -71,5 +71,19 @@ test "someone who is removed while their message is on its way is told so" {
     wait(3s)
     expect tab.has_text(css("body"), "You're no longer in this conversation.")
     expect texts_of(ann, id).is_empty()
+  })
+}
+
+test "the host renames the conversation" {
+  set_time_limit(3m)
+  play(() => {
+    ann = joined("ann")
+    tab = ann.open_tab("/c/{started(ann, [])}")
+    tab.click("More")
+    tab.click("Rename")
+    tab.type("Name", "Lake")
+    tab.click("Save")
+    expect tab.texts(css("h1, .summary strong")) == ["Lake", "Lake"]
+    expect tab.is_visible("You renamed the conversation to “Lake”")
   })
 }
