@@ -46,3 +46,4 @@ The brief is silent on these. Each says what the app does today.
 - A writer counts as having read their own message.
 - A conversation has up to 20 people at a time, a name of up to 60 characters, and messages of up to 4,000.
 - Only someone with a working account can be added. If one address in a list can't be, nobody in that list is.
+- A search looks at the last 5,000 lines of your own history, shows the newest 20 matches, and says if it stopped early.

@@ -12,7 +12,7 @@ const excerpt_bytes = 240
 pub data Participant { key id: Text, name: Text, is_me: Bool }
 
 // The start of a message, with which to find it again.
-pub data Excerpt { position: Position, author: Participant, text: Text }
+pub data Excerpt { position: Position, at: Moment, author: Participant, text: Text }
 
 // A quotation is hidden from someone who wasn't there for the message that it quotes.
 pub type Quote = shown(Excerpt) | hidden
@@ -104,13 +104,13 @@ fn content_of(db: State, viewer: Viewer, position: Position, entry: Entry) -> Co
 
 // A message saves only the position of what it quotes, so each reader looks that up for themselves.
 fn quote_of(db: State, viewer: Viewer, position: Position) -> Quote {
-  entry = db.entry(viewer, position) else return :hidden
-  text = db.text(viewer, position) else return :hidden
-  :shown(Excerpt {
-    position,
-    author: participant(db, viewer, entry.author_id),
-    text: shortened(text),
-  })
+  :shown(excerpt_at(db, viewer, position) else return :hidden)
+}
+
+pub fn excerpt_at(db: State, viewer: Viewer, position: Position) -> Excerpt? {
+  entry = try db.entry(viewer, position)
+  text = shortened(try db.text(viewer, position))
+  Excerpt { position, at: entry.at, author: participant(db, viewer, entry.author_id), text }
 }
 
 fn shortened(text: Str) -> Text {

@@ -6,13 +6,15 @@ import widgets/dialog
 import widgets/floating { Placement }
 import widgets/menus
 import ../../src/conversations { Details }
+import ../../src/messages { Position }
 import ./layout { BackToList }
 import ./members_sheet { MembersSheet }
 import ./rename_dialog { RenameDialog }
+import ./search_dialog { SearchDialog }
 
-type Panel = members | rename
+type Panel = members | rename | search
 
-pub view ConversationHeader(details: Details) {
+pub view ConversationHeader(details: Details, on.go_to: Position) {
   var open: Panel? = none
   live names = details.present.filter(it => it.id != details.my_id).map(it => it.name)
 
@@ -30,6 +32,9 @@ pub view ConversationHeader(details: Details) {
         }
       </small>
     </div>
+    <button class="ghost icon" aria-label="Search" data-tip="Search" on.click={@open = :search}>
+      <Icon name={icons.search}/>
+    </button>
     <button class="ghost" aria-label="People" data-tip="People" on.click={@open = :members}>
       <span class="faces wide-only" aria-hidden="true">
         for person in details.present[..min(details.present.size, 4)] {
@@ -50,6 +55,9 @@ pub view ConversationHeader(details: Details) {
       </menus.Menu>
     }
   </header>
+  if @open == :search {
+    <SearchDialog id={details.id} on.pick={on.go_to(value)} on.close={@open = none}/>
+  }
   if @open == :rename {
     <RenameDialog details={details} on.close={@open = none}/>
   }

@@ -33,7 +33,7 @@ view ConversationScreen(id: Text, edit start: Position? = none) at "/c/{id}" in 
 
   <ScreenTitle text={@details.title}/>
   <main class="pane">
-    <ConversationHeader details={@details}/>
+    <ConversationHeader details={@details} on.go_to={go_to(value)}/>
     <Timeline
       details={@details}
       page={@page}

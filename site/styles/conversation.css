@@ -81,3 +81,6 @@ button.receipt:hover { text-decoration: underline }
 .member, .way-back { display: flex; align-items: center; justify-content: space-between; gap: .75rem }
 :is(.member, .way-back) > button { flex: none }
 .way-back { justify-content: center; padding: .75rem 1rem; border-radius: var(--radius); background: var(--muted) }
+
+.match { display: grid; padding-block: .25rem; white-space: normal }
+.search-note { margin: 0; padding: .5rem 1rem; color: var(--muted-foreground); font-size: .85rem }

@@ -1,0 +1,30 @@
+// Finding a message by its words.
+import text_search
+import server/backend { User }
+import ./history { Excerpt }
+import ./state { State }
+
+// Both limits count only what the user can see, so neither says anything of what they missed.
+const max_searched = 5_000
+const max_matches = 20
+
+pub type SearchText = Text where it.char_count() <= 100, "Search for up to 100 characters."
+
+// `is_complete` is false if older messages weren't looked at.
+pub data Matches { newest_first: List<Excerpt>, is_complete: Bool }
+
+export query find(user: User, db: State, id: Text, words: SearchText) -> Matches {
+  viewer = db.viewer(user, id)
+  if words.is_blank() { return Matches { newest_first: [], is_complete: true } }
+
+  positions = db.positions_before(viewer, none, max_searched)
+  var newest_first = List<Excerpt>()
+  for position in reverse positions {
+    text = db.text(viewer, position) else continue
+    if not text_search.contains(text, words.trim()) { continue }
+    if newest_first.size == max_matches { return Matches { newest_first, is_complete: false } }
+    if history.excerpt_at(db, viewer, position) is some(excerpt) { newest_first.push(excerpt) }
+  }
+
+  Matches { newest_first, is_complete: positions.size < max_searched }
+}
