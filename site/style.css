@@ -13,6 +13,7 @@
   --wash: color-mix(in oklab, var(--primary) 4%, var(--background));
 }
 
+:where(.message, .dock, .promises, .pane-body) :where(p) { margin: 0 }
 .clipped { min-width: 0; overflow: hidden; text-overflow: ellipsis; white-space: nowrap }
 
 .wordmark {
@@ -25,6 +26,7 @@
 }
 
 .person { display: flex; align-items: center; gap: .65rem; min-width: 0 }
+[role=option] .person { padding-block: .3rem }
 .person-text { display: grid; line-height: 1.3 }
 .picker { display: grid; gap: .4rem }
 .roster { display: grid; grid-template-columns: 100%; gap: .6rem }

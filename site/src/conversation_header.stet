@@ -36,12 +36,12 @@ pub view ConversationHeader(details: Details, on.go_to: Position) {
       <Icon name={icons.search}/>
     </button>
     <button class="ghost" aria-label="People" data-tip="People" on.click={@open = :members}>
-      <span class="faces wide-only" aria-hidden="true">
+      <span class="faces" aria-hidden="true">
         for person in details.present[..min(details.present.size, 4)] {
           <Avatar name={person.name}/>
         }
       </span>
-      <Icon name={icons.users} class="narrow-only"/>
+      <Icon name={icons.users}/>
       <span class="head-count">"{details.present.size}"</span>
     </button>
     if details.is_present {

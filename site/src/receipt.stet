@@ -22,7 +22,7 @@ pub view ReceiptLine(receipt: Receipt, details: Details) {
       <div class="stack">
         <Readers title="Read by" people={receipt.read_by} details={details}/>
         <Readers title="Not read yet by" people={receipt.waiting_for} details={details}/>
-        <small class="muted">"Only the people who were here when it was sent count."</small>
+        <small class="muted">"Only those who were here for it count."</small>
       </div>
     </menus.Popover>
   }

@@ -59,7 +59,7 @@ button.receipt:hover { text-decoration: underline }
   color: var(--primary-text); font-size: .75rem; font-weight: 700;
 }
 .unread-bar { display: flex; align-items: center; justify-content: space-between; min-height: 2.7rem; padding-inline: 1rem .4rem; border-radius: 1.4rem; background: var(--tint) }
-.unread-bar .small { border-radius: 1rem }
+.unread-bar .small { border-radius: 1rem; background: var(--background) }
 
 .dock { display: flex; flex-direction: column; gap: .5rem; width: 100%; max-width: 52rem; margin-inline: auto; padding: .25rem 1rem 1rem }
 .composer { display: grid; gap: .5rem; max-width: none }
@@ -76,6 +76,8 @@ button.receipt:hover { text-decoration: underline }
 
 .heading { display: grid; flex: 1; min-width: 0 }
 .faces { display: flex }
+@media (width < 64rem) { .faces { display: none } }
+@media (width >= 64rem) { .faces + svg { display: none } }
 .faces .avatar { width: 1.9rem; height: 1.9rem; margin-inline-start: -.2rem; outline: 2px solid var(--background); font-size: .7rem }
 .members > .stack { --gap: 1.5rem; outline: 0 }
 .member, .way-back { display: flex; align-items: center; justify-content: space-between; gap: .75rem }

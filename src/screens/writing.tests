@@ -136,3 +136,16 @@ test "a stranger who opens the address is told only that it wasn't found" {
     expect not tab.received_text().contains("Surprise party")
   })
 }
+
+test "a long name and a long word both fit on a phone" {
+  set_time_limit(3m)
+  play(() => {
+    (ann, _) = (joined("ann"), joined("bo"))
+    id = started(ann, ["bo"], "W".repeat(60))
+    _ = write(ann, id, "See", quoting: write(ann, id, "W".repeat(400)))
+    tab = ann.open_tab("/c/{id}")
+    tab.resize(360, 740)
+    for part in ["html", ".timeline"] { expect not tab.overflows_horizontally(css(part)) }
+    expect tab.bounding_box(css("h1")).width > 140.0
+  })
+}
