@@ -8,7 +8,7 @@ import ../../src/contacts { Contact }
 pub view PeoplePicker(label: Str, edit chosen: List<Option>, except: [Contact] = []) {
   var typed = ""
   live known = Server.contacts.mine()
-  live options = @known.map(all => matches(all.filter(it => not except.has(it)), @typed))
+  live options = @known.map(all => matches(all.filter(it => not except.has(it)), @typed.trim()))
 
   <div class="picker">
     <label for="people">{label}</label>
@@ -28,8 +28,9 @@ pub view PeoplePicker(label: Str, edit chosen: List<Option>, except: [Contact] =
   </div>
 }
 
+// Enter picks the first match, so typing an@example.com mustn't offer dan@example.com.
 fn matches(known: [Contact], typed: Str) -> List<Option> {
-  found = known.filter(it => text_search.contains("{it.name} {it.email}", typed.trim()))
+  found = known.filter(it => it.email.starts_with(typed.lower_ascii()) or (not typed.has('@') and text_search.contains(it.name, typed)))
   found.map(it => Option { value: it.email, label: it.name })
 }
 

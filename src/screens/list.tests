@@ -53,6 +53,8 @@ test "people are picked by name or by address, and a wrong address is explained"
     _ = started(ann, ["bo"])
     tab = ann.open_tab("/new")
     tab.type("Name", "Books")
+    tab.type("People", "o@example.com")
+    expect tab.count(css("[role=option]")) == 0
     tab.type("People", "b")
     tab.click(css("[role=option]"))
     tab.type("People", "sy@example.com,")
