@@ -8,12 +8,17 @@ part of state
 pub check Viewer { pub readonly user_id: Text, pub readonly conversation_id: Text }
 
 pub fn State.viewer(self, user: User, id: Str) -> Viewer {
+  claim succeeds == @memberships.has((id, user.id))
+  claim if succeeds { result.user_id == user.id and result.conversation_id == id }
+
   if not @memberships.has((id, user.id)) { fail no_such_conversation() }
   Viewer { user_id: user.id, conversation_id: id }
 }
 
 // A Viewer for each conversation that the user has ever been in.
 pub fn State.viewers(self, user: User) -> List<Viewer> {
+  claim every viewer in result { viewer.user_id == user.id }
+
   keys = @memberships.all_with_key(it => it.person, user.id).keys()
   keys.map(key => Viewer { user_id: user.id, conversation_id: key.0 })
 }

@@ -3,6 +3,10 @@ part of state
 
 const max_people = 20
 
+spec fn State.is_present(self, id: Str, person_id: Str) -> Bool {
+  @conversations.row(id) is some(saved) and saved.present.has(person_id)
+}
+
 // Returns the new conversation's id.
 pub fn State.start(edit self, edit tx: Tx, title: Title, guest_ids: [Text]) -> Text {
   id = tx.new_id()
@@ -42,6 +46,8 @@ pub fn State.rejoin(edit self, tx: Tx, id: Str) {
 }
 
 pub fn State.remove_person(edit self, tx: Tx, id: Str, person_id: Str) {
+  claim if succeeds { not @is_present(id, person_id) }
+
   conversation = @as_host(tx, id)
   if not conversation.present.has(person_id) {
     fail calls.invalid("They're no longer in this conversation.")
@@ -51,6 +57,10 @@ pub fn State.remove_person(edit self, tx: Tx, id: Str, person_id: Str) {
 }
 
 pub fn State.leave(edit self, tx: Tx, id: Str) {
+  // Nobody is ever stuck in a conversation.
+  claim succeeds == (old @memberships.has((id, tx.user_id)) and old @is_present(id, tx.user_id))
+  claim if succeeds { not @is_present(id, tx.user_id) }
+
   conversation = @as_member(tx, id)
   @see_out(tx, id, conversation, tx.user_id)
 }

@@ -104,6 +104,8 @@ fn content_of(db: State, viewer: Viewer, position: Position, entry: Entry) -> Co
 
 // A message saves only the position of what it quotes, so each reader looks that up for themselves.
 fn quote_of(db: State, viewer: Viewer, position: Position) -> Quote {
+  claim if db.entry(viewer, position) is none { result is :hidden }
+
   :shown(excerpt_at(db, viewer, position) else return :hidden)
 }
 

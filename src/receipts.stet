@@ -23,6 +23,13 @@ pub fn receipt_for(db: State, viewer: Viewer, position: Position, entry: Entry) 
     entry.audience.has(other.id) and not db.has_read(viewer, other.id, position)
   }
 
+  // Nobody who was sent it is left off both lists.
+  claim every id in entry.audience {
+    id == entry.author_id
+      or result.read_by.any(it => it.id == id)
+      or result.waiting_for.any(it => it.id == id)
+  }
+
   recipients = entry.audience.filter(id => id != entry.author_id)
   readers = recipients.filter(id => db.has_read(viewer, id, position))
   others = recipients.filter(id => not db.has_read(viewer, id, position))

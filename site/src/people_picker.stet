@@ -30,7 +30,10 @@ pub view PeoplePicker(label: Str, edit chosen: List<Option>, except: [Contact] =
 
 // Enter picks the first match, so typing an@example.com mustn't offer dan@example.com.
 fn matches(known: [Contact], typed: Str) -> List<Option> {
-  found = known.filter(it => it.email.starts_with(typed.lower_ascii()) or (not typed.has('@') and text_search.contains(it.name, typed)))
+  found = known.filter(
+    it => it.email.starts_with(typed.lower_ascii())
+      or (not typed.has('@') and text_search.contains(it.name, typed))
+  )
   found.map(it => Option { value: it.email, label: it.name })
 }
 
