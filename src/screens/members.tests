@@ -23,7 +23,7 @@ test "the host adds someone, removes someone, and adds them back" {
     (ann, _, _) = (joined("ann"), joined("bo"), joined("cy"))
     tab = ann.open_tab("/c/{started(ann, ["bo"])}")
     tab.click("People")
-    tab.type("Add people", "cy@example.com,")
+    tab.type("Add people", "cy@example.com")
     tab.click("Add")
     tab.click("Remove bo")
     tab.click("Remove")
