@@ -3,6 +3,7 @@ import ./account { joined }
 import ./conversations { add, remove, started }
 import ./history { lines_of, texts_of }
 import ./main { play }
+import ./receipts { unread_count }
 
 with scenarios
 
@@ -52,5 +53,18 @@ test "a message is saved once, even if it's sent again after the server is kille
     start([])
     same_call.send(Server.messages.send(id, "Hello", none, none))
     expect texts_of(ann, id) == ["Hello"]
+  })
+}
+
+test "a reply and its read position are saved together, even if the server or its disk fails" {
+  set_time_limit(5m)
+  play(() => {
+    (ann, bo) = (joined("ann"), joined("bo"))
+    id = started(ann, ["bo"])
+    hello = write(ann, id, "Hello")
+    has_failed = simulate(() => (bo.send(Server.messages.send(id, "Hi", hello, hello)) fails _))
+    is_saved = texts_of(ann, id) == ["Hello", "Hi"]
+    expect is_saved or (has_failed and texts_of(ann, id) == ["Hello"])
+    expect unread_count(bo) == if is_saved { 0 } else { 1 }
   })
 }

@@ -70,6 +70,7 @@ test "someone who is removed while their message is on its way is told so" {
     remove(ann, id, bo)
     wait(3s)
     expect tab.has_text(css("body"), "You're no longer in this conversation.")
+    expect tab.has_text(css("body"), "One more thing")
     expect texts_of(ann, id).is_empty()
   })
 }

@@ -97,6 +97,22 @@ test "a message that can't be sent is kept, with the reason" {
   })
 }
 
+test "a message that fails after its writer has moved on isn't lost" {
+  set_time_limit(3m)
+  play(() => {
+    ann = joined("ann")
+    tab = ann.open_tab("/c/{started(ann, [])}")
+    say(tab, "Sent")
+    tab.reload()
+    expect tab.value("Message") == ""
+    tab.set_network(:offline)
+    say(tab, "Carefully chosen words")
+    tab.click("Alcove")
+    wait(1m)
+    expect tab.has_text(css("body"), "Carefully chosen words")
+  })
+}
+
 test "a quotation leads to its message, however far back that is" {
   set_time_limit(3m)
   play(() => {

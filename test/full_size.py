@@ -1,0 +1,95 @@
+#!/usr/bin/env python3
+"""Starts the built server, fills a conversation with 20 people and over 5,000 of the longest
+messages, kills the server, and reads everything back. It prints how long reads take."""
+import json
+import os
+import re
+import subprocess
+import time
+import urllib.request
+import uuid
+from concurrent.futures import ThreadPoolExecutor
+from contextlib import contextmanager
+from pathlib import Path
+
+URL = os.environ["URL"].rstrip("/")
+LOG = Path("server.log")
+EMAILS = [f"person{number}@example.com" for number in range(20)]
+MESSAGE_COUNT = 5_100
+
+
+def eventually(attempt):
+    for _ in range(600):
+        try:
+            return attempt()
+        except (OSError, IndexError):
+            time.sleep(0.1)
+    return attempt()
+
+
+@contextmanager
+def server():
+    settings = {**os.environ, "SMTP": "log"}
+    with LOG.open("w") as log:
+        process = subprocess.Popen([os.environ["PROGRAM"]], env=settings, stdout=log, stderr=log)
+    try:
+        eventually(lambda: urllib.request.urlopen(f"{URL}/healthz"))
+        yield
+    finally:
+        process.kill()
+        process.wait()
+
+
+def post(cookie, export, **arguments):
+    headers = {
+        "Content-Type": "application/json",
+        "Cookie": cookie,
+        "Idempotency-Key": str(uuid.uuid4()),
+        "Origin": URL,
+    }
+    body = json.dumps(arguments).encode()
+    return urllib.request.urlopen(urllib.request.Request(f"{URL}/_calls/{export}", body, headers))
+
+
+def call(cookie, export, **arguments):
+    return json.load(post(cookie, export, **arguments))
+
+
+def timed(cookie, export, **arguments):
+    start = time.monotonic()
+    result = call(cookie, export, **arguments)
+    print(f"{export}: {(time.monotonic() - start) * 1000:.0f} ms")
+    return result
+
+
+def join(number, email):
+    """Returns the session's cookie. The code to join is in the mail that the server logs."""
+    account = {"name": f"Person {number}", "email": email, "password": "a-password"}
+    call("", "account/join", **account, code=None)
+    code = eventually(lambda: re.findall(r"\b\w{4}-\w{4}-\w{4}\b", LOG.read_text())[number])
+    return post("", "account/join", **account, code=code).headers["Set-Cookie"].split(";")[0]
+
+
+def write(cookie, conversation, number):
+    text = f"#{number} ".ljust(4_000, "é")
+    call(cookie, "messages/send", id=conversation, text=text, quoting=None, seen_through=None)
+
+
+with server():
+    host, reader, *_ = [join(number, email) for number, email in enumerate(EMAILS)]
+    conversation = call(host, "conversations/start", title="Full", emails=EMAILS)
+    with ThreadPoolExecutor(8) as pool:
+        list(pool.map(lambda number: write(host, conversation, number), range(MESSAGE_COUNT)))
+
+with server():
+    assert timed(reader, "inbox/list")[0]["unread_count"] == MESSAGE_COUNT
+
+    # The first line is the one that starts the conversation.
+    lines = timed(reader, "history/page", id=conversation, start=0)["lines"]
+    assert len(lines) == 200
+    assert len(lines[-1]["content"]["message"]["receipt"]["waiting_for"]) == 19
+    timed(reader, "messages/mark_read", id=conversation, through=lines[-1]["position"])
+    assert call(reader, "inbox/list")[0]["unread_count"] == MESSAGE_COUNT - 199
+
+    found = timed(reader, "search/find", id=conversation, words=f"#{MESSAGE_COUNT - 1}")
+    assert len(found["newest_first"]) == 1 and not found["is_complete"]
