@@ -101,8 +101,8 @@ pub State is saved_state.Stored {
   keeps_jobs = true
   staff_role = Role.staff.rank()  // The lowest rank for an export that takes `Staff`.
 
-  // This runs after every change, and saves nothing if a rule is broken. It's also proved that no
-  // mutation breaks one. The tests that the rules make are in rules.stet.
+  // This runs after every change, and saves nothing if a rule is broken. Where a rule has a
+  // `proved require`, no mutation can break it. Their helpers are in rules.stet.
   fn rules(before: State, after: State, edit tx: Tx) {
     // A new table won't compile until it's listed here.
     State { profiles, conversations, memberships, entries, texts } = after
