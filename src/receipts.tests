@@ -82,33 +82,34 @@ test "nobody can mark the future read, or a message that they can't see" {
 
 test "when several devices mark it read at once, the furthest wins" {
   play(() => {
+    (ann, bo) = (joined("ann"), joined("bo"))
+    id = started(ann, ["bo"])
+    positions = List.filled_by(5, i => write(ann, id, "{i}"))
     simulate(only: [], () => {
-      (ann, bo) = (joined("ann"), joined("bo"))
-      id = started(ann, ["bo"])
-      positions = List.filled_by(5, i => write(ann, id, "{i}"))
       _ = tasks.map_index(4, i => bo.post_call(Server.messages.mark_read(id, positions[i])))
-      expect unread_count(bo) == 1
     })
+
+    expect unread_count(bo) == 1
   })
 }
 
 test "a message that races a departure waits for that person just if they can see it" {
   play(() => {
+    (ann, bo, cy) = (joined("ann"), joined("bo"), joined("cy"))
+    id = started(ann, ["bo", "cy"])
+    sending = Server.messages.send(id, "Hello", none, none)
+    leaving = Server.conversations.leave(id)
     simulate(only: [], () => {
-      (ann, bo, cy) = (joined("ann"), joined("bo"), joined("cy"))
-      id = started(ann, ["bo", "cy"])
-      _ = tasks.map_index(2, i => {
-        if i == 0 {
-          bo.post_call(Server.messages.send(id, "Hello", none, none))
-        } else {
-          cy.post_call(Server.conversations.leave(id))
-        }
+      _ = tasks.map_index(2, i => if i == 0 {
+        bo.post_call(sending)
+      } else {
+        cy.post_call(leaving)
       })
-
-      was_there = texts_of(cy, id) == ["Hello"]
-      expect first_receipt(bo, id).1.has("cy") == was_there
-      expect (unread_count(cy) == 1) == was_there
-      expect (lines_of(ann, id)[2].content is :left) == was_there
     })
+
+    was_there = texts_of(cy, id) == ["Hello"]
+    expect first_receipt(bo, id).1.has("cy") == was_there
+    expect (unread_count(cy) == 1) == was_there
+    expect (lines_of(ann, id)[2].content is :left) == was_there
   })
 }
