@@ -61,7 +61,7 @@ pub view Timeline(
         </button>
       }
       for i, line in page.lines {
-        previous = page.lines[..i].last()
+        previous: read Line? = page.lines[..i].last()
         if line.gap_before is some(gap) { <GapBefore gap={gap} until={line.at}/> }
         if starts_day(line, previous) { <h2 class="day">{locale.moment_date(line.at, :full)}</h2> }
         <div
