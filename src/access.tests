@@ -1,5 +1,6 @@
+import calls { Edit }
 import server/access_test { Customer }
-import server/scenarios { anonymous, wait }
+import server/scenarios { Reply, TestClient, anonymous, wait }
 import server/two_worlds
 import ./account { joined, signed_in }
 import ./conversations { add, remove, started }
@@ -7,6 +8,9 @@ import ./history { lines_of }
 import ./main { play }
 import ./messages { write }
 import ./people { id_of, invited }
+import ./inbox
+import ./contacts
+import ./search
 
 // This fails if a user can see or change what's another's, or use what's only for staff. It finds
 // each export by itself.
@@ -18,7 +22,39 @@ test "each route keeps users apart" with scenarios {
   ])
 }
 
-// The test above lets a `:shared` route send anything. This one plays a scene twice, changing only
+// The leaver above only tries the requests that the test happens to make up.
+test "someone whose account is disabled can't use their conversation until it's enabled"
+    with scenarios {
+  play(() => {
+    (admin, (ann, ann_id), (_, bo_id)) = (signed_in("admin"), invited("ann"), invited("bo"))
+    id = started(ann, [])
+    hello = write(ann, id, "Hello")
+    admin.send(Server.people.set_disabled(ann_id, true))
+    for reply in use_everything(ann, id, hello, bo_id) { expect reply.status() == 401 }
+
+    admin.send(Server.people.set_disabled(ann_id, false))
+    for reply in use_everything(signed_in("ann"), id, hello, bo_id) { expect reply.status() == 200 }
+  })
+}
+
+fn use_everything(host: TestClient, id: Str, position: Int, bo_id: Str) -> List<Reply> {
+  [
+    host.post_call(Server.inbox.list()),
+    host.post_call(Server.contacts.mine()),
+    host.post_call(Server.conversations.details(id)),
+    host.post_call(Server.history.page(id, none)),
+    host.post_call(Server.search.find(id, "Hello")),
+    host.post_call(Server.messages.send(id, "Again", position, none)),
+    host.post_call(Server.messages.mark_read(id, position)),
+    host.post_call(Server.conversations.rename(id, Edit.of("Trip", "Lake"))),
+    host.post_call(Server.conversations.add_people(id, ["bo@example.com"])),
+    host.post_call(Server.conversations.remove_person(id, bo_id)),
+    host.post_call(Server.conversations.leave(id)),
+    host.post_call(Server.conversations.rejoin(id)),
+  ]
+}
+
+// The first test lets a `:shared` route send anything. This one plays a scene twice, changing only
 // a secret, and fails if any route then sends an outsider something different.
 test "a stranger isn't shown a member's email address" with scenarios {
   set_time_limit(5m)
@@ -93,6 +129,9 @@ fn set_up_users(name: Str) -> Customer {
   ((clerk, _), (leaver, leaver_id)) =
     (invited("clerk-{name}", :staff), invited("left-{name}", :staff))
 
+  // The test makes up requests of its own, and has the admin demote and disable the conversation's
+  // first guest. So that has to be a spare. A leaver in that place is disabled before their turn,
+  // and the test then says that they "couldn't use any route, even before being removed".
   _ = joined("guest-{name}")
   id = started(user, ["guest-{name}"], "Trip for {name}")
   add(user, id, "left-{name}")
