@@ -43,6 +43,7 @@ The brief is silent on these. Each says what the app does today.
 ## Other rules
 - Opening a conversation doesn't mark it read. Pressing "Mark as read" does, and so does writing in it, each as far as that screen went.
 - Someone who is out of a conversation sees its name and its people as they were when they left.
+- People are listed with the oldest account first, since the order in which they came would show who had left and come back.
 - A writer counts as having read their own message.
 - A conversation has up to 20 people at a time, a name of up to 60 characters, and messages of up to 4,000.
 - Only someone with a working account can be added. If one address in a list can't be, nobody in that list is.

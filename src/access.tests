@@ -93,6 +93,100 @@ test "someone who was away can't tell whether anything was said" with scenarios 
   })
 }
 
+test "someone who is out can't tell that it was renamed, or that people came and went"
+    with scenarios {
+  set_time_limit(5m)
+  two_worlds.run(play, worlds => {
+    (ann, bo, cy, _) = (joined("ann"), invited("bo").0, joined("cy"), joined("di"))
+    id = started(ann, ["bo", "cy"])
+    hello = write(ann, id, "Hello")
+    bo.send(Server.conversations.leave(id))
+    _ = worlds.secretly(owner: ann, outsiders: [bo], () => all_accepted([
+      ann.post_call(Server.conversations.rename(id, Edit.of("Trip", "Bo's party"))),
+      ann.post_call(Server.conversations.add_people(id, ["di@example.com"])),
+      cy.post_call(Server.conversations.leave(id)),
+      ann.post_call(Server.conversations.leave(id)),
+    ]))
+
+    bo.send(Server.messages.mark_read(id, hello))
+    add(bo, started(bo, []), "ann")
+  })
+}
+
+// Bo is rightly shown the name and the people once he's in, so the secret puts those back.
+test "someone who is added can't tell what was done and undone while they were out" with scenarios {
+  set_time_limit(5m)
+  was_in_before = each(false, true)
+  two_worlds.run(play, worlds => {
+    (ann, bo, cy, di) = (joined("ann"), invited("bo").0, joined("cy"), joined("di"))
+    id = started(ann, ["cy"])
+    if was_in_before {
+      add(ann, id, "bo")
+      remove(ann, id, bo)
+    }
+
+    _ = worlds.secretly(owner: ann, outsiders: [bo], () => all_accepted([
+      ann.post_call(Server.conversations.rename(id, Edit.of("Trip", "Bo's party"))),
+      ann.post_call(Server.conversations.add_people(id, ["di@example.com"])),
+      di.post_call(Server.messages.send(id, "I'll bring the cake", none, none)),
+      di.post_call(Server.conversations.leave(id)),
+      ann.post_call(Server.conversations.leave(id)),
+      ann.post_call(Server.conversations.rejoin(id)),
+      ann.post_call(Server.conversations.rename(id, Edit.of("Bo's party", "Trip"))),
+    ]))
+
+    wait(1s)
+    add(ann, id, "bo")
+    bo.send(Server.messages.mark_read(id, write(bo, id, "Hello")))
+    _ = write(cy, id, "Welcome")
+    add(bo, started(bo, []), "ann")
+  })
+}
+
+test "a host who is out can't tell that anyone wrote or left" with scenarios {
+  set_time_limit(5m)
+  two_worlds.run(
+    play,
+    worlds => {
+      (ann, bo, cy) = (invited("ann").0, joined("bo"), joined("cy"))
+      id = started(ann, ["bo", "cy"])
+      hello = write(bo, id, "Hello")
+      ann.send(Server.conversations.leave(id))
+      _ = worlds.secretly(owner: bo, outsiders: [ann], () => all_accepted([
+        cy.post_call(Server.messages.send(id, "I'm off too", hello, none)),
+        cy.post_call(Server.conversations.leave(id)),
+      ]))
+
+      ann.send(Server.messages.mark_read(id, hello))
+      add(ann, started(ann, []), "bo")
+    },
+    except: ["POST /_calls/conversations/rejoin"],
+  )  // Once she's back, she sees who is there.
+}
+
+test "a stranger, or an admin, gets the same replies whether or not a conversation exists"
+    with scenarios {
+  set_time_limit(5m)
+  two_worlds.run(play, worlds => {
+    (ann, bo, admin) = (joined("ann"), invited("bo").0, signed_in("admin"))
+    _ = worlds.secretly(
+      owner: ann,
+      outsiders: [bo, admin],
+      () => ann.post_call(Server.conversations.start("Party", [])),
+    )
+
+    own = started(bo, [])
+    add(bo, own, "ann")
+    bo.send(Server.messages.mark_read(own, write(bo, own, "Hello")))
+  })
+}
+
+// A step that was refused would leave nothing to give away. Returns the first reply.
+fn all_accepted(replies: [Reply]) -> Reply {
+  for reply in replies { expect reply.status() == 200 }
+  replies[0]
+}
+
 test "a quotation tells a latecomer, or an admin, nothing of the message" with scenarios {
   set_time_limit(5m)
   two_worlds.run(play, worlds => {

@@ -106,6 +106,7 @@ fn State.admit(edit self, id: Str, edit present: List<Text>, person_ids: [Text])
     if not @memberships.has((id, person_id)) { @memberships.insert((id, person_id), Membership {}) }
   }
 
+  present.sort()  // An order of arrival would tell a newcomer who had left and come back.
   newcomers
 }
 

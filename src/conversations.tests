@@ -34,7 +34,7 @@ test "the host adds people, removes them and adds them again" {
     add(ann, id, "cy")
     add(ann, id, "bo")
     expect add(ann, id, "bo") fails e and e.message == "They're already in this conversation."
-    expect names_present(bo, id) == ["ann", "cy", "bo"]
+    expect names_present(bo, id) == ["ann", "bo", "cy"]
   })
 }
 
@@ -59,7 +59,7 @@ test "a host who has left has to rejoin before adding or removing anyone" {
     expect remove(ann, id, bo) fails e and e.kind is :forbidden
     ann.send(Server.conversations.rejoin(id))
     add(ann, id, "cy")
-    expect names_present(bo, id) == ["bo", "ann", "cy"]
+    expect names_present(bo, id) == ["ann", "bo", "cy"]
   })
 }
 

@@ -85,7 +85,7 @@ fn say(group: Group, edit model: Model, writer: Who, quoted: Int?) {
 
   position = write(group.client(writer), group.id, "{note}", quoting: quoting)
   model.notes.push(Note { position, writer, quoted })
-  for holder in model.present {
+  for holder in Who.all.filter(it => model.present.has(it)) {
     model.letters.push(Letter { holder, note, is_read: holder == writer })
   }
 }

@@ -31,9 +31,9 @@ test "the host adds someone, removes someone, and adds them back" {
     expect tab.texts(css(".head-count")) == ["2"]
 
     tab.click("Add bo back")
-    expect roster(tab) == ["In the conversation", "ann", "Host", "cy", "bo"]
+    expect roster(tab) == ["In the conversation", "ann", "Host", "bo", "cy"]
     tab.click("Close")
-    expect tab.is_visible("With cy and bo")
+    expect tab.is_visible("With bo and cy")
     expect tab.texts(css(".notice span"))[1..] == ["You added cy", "You removed bo", "You added bo"]
   })
 }
