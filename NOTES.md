@@ -32,7 +32,8 @@ The brief is silent on these. Each says what the app does today.
 ### People
 - Only the host adds or removes other people, and the host never changes.
 - Anyone can leave, and can be added again.
-- Nobody comes or goes without a line in the history.
+- Nobody comes or goes without a line in the history, which names just those who did. A new name has a line too.
+- Nobody is added or removed while the host is out.
 
 ### Reading
 - A message is read by all only when everyone who was there at its sending has read it. Leaving doesn't let anyone off, and joining later doesn't hold it up.

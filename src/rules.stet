@@ -20,6 +20,43 @@ fn has_new_entry(before: State, after: State, id: Str) -> Bool {
   after.entries.has((id, conversation.latest)) and not before.entries.has((id, conversation.latest))
 }
 
+// The line accounts for every difference in the conversation's people and its name. One that
+// starts a conversation names its whole audience.
+fn tells_what_changed(line: Entry, was: Conversation?, now: Conversation) -> Bool {
+  previous = was else return line.event is :started
+  has_right_title = match line.event {
+    :renamed(title) => now.title == title
+    else => now.title == previous.title
+  }
+
+  has_right_title and match line.event {
+    :started => false
+    :wrote(_) | :renamed(_) => now.present == previous.present
+    :added(ids) => are_just_who_came(ids, previous.present, now.present)
+    :removed(id) => id != line.author_id and is_just_who_went(id, previous.present, now.present)
+    :left => is_just_who_went(line.author_id, previous.present, now.present)
+  }
+}
+
+fn are_just_who_came(ids: [Text], were_present: [Text], are_present: [Text]) -> Bool {
+  not ids.is_empty()
+    and ids.all(id => are_present.has(id) and not were_present.has(id))
+    and are_present.all(id => were_present.has(id) or ids.has(id))
+    and were_present.all(id => are_present.has(id))
+}
+
+fn is_just_who_went(id: Str, were_present: [Text], are_present: [Text]) -> Bool {
+  were_present.has(id) and are_present == were_present.filter(other => other != id)
+}
+
+// A host who rejoins can't bring anyone along in the same step.
+fn has_no_newcomer_without_host(was: Conversation?, now: Conversation?) -> Bool {
+  previous = was else return true
+  changed = now else return false
+  previous.present.has(previous.host_id)
+    or changed.present.all(id => id == previous.host_id or previous.present.has(id))
+}
+
 fn is_at_end(before: State, after: State, key: EntryKey) -> Bool {
   (id, position) = key
   position > (before.conversations.get(id)?.latest else 0)

@@ -156,6 +156,30 @@ pub State is saved_state.Stored {
     kept_signed = tx.keeps_rule("only someone who is there writes, in their own name", signed)
     proved require kept_signed
 
+    truthful = conversations.all_changes(
+      before.conversations,
+      (id, was, now) => now is some(changed)
+        and entries.get((id, changed.latest)) is some(line)
+        and tells_what_changed(line, was, changed),
+    )
+    kept_truthful = tx.keeps_rule("a line says just what changed", truthful)
+    proved require kept_truthful
+
+    rejoins_alone = conversations.all_changes(
+      before.conversations,
+      (_, was, now) => has_no_newcomer_without_host(was, now),
+    )
+    kept_alone = tx.keeps_rule("nobody is added while the host is out", rejoins_alone)
+    proved require kept_alone
+
+    lined_up = entries.all_changes(
+      before.entries,
+      (_, _, now) => now is some(entry)
+        and (entry.event is not :started | :added(_) or entry.audience.is_sorted()),
+    )
+    kept_lined_up = tx.keeps_rule("the order of people doesn't show who came last", lined_up)
+    proved require kept_lined_up
+
     fair_quotes = entries.all_changes(
       before.entries,
       (key, _, now) => now is some(entry) and quotes_what_was_seen(before, key.0, entry),

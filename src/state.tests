@@ -38,7 +38,15 @@ fn force_read(edit db: State, person_id: Str, read_through: Position) {
 
 // Returns the name of the rule that stops `user_id` from making this edit, if one does.
 fn broken_rule(user_id: Str, role: Int = 0, make_edit: fn(edit State)) -> Text? {
-  before = sample_state()
+  broken_rule_from(sample_state(), user_id, role, make_edit)
+}
+
+fn broken_rule_from(
+  before: State,
+  user_id: Str,
+  role: Int = 0,
+  make_edit: fn(edit State),
+) -> Text? {
   var after = copy before, tx = saved_state.fake_tx(user_id, Moment.epoch(), role)
   make_edit(edit after)
   saved_state.run_rules(before, after, edit tx)
@@ -79,6 +87,66 @@ test "anyone can leave, but not without a line in the history" {
     force_present(edit db, ["ann"])
     force_entry(edit db, 40, "bo", ["ann", "bo"], :left)
   }) is none
+}
+
+// Returns the rule that stops Ann from leaving just these people in the trip, under this line.
+fn broken_by_line(event: Event, present: List<Text>, title: Title = "Trip") -> Text? {
+  audience: List<Text> = if event is :removed(_) | :left { ["ann", "bo"] } else { present }
+  broken_rule("ann", db => {
+    _ = db.conversations.update("trip", trip => { trip.title = title })
+    force_present(edit db, present)
+    force_entry(edit db, 40, "ann", audience, event)
+  })
+}
+
+test "a line names just those who came" {
+  rule = "a line says just what changed"
+  expect broken_by_line(:added(["cy"]), ["ann", "bo", "cy"]) is none
+  expect broken_by_line(:added(["cy"]), ["ann", "cy"]) == rule
+  expect broken_by_line(:added(["cy"]), ["ann", "bo", "cy", "di"]) == rule
+  expect broken_by_line(:added(["cy", "di"]), ["ann", "bo", "cy"]) == rule
+  expect broken_by_line(:added(["bo", "cy"]), ["ann", "bo", "cy"]) == rule
+  expect broken_by_line(:added([]), ["ann", "bo"]) == rule
+  expect broken_by_line(:started, ["ann", "cy"]) == rule
+}
+
+test "a line names just the one who went" {
+  rule = "a line says just what changed"
+  expect broken_by_line(:removed("bo"), ["ann"]) is none
+  expect broken_by_line(:removed("bo"), []) == rule
+  expect broken_by_line(:removed("bo"), ["ann", "cy"]) == rule
+  expect broken_by_line(:removed(each("bo", "cy")), ["ann", "bo"]) == rule
+  expect broken_by_line(:removed("ann"), ["bo"]) == rule
+  expect broken_by_line(:left, ["bo"]) is none
+  expect broken_by_line(:left, ["ann"]) == rule
+}
+
+test "a new name has a line that gives it" {
+  rule = "a line says just what changed"
+  expect broken_by_line(:renamed("Lake"), ["ann", "bo"], "Lake") is none
+  expect broken_by_line(:renamed("Sea"), ["ann", "bo"], "Lake") == rule
+  expect broken_by_line(:wrote(none), ["ann", "bo"], "Lake") == rule
+}
+
+test "nobody is added while the host is out" {
+  var before = sample_state()
+  force_present(edit before, ["bo"])
+  force_entry(edit before, 40, "ann", ["ann", "bo"], :left)
+  expect broken_rule_from(before, "ann", db => {
+    force_present(edit db, ["ann", "bo"])
+    force_entry(edit db, 50, "ann", ["ann", "bo"], :added(["ann"]))
+  }) is none
+
+  expect broken_rule_from(before, "ann", db => {
+    force_present(edit db, ["ann", "bo", "cy"])
+    force_entry(edit db, 50, "ann", ["ann", "bo", "cy"], :added(["ann", "cy"]))
+  }) == "nobody is added while the host is out"
+}
+
+test "the order of people doesn't show who came last" {
+  expect broken_by_line(:added(["al"]), ["al", "ann", "bo"]) is none
+  expect broken_by_line(:added(["al"]), ["ann", "bo", "al"])
+    == "the order of people doesn't show who came last"
 }
 
 test "history is never rewritten" {
