@@ -31,7 +31,7 @@ The brief is silent on these. Each says what the app does today.
 
 ### People
 - Only the host adds or removes other people, and the host never changes.
-- Anyone can leave, and can be added again.
+- Anyone can leave, and can be added again. So everyone who is in a conversation, or ever was, has a membership of it.
 - Nobody comes or goes without a line in the history, which names just those who did. A new name has a line too.
 - Nobody is added or removed while the host is out.
 

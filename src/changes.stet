@@ -96,10 +96,15 @@ fn State.admit(edit self, id: Str, edit present: List<Text>, person_ids: [Text])
   for done, person_id in person_ids {
     invariant every i in 0..done { present.has(person_ids[i]) }
     invariant present == old present + newcomers
-    invariant every newcomer in newcomers { not (old present).has(newcomer) }
+    invariant every newcomer in newcomers {
+      not (old present).has(newcomer) and @memberships.row((id, newcomer)) is not none
+    }
+
     invariant every key: (Text, Text) {
       @memberships.row(key) == old @memberships.row(key)
-        or (old @memberships.row(key) is none and @memberships.row(key) == Membership {})
+        or (key.0 == id
+          and old @memberships.row(key) is none
+          and @memberships.row(key) == Membership {})
     }
 
     if present.has(person_id) { continue }

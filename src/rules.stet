@@ -1,6 +1,6 @@
-// The tests that `State.rules` makes of each changed row. Nothing else calls them, so a mistake in
-// a mutation can't be repeated in the rule that should stop it. `was` is none for a new row, and
-// `now` is none for one that was removed.
+// The tests that `State.rules` and `State.invariants` make of each changed row. Nothing else calls
+// them, so a mistake in a mutation can't be repeated in the rule that should stop it. `was` is none
+// for a new row, and `now` is none for one that was removed.
 part of state
 
 // Whoever starts a conversation stays its host. All that anyone else can change is to leave it.
@@ -93,4 +93,61 @@ fn is_own_reading(
   reader_id == user_id
     and after.entries.get((id, position)) is some(entry)
     and entry.audience.has(reader_id)
+}
+
+// Those who were there already were tested when they came.
+fn are_enrolled(before: State, after: State, id: Str, person_ids: [Text]) -> Bool {
+  were_present = before.conversations.get(id)?.present else []
+  person_ids.all(it => were_present.has(it) or after.memberships.has((id, it)))
+}
+
+fn has_words_if_message(after: State, key: EntryKey) -> Bool {
+  after.entries.get(key)?.event is not some(:wrote(_)) or after.texts.get(key)?.owner == key.0
+}
+
+// ## What the invariants keep true of all the rows, so that other claims may suppose it
+
+pub spec fn State.is_valid(self) -> Bool {
+  @present_are_members()
+    and @audiences_are_members()
+    and @memberships_have_conversations()
+    and @messages_have_words()
+}
+
+pub proof fn new_state_is_valid() { claim State {}.is_valid() }
+
+spec fn State.present_are_members(self) -> Bool {
+  every id: Text {
+    if @conversations.row(id) is some(saved) {
+      every person_id in saved.present { @memberships.row((id, person_id)) is not none }
+    }
+  }
+}
+
+spec fn State.audiences_are_members(self) -> Bool {
+  every key: EntryKey {
+    if @entries.row(key) is some(saved) {
+      every person_id in saved.audience { @memberships.row((key.0, person_id)) is not none }
+    }
+  }
+}
+
+spec fn State.memberships_have_conversations(self) -> Bool {
+  every key: (Text, Text) {
+    if @memberships.row(key) is not none { @conversations.row(key.0) is not none }
+  }
+}
+
+spec fn State.messages_have_words(self) -> Bool {
+  every key: EntryKey {
+    if @entries.row(key)?.event is some(:wrote(_)) { @texts.row(key)?.owner == key.0 }
+  }
+}
+
+// `all_changes` only finds the differences between two states of the same change.
+spec fn is_one_change(before: State, after: State) -> Bool {
+  after.conversations.has_same_origin(before.conversations)
+    and after.memberships.has_same_origin(before.memberships)
+    and after.entries.has_same_origin(before.entries)
+    and after.texts.has_same_origin(before.texts)
 }

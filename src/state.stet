@@ -202,4 +202,47 @@ pub State is saved_state.Stored {
       tx.keeps_rule("only you move your read position, to what you can see", own_reading)
     proved require kept_reading
   }
+
+  // This also runs on all the saved rows when a new release starts, with an empty `before`.
+  fn invariants(before: State, after: State, edit checks: saved_state.Checks) {
+    State { conversations, memberships, entries, texts, .. } = after
+
+    enrolled = conversations.all_changes(
+      before.conversations,
+      (id, _, now) => now is some(changed) and are_enrolled(before, after, id, changed.present),
+    )
+    kept_enrolled = checks.keeps_rule("everyone who is present has a membership", enrolled)
+    proved require kept_enrolled
+
+    reachable = entries.all_changes(
+      before.entries,
+      (key, _, now) => now is some(entry) and are_enrolled(before, after, key.0, entry.audience),
+    )
+    kept_reachable = checks.keeps_rule("everyone in an audience has a membership", reachable)
+    proved require kept_reachable
+
+    anchored = memberships.all_changes(
+      before.memberships,
+      (key, was, now) => now is not none and (was is not none or conversations.has(key.0)),
+    )
+    kept_anchored = checks.keeps_rule("a membership's conversation exists", anchored)
+    proved require kept_anchored
+
+    worded = entries.all_changes(before.entries, (key, _, _) => has_words_if_message(after, key))
+      and texts.all_old_rows(before.texts, _ => false)
+    kept_worded = checks.keeps_rule("every message has its words", worded)
+    proved require kept_worded
+
+    spec has_passed = before.is_valid()
+      and is_one_change(before, after)
+      and enrolled
+      and reachable
+      and anchored
+      and worded
+    prove if has_passed { after.present_are_members() }
+    prove if has_passed { after.audiences_are_members() }
+    prove if has_passed { after.memberships_have_conversations() }
+    prove if has_passed { after.messages_have_words() }
+    proved require if before.is_valid() and checks.have_passed() { after.is_valid() }
+  }
 }

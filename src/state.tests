@@ -1,5 +1,5 @@
-// These tests break each rule in `State.rules` on purpose. The mutations never do, so nothing else
-// would notice if a rule were weakened or removed.
+// These tests break each rule in `State.rules` and `State.invariants` on purpose. The mutations
+// never do, so nothing else would notice if a rule were weakened or removed.
 
 // Ann hosts a trip. She wrote at 10, before Bo was in it, and at 20 and 30. He has read up to 20.
 fn sample_state() -> State {
@@ -12,7 +12,7 @@ fn sample_state() -> State {
 
   force_entry(edit db, 10, "ann", ["ann"])
   for position in [20, 30] { force_entry(edit db, position, "ann", ["ann", "bo"]) }
-  db.texts.insert(("trip", 30), Private("trip", "Hello"))
+  force_read(edit db, "ann", 0)
   force_read(edit db, "bo", 20)
   db
 }
@@ -25,11 +25,15 @@ fn force_entry(
   event: Event = :wrote(none),
 ) {
   db.entries.put(("trip", position), Entry { author_id, at: Moment.epoch(), audience, event })
+  if event is :wrote(_) { db.texts.put(("trip", position), Private("trip", "Hello")) }
   _ = db.conversations.update("trip", trip => { trip.latest = max(trip.latest, position) })
 }
 
 fn force_present(edit db: State, present: List<Text>) {
   _ = db.conversations.update("trip", trip => { trip.present = present })
+  for person_id in present {
+    if not db.memberships.has(("trip", person_id)) { force_read(edit db, person_id, 0) }
+  }
 }
 
 fn force_read(edit db: State, person_id: Str, read_through: Position) {
@@ -155,6 +159,11 @@ test "history is never rewritten" {
   expect broken_rule("ann", db => db.entries.remove(("trip", 10))) == rule
   expect broken_rule("ann", db => db.texts.put(("trip", each(20, 30, 40)), Private("trip", "Bye")))
     == rule
+
+  var renamed = sample_state()
+  force_entry(edit renamed, 40, "ann", ["ann", "bo"], :renamed("Trip"))
+  expect broken_rule_from(renamed, "ann", db => db.texts.put(("trip", 40), Private("trip", "Bye")))
+    == rule
 }
 
 test "what's new comes after all that's old" {
@@ -197,9 +206,34 @@ test "only you move your read position, to what you can see" {
   expect broken_rule("cy", db => force_read(edit db, "cy", 30)) == rule
 }
 
+test "everyone who is present has a membership" {
+  expect broken_rule("ann", db => {
+    force_present(edit db, ["ann", "bo", "cy"])
+    force_entry(edit db, 40, "ann", ["ann", "bo", "cy"], :added(["cy"]))
+    db.memberships.remove(("trip", "cy"))
+  }) == "everyone who is present has a membership"
+}
+
+test "a membership's conversation exists" {
+  expect broken_rule("ann", db => db.memberships.put(("lake", "ann"), Membership {}))
+    == "a membership's conversation exists"
+}
+
+test "every message has its words" {
+  rule = "every message has its words"
+  expect rule == broken_rule("ann", db => {
+    force_entry(edit db, 40, "ann", ["ann", "bo"])
+    db.texts.remove(("trip", 40))
+  })
+
+  expect rule == broken_rule("ann", db => {
+    force_entry(edit db, 40, "ann", ["ann", "bo"])
+    db.texts.put(("trip", 40), Private("lake", "Hello"))
+  })
+}
+
 test "a conversation has room for 20 people at a time" {
   var db = sample_state()
-  force_read(edit db, "ann", 0)
   tx = saved_state.fake_tx("ann", Moment.epoch())
   db.add_people(tx, "trip", List.filled_by(18, i => "guest {i}"))
   expect db.add_people(tx, "trip", ["cy"]) fails e
