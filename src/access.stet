@@ -4,6 +4,16 @@ part of state
 
 // ## Seeing
 
+pub spec fn State.was_there(self, id: Str, person_id: Str, position: Position) -> Bool {
+  @entries.row((id, position)) is some(saved) and saved.audience.has(person_id)
+}
+
+// The words that are saved at a position, whoever is asking. Only claims can call this.
+pub spec fn State.words(self, id: Str, position: Position) -> Text? {
+  stored = try @texts.row((id, position))
+  Text(try stored.read(private_rows.read_as(id)))
+}
+
 // Someone who is in a conversation, or once was. Only this module can make one.
 pub check Viewer { pub readonly user_id: Text, pub readonly conversation_id: Text }
 

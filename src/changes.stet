@@ -3,12 +3,52 @@ part of state
 
 const max_people = 20
 
-spec fn State.is_present(self, id: Str, person_id: Str) -> Bool {
+pub spec fn State.is_present(self, id: Str, person_id: Str) -> Bool {
   @conversations.row(id) is some(saved) and saved.present.has(person_id)
+}
+
+spec fn State.is_host(self, id: Str, person_id: Str) -> Bool {
+  @conversations.row(id)?.host_id == person_id
+}
+
+spec fn State.is_in_charge(self, id: Str, person_id: Str) -> Bool {
+  @is_host(id, person_id) and @is_present(id, person_id)
+}
+
+spec fn State.head_count(self, id: Str) -> Int { @conversations.row(id)?.present.size else 0 }
+
+pub spec fn State.may_write(self, id: Str, person_id: Str, quoting: Position?) -> Bool {
+  @is_present(id, person_id)
+    and if quoting is some(quoted) {
+      @was_there(id, person_id, quoted) and @entries.row((id, quoted))?.event is some(:wrote(_))
+    }
+}
+
+// Whether the newest line is this message, and wasn't there before.
+pub spec fn State.has_new_message(
+  self,
+  before: State,
+  id: Str,
+  text: MessageText,
+  quoting: Position?,
+) -> Bool {
+  @conversations.row(id) is some(saved)
+    and before.entries.row((id, saved.latest)) is none
+    and @entries.row((id, saved.latest))?.event == Event.wrote(quoting)
+    and @words(id, saved.latest) == text
 }
 
 // Returns the new conversation's id.
 pub fn State.start(edit self, edit tx: Tx, title: Title, guest_ids: [Text]) -> Text {
+  // Anyone can start one with up to 19 others, and just they are in it.
+  claim if guest_ids.size <= 19 { succeeds }
+  claim if succeeds { @is_host(result, tx.user_id) and @head_count(result) <= 20 }
+  claim if succeeds {
+    every other: Text {
+      @is_present(result, other) == (other == tx.user_id or guest_ids.has(other))
+    }
+  }
+
   id = tx.new_id()
   if @conversations.has(id) { panic("an id is only given out once") }
 
@@ -22,6 +62,20 @@ pub fn State.start(edit self, edit tx: Tx, title: Title, guest_ids: [Text]) -> T
 
 // Anyone who is in it already is passed over, since the host's screen may have been out of date.
 pub fn State.add_people(edit self, tx: Tx, id: Str, person_ids: [Text]) {
+  // The host can add anyone who is out, if there's room, and just they come in.
+  spec absent_count = person_ids.count(it => not old @is_present(id, it))
+  spec has_room = old @head_count(id) + absent_count <= 20
+  claim if old @is_valid() and old @is_in_charge(id, tx.user_id) and has_room {
+    succeeds == (absent_count > 0)
+  }
+
+  claim if succeeds { old @is_in_charge(id, tx.user_id) and @head_count(id) <= 20 }
+  claim if succeeds {
+    every other: Text {
+      @is_present(id, other) == (old @is_present(id, other) or person_ids.has(other))
+    }
+  }
+
   var conversation = @as_host(tx, id)
   newcomers = @admit(id, edit conversation.present, person_ids)
   if newcomers.is_empty() { fail calls.invalid("They're already in this conversation.") }
@@ -31,6 +85,20 @@ pub fn State.add_people(edit self, tx: Tx, id: Str, person_ids: [Text]) {
 }
 
 pub fn State.rejoin(edit self, tx: Tx, id: Str) {
+  // A host who is out can come back if there's room, and nobody else can.
+  claim if old @is_valid() {
+    succeeds
+      == (old @is_host(id, tx.user_id)
+        and not old @is_present(id, tx.user_id)
+        and old @head_count(id) < 20)
+  }
+
+  claim if succeeds {
+    every other: Text {
+      @is_present(id, other) == (old @is_present(id, other) or other == tx.user_id)
+    }
+  }
+
   var conversation = @as_known(tx, id)
   if conversation.present.has(tx.user_id) {
     fail calls.invalid("You're already in this conversation.")
@@ -46,7 +114,16 @@ pub fn State.rejoin(edit self, tx: Tx, id: Str) {
 }
 
 pub fn State.remove_person(edit self, tx: Tx, id: Str, person_id: Str) {
-  claim if succeeds { not @is_present(id, person_id) }
+  // The host can remove anyone who is there, and nobody else goes with them.
+  claim if old @is_valid() {
+    succeeds == (old @is_in_charge(id, tx.user_id) and old @is_present(id, person_id))
+  }
+
+  claim if succeeds {
+    every other: Text {
+      @is_present(id, other) == (old @is_present(id, other) and other != person_id)
+    }
+  }
 
   conversation = @as_host(tx, id)
   if not conversation.present.has(person_id) {
@@ -57,9 +134,14 @@ pub fn State.remove_person(edit self, tx: Tx, id: Str, person_id: Str) {
 }
 
 pub fn State.leave(edit self, tx: Tx, id: Str) {
-  // Nobody is ever stuck in a conversation.
+  // Nobody is ever stuck in a conversation, or takes anyone with them.
   claim succeeds == (old @memberships.has((id, tx.user_id)) and old @is_present(id, tx.user_id))
-  claim if succeeds { not @is_present(id, tx.user_id) }
+  claim if old @is_valid() { succeeds == old @is_present(id, tx.user_id) }
+  claim if succeeds {
+    every other: Text {
+      @is_present(id, other) == (old @is_present(id, other) and other != tx.user_id)
+    }
+  }
 
   conversation = @as_member(tx, id)
   @see_out(tx, id, conversation, tx.user_id)
@@ -78,6 +160,10 @@ pub fn State.rename(edit self, tx: Tx, id: Str, change: Edit<Title>) -> Title {
 }
 
 pub fn State.write(edit self, tx: Tx, id: Str, text: MessageText, quoting: Position?) {
+  // Anyone who is there can write, and quote any message that they were there for.
+  claim if old @is_valid() { succeeds == old @may_write(id, tx.user_id, quoting) }
+  claim if succeeds { @has_new_message(old self, id, text, quoting) }
+
   var conversation = @as_member(tx, id)
   if quoting is some(quoted)
       and @entry_for(tx.user_id, (id, quoted))?.event is not some(:wrote(_)) {
@@ -92,10 +178,15 @@ pub fn State.write(edit self, tx: Tx, id: Str, text: MessageText, quoting: Posit
 // Adds people to `present`, and returns those who weren't there. Someone who is coming back keeps
 // their read position.
 fn State.admit(edit self, id: Str, edit present: List<Text>, person_ids: [Text]) -> List<Text> {
+  claim if (old present).size + person_ids.count(it => not (old present).has(it)) <= max_people { succeeds }
+
   var newcomers = List<Text>()
   for done, person_id in person_ids {
     invariant every i in 0..done { present.has(person_ids[i]) }
     invariant present == old present + newcomers
+    invariant newcomers.is_empty() or present.size <= max_people
+    invariant newcomers.size <= person_ids[..done].count(it => not (old present).has(it))
+    invariant every newcomer in newcomers { person_ids.has(newcomer) }
     invariant every newcomer in newcomers {
       not (old present).has(newcomer) and @memberships.row((id, newcomer)) is not none
     }

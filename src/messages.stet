@@ -14,6 +14,17 @@ export mutation send(
   quoting: Position?,
   seen_through: Position?,
 ) {
+  // A valid message is accepted, and saved with just the words and the quotation that were sent.
+  spec has_seen = if seen_through is some(position) {
+    (old db).was_there(id, old tx.user_id, position)
+  }
+
+  claim if (old db).is_valid() and has_seen {
+    succeeds == (old db).may_write(id, tx.user_id, quoting)
+  }
+
+  claim if succeeds { db.has_new_message(old db, id, text, quoting) }
+
   db.write(tx, id, text, quoting)
   if seen_through is some(position) { db.mark_read(tx, id, position) }
 }

@@ -7,6 +7,7 @@ pub fn State.mark_read(edit self, tx: Tx, id: Str, through: Position) {
   claim succeeds
     == (old @memberships.has((id, tx.user_id))
       and old @entry_for(tx.user_id, (id, through)) is not none)
+  claim if old @is_valid() { succeeds == old @was_there(id, tx.user_id, through) }
   claim if succeeds {
     @read_through(id, tx.user_id) == max(old @read_through(id, tx.user_id), through)
   }

@@ -108,7 +108,7 @@ fn has_words_if_message(after: State, key: EntryKey) -> Bool {
 // ## What the invariants keep true of all the rows, so that other claims may suppose it
 
 pub spec fn State.is_valid(self) -> Bool {
-  @present_are_members()
+  @hosts_and_guests_are_members()
     and @audiences_are_members()
     and @memberships_have_conversations()
     and @messages_have_words()
@@ -116,10 +116,11 @@ pub spec fn State.is_valid(self) -> Bool {
 
 pub proof fn new_state_is_valid() { claim State {}.is_valid() }
 
-spec fn State.present_are_members(self) -> Bool {
+spec fn State.hosts_and_guests_are_members(self) -> Bool {
   every id: Text {
     if @conversations.row(id) is some(saved) {
-      every person_id in saved.present { @memberships.row((id, person_id)) is not none }
+      @memberships.row((id, saved.host_id)) is not none
+        and every person_id in saved.present { @memberships.row((id, person_id)) is not none }
     }
   }
 }

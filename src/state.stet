@@ -214,6 +214,14 @@ pub State is saved_state.Stored {
     kept_enrolled = checks.keeps_rule("everyone who is present has a membership", enrolled)
     proved require kept_enrolled
 
+    hosted = conversations.all_changes(
+      before.conversations,
+      (id, was, now) => now is some(changed)
+        and (was?.host_id == changed.host_id or memberships.has((id, changed.host_id))),
+    )
+    kept_hosted = checks.keeps_rule("the host has a membership", hosted)
+    proved require kept_hosted
+
     reachable = entries.all_changes(
       before.entries,
       (key, _, now) => now is some(entry) and are_enrolled(before, after, key.0, entry.audience),
@@ -236,10 +244,11 @@ pub State is saved_state.Stored {
     spec has_passed = before.is_valid()
       and is_one_change(before, after)
       and enrolled
+      and hosted
       and reachable
       and anchored
       and worded
-    prove if has_passed { after.present_are_members() }
+    prove if has_passed { after.hosts_and_guests_are_members() }
     prove if has_passed { after.audiences_are_members() }
     prove if has_passed { after.memberships_have_conversations() }
     prove if has_passed { after.messages_have_words() }

@@ -206,6 +206,8 @@ test "only you move your read position, to what you can see" {
   expect broken_rule("cy", db => force_read(edit db, "cy", 30)) == rule
 }
 
+// A change can't break the same rule for the host or an audience without breaking this one first.
+// If those two were weakened, the proof that saved rows are valid would fail.
 test "everyone who is present has a membership" {
   expect broken_rule("ann", db => {
     force_present(edit db, ["ann", "bo", "cy"])
