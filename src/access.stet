@@ -8,7 +8,11 @@ pub spec fn State.was_there(self, id: Str, person_id: Str, position: Position) -
   @entries.row((id, position)) is some(saved) and saved.audience.has(person_id)
 }
 
-// The words that are saved at a position, whoever is asking. Only claims can call this.
+// What's saved at a position, whoever is asking. Only claims can call these.
+pub spec fn State.saved_entry(self, id: Str, position: Position) -> Entry? {
+  @entries.row((id, position))
+}
+
 pub spec fn State.words(self, id: Str, position: Position) -> Text? {
   stored = try @texts.row((id, position))
   Text(try stored.read(private_rows.read_as(id)))
@@ -79,6 +83,11 @@ pub fn State.text(self, viewer: Viewer, position: Position) -> Text? {
   claim if result is not none {
     @entries.row((viewer.conversation_id, position)) is some(saved)
       and saved.audience.has(viewer.user_id)
+  }
+
+  // Anyone who was there gets that message's own words.
+  claim if @was_there(viewer.conversation_id, viewer.user_id, position) {
+    result == @words(viewer.conversation_id, position)
   }
 
   if @entry(viewer, position) is none { return none }

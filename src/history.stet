@@ -2,12 +2,13 @@
 import server/backend { User }
 import ./account
 import ./messages { Position }
+import ./own_view { is_own_excerpt, is_own_line }
 import ./receipts { Receipt }
 import ./state { Entry, State, Viewer }
 
 const page_size = 50
 const max_lines = 200
-const excerpt_bytes = 240
+pub const excerpt_bytes = 240
 
 pub data Participant { key id: Text, name: Text, is_me: Bool }
 
@@ -49,6 +50,10 @@ pub data History {
 
 // Gives the lines from `start` onward, or else the newest ones.
 export query page(user: User, db: State, id: Text, start: Position?) -> History {
+  claim if succeeds {
+    every line in result.lines { is_own_line(db, id, user.id, line) }
+  }
+
   viewer = db.viewer(user, id)
   positions = match start {
     some(first) => db.positions_from(viewer, first, max_lines)
@@ -69,6 +74,9 @@ export query page(user: User, db: State, id: Text, start: Position?) -> History 
 }
 
 pub fn line_at(db: State, viewer: Viewer, position: Position) -> Line {
+  claim result.position == position
+  claim is_own_line(db, viewer.conversation_id, viewer.user_id, result)
+
   entry = db.entry(viewer, position) else panic("the position is from the viewer's history")
   Line {
     position,
@@ -110,6 +118,12 @@ fn quote_of(db: State, viewer: Viewer, position: Position) -> Quote {
 }
 
 pub fn excerpt_at(db: State, viewer: Viewer, position: Position) -> Excerpt? {
+  claim (result is none) == (db.text(viewer, position) is none)
+  claim if result is some(excerpt) {
+    excerpt.position == position
+      and is_own_excerpt(db, viewer.conversation_id, viewer.user_id, excerpt)
+  }
+
   entry = try db.entry(viewer, position)
   text = shortened(try db.text(viewer, position))
   Excerpt { position, at: entry.at, author: participant(db, viewer, entry.author_id), text }

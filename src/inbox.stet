@@ -1,12 +1,15 @@
 // A person's conversations, with what's new in each.
 import server/backend { User }
 import ./history { Line }
+import ./own_view { is_own_line }
 import ./state { State, Viewer }
 
 pub data Summary { key id: Text, title: Text, is_present: Bool, unread_count: Int, last_line: Line }
 
 // The most recently active come first, going by what the user can see.
 export query list(user: User, db: State) -> List<Summary> {
+  claim succeeds and every row in result { is_own_line(db, row.id, user.id, row.last_line) }
+
   summaries = db.viewers(user).map(viewer => summary(db, viewer))
   summaries.sorted_by(it => it.last_line.position).reversed()
 }

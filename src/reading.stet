@@ -22,8 +22,12 @@ pub fn State.mark_read(edit self, tx: Tx, id: Str, through: Position) {
   }
 }
 
+pub spec fn State.read_position(self, id: Str, person_id: Str) -> Position {
+  @memberships.row((id, person_id))?.read_through else 0
+}
+
 fn State.read_through(self, id: Str, person_id: Str) -> Position {
-  claim if @memberships.row((id, person_id)) is some(saved) { result == saved.read_through }
+  claim result == @read_position(id, person_id)
 
   @memberships.get((id, person_id))?.read_through else 0
 }

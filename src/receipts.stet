@@ -1,5 +1,6 @@
 // Who has read a message, and who still hasn't.
 import ./history { Participant, participant }
+import ./own_view { is_receipt_of }
 import ./state { Entry, Position, State, Viewer }
 
 // The writer is in neither list.
@@ -29,6 +30,9 @@ pub fn receipt_for(db: State, viewer: Viewer, position: Position, entry: Entry) 
       or result.read_by.any(it => it.id == id)
       or result.waiting_for.any(it => it.id == id)
   }
+
+  // The same, in terms of the saved read positions.
+  claim is_receipt_of(db, viewer.conversation_id, position, entry, result)
 
   recipients = entry.audience.filter(id => id != entry.author_id)
   readers = recipients.filter(id => db.has_read(viewer, id, position))

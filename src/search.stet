@@ -2,6 +2,7 @@
 import text_search
 import server/backend { User }
 import ./history { Excerpt }
+import ./own_view { is_own_excerpt }
 import ./state { State }
 
 // Both limits count only what the user can see, so neither says anything of what they missed.
@@ -14,6 +15,8 @@ pub type SearchText = Text where it.char_count() <= 100, "Search for up to 100 c
 pub data Matches { newest_first: List<Excerpt>, is_complete: Bool }
 
 export query find(user: User, db: State, id: Text, words: SearchText) -> Matches {
+  claim if succeeds { every found in result.newest_first { is_own_excerpt(db, id, user.id, found) } }
+
   viewer = db.viewer(user, id)
   if words.is_blank() { return Matches { newest_first: [], is_complete: true } }
 
