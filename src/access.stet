@@ -4,6 +4,10 @@ part of state
 
 // ## Seeing
 
+pub spec fn State.was_ever_in(self, id: Str, person_id: Str) -> Bool {
+  @memberships.row((id, person_id)) is not none
+}
+
 pub spec fn State.was_there(self, id: Str, person_id: Str, position: Position) -> Bool {
   @entries.row((id, position)) is some(saved) and saved.audience.has(person_id)
 }
@@ -32,6 +36,9 @@ pub fn State.viewer(self, user: User, id: Str) -> Viewer {
 // A Viewer for each conversation that the user has ever been in.
 pub fn State.viewers(self, user: User) -> List<Viewer> {
   claim every viewer in result { viewer.user_id == user.id }
+  claim every id: Text {
+    result.any(it => it.conversation_id == id) == @was_ever_in(id, user.id)
+  }
 
   keys = @memberships.all_with_key(it => it.person, user.id).keys()
   keys.map(key => Viewer { user_id: user.id, conversation_id: key.0 })
@@ -112,6 +119,9 @@ type EntryWalk = store.Iter<EntryKey, Entry, store.InMemory, store.ByIndex<Entry
 fn State.seen_by(self, viewer: Viewer) -> EntryWalk {
   from self
   claim not result.has_started
+  claim every key: EntryKey {
+    if result.plan.rows.has(key) { @was_there(key.0, viewer.user_id, key.1) }
+  }
 
   @entries.all_with_key(it => it.seen_by, viewer.user_id).under(viewer.conversation_id)
 }

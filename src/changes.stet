@@ -178,7 +178,9 @@ pub fn State.write(edit self, tx: Tx, id: Str, text: MessageText, quoting: Posit
 // Adds people to `present`, and returns those who weren't there. Someone who is coming back keeps
 // their read position.
 fn State.admit(edit self, id: Str, edit present: List<Text>, person_ids: [Text]) -> List<Text> {
-  claim if (old present).size + person_ids.count(it => not (old present).has(it)) <= max_people { succeeds }
+  claim if (old present).size + person_ids.count(it => not (old present).has(it)) <= max_people {
+    succeeds
+  }
 
   var newcomers = List<Text>()
   for done, person_id in person_ids {

@@ -54,6 +54,8 @@ export query page(user: User, db: State, id: Text, start: Position?) -> History 
     every line in result.lines { is_own_line(db, id, user.id, line) }
   }
 
+  claim if succeeds { result.unread_count == db.unread_count(db.viewer(user, id)) }
+
   viewer = db.viewer(user, id)
   positions = match start {
     some(first) => db.positions_from(viewer, first, max_lines)

@@ -57,11 +57,23 @@ pub type Event =
 // alone decides who may see it, and who has to read it, however they come and go afterward.
 pub data Entry { author_id: Text, at: Moment, audience: List<Text>, event: Event }
 
+spec fn Entry.is_message_to(self, person_id: Str) -> Bool {
+  @event is :wrote(_) and @audience.has(person_id) and @author_id != person_id
+}
+
 // `seen_by` finds a person's own history, and `sent_to` just the messages that others wrote in it.
 data EntryIndexes { seen_by: store.Index<Text>, sent_to: store.Index<Text> }
 
 EntryIndexes is store.Indexes<EntryKey, Entry> {
   fn add_keys(edit self, _key: EntryKey, entry: Entry) {
+    claim every id: Text {
+      @seen_by.has(id) == (old @seen_by.has(id) or entry.audience.has(id))
+    }
+
+    claim every id: Text {
+      @sent_to.has(id) == (old @sent_to.has(id) or entry.is_message_to(id))
+    }
+
     for person_id in entry.audience {
       @seen_by.add(person_id)
       if entry.event is :wrote(_) and person_id != entry.author_id { @sent_to.add(person_id) }

@@ -243,3 +243,66 @@ test "a conversation has room for 20 people at a time" {
   db.remove_person(tx, "trip", "bo")
   db.add_people(tx, "trip", ["cy"])
 }
+
+type Who = ann | bo
+type Place = trip | trip_2  // One id begins with the other, so a walk could mix them up.
+type Act = come | go | say | catch_up(u8)
+data Move { who: Who, place: Place, act: Act }
+
+// The clock stands still, as if it had been set back, so both conversations use the same positions.
+test "unread counts and pages are what a look at every entry gives" (moves: [Move; 40], limit: u8) {
+  var db = State {}
+  for place in Place.all {
+    db.conversations.insert(place.name, Conversation {
+      title: "Trip",
+      host_id: "host",
+      present: ["host"],
+    })
+
+    db.memberships.insert((place.name, "host"), Membership {})
+    db.add_people(saved_state.fake_tx("host", Moment.epoch()), place.name, ["ann", "bo"])
+  }
+
+  for number, move in moves {
+    viewer = Viewer { user_id: move.who.name, conversation_id: move.place.name }
+    make_move(edit db, viewer, move.act)
+    compare_with_scan(db, viewer, number / 4, limit % 4)
+  }
+}
+
+fn compare_with_scan(db: State, viewer: Viewer, middle: Position, limit: Int) {
+  (id, user_id) = (viewer.conversation_id, viewer.user_id)
+  read_through = db.memberships.get((id, user_id))?.read_through else panic("they were added")
+  var earlier = List<Position>(), later = List<Position>(), unread = List<Position>()
+  for (key, entry) in db.entries.all().to_list() {
+    if key.0 != id or not entry.audience.has(user_id) { continue }
+    if key.1 < middle { earlier.push(key.1) } else { later.push(key.1) }
+    if entry.event is :wrote(_) and entry.author_id != user_id and key.1 > read_through {
+      unread.push(key.1)
+    }
+  }
+
+  expect db.unread_count(viewer) == unread.size
+  expect db.first_unread(viewer) == unread.first()
+  expect db.positions_from(viewer, middle, limit) == later[..min(limit, later.size)]
+  expect db.positions_before(viewer, middle, limit) == earlier[max(earlier.size - limit, 0)..]
+}
+
+fn make_move(edit db: State, viewer: Viewer, act: Act) {
+  (id, own) = (viewer.conversation_id, saved_state.fake_tx(viewer.user_id, Moment.epoch()))
+  hosts = saved_state.fake_tx("host", Moment.epoch())
+  is_present = db.conversation(viewer).present.has(viewer.user_id)
+  match act {
+    :come => if not is_present { db.add_people(hosts, id, [viewer.user_id]) }
+    :go => if is_present { db.leave(own, id) }
+    :say => if is_present {
+      db.write(own, id, "Hello", none)
+    } else {
+      db.write(hosts, id, "Missed", none)
+    }
+    :catch_up(pick) => {
+      seen = db.positions_before(viewer, none, 100)
+      db.mark_read(own, id, seen[Int(pick) % seen.size])
+    }
+  }
+}
