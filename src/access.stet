@@ -12,6 +12,13 @@ pub spec fn State.was_there(self, id: Str, person_id: Str, position: Position) -
   @entries.row((id, position)) is some(saved) and saved.audience.has(person_id)
 }
 
+// Whether both were there for some line, in any conversation.
+pub spec fn State.have_met(self, person_id: Str, other_id: Str) -> Bool {
+  any key: EntryKey {
+    @was_there(key.0, person_id, key.1) and @was_there(key.0, other_id, key.1)
+  }
+}
+
 // What's saved at a position, whoever is asking. Only claims can call these.
 pub spec fn State.saved_entry(self, id: Str, position: Position) -> Entry? {
   @entries.row((id, position))
@@ -46,6 +53,15 @@ pub fn State.viewers(self, user: User) -> List<Viewer> {
 
 // A stranger is told the same as for an id that doesn't exist.
 fn no_such_conversation() -> CallError { calls.not_found("We couldn't find that conversation.") }
+
+// Its name today for someone who is in it, and otherwise the one that was saved when they went.
+pub spec fn State.title_known_to(self, id: Str, person_id: Str) -> Title? {
+  if @is_present(id, person_id) {
+    @conversations.row(id)?.title
+  } else {
+    @memberships.row((id, person_id))?.parting_title
+  }
+}
 
 // The conversation as the viewer knows it. For someone who is out, that's as they left it.
 pub fn State.conversation(self, viewer: Viewer) -> Conversation {

@@ -11,7 +11,7 @@ spec fn State.is_host(self, id: Str, person_id: Str) -> Bool {
   @conversations.row(id)?.host_id == person_id
 }
 
-spec fn State.is_in_charge(self, id: Str, person_id: Str) -> Bool {
+pub spec fn State.is_in_charge(self, id: Str, person_id: Str) -> Bool {
   @is_host(id, person_id) and @is_present(id, person_id)
 }
 

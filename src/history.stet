@@ -50,6 +50,7 @@ pub data History {
 
 // Gives the lines from `start` onward, or else the newest ones.
 export query page(user: User, db: State, id: Text, start: Position?) -> History {
+  claim succeeds == db.was_ever_in(id, user.id)
   claim if succeeds {
     every line in result.lines { is_own_line(db, id, user.id, line) }
   }

@@ -74,6 +74,23 @@ fn is_for_those_present(before: State, after: State, id: Str, entry: Entry) -> B
   }
 }
 
+fn is_title_seen(before: State, key: (Text, Text), was: Membership?, now: Membership?) -> Bool {
+  if now?.parting_title == was?.parting_title { return true }
+  conversation = before.conversations.get(key.0) else return false
+  conversation.present.has(key.1) and now?.parting_title == conversation.title
+}
+
+fn saves_parting_title(after: State, id: Str, entry: Entry) -> Bool {
+  person_id = match entry.event {
+    :removed(removed_id) => removed_id
+    :left => entry.author_id
+    else => return true
+  }
+
+  membership = after.memberships.get((id, person_id)) else return true  // An invariant tests that.
+  membership.parting_title == after.conversations.get(id)?.title
+}
+
 fn quotes_what_was_seen(before: State, id: Str, entry: Entry) -> Bool {
   :wrote(some(position)) = entry.event else return true
   quoted = before.entries.get((id, position)) else return false

@@ -192,6 +192,17 @@ pub State is saved_state.Stored {
     kept_lined_up = tx.keeps_rule("the order of people doesn't show who came last", lined_up)
     proved require kept_lined_up
 
+    keeps_name = memberships.all_changes(
+      before.memberships,
+      (key, was, now) => is_title_seen(before, key, was, now),
+    )
+      and entries.all_changes(
+        before.entries,
+        (key, _, now) => now is some(entry) and saves_parting_title(after, key.0, entry),
+      )
+    kept_name = tx.keeps_rule("someone who goes keeps the name that they last saw", keeps_name)
+    proved require kept_name
+
     fair_quotes = entries.all_changes(
       before.entries,
       (key, _, now) => now is some(entry) and quotes_what_was_seen(before, key.0, entry),

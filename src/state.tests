@@ -30,10 +30,18 @@ fn force_entry(
 }
 
 fn force_present(edit db: State, present: List<Text>) {
+  for person_id in db.conversations.get("trip")?.present else [] {
+    if not present.has(person_id) { force_parting_title(edit db, person_id, "Trip") }
+  }
+
   _ = db.conversations.update("trip", trip => { trip.present = present })
   for person_id in present {
     if not db.memberships.has(("trip", person_id)) { force_read(edit db, person_id, 0) }
   }
+}
+
+fn force_parting_title(edit db: State, person_id: Str, title: Title?) {
+  _ = db.memberships.update(("trip", person_id), it => { it.parting_title = title })
 }
 
 fn force_read(edit db: State, person_id: Str, read_through: Position) {
@@ -151,6 +159,22 @@ test "the order of people doesn't show who came last" {
   expect broken_by_line(:added(["al"]), ["al", "ann", "bo"]) is none
   expect broken_by_line(:added(["al"]), ["ann", "bo", "al"])
     == "the order of people doesn't show who came last"
+}
+
+test "someone who goes keeps the name that they last saw" {
+  rule = "someone who goes keeps the name that they last saw"
+  wrong_title: Title? = each(none, "Lake")
+  expect rule == broken_rule("bo", db => {
+    force_present(edit db, ["ann"])
+    force_entry(edit db, 40, "bo", ["ann", "bo"], :left)
+    force_parting_title(edit db, "bo", wrong_title)
+  })
+
+  var renamed = sample_state()
+  force_present(edit renamed, ["ann"])
+  _ = renamed.conversations.update("trip", trip => { trip.title = "Lake" })
+  expect rule
+    == broken_rule_from(renamed, "ann", db => force_parting_title(edit db, "bo", wrong_title))
 }
 
 test "history is never rewritten" {
