@@ -1,5 +1,7 @@
+import random
+import sim
 import tasks
-import server/scenarios { TestClient, kill, start }
+import server/scenarios { Reply, TestClient, kill, start }
 import ./account { joined }
 import ./conversations { add, remove, started }
 import ./history { lines_of, messages_in, texts_of }
@@ -80,36 +82,68 @@ test "nobody can mark the future read, or a message that they can't see" {
   })
 }
 
-test "when several devices mark it read at once, the furthest wins" {
+// Makes calls that overlap, and returns their statuses. A scene is too long to be simulated in many
+// orders, so the seed also sets how far apart they start, which may be not at all.
+fn race(seed: sim.Seed, count: Int, call: concurrent fn(Int) -> Reply) -> List<Int> {
+  var rng = random.new(seed)
+  delays = List.filled_by(count, _ => 1ms * rng.below(4))
+  simulate(only: [], () => tasks.map_index(count, i => {
+    sim.sleep(delays[i])
+    call(i).status()
+  }))
+}
+
+test "when several devices mark it read at once, the furthest wins" (seed: sim.Seed) {
   play(() => {
     (ann, bo) = (joined("ann"), joined("bo"))
     id = started(ann, ["bo"])
     positions = List.filled_by(5, i => write(ann, id, "{i}"))
-    simulate(only: [], () => {
-      _ = tasks.map_index(4, i => bo.post_call(Server.messages.mark_read(id, positions[i])))
-    })
-
+    statuses = race(seed, 4, i => bo.post_call(Server.messages.mark_read(id, positions[i])))
+    expect statuses == [200, 200, 200, 200]
     expect unread_count(bo) == 1
   })
 }
 
-test "a message that races a departure waits for that person just if they can see it" {
+test "a message that races a departure waits for that person just if they can see it" (
+  seed: sim.Seed,
+) {
   play(() => {
     (ann, bo, cy) = (joined("ann"), joined("bo"), joined("cy"))
     id = started(ann, ["bo", "cy"])
     sending = Server.messages.send(id, "Hello", none, none)
     leaving = Server.conversations.leave(id)
-    simulate(only: [], () => {
-      _ = tasks.map_index(2, i => if i == 0 {
-        bo.post_call(sending)
-      } else {
-        cy.post_call(leaving)
-      })
-    })
+    statuses =
+      race(seed, 2, i => if i == 0 { bo.post_call(sending) } else { cy.post_call(leaving) })
+    expect statuses == [200, 200]
 
     was_there = texts_of(cy, id) == ["Hello"]
     expect first_receipt(bo, id).1.has("cy") == was_there
     expect (unread_count(cy) == 1) == was_there
     expect (lines_of(ann, id)[2].content is :left) == was_there
+  })
+}
+
+test "a message that races its writer's removal, and an arrival, goes by the history's order" (
+  seed: sim.Seed,
+) {
+  play(() => {
+    (ann, bo, cy) = (joined("ann"), joined("bo"), joined("cy"))
+    id = started(ann, ["bo"])
+    bo_id = bo.send(Server.conversations.details(id)).my_id
+    statuses = race(seed, 3, i => match i {
+      0 => bo.post_call(Server.messages.send(id, "Hello", none, none))
+      1 => ann.post_call(Server.conversations.remove_person(id, bo_id))
+      else => ann.post_call(Server.conversations.add_people(id, ["cy@example.com"]))
+    })
+
+    lines = lines_of(ann, id)
+    sent = lines.find_where(it => it.content is :message(_))
+    expect statuses == [if sent is none { 403 } else { 200 }, 200, 200]
+    expect texts_of(bo, id) == texts_of(ann, id)
+
+    earlier = lines[..sent else 0]
+    expect not earlier.any(it => it.content is :removed(_))
+    expect (texts_of(cy, id) == ["Hello"]) == earlier.any(it => it.content is :added(_))
+    expect unread_count(cy) == texts_of(cy, id).size
   })
 }
