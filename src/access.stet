@@ -29,6 +29,13 @@ pub spec fn State.words(self, id: Str, position: Position) -> Text? {
   Text(try stored.read(private_rows.read_as(id)))
 }
 
+// Whether the two states are the same, apart from the words of messages that this person missed.
+pub spec fn State.differs_only_in_missed_words(self, other: State, person_id: Str) -> Bool {
+  identical(other, State { ..self, texts: other.texts }) and every key: EntryKey {
+    if @was_there(key.0, person_id, key.1) { identical(@texts.row(key), other.texts.row(key)) }
+  }
+}
+
 // Someone who is in a conversation, or once was. Only this module can make one.
 pub check Viewer { pub readonly user_id: Text, pub readonly conversation_id: Text }
 

@@ -21,11 +21,16 @@ pub data Details {
 
 export query details(user: User, db: State, id: Text) -> Details {
   claim succeeds == db.was_ever_in(id, user.id)
-  claim if succeeds { result.title == db.title_known_to(id, user.id) and result.is_present == db.is_present(id, user.id) }
+  claim if succeeds {
+    result.title == db.title_known_to(id, user.id)
+      and result.is_present == db.is_present(id, user.id)
+  }
 
   // Someone who is in it sees who else is. Someone who is out only sees people whom they have met.
   claim if succeeds and result.is_present {
-    every other: Text { result.present.any(it => it.id == other) == db.is_present(id, other) }
+    every other: Text {
+      result.present.any(it => it.id == other) == db.is_present(id, other)
+    }
   }
 
   claim if succeeds and not result.is_present {

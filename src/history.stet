@@ -1,6 +1,9 @@
 // A conversation's history, as one person sees it.
+part secrecy
+
 import server/backend { User }
 import ./account
+import ./inbox
 import ./messages { Position }
 import ./own_view { is_own_excerpt, is_own_line }
 import ./receipts { Receipt }

@@ -8,10 +8,14 @@ pub data Summary { key id: Text, title: Text, is_present: Bool, unread_count: In
 
 // The most recently active come first, going by what the user can see.
 export query list(user: User, db: State) -> List<Summary> {
-  claim succeeds and every id: Text { result.any(row => row.id == id) == db.was_ever_in(id, user.id) }
+  claim succeeds and every id: Text {
+    result.any(row => row.id == id) == db.was_ever_in(id, user.id)
+  }
+
   claim succeeds and every row in result { row.title == db.title_known_to(row.id, user.id) }
   claim succeeds and every row in result { is_own_line(db, row.id, user.id, row.last_line) }
-  claim succeeds and every row in result { row.unread_count == db.unread_count(db.viewer(user, row.id)) }
+  claim succeeds
+    and every row in result { row.unread_count == db.unread_count(db.viewer(user, row.id)) }
 
   summaries = db.viewers(user).map(viewer => summary(db, viewer))
   summaries.sorted_by(it => it.last_line.position).reversed()

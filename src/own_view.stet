@@ -30,7 +30,8 @@ spec fn is_own_quote(db: State, id: Str, user_id: Str, quoting: Position?, quote
     none => quoting is none
     some(:hidden) => quoting is some(position)
       and (not db.was_there(id, user_id, position) or db.words(id, position) is none)
-    some(:shown(excerpt)) => quoting == excerpt.position and is_own_excerpt(db, id, user_id, excerpt)
+    some(:shown(excerpt)) =>
+      quoting == excerpt.position and is_own_excerpt(db, id, user_id, excerpt)
   }
 }
 
@@ -43,7 +44,13 @@ pub spec fn is_own_excerpt(db: State, id: Str, user_id: Str, excerpt: Excerpt) -
     and (excerpt.text == words or excerpt.text == "{words.first_bytes(history.excerpt_bytes)}…")
 }
 
-pub spec fn is_receipt_of(db: State, id: Str, position: Position, entry: Entry, receipt: Receipt) -> Bool {
+pub spec fn is_receipt_of(
+  db: State,
+  id: Str,
+  position: Position,
+  entry: Entry,
+  receipt: Receipt,
+) -> Bool {
   sent_to = recipients(entry)
   ids_of(receipt.read_by) == sent_to.filter(it => db.read_position(id, it) >= position)
     and ids_of(receipt.waiting_for) == sent_to.filter(it => db.read_position(id, it) < position)

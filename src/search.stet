@@ -16,7 +16,9 @@ pub data Matches { newest_first: List<Excerpt>, is_complete: Bool }
 
 export query find(user: User, db: State, id: Text, words: SearchText) -> Matches {
   claim succeeds == db.was_ever_in(id, user.id)
-  claim if succeeds { every found in result.newest_first { is_own_excerpt(db, id, user.id, found) } }
+  claim if succeeds {
+    every found in result.newest_first { is_own_excerpt(db, id, user.id, found) }
+  }
 
   viewer = db.viewer(user, id)
   if words.is_blank() { return Matches { newest_first: [], is_complete: true } }

@@ -1,0 +1,93 @@
+// Proves that the words of the messages that someone missed make no difference to their history or
+// their list, so they can't leak through a count, an order or a refusal. Nothing calls this code.
+part of history
+
+type Outcome<T, E> = replied(T) | refused(E)
+
+fn outcome<T, E>(reply: fn() -> T fails E) -> Outcome<T, E> {
+  :replied(reply() catch refusal { return :refused(refusal) })
+}
+
+pub fn missed_words_change_no_history(
+  db: State,
+  other: State,
+  user: User,
+  id: Text,
+  start: Position?,
+) -> ProofOnly<Bool> fails nothing {
+  proved require db.differs_only_in_missed_words(other, user.id)
+  claim result
+
+  prove every viewer: Viewer {
+    every position: Position {
+      if viewer.user_id == user.id {
+        if line_at(db, viewer, position) returns a and line_at(other, viewer, position) returns b {
+          identical(a, b)
+        }
+      }
+    }
+  } by {
+    missed_words_change_no_line(db, other, viewer, position)
+  }
+
+  first = outcome(() => page(user, db, id, start))
+  second = outcome(() => page(user, other, id, start))
+  proof_only(identical(first, second))
+}
+
+pub fn missed_words_change_no_list(db: State, other: State, user: User) -> ProofOnly<Bool>
+    fails nothing {
+  proved require db.differs_only_in_missed_words(other, user.id)
+  claim result
+
+  prove every viewer: Viewer {
+    every position: Position {
+      if viewer.user_id == user.id {
+        if line_at(db, viewer, position) returns a and line_at(other, viewer, position) returns b {
+          identical(a, b)
+        }
+      }
+    }
+  } by {
+    missed_words_change_no_line(db, other, viewer, position)
+  }
+
+  first = outcome(() => inbox.list(user, db))
+  second = outcome(() => inbox.list(user, other))
+  proof_only(identical(first, second))
+}
+
+proof fn missed_words_change_no_line(db: State, other: State, viewer: Viewer, position: Position) {
+  require db.differs_only_in_missed_words(other, viewer.user_id)
+  claim if line_at(db, viewer, position) returns a and line_at(other, viewer, position) returns b {
+    identical(a, b)
+  }
+
+  prove every at: Position { identical(db.text(viewer, at), other.text(viewer, at)) }
+  prove every id: Text {
+    identical(participant(db, viewer, id), participant(other, viewer, id))
+  }
+
+  prove every at: Position {
+    identical(excerpt_at(db, viewer, at), excerpt_at(other, viewer, at))
+  }
+
+  prove every at: Position {
+    identical(quote_of(db, viewer, at), quote_of(other, viewer, at))
+  }
+
+  if db.entry(viewer, position) is some(entry) {
+    prove identical(
+      gap_before(db, viewer, position, entry),
+      gap_before(other, viewer, position, entry),
+    )
+    prove identical(
+      receipts.receipt_for(db, viewer, position, entry),
+      receipts.receipt_for(other, viewer, position, entry),
+    )
+    prove if content_of(db, viewer, position, entry) returns a
+        and content_of(other, viewer, position, entry) returns b {
+      identical(a, b)
+    }
+  }
+}
