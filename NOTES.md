@@ -28,6 +28,7 @@ The brief is silent on these. Each says what the app does today.
 - Only someone who is in a conversation can write in it, and only in their own name.
 - History is never rewritten: not what was said, not its order, and not who was there.
 - A stranger can't tell that a conversation exists.
+- No reply tells someone what happened while they were out, apart from who has read their own history, and the name and people that they find once they're in. README.md has the one known exception.
 
 ### People
 - Only the host adds or removes other people, and the host never changes.

@@ -14,25 +14,43 @@ Each message is saved with its *audience*, the people who were there, and is nev
 Start at src/state.stet, which has the data and its rules. Its tables are private to its parts: access.stet says who may see and do what, and changes.stet and reading.stet make the changes. The other files in src/ export what the screens in site/src/ call, and src/screens/ tests those screens.
 
 ## What's proved
-For every mutation, including any that's added later:
+The proofs are about calls that return, so they don't rule out a panic. They trust Stet's store, and that sign-in finds the right user.
+
+**For every mutation,** including any that's added later (`State.rules` and `State.invariants`, which also run at each change):
 - A message's audience is just the people in the conversation at that moment, and its writer is one of them.
 - History is never rewritten, and what's new goes at its end.
-- Only the host adds or removes other people or renames the conversation, and the host never changes.
+- Only the host adds or removes other people or renames the conversation, and only while in it. The host never changes.
+- Nobody comes or goes without a line that names just those who did, and a new name has a line that gives it.
+- Whenever someone is added, the people are put in an order that doesn't show who came last.
+- Someone who goes keeps the name that the conversation had then.
 - Nobody quotes a message that they weren't there for.
 - A read position never moves backward. Only its owner moves it, and only to something that they can see.
+- The host, everyone present and everyone in an audience has a membership. Each membership has its conversation, and each message its words. A new release tests the rows that are already saved for this.
 
-For the functions that decide:
-- One function alone can read a saved message's words, and it gives them only to a viewer in that message's audience. That each query sends just its own caller's view is only tested.
-- Someone who leaves or is removed is no longer in the conversation.
-- Marking read takes a read position just as far as was asked, unless it was further already.
-- A receipt says "read by all" exactly when everyone else in the audience has read that far. Each of them is on the right one of its two lists. Putting that receipt under the right message is only tested.
+**That valid requests work** (changes.stet, reading.stet and messages.stet):
+- Anyone who is there can send a message, and quote any that they were there for. It's saved with the words and the quotation that were sent.
+- Anyone can start a conversation with up to 19 others. Its host can add people who are out, or rejoin, while there's room for them among 20, and can remove anyone. Anyone can leave. Each of these moves just the people that it names.
+- Anyone can mark read what they were there for. That goes just as far as was asked, unless they were further already.
+- Apart from sending, these proofs start at State's methods. That the exports call them rightly, and finding accounts by their addresses, are only tested. So is that a valid new name is accepted.
+
+**About what the queries send** (their own claims, with own_view.stet and secrecy.stet):
+- Your list has just the conversations that you're in or once were. Only those can be opened or searched.
+- Every line in a history or the list, and every match of a search, is one that you were there for, with its own writer, time and words.
+- A quotation is of the message that was quoted, and is hidden just from those who missed it.
+- The receipt under a message is that message's. It says "read by all" exactly when everyone else in its audience has read that far, and has each of them on the right list.
+- Whatever the messages that you missed had said, your histories and your list would be the same, and so would their refusals.
+- While you're in a conversation you see its name and its people. While you're out you see the name that you left it with, and only people whom you've been in some conversation with. Only the host, while in it, is sent the list of its former members.
+- An unread count is its caller's, and is taken only from other people's messages that they were there for.
 
 ## What's only tested
-- Histories, quotations, receipts and unread counts match a plain model, as four people come and go at random. Gaps, paging and search have tests of their own.
-- Someone who was away gets the same replies whether or not a message was sent, and a latecomer the same whatever a quoted message said. Timing isn't compared. If the server's clock is set back, positions can show how many lines were missed until it catches up.
-- Strangers, old screens, people acting at once, lost replies, crashes and disk faults.
+- That an unread count is exact, that a page skips no line, and that someone who is out sees just the people whom they left. These use a range of an index, which the prover doesn't follow. Counts and pages are compared with a scan of every entry, on generated histories.
+- Histories, quotations, receipts and unread counts match a plain model, as four people come and go at random. Gaps, which messages a search finds, contacts and people's names have tests of their own.
+- That no reply shows *whether* anything happened while you were out: a message, a new name, or people coming and going. The same goes for whether a conversation exists, and for missed words in the other routes' replies. Timing isn't compared.
+- Disabled accounts, old screens, lost replies, crashes and disk faults, and three races with 128 seeds each.
 - The built server, with 20 people and 5,100 messages of the greatest length (test/full_size.py).
-- All of the page.
+- Accounts, and all of the page. That only staff set someone else's name is checked at each change.
+
+One leak is known. A position is a millisecond, or else the next free one. So if you're added in the same millisecond as lines that you missed, or while the server's clock is catching up after being set back, your line's position can show how many there were.
 
 ## Stet's parts
 The page uses the look, icons, avatar, dialog, menus, tabs, toasts, tooltips, relative_time and combobox. It leaves out these:
