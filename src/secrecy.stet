@@ -64,26 +64,11 @@ proof fn missed_words_change_no_line(db: State, other: State, viewer: Viewer, po
   }
 
   prove every at: Position { identical(db.text(viewer, at), other.text(viewer, at)) }
-  prove every id: Text {
-    identical(participant(db, viewer, id), participant(other, viewer, id))
-  }
-
-  prove every at: Position {
-    identical(excerpt_at(db, viewer, at), excerpt_at(other, viewer, at))
-  }
-
-  prove every at: Position {
-    identical(quote_of(db, viewer, at), quote_of(other, viewer, at))
-  }
 
   if db.entry(viewer, position) is some(entry) {
     prove identical(
       gap_before(db, viewer, position, entry),
       gap_before(other, viewer, position, entry),
-    )
-    prove identical(
-      receipts.receipt_for(db, viewer, position, entry),
-      receipts.receipt_for(other, viewer, position, entry),
     )
     prove if content_of(db, viewer, position, entry) returns a
         and content_of(other, viewer, position, entry) returns b {
