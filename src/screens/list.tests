@@ -3,6 +3,7 @@ import test_tabs { css }
 import server/scenarios { becomes_true, wait }
 import ../account { joined }
 import ../conversations { remove, started }
+import ../inbox
 import ../main { play }
 import ../messages { write }
 
@@ -67,5 +68,30 @@ test "people are picked by name or by address, and a wrong address is explained"
     expect tab.address().starts_with("/c/")
     tab.visit("/")
     expect tab.is_visible("You started the conversation with bo and cy")
+  })
+}
+
+test "Enter takes an address as it was typed, though a contact's begins with it" {
+  play(() => {
+    (ann, stranger) = (joined("ann"), joined("bo"))
+    _ = started(stranger, ["ann"])
+    tab = ann.open_tab("/new")
+    tab.type("Name", "Secrets")
+    tab.type("People", "bo@example.co")
+    tab.press_in("People", "enter")
+    tab.click("Start")
+    expect stranger.send(Server.inbox.list()).map(it => it.title) == ["Trip"]
+    expect tab.has_text(css("form"), "Nobody can be reached here at bo@example.co.")
+  })
+}
+
+test "someone who is picked by name is shown with their address, since anyone can use any name" {
+  play(() => {
+    ann = joined("ann")
+    _ = started(joined("bo"), ["ann"])
+    tab = ann.open_tab("/new")
+    tab.type("People", "bo")
+    tab.press_in("People", "enter")
+    expect tab.has_text(css(".picker"), "bo (bo@example.com)")
   })
 }
