@@ -28,8 +28,12 @@ pub view PeoplePicker(label: Str, edit chosen: List<Option>, except: [Contact] =
   </div>
 }
 
-// Enter picks the first match, so typing an@example.com mustn't offer dan@example.com.
 fn matches(known: [Contact], typed: Str) -> List<Option> {
+  // Enter picks the first match, so whoever types an address is never offered anyone else's.
+  claim if typed.has('@') {
+    every option in result { option.value == typed.lower_ascii() }
+  }
+
   found = known.filter(
     it => it.email.starts_with(typed.lower_ascii())
       or (not typed.has('@') and text_search.contains(it.name, typed))
