@@ -24,6 +24,11 @@ pub view PeoplePicker(label: Str, edit chosen: List<Option>, except: [Contact] =
       on.change={@chosen = value}
     >
       view row(option) { <PersonLabel name={option.label} detail={option.value}/> }
+
+      // Anyone can take a friend's name, so a chip always has the address.
+      view chip(option) {
+        {if option.label == option.value { option.value } else { "{option.label} ({option.value})" }}
+      }
     </MultiSelect>
   </div>
 }
@@ -34,10 +39,13 @@ fn matches(known: [Contact], typed: Str) -> List<Option> {
     every option in result { option.value == typed.lower_ascii() }
   }
 
-  found = known.filter(
-    it => it.email.starts_with(typed.lower_ascii())
-      or (not typed.has('@') and text_search.contains(it.name, typed))
-  )
+  address = typed.lower_ascii()
+  found = if typed.has('@') {
+    known.filter(it => it.email == address)
+  } else {
+    known.filter(it => it.email.starts_with(address) or text_search.contains(it.name, typed))
+  }
+
   found.map(it => Option { value: it.email, label: it.name })
 }
 
