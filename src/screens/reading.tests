@@ -79,3 +79,19 @@ test "a press that arrives late marks only what was shown, and undoes nothing" {
     expect unread_count(bo) == if has_read_elsewhere { 1 } else { 2 }
   })
 }
+
+test "a reply doesn't mark messages that its writer's screen never had" {
+  set_time_limit(3m)
+  play(() => {
+    (ann, bo) = (joined("ann"), joined("bo"))
+    id = started(ann, ["bo"])
+    for number in 1..=51 { ann.send(Server.messages.send(id, "{number}", none, none)) }
+    tab = bo.open_tab("/c/{id}")
+    expect not tab.texts(css(".words")).has("1")
+    say(tab, "I'll catch up tonight")
+    expect unread_count(bo) == 51
+
+    tab.click("Mark as read")
+    expect unread_count(bo) == 0
+  })
+}
