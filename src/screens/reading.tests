@@ -3,10 +3,11 @@ import test_tabs { css }
 import server/scenarios { becomes_true, wait }
 import ../account { joined }
 import ../conversations { add, remove, started }
+import ../history
 import ../main { play }
 import ../messages { write }
 import ../receipts { unread_count }
-import ./writing { say }
+import ./writing { is_in_view, say }
 
 with scenarios, test_tabs
 
@@ -93,5 +94,48 @@ test "a reply doesn't mark messages that its writer's screen never had" {
 
     tab.click("Mark as read")
     expect unread_count(bo) == 0
+  })
+}
+
+// A screen has 200 lines, so one that starts at message 3 leaves some out at each end.
+test "wherever a screen starts, a reply or “Mark these” marks nothing but what it has" {
+  set_time_limit(5m)
+  (read_count, first_shown, is_reply) = (each(1, 2), each(2, 3), each(false, true))
+  play(() => {
+    (ann, bo) = (joined("ann"), joined("bo"))
+    id = started(ann, ["bo"])
+    for number in 1..=205 { ann.send(Server.messages.send(id, "{number}", none, none)) }
+    lines = bo.send(Server.history.page(id, 0)).lines
+    bo.send(Server.messages.mark_read(id, lines[read_count].position))
+
+    tab = bo.open_tab("/c/{id}?start={lines[first_shown].position}")
+    shown = tab.texts(css(".words"))
+    if is_reply {
+      say(tab, "Noted")
+    } else if tab.is_visible("Mark these as read") {
+      tab.click("Mark these as read")
+    }
+
+    unread = List.filled_by(205 - read_count, i => "{read_count + 1 + i}")
+    marked = unread[..unread.size - unread_count(bo)]
+    expect marked.filter(it => not shown.has(it)) == []
+    expect not shown.has(unread[marked.size])  // It went as far as it could.
+  })
+}
+
+test "a reply to the first unread message leaves those below it unread" {
+  set_time_limit(3m)
+  play(() => {
+    (ann, bo) = (joined("ann"), joined("bo"))
+    id = started(ann, ["bo"])
+    for number in 1..=40 {
+      ann.send(Server.messages.send(id, "Note {number}.", none, none))
+    }
+
+    tab = bo.open_tab("/c/{id}")
+    tab.click("40 unread messages")
+    expect is_in_view(tab, "Note 1.")
+    say(tab, "About the first")
+    expect unread_count(bo) == 40
   })
 }

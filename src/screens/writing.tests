@@ -136,7 +136,7 @@ test "a quotation leads to its message, however far back that is" {
   })
 }
 
-fn is_in_view(tab: BrowserTab, text: Str) -> Bool {
+pub fn is_in_view(tab: BrowserTab, text: Str) -> Bool {
   becomes_true(
     2s,
     () => tab.bounding_box(css(".words", text: text)).overlaps(tab.bounding_box(css(".timeline"))),
