@@ -43,7 +43,7 @@ The brief is silent on these. Each says what the app does today.
 - An unread count has only other people's messages that you can see.
 
 ## Other rules
-- Opening a conversation doesn't mark it read. Pressing "Mark as read" does, and so does writing in it, each as far as that screen went.
+- Opening a conversation doesn't mark it read. Pressing "Mark as read" marks all of it, up to that screen's last line. Writing in it does the same, but only if the screen goes back to the first unread message and is scrolled to its end. "Mark these as read", on an older page, marks only what's on that page.
 - Someone who is out of a conversation sees its name and its people as they were when they left.
 - People are listed with the oldest account first, since the order in which they came would show who had left and come back.
 - A writer counts as having read their own message.

@@ -15,6 +15,10 @@ view ConversationScreen(id: Text, edit start: Position? = none) at "/c/{id}" in 
   var quoting: Line? = none
   var target: Position? = none  // the line to scroll to and point out
   var returns = 0               // how many times the timeline has been sent back to its end
+  var is_at_end = true
+
+  // A read position covers everything before it, including what's too old to be on this page.
+  live has_first_unread = @page.lines.any(line => line.position == @page.first_unread)
 
   fn go_to(position: Position) {
     @target = position
@@ -39,6 +43,7 @@ view ConversationScreen(id: Text, edit start: Position? = none) at "/c/{id}" in 
       page={@page}
       target={@target}
       returns={@returns}
+      is_at_end={edit @is_at_end}
       on.show_earlier={@start = value}
       on.go_to={go_to(value)}
       on.go_to_latest={go_to_latest()}
@@ -53,7 +58,7 @@ view ConversationScreen(id: Text, edit start: Position? = none) at "/c/{id}" in 
           <button class="link" data-tip="Go to the first" on.click={go_to(first)}>
             {@page.unread_count.with_noun("unread message", "unread messages")}
           </button>
-          if @last_shown is some(last) and last >= first {
+          if @last_shown is some(last) and (@has_first_unread or @page.later is none) {
             <button class="small" on.click={await Server.messages.mark_read(id, last)}>
               <Icon name={icons.check_check}/>
               if @page.later is none { "Mark as read" } else { "Mark these as read" }
@@ -65,7 +70,7 @@ view ConversationScreen(id: Text, edit start: Position? = none) at "/c/{id}" in 
         <Composer
           details={@details}
           quoting={edit @quoting}
-          seen_through={@last_shown}
+          seen_through={if @has_first_unread and @is_at_end { @last_shown } else { none }}
           on.sent={go_to_latest()}
         />
       } else {

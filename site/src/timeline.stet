@@ -12,12 +12,12 @@ pub view Timeline(
   page: History,
   target: Position?,
   returns: Int,
+  edit is_at_end: Bool,
   on.show_earlier: Position,
   on.go_to: Position,
   on.go_to_latest,
   on.quote: Line,
 ) {
-  var is_at_end = true
   var old_top: Position? = none
   live top = page.lines.first()?.position
   live has_target = page.lines.any(line => line.position == target)
