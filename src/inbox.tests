@@ -1,6 +1,6 @@
 // Four people come, go, write and read at random. What the server then shows each of them is
 // compared with a plain model, in which everyone who is present is handed their own copy of a note.
-import server/scenarios { TestClient, wait }
+import server/scenarios { TestClient, move_clock, wait }
 import ./account { joined }
 import ./conversations { add, remove, started }
 import ./history { lines_of, messages_in }
@@ -143,5 +143,19 @@ test "the list is in order of the last thing that its reader saw" {
     _ = write(ann, first, "News")
     expect ann.send(Server.inbox.list()).map(it => it.title) == ["First", "Second"]
     expect bo.send(Server.inbox.list()).map(it => it.title) == ["Second", "First"]
+  })
+}
+
+test "a conversation doesn't stay at the top because the clock was once fast" {
+  play(() => {
+    ann = joined("ann")
+    (first, second) = (started(ann, [], "First"), started(ann, [], "Second"))
+    move_clock(5h)
+    _ = write(ann, first, "While it was fast")
+    move_clock(-5h)
+    _ = write(ann, first, "After it was put right")
+    wait(1m)
+    _ = write(ann, second, "Newest")
+    expect ann.send(Server.inbox.list()).map(it => it.title) == ["Second", "First"]
   })
 }
