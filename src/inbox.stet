@@ -16,6 +16,8 @@ export query list(user: User, db: State) -> List<Summary> {
   claim succeeds and every row in result { is_own_line(db, row.id, user.id, row.last_line) }
   claim succeeds
     and every row in result { row.unread_count == db.unread_count(db.viewer(user, row.id)) }
+  claim succeeds
+    and every i in 1..result.size { result[i - 1].last_line.at >= result[i].last_line.at }
 
   summaries = db.viewers(user).map(viewer => summary(db, viewer))
   summaries.sorted_by(it => it.last_line.position).reversed()
