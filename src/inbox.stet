@@ -20,7 +20,7 @@ export query list(user: User, db: State) -> List<Summary> {
     and every i in 1..result.size { result[i - 1].last_line.at >= result[i].last_line.at }
 
   summaries = db.viewers(user).map(viewer => summary(db, viewer))
-  summaries.sorted_by(it => it.last_line.position).reversed()
+  summaries.sorted_by(it => it.last_line.at).reversed()
 }
 
 fn summary(db: State, viewer: Viewer) -> Summary {
