@@ -27,7 +27,13 @@ pub view PeoplePicker(label: Str, edit chosen: List<Option>, except: [Contact] =
 
       // Anyone can take a friend's name, so a chip always has the address.
       view chip(option) {
-        {if option.label == option.value { option.value } else { "{option.label} ({option.value})" }}
+        {
+          if option.label == option.value {
+            option.value
+          } else {
+            "{option.label} ({option.value})"
+          }
+        }
       }
     </MultiSelect>
   </div>
