@@ -1,6 +1,7 @@
 #!/usr/bin/env python3
 """Starts the built server, fills a conversation with 20 people and over 5,000 of the longest
-messages, kills the server, and reads everything back. It prints how long reads take."""
+messages, kills the server, and reads everything back. Then it floods one person's list. It prints
+how long reads take."""
 import json
 import os
 import re
@@ -16,6 +17,7 @@ URL = os.environ["URL"].rstrip("/")
 LOG = Path("server.log")
 EMAILS = [f"person{number}@example.com" for number in range(20)]
 MESSAGE_COUNT = 5_100
+FLOOD_COUNT = 12_000
 
 
 def eventually(attempt):
@@ -75,6 +77,12 @@ def write(cookie, conversation, number):
     call(cookie, "messages/send", id=conversation, text=text, quoting=None, seen_through=None)
 
 
+def pester(cookie, email):
+    """Each of these characters takes six bytes in a reply."""
+    unwanted = call(cookie, "conversations/start", title="Spam", emails=[email])
+    call(cookie, "messages/send", id=unwanted, text="\x01" * 4_000, quoting=None, seen_through=None)
+
+
 with server():
     host, reader, *_ = [join(number, email) for number, email in enumerate(EMAILS)]
     conversation = call(host, "conversations/start", title="Full", emails=EMAILS)
@@ -93,3 +101,7 @@ with server():
 
     found = timed(reader, "search/find", id=conversation, words=f"#{MESSAGE_COUNT - 1}")
     assert len(found["newest_first"]) == 1 and not found["is_complete"]
+
+    with ThreadPoolExecutor(8) as pool:
+        list(pool.map(lambda _: pester(host, EMAILS[1]), range(FLOOD_COUNT)))
+    timed(reader, "inbox/list")
