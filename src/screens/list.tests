@@ -1,7 +1,7 @@
 // The list of conversations, and the form that starts one.
 import test_tabs { css }
 import server/scenarios { becomes_true, wait }
-import ../account { joined }
+import ../account { joined, signed_in }
 import ../conversations { remove, started }
 import ../inbox
 import ../main { play }
@@ -93,5 +93,22 @@ test "someone who is picked by name is shown with their address, since anyone ca
     tab.type("People", "bo")
     tab.press_in("People", "enter")
     expect tab.has_text(css(".picker"), "bo (bo@example.com)")
+  })
+}
+
+test "what a screen is sent stops growing, however many conversations a stranger starts" {
+  set_time_limit(5m)
+  path: Text = each("/", "/new", "/account", "/people")
+  play(() => {
+    (admin, stranger) = (signed_in("admin"), joined("mal"))
+    var totals = List<Int>()  // Each has all that the browser has been sent so far.
+    for count in [0, 100, 100] {
+      for _ in 0..count { _ = started(stranger, ["admin"], "Spam") }
+      tab = admin.open_tab(path)
+      totals.push(tab.received_text().size)
+      tab.close()
+    }
+
+    expect totals[2] - totals[1] <= totals[1] - totals[0]
   })
 }
