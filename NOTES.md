@@ -46,6 +46,7 @@ The brief is silent on these. Each says what the app does today.
 - Opening a conversation doesn't mark it read. Pressing "Mark as read" marks all of it, up to that screen's last line. Writing in it does the same, but only if the screen goes back to the first unread message and is scrolled to its end. "Mark these as read", on an older page, marks only what's on that page.
 - Someone who is out of a conversation sees its name and its people as they were when they left.
 - People are listed with the oldest account first, since the order in which they came would show who had left and come back.
+- The list shows 50 conversations at a time, by the time of the last line that you saw in each. Its filters, its search and the count in the tab's title cover all of them.
 - A writer counts as having read their own message.
 - A conversation has up to 20 people at a time, a name of up to 60 characters, and messages of up to 4,000.
 - Only someone with a working account can be added. If one address in a list can't be, nobody in that list is.

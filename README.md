@@ -34,7 +34,7 @@ The proofs are about calls that return, so they don't rule out a panic. They tru
 - Apart from sending, these proofs start at State's methods. That the exports call them rightly, and finding accounts by their addresses, are only tested. So is that a valid new name is accepted.
 
 **About what the queries send** (their own claims, with own_view.stet and secrecy.stet):
-- Your list has just the conversations that you're in or once were. Only those can be opened or searched.
+- Your list has just the conversations that you're in or once were, newest first, in pages of up to 50 that skip none. Only those can be opened or searched.
 - Every line in a history or the list, and every match of a search, is one that you were there for, with its own writer, time and words.
 - A quotation is of the message that was quoted, and is hidden just from those who missed it.
 - The receipt under a message is that message's. It says "read by all" exactly when everyone else in its audience has read that far, and has each of them on the right list.
@@ -44,7 +44,7 @@ The proofs are about calls that return, so they don't rule out a panic. They tru
 
 ## What's only tested
 - That an unread count is exact, that a page skips no line, and that someone who is out sees just the people whom they left. These use a range of an index, which the prover doesn't follow. Counts and pages are compared with a scan of every entry, on generated histories.
-- Histories, quotations, receipts and unread counts match a plain model, as four people come and go at random. Gaps, which messages a search finds, contacts and people's names have tests of their own.
+- Histories, quotations, receipts and unread counts match a plain model, as four people come and go at random. Gaps, which messages a search finds, what the list's filters keep, the total in the tab's title, contacts and people's names have tests of their own.
 - That no reply shows *whether* anything happened while you were out: a message, a new name, or people coming and going. The same goes for whether a conversation exists, and for missed words in the other routes' replies. Timing isn't compared.
 - Disabled accounts, old screens, lost replies, crashes and disk faults, and three races with 128 seeds each.
 - The built server, with 20 people and 5,100 messages of the greatest length (test/full_size.py).

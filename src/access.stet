@@ -49,7 +49,10 @@ pub fn State.viewer(self, user: User, id: Str) -> Viewer {
 
 // A Viewer for each conversation that the user has ever been in.
 pub fn State.viewers(self, user: User) -> List<Viewer> {
-  claim every viewer in result { viewer.user_id == user.id }
+  claim every viewer in result {
+    viewer.user_id == user.id and @was_ever_in(viewer.conversation_id, user.id)
+  }
+
   claim every id: Text {
     result.any(it => it.conversation_id == id) == @was_ever_in(id, user.id)
   }

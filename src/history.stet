@@ -7,6 +7,7 @@ import ./inbox
 import ./messages { Position }
 import ./own_view { is_own_excerpt, is_own_line }
 import ./receipts { Receipt }
+import ./search { SearchText }
 import ./state { Entry, State, Viewer }
 
 const page_size = 50

@@ -105,7 +105,7 @@ fn catch_up(group: Group, edit model: Model, who: Who, note: Int) {
 
 fn compare(group: Group, model: Model, who: Who) {
   (client, letters) = (group.client(who), model.letters.filter(it => it.holder == who))
-  if client.send(Server.inbox.list()).is_empty() {
+  if client.send(Server.inbox.list()).summaries.is_empty() {
     expect letters.is_empty() and not model.present.has(who)
     return
   }
@@ -141,8 +141,8 @@ test "the list is in order of the last thing that its reader saw" {
     _ = started(ann, ["bo"], "Second")
     wait(1s)
     _ = write(ann, first, "News")
-    expect ann.send(Server.inbox.list()).map(it => it.title) == ["First", "Second"]
-    expect bo.send(Server.inbox.list()).map(it => it.title) == ["Second", "First"]
+    expect ann.send(Server.inbox.list()).summaries.map(it => it.title) == ["First", "Second"]
+    expect bo.send(Server.inbox.list()).summaries.map(it => it.title) == ["Second", "First"]
   })
 }
 
@@ -156,6 +156,6 @@ test "a conversation doesn't stay at the top because the clock was once fast" {
     _ = write(ann, first, "After it was put right")
     wait(1m)
     _ = write(ann, second, "Newest")
-    expect ann.send(Server.inbox.list()).map(it => it.title) == ["Second", "First"]
+    expect ann.send(Server.inbox.list()).summaries.map(it => it.title) == ["Second", "First"]
   })
 }

@@ -11,7 +11,9 @@ import ./inbox
 
 with scenarios
 
-pub fn unread_count(reader: TestClient) -> Int { reader.send(Server.inbox.list())[0].unread_count }
+pub fn unread_count(reader: TestClient) -> Int {
+  reader.send(Server.inbox.list()).summaries[0].unread_count
+}
 
 // Who has read the first message, who hasn't, and whether it's read by all.
 fn first_receipt(viewer: TestClient, id: Str) -> (List<Text>, List<Text>, Bool) {

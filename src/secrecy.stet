@@ -35,8 +35,14 @@ pub fn missed_words_change_no_history(
   proof_only(identical(first, second))
 }
 
-pub fn missed_words_change_no_list(db: State, other: State, user: User) -> ProofOnly<Bool>
-    fails nothing {
+pub fn missed_words_change_no_list(
+  db: State,
+  other: State,
+  user: User,
+  filter: inbox.Filter,
+  words: SearchText,
+  number: Int,
+) -> ProofOnly<Bool> fails nothing {
   proved require db.differs_only_in_missed_words(other, user.id)
   claim result
 
@@ -52,8 +58,8 @@ pub fn missed_words_change_no_list(db: State, other: State, user: User) -> Proof
     missed_words_change_no_line(db, other, viewer, position)
   }
 
-  first = outcome(() => inbox.list(user, db))
-  second = outcome(() => inbox.list(user, other))
+  first = outcome(() => inbox.list(user, db, filter, words, number))
+  second = outcome(() => inbox.list(user, other, filter, words, number))
   proof_only(identical(first, second))
 }
 

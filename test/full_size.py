@@ -90,18 +90,21 @@ with server():
         list(pool.map(lambda number: write(host, conversation, number), range(MESSAGE_COUNT)))
 
 with server():
-    assert timed(reader, "inbox/list")[0]["unread_count"] == MESSAGE_COUNT
+    assert timed(reader, "inbox/list")["summaries"][0]["unread_count"] == MESSAGE_COUNT
 
     # The first line is the one that starts the conversation.
     lines = timed(reader, "history/page", id=conversation, start=0)["lines"]
     assert len(lines) == 200
     assert len(lines[-1]["content"]["message"]["receipt"]["waiting_for"]) == 19
     timed(reader, "messages/mark_read", id=conversation, through=lines[-1]["position"])
-    assert call(reader, "inbox/list")[0]["unread_count"] == MESSAGE_COUNT - 199
+    assert call(reader, "inbox/list")["summaries"][0]["unread_count"] == MESSAGE_COUNT - 199
 
     found = timed(reader, "search/find", id=conversation, words=f"#{MESSAGE_COUNT - 1}")
     assert len(found["newest_first"]) == 1 and not found["is_complete"]
 
     with ThreadPoolExecutor(8) as pool:
         list(pool.map(lambda _: pester(host, EMAILS[1]), range(FLOOD_COUNT)))
-    timed(reader, "inbox/list")
+    page = timed(reader, "inbox/list")
+    assert len(page["summaries"]) == 50
+    assert page["total_unread"] == FLOOD_COUNT + MESSAGE_COUNT - 199
+    assert call(reader, "inbox/list", words="full")["summaries"][0]["id"] == conversation

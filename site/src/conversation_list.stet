@@ -1,63 +1,85 @@
 // A person's conversations, each with its last line and its unread count.
 import avatar { Avatar }
+import calls
 import router
-import text_search
 import widgets/relative_time { RelativeTime }
 import widgets/tabs
-import ../../src/inbox { Summary }
+import ../../src/inbox { Filter, ListPage, Summary }
+import ../../src/search { SearchText }
 import ./wording
 
-table Filter | label: Str | when_empty: Str {
-  every_one  | "All"      | "You have no conversations yet."
-  unread     | "Unread"   | "You're all caught up."
-  past       | "Past"     | "Conversations that you're no longer in are listed here."
+table label_of(filter: Filter) -> Str {
+  :every_one => "All"
+  :unread    => "Unread"
+  :past      => "Past"
 }
 
-fn Filter.keeps(self, summary: Summary) -> Bool {
-  match self {
-    :every_one => true
-    :unread => summary.unread_count > 0
-    :past => not summary.is_present
-  }
+table when_empty(filter: Filter) -> Str {
+  :every_one => "You have no conversations yet."
+  :unread    => "You're all caught up."
+  :past      => "Conversations that you're no longer in are listed here."
 }
 
-pub view ConversationList(summaries: [Summary]) {
+pub view ConversationList() {
   var filter = Filter.every_one
-  var search = ""
-  live shown =
-    summaries.filter(it => @filter.keeps(it) and text_search.contains(it.title, @search.trim()))
+  var words: SearchText = ""
+  var number = 0
+  live latest = Server.inbox.list(@filter, @words, @number)
+  live shown = calls.keep_previous(@latest)
 
   <div class="list-tools">
     <input
       type="search"
       aria-label="Find a conversation"
       placeholder="Find a conversation"
-      value={edit @search}
+      maxlength="100"
+      value={edit @words}
+      on.input={@number = 0}
     />
     <tabs.Tabs
       id="filter"
       aria-label="Show"
       items={Filter.all}
       selected={@filter}
-      on.select={@filter = value}
+      on.select={
+        @filter = value
+        @number = 0
+      }
     >
-      view label(choice) { {choice.label} }
+      view label(choice) { {label_of(choice)} }
     </tabs.Tabs>
   </div>
   <tabs.Panel id="filter" class="summaries">
-    if @shown.is_empty() {
-      <p class="list-note">
-        if @search.is_blank() {
-          {@filter.when_empty}
-        } else {
-          "No conversation here has that name."
-        }
-      </p>
+    if @latest.failure is some(error) {
+      <p class="list-note" role="alert">{error.message}</p>
+    } else if @shown.value is some(page) {
+      if page.summaries.is_empty() and not @shown.is_stale {
+        <p class="list-note">
+          if @words.is_blank() {
+            {when_empty(@filter)}
+          } else {
+            "No conversation here has that name."
+          }
+        </p>
+      }
+      if page.number > 0 or page.has_older { <Pager page={page} on.turn={@number = value}/> }
+      <ul>
+        for summary in page.summaries { <li><SummaryLink summary={summary}/></li> }
+      </ul>
     }
-    <ul>
-      for summary in @shown { <li><SummaryLink summary={summary}/></li> }
-    </ul>
   </tabs.Panel>
+}
+
+view Pager(page: ListPage, on.turn: Int) {
+  <nav class="list-pages" aria-label="Pages of conversations">
+    <button class="ghost small" disabled={page.number == 0} on.click={on.turn(page.number - 1)}>
+      "Newer"
+    </button>
+    <small class="muted" role="status">"Page {page.number + 1}"</small>
+    <button class="ghost small" disabled={not page.has_older} on.click={on.turn(page.number + 1)}>
+      "Older"
+    </button>
+  </nav>
 }
 
 view SummaryLink(summary: Summary) {

@@ -12,7 +12,6 @@ import ./layout { Brand, Layout }
 pub view Shell(children: view()) in Layout {
   live name = await Server.account.my_name()
   live is_staff = await Server.account.is_staff()
-  live summaries = await Server.inbox.list()
 
   task live { await Server.follow_changes() }
 
@@ -34,7 +33,7 @@ pub view Shell(children: view()) in Layout {
           <Icon name={icons.square_pen}/>"New"
         </a>
       </header>
-      <ConversationList summaries={@summaries}/>
+      <ConversationList/>
       <footer><AccountMenu name={@name} is_staff={@is_staff}/></footer>
     </aside>
     children()
@@ -43,8 +42,8 @@ pub view Shell(children: view()) in Layout {
 
 // A screen's title, after the number of unread messages in all conversations.
 pub view ScreenTitle(text: Str) {
-  live summaries = Server.inbox.list()
-  live unread_count = @summaries.map(all => all.sum(it => it.unread_count)) else 0
+  live list = Server.inbox.list()
+  live unread_count = @list?.total_unread else 0
 
   <title>
     {if @unread_count > 0 { "({@unread_count}) {text} · Alcove" } else { "{text} · Alcove" }}

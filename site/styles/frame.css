@@ -15,6 +15,7 @@
 .summaries { position: relative; flex: 1; margin: 0; padding: .5rem; overflow-y: auto }
 .summaries ul { display: grid; grid-template-columns: 100%; gap: 2px; margin: 0; padding: 0; list-style: none }
 .summaries li { margin: 0 }
+.list-pages { display: flex; align-items: center; justify-content: space-between; margin: 0 0 .25rem }
 .list-note { padding: 2rem 1rem; color: var(--muted-foreground); text-align: center }
 
 .summary {

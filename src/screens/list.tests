@@ -2,7 +2,7 @@
 import test_tabs { css }
 import server/scenarios { becomes_true, wait }
 import ../account { joined, signed_in }
-import ../conversations { remove, started }
+import ../conversations { Title, remove, started }
 import ../inbox
 import ../main { play }
 import ../messages { write }
@@ -80,7 +80,7 @@ test "Enter takes an address as it was typed, though a contact's begins with it"
     tab.type("People", "bo@example.co")
     tab.press_in("People", "enter")
     tab.click("Start")
-    expect stranger.send(Server.inbox.list()).map(it => it.title) == ["Trip"]
+    expect stranger.send(Server.inbox.list()).summaries.map(it => it.title) == ["Trip"]
     expect tab.has_text(css("form"), "Nobody can be reached here at bo@example.co.")
   })
 }
@@ -110,5 +110,37 @@ test "what a screen is sent stops growing, however many conversations a stranger
     }
 
     expect totals[2] - totals[1] <= totals[1] - totals[0]
+  })
+}
+
+test "a long list has pages, and its filters, its search and the title's count cover them all" {
+  set_time_limit(3m)
+  play(() => {
+    (ann, bo) = (joined("ann"), joined("bo"))
+    _ = write(ann, started(ann, ["bo"], "Trip"), "Hello")
+    remove(ann, started(ann, ["bo"], "Books"), bo)
+    for number in 1..=50 {
+      wait(1s)
+      _ = started(ann, ["bo"], Title.of("Chat {number}") else panic("that's short enough"))
+    }
+
+    tab = bo.open_tab("/")
+    expect tab.texts(css(".summary strong")) == List.filled_by(50, i => "Chat {50 - i}")
+    expect tab.title() == "(1) Conversations · Alcove" and tab.is_disabled("Newer")
+    tab.click("Older")
+    expect tab.texts(css(".summary strong")) == ["Books", "Trip"] and tab.is_disabled("Older")
+    tab.click("Newer")
+    expect tab.count(css(".summary")) == 50
+
+    tab.click("Unread")
+    expect tab.texts(css(".summary strong")) == ["Trip"] and not tab.is_visible("Older")
+    tab.click("Past")
+    expect tab.texts(css(".summary strong")) == ["Books"]
+    tab.click("All")
+    tab.click("Older")
+    tab.type("Find a conversation", "t")
+    expect tab.is_visible("Page 1") and tab.is_visible("Chat 50")
+    tab.type("Find a conversation", "trip")
+    expect tab.texts(css(".summary strong")) == ["Trip"]
   })
 }
