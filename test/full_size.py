@@ -1,16 +1,18 @@
 #!/usr/bin/env python3
 """Starts the built server, fills a conversation with 20 people and over 5,000 of the longest
-messages, kills the server, and reads everything back. Then it floods one person's list. It prints
-how long reads take."""
+messages, kills the server, and reads everything back. Then it floods one person's list, and fills a
+small server's memory. It prints how long reads take."""
 import json
 import os
 import re
 import subprocess
 import time
+import urllib.error
 import urllib.request
 import uuid
 from concurrent.futures import ThreadPoolExecutor
 from contextlib import contextmanager
+from itertools import cycle
 from pathlib import Path
 
 URL = os.environ["URL"].rstrip("/")
@@ -30,8 +32,8 @@ def eventually(attempt):
 
 
 @contextmanager
-def server():
-    settings = {**os.environ, "SMTP": "log"}
+def server(**more_settings):
+    settings = {**os.environ, "SMTP": "log", **more_settings}
     with LOG.open("w") as log:
         process = subprocess.Popen([os.environ["PROGRAM"]], env=settings, stdout=log, stderr=log)
     try:
@@ -83,6 +85,16 @@ def pester(cookie, email):
     call(cookie, "messages/send", id=unwanted, text="\x01" * 4_000, quoting=None, seen_through=None)
 
 
+def fill_memory(cookies, conversation):
+    """They take turns, since Stet stops anyone with 1,000 writes before memory is full."""
+    message = {"id": conversation, "text": "🙂" * 4_000, "quoting": None, "seen_through": None}
+    try:
+        for cookie in cycle(cookies):
+            call(cookie, "messages/send", **message)
+    except urllib.error.HTTPError as refusal:
+        assert refusal.code == 507
+
+
 with server():
     host, reader, *_ = [join(number, email) for number, email in enumerate(EMAILS)]
     conversation = call(host, "conversations/start", title="Full", emails=EMAILS)
@@ -108,3 +120,13 @@ with server():
     assert len(page["summaries"]) == 50
     assert page["total_unread"] == FLOOD_COUNT + MESSAGE_COUNT - 199
     assert call(reader, "inbox/list", words="full")["summaries"][0]["id"] == conversation
+
+# People can still leave, or be removed, when there's no room for messages.
+with server(DATA="small", STET_MEMORY="64M", STET_CORES="1"):
+    host, leaver, removed, _ = cookies = [join(number, EMAILS[number]) for number in range(4)]
+    conversation = call(host, "conversations/start", title="Small", emails=EMAILS[:4])
+    removed_id = call(removed, "contacts/me")["id"]
+    fill_memory(cookies, conversation)
+    call(leaver, "conversations/leave", id=conversation)
+    call(host, "conversations/remove_person", id=conversation, person_id=removed_id)
+    assert len(call(host, "conversations/details", id=conversation)["present"]) == 2
