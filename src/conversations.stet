@@ -70,11 +70,16 @@ export mutation add_people(edit db: State, edit tx: Tx, id: Text, emails: List<T
   db.add_people(tx, id, contacts.find_all(tx, emails))
 }
 
+// Going works even on a full server. Coming back doesn't, so this can't use up the reserve.
 export mutation remove_person(edit db: State, edit tx: Tx, id: Text, person_id: Text) {
+  tx.allow_when_full()
   db.remove_person(tx, id, person_id)
 }
 
-export mutation leave(edit db: State, edit tx: Tx, id: Text) { db.leave(tx, id) }
+export mutation leave(edit db: State, edit tx: Tx, id: Text) {
+  tx.allow_when_full()
+  db.leave(tx, id)
+}
 
 // For a host who has left, since nobody else could add them back.
 export mutation rejoin(edit db: State, edit tx: Tx, id: Text) { db.rejoin(tx, id) }
