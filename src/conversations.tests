@@ -1,3 +1,4 @@
+import json
 import server/scenarios { TestClient, anonymous }
 import ./account { joined, signed_in }
 import ./main { play }
@@ -118,5 +119,21 @@ test "only the host renames it, and someone who is out keeps the old name" {
       and e.code == "changed_elsewhere"
     add(ann, id, "bo")
     expect bo.send(Server.conversations.details(id)).title == "Bo's party"
+  })
+}
+
+test "a list of addresses may have repeats, but can't be long enough to hold up other writers" {
+  play(() => {
+    (ann, _) = (joined("ann"), joined("bo"))
+    id = started(ann, [])
+    count = each(100, 101, 20_000)
+    emails = json.encode(List.filled(count, Text("bo@example.com")))
+    replies = [
+      ann.post("/_calls/conversations/start", `{"title":"Trip","emails":` + emails + `}`),
+      ann.post("/_calls/conversations/add_people", `{"id":"` + id + `","emails":` + emails + `}`),
+    ]
+    for reply in replies {
+      expect reply.status() == if count <= 100 { 200 } else { 400 }
+    }
   })
 }
