@@ -28,8 +28,11 @@ export query mine(user: User, db: State) -> List<Contact> {
   contacts.sorted_by(it => (unicode.lower(it.name), it.email))
 }
 
+// Other writers wait while these are looked up. There's room for repeats in a pasted list.
+pub type Emails = List<Text> where it.size <= 100, "A conversation can have up to 20 people."
+
 // Returns the ids of the accounts that have these addresses, or fails at one that can't be added.
-pub fn find_all(tx: Tx, emails: [Text]) -> List<Text> { emails.map(email => find(tx, email)) }
+pub fn find_all(tx: Tx, emails: Emails) -> List<Text> { emails.map(email => find(tx, email)) }
 
 fn find(tx: Tx, email: Str) -> Text {
   if tx.members.by_name(unicode.trim(email)) is some(member)
