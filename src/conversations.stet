@@ -1,7 +1,7 @@
 // Starting a conversation, and who is in it.
 import calls { Edit }
 import server/backend { Tx, User }
-import ./contacts { Contact }
+import ./contacts { Contact, Emails }
 import ./state { State }
 
 pub type Title = state.Title
@@ -56,7 +56,7 @@ export query details(user: User, db: State, id: Text) -> Details {
 }
 
 // Returns the new conversation's id.
-export mutation start(edit db: State, edit tx: Tx, title: Title, emails: List<Text>) -> Text {
+export mutation start(edit db: State, edit tx: Tx, title: Title, emails: Emails) -> Text {
   guest_ids = contacts.find_all(tx, emails)
   db.start(edit tx, title, guest_ids)
 }
@@ -65,7 +65,7 @@ export mutation rename(edit db: State, edit tx: Tx, id: Text, title: Edit<Title>
   db.rename(tx, id, title)
 }
 
-export mutation add_people(edit db: State, edit tx: Tx, id: Text, emails: List<Text>) {
+export mutation add_people(edit db: State, edit tx: Tx, id: Text, emails: Emails) {
   if emails.is_empty() { fail calls.invalid("Choose someone to add.") }
   db.add_people(tx, id, contacts.find_all(tx, emails))
 }

@@ -87,7 +87,7 @@ view AddForm(details: Details) {
 
   <form
     on.submit={
-      await Server.conversations.add_people(details.id, @chosen.map(it => it.value))
+      await Server.conversations.add_people(details.id, form)
       @chosen = []
     }
   >
