@@ -87,6 +87,7 @@ view AddForm(details: Details) {
 
   <form
     on.submit={
+      // allow(unchecked-edit): it starts empty, and only adds people.
       await Server.conversations.add_people(details.id, form)
       @chosen = []
     }
