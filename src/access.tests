@@ -143,6 +143,29 @@ test "someone who is added can't tell what was done and undone while they were o
   })
 }
 
+test "a latecomer can't tell when the conversation was started" with scenarios {
+  set_time_limit(5m)
+  two_worlds.run(play, worlds => {
+    (ann, bo) = (joined("ann"), invited("bo").0)
+    _ = worlds.secretly_either(
+      owner: ann,
+      outsiders: [bo],
+      () => start_after(ann, 10s),
+      () => start_after(ann, 1s),
+    )
+
+    id = copy ann.send(Server.inbox.list()).summaries[0].id
+    add(ann, id, "bo")
+    bo.send(Server.messages.mark_read(id, write(bo, id, "Hello")))
+    add(bo, started(bo, []), "ann")
+  })
+}
+
+fn start_after(host: TestClient, delay: Duration) -> Reply {
+  wait(delay)
+  host.post_call(Server.conversations.start("Trip", []))
+}
+
 test "a host who is out can't tell that anyone wrote or left" with scenarios {
   set_time_limit(5m)
   two_worlds.run(
