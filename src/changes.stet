@@ -38,18 +38,16 @@ pub spec fn State.has_new_message(
     and @words(id, saved.latest) == text
 }
 
-// Returns the new conversation's id.
-pub fn State.start(edit self, edit tx: Tx, title: Title, guest_ids: [Text]) -> Text {
+pub fn State.start(edit self, tx: Tx, id: Str, title: Title, guest_ids: [Text]) {
   // Anyone can start one with up to 19 others, and just they are in it.
   claim if guest_ids.size <= 19 { succeeds }
-  claim if succeeds { @is_host(result, tx.user_id) and @head_count(result) <= 20 }
+  claim if succeeds { @is_host(id, tx.user_id) and @head_count(id) <= 20 }
   claim if succeeds {
     every other: Text {
-      @is_present(result, other) == (other == tx.user_id or guest_ids.has(other))
+      @is_present(id, other) == (other == tx.user_id or guest_ids.has(other))
     }
   }
 
-  id = tx.new_id()
   if @conversations.has(id) { panic("an id is only given out once") }
 
   var conversation = Conversation { title, host_id: tx.user_id, present: [] }
@@ -57,7 +55,6 @@ pub fn State.start(edit self, edit tx: Tx, title: Title, guest_ids: [Text]) -> T
   _ = @admit(id, edit conversation.present, host_ids + guest_ids)
   _ = @record(tx, id, edit conversation, :started)
   @conversations.put(id, conversation)
-  id
 }
 
 // Anyone who is in it already is passed over, since the host's screen may have been out of date.

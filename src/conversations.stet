@@ -1,6 +1,7 @@
 // Starting a conversation, and who is in it.
 import calls { Edit }
-import server/backend { Tx, User }
+import codec
+import server/backend { After, Tx, User }
 import ./contacts { Contact, Emails }
 import ./state { State }
 
@@ -55,10 +56,18 @@ export query details(user: User, db: State, id: Text) -> Details {
   }
 }
 
-// Returns the new conversation's id.
-export mutation start(edit db: State, edit tx: Tx, title: Title, emails: Emails) -> Text {
-  guest_ids = contacts.find_all(tx, emails)
-  db.start(edit tx, title, guest_ids)
+// Returns the new conversation's id. One from `tx.new_id` would tell a latecomer when it began.
+export mutation start(_: User, title: Title, emails: Emails) -> After<Start, Text> {
+  After(Start { id: codec.hex(Random.bytes(16)), title, emails })
+}
+
+data Start { id: Text, title: Title, emails: Emails }
+
+Start is backend.Change {
+  fn save(self, _: User, edit db: State, edit tx: Tx) -> Text {
+    db.start(tx, @id, @title, contacts.find_all(tx, @emails))
+    @id
+  }
 }
 
 export mutation rename(edit db: State, edit tx: Tx, id: Text, title: Edit<Title>) -> Title {

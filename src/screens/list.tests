@@ -144,3 +144,15 @@ test "a long list has pages, and its filters, its search and the title's count c
     expect tab.texts(css(".summary strong")) == ["Trip"]
   })
 }
+
+test "a conversation is started once, and opened, whatever the network does" {
+  set_time_limit(3m)
+  play(() => {
+    tab = joined("ann").open_tab("/new")
+    tab.type("Name", "Trip")
+    tab.set_network(each(:lost_request(1), :lost_reply(1), :repeat(5s)))
+    tab.click("Start")
+    wait(20s)
+    expect tab.texts(css(".summary strong, h1")) == ["Trip", "Trip"]
+  })
+}
