@@ -81,13 +81,22 @@ export mutation add_people(edit db: State, edit tx: Tx, id: Text, emails: Emails
 
 // Going works even on a full server. Coming back doesn't, so this can't use up the reserve.
 export mutation remove_person(edit db: State, edit tx: Tx, id: Text, person_id: Text) {
-  tx.allow_when_full()
+  claim if (old db).is_valid() {
+    succeeds == ((old db).is_in_charge(id, old tx.user_id) and (old db).is_present(id, person_id))
+  }
+
+  claim if succeeds { not db.is_present(id, person_id) }
+
   db.remove_person(tx, id, person_id)
+  tx.allow_when_full()
 }
 
 export mutation leave(edit db: State, edit tx: Tx, id: Text) {
-  tx.allow_when_full()
+  claim if (old db).is_valid() { succeeds == (old db).is_present(id, old tx.user_id) }
+  claim if succeeds { not db.is_present(id, old tx.user_id) }
+
   db.leave(tx, id)
+  tx.allow_when_full()
 }
 
 // For a host who has left, since nobody else could add them back.

@@ -25,11 +25,22 @@ export mutation send(
 
   claim if succeeds { db.has_new_message(old db, id, text, quoting) }
 
+  // It never marks more than the writer's screen had.
+  claim if succeeds {
+    was = (old db).read_position(id, tx.user_id)
+    db.read_position(id, tx.user_id) == max(was, seen_through else was)
+  }
+
   db.write(tx, id, text, quoting)
   if seen_through is some(position) { db.mark_read(tx, id, position) }
 }
 
 // `through` is the last line that the screen showed, so a message that has come since stays unread.
 export mutation mark_read(edit db: State, edit tx: Tx, id: Text, through: Position) {
+  claim if (old db).is_valid() { succeeds == (old db).was_there(id, tx.user_id, through) }
+  claim if succeeds {
+    db.read_position(id, tx.user_id) == max((old db).read_position(id, tx.user_id), through)
+  }
+
   db.mark_read(tx, id, through)
 }

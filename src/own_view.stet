@@ -10,6 +10,7 @@ pub spec fn is_own_line(db: State, id: Str, user_id: Str, line: Line) -> Bool {
   entry.audience.has(user_id)
     and line.at == entry.at
     and line.author.id == entry.author_id
+    and line.author.is_me == (entry.author_id == user_id)
     and match line.content {
       :message(message) => entry.event is :wrote(quoting)
         and db.words(id, line.position) == message.text

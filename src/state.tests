@@ -274,7 +274,10 @@ type Act = come | go | say | catch_up(u8)
 data Move { who: Who, place: Place, act: Act }
 
 // The clock stands still, as if it had been set back, so both conversations use the same positions.
-test "unread counts and pages are what a look at every entry gives" (moves: [Move; 40], limit: u8) {
+test "counts, pages and people are what a look at every entry gives" (
+  moves: [Move; 40],
+  limit: u8,
+) {
   var db = State {}
   for place in Place.all {
     db.conversations.insert(place.name, Conversation {
@@ -298,8 +301,10 @@ fn compare_with_scan(db: State, viewer: Viewer, middle: Position, limit: Int) {
   (id, user_id) = (viewer.conversation_id, viewer.user_id)
   read_through = db.memberships.get((id, user_id))?.read_through else panic("they were added")
   var earlier = List<Position>(), later = List<Position>(), unread = List<Position>()
+  var last_met = List<Text>()
   for (key, entry) in db.entries.all().to_list() {
     if key.0 != id or not entry.audience.has(user_id) { continue }
+    last_met = entry.audience.filter(it => it != user_id)
     if key.1 < middle { earlier.push(key.1) } else { later.push(key.1) }
     if entry.event is :wrote(_) and entry.author_id != user_id and key.1 > read_through {
       unread.push(key.1)
@@ -310,6 +315,9 @@ fn compare_with_scan(db: State, viewer: Viewer, middle: Position, limit: Int) {
   expect db.first_unread(viewer) == unread.first()
   expect db.positions_from(viewer, middle, limit) == later[..min(limit, later.size)]
   expect db.positions_before(viewer, middle, limit) == earlier[max(earlier.size - limit, 0)..]
+  if db.conversations.get(id) is some(current) and not current.present.has(user_id) {
+    expect db.conversation(viewer).present == last_met
+  }
 }
 
 fn make_move(edit db: State, viewer: Viewer, act: Act) {
