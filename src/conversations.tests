@@ -126,14 +126,14 @@ test "a list of addresses may have repeats, but can't be long enough to hold up 
   play(() => {
     (ann, _) = (joined("ann"), joined("bo"))
     id = started(ann, [])
-    count = each(100, 101, 20_000)
-    emails = json.encode(List.filled(count, Text("bo@example.com")))
+    (count, padding) = each((100, 0), (101, 0), (20_000, 0), (1, 100_000))
+    emails = json.encode(List.filled(count, " ".repeat(padding) + "bo@example.com"))
     replies = [
       ann.post("/_calls/conversations/start", `{"title":"Trip","emails":` + emails + `}`),
       ann.post("/_calls/conversations/add_people", `{"id":"` + id + `","emails":` + emails + `}`),
     ]
     for reply in replies {
-      expect reply.status() == if count <= 100 { 200 } else { 400 }
+      expect reply.status() == if count == 100 { 200 } else { 400 }
     }
   })
 }
