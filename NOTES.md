@@ -49,5 +49,5 @@ The brief is silent on these. Each says what the app does today.
 - The list shows 50 conversations at a time, by the time of the last line that you saw in each. Its filters, its search and the count in the tab's title cover all of them.
 - A writer counts as having read their own message.
 - A conversation has up to 20 people at a time, a name of up to 60 characters, and messages of up to 4,000.
-- Only someone with a working account can be added. If one address in a list can't be, nobody in that list is. Repeats are passed over, but a list of over 100 is refused.
+- Only someone with a working account can be added. If one address in a list can't be, nobody in that list is. Repeats are passed over, but a list of over 100 is refused, and so is an address of over 1,000 bytes.
 - A search looks at the last 5,000 lines of your own history, shows the newest 20 matches, and says if it stopped early.
