@@ -27,11 +27,11 @@ The proofs are about calls that return, so they don't rule out a panic. They tru
 - A read position never moves backward. Only its owner moves it, and only to something that they can see.
 - The host, everyone present and everyone in an audience has a membership. Each membership has its conversation, and each message its words. A new release tests the rows that are already saved for this.
 
-**That valid requests work** (changes.stet, reading.stet and messages.stet):
-- Anyone who is there can send a message, and quote any that they were there for. It's saved with the words and the quotation that were sent.
+**That valid requests work** (changes.stet, reading.stet and their exports), if the store has room:
+- Anyone who is there can send a message, and quote any that they were there for. It's saved with the words and the quotation that were sent, and marks no more read than was asked.
 - Anyone can start a conversation with up to 19 others. Its host can add people who are out, or rejoin, while there's room for them among 20, and can remove anyone. Anyone can leave. Each of these moves just the people that it names.
 - Anyone can mark read what they were there for. That goes just as far as was asked, unless they were further already.
-- Apart from sending, these proofs start at State's methods. That the exports call them rightly, and finding accounts by their addresses, are only tested. So is that a valid new name is accepted.
+- For starting, adding and rejoining, these proofs start at State's methods. That the exports call them rightly, and finding accounts by their addresses, are only tested. So is that a valid new name is accepted.
 
 **About what the queries send** (their own claims, with own_view.stet and secrecy.stet):
 - Your list has just the conversations that you're in or once were, newest first, in pages of up to 50 that skip none. Only those can be opened or searched.
@@ -42,15 +42,19 @@ The proofs are about calls that return, so they don't rule out a panic. They tru
 - While you're in a conversation you see its name and its people. While you're out you see the name that you left it with, and only people whom you've been in some conversation with. Only the host, while in it, is sent the list of its former members.
 - An unread count is its caller's, and is taken only from other people's messages that they were there for.
 
-## What's only tested
-- That an unread count is exact, that a page skips no line, and that someone who is out sees just the people whom they left. These use a range of an index, which the prover doesn't follow. Counts and pages are compared with a scan of every entry, on generated histories.
-- Histories, quotations, receipts and unread counts match a plain model, as four people come and go at random. Gaps, which messages a search finds, what the list's filters keep, the total in the tab's title, contacts and people's names have tests of their own.
-- That no reply shows *whether* anything happened while you were out: a message, a new name, or people coming and going. The same goes for whether a conversation exists, and for missed words in the other routes' replies. Timing isn't compared.
-- Disabled accounts, old screens, lost replies, crashes and disk faults, and three races with 128 seeds each.
-- The built server, with 20 people and 5,100 messages of the greatest length (test/full_size.py).
-- Accounts, and all of the page. That only staff set someone else's name is checked at each change.
+**About the page:** once what's typed in the people picker has an @, no other address is offered.
 
-One leak is known. A position is a millisecond, or else the next free one. So if you're added in the same millisecond as lines that you missed, or while the server's clock is catching up after being set back, your line's position can show how many there were.
+## What's only tested
+- That an unread count is exact, that a page of a history skips no line and isn't empty, and that someone who is out sees just the people whom they left. These use a range of an index, which the prover doesn't follow. Each is compared with a scan of every entry, on generated histories.
+- Histories, quotations, receipts and unread counts match a plain model, as four people come and go at random. Gaps, which messages a search finds, what the list's filters keep, the total in the tab's title, contacts and people's names have tests of their own.
+- That no reply shows *whether* anything happened while you were out: a message, a new name, or people coming and going. The same goes for whether a conversation exists and when it was started, and for missed words in the other routes' replies. Timing isn't compared.
+- Disabled accounts, old screens, lost replies, crashes and disk faults, and three races with 128 seeds each.
+- The built server, with 20 people and 5,100 messages of the greatest length, with 12,000 conversations in one list, and with its memory full (test/full_size.py).
+- Accounts, and the rest of the page, including how far it asks to mark read. That only staff set someone else's name is checked at each change.
+
+Two leaks are known, and neither shows what was said:
+- A position is a millisecond, or else the next free one. So if you're added while positions are ahead of the clock, your line's position can show how many lines you missed. They get ahead when lines come faster than one a millisecond, which a member's script can bring about for a short while, or when the server's clock is set back.
+- A conversation from a release that didn't yet make ids at random has the time that it was started in its id.
 
 ## Stet's parts
 The page uses the look, icons, avatar, dialog, menus, tabs, toasts, tooltips, relative_time and combobox. It leaves out these:
