@@ -29,7 +29,9 @@ export query mine(user: User, db: State) -> List<Contact> {
 }
 
 // Other writers wait while these are looked up. There's room for repeats in a pasted list.
-pub type Emails = List<Text> where it.size <= 100 and it.all(email => email.size <= 1_000), "Enter the addresses of up to 19 people."
+pub type Emails = List<Text>
+  where it.size <= 100 and it.all(email => email.size <= 1_000),
+    "Enter the addresses of up to 19 people."
 
 // Returns the ids of the accounts that have these addresses, or fails at one that can't be added.
 pub fn find_all(tx: Tx, emails: Emails) -> List<Text> { emails.map(email => find(tx, email)) }
