@@ -3,16 +3,8 @@
 ## Open questions
 The brief is silent on these. Each says what the app does today.
 
-- **What happens when the person who started a conversation leaves it?** They stay its *host*, and can rejoin by themselves, since nobody else could add them. While they're out they see nothing new, and nobody can be added or removed.
-- **Does someone who has left keep their history?** Yes, and so does someone who was removed. They can still mark it read, or a message that they hadn't got to could never be read by all.
-- **Should a gap say how much was missed?** It doesn't. It looks the same whether or not anything was said.
-- **How do people find each other?** By email address, since names aren't unique and a directory would list everyone. So a signed-in person can learn whether an address has an account, and people who share a conversation see each other's addresses.
 - **Can someone refuse to be added?** No. They can leave, but can't block a host who keeps adding them, or take a conversation off their list. Staff can disable that host's account. A stranger can so bury someone's list, and slow it by about a second for each 100,000 conversations. The alternative is invitations that have to be accepted.
-- **Should each account have a quota?** None has, and nothing is ever deleted. One account can store about 1.6 GB a day, and a few can fill the server's memory, after which nobody can write. If strangers can reach the server, either set a quota or close joining in share/joining.stet.
-- **May someone who comes back learn how many lines they missed?** They can in the narrow cases that README.md gives, though never what was said. The alternative is to number each person's history separately.
 - **Should two people be able to share a name?** They can. Addresses are shown where people are picked and listed, but a message or a receipt has only the name.
-- **Should a disabled account be put out of its conversations?** It isn't. Messages wait for it to read them, and it sees them all if it's enabled again.
-- **Should an unsent message outlast its tab?** It doesn't. If the tab is closed or reloaded while it says "Sending", the next page says that it wasn't saved, but its words are gone. An outbox would keep private words on the device, and might send them later to different people.
 
 ## Rules that must always hold
 
@@ -33,16 +25,20 @@ The brief is silent on these. Each says what the app does today.
 - Only someone who is in a conversation can write in it, and only in their own name.
 - History is never rewritten: not what was said, not its order, and not who was there.
 - A stranger can't tell that a conversation exists.
-- No reply tells someone what happened while they were out, apart from who has read their own history, and the name and people that they find once they're in. README.md has the known exceptions.
+- Someone who has left or was removed keeps their history.
+- A gap doesn't say how much was missed. It looks the same whether or not anything was said.
+- No reply tells someone what happened while they were out, apart from who has read their own history, and the name and people that they find once they're in. The owner accepts the two leaks that README.md names.
 
 ### People
 - Only the host adds or removes other people, and the host never changes.
+- A host who leaves stays the host, and can rejoin by themselves.
 - Anyone can leave, and can be added again. So everyone who is in a conversation, or ever was, has a membership of it.
 - Nobody comes or goes without a line in the history, which names just those who did. A new name has a line too.
 - Nobody is added or removed while the host is out.
 
 ### Reading
 - A message is read by all only when everyone who was there at its sending has read it. Leaving doesn't let anyone off, and joining later doesn't hold it up.
+- Someone who is out can still mark their history read, or a message that they hadn't got to could never be read by all.
 - Nobody's read position ever moves backward, whatever an old screen sends.
 - Only you move your read position, and only to something that you can see. So an old screen never marks a newer message read.
 - An unread count has only other people's messages that you can see.
@@ -53,6 +49,10 @@ The brief is silent on these. Each says what the app does today.
 - People are listed with the oldest account first, since the order in which they came would show who had left and come back.
 - The list shows 50 conversations at a time, by the time of the last line that you saw in each. Its filters, its search and the count in the tab's title cover all of them.
 - People can leave or be removed when the server has no room for messages, while the store's reserve lasts. The exception is someone who has made 1,000 changes in a day, all of whose changes Stet refuses once memory is 70% full.
+- People are found by email address, and there's no directory. So a signed-in person can learn whether an address has an account, and people who share a conversation see each other's addresses.
+- A disabled account stays in its conversations. Messages wait for it to read them, and it sees them all if it's enabled again.
+- There's no outbox. If a tab is closed or reloaded while it says "Sending", the next page says that the message wasn't saved, but its words are gone.
+- There's no quota, and no conversation or message is ever deleted.
 - An address that's typed with its @ is taken as it is, and never completed to a contact's.
 - A writer counts as having read their own message.
 - A conversation has up to 20 people at a time, a name of up to 60 characters, and messages of up to 4,000.
