@@ -9,14 +9,19 @@ import ./people { invited }
 // `Server.FILE.NAME(…)` makes the call that the page would. A client's `send` sends it and returns
 // the result, or fails as it would on the page. `post_call` returns the whole reply.
 pub fn joined(name: Str) -> TestClient {
-  if not anyone_may_join { return invited(name).0 }
-  since = checkpoint()
-  _ = post_join(name, none)
-  as_user(name).with_login(post_join(name, mailed_code(name, since)))
+  joined_as(name, UserName.of(Text(name)) else panic("a test's names are short"))
 }
 
-fn post_join(name: Str, code: Text?) -> Reply {
-  anonymous().post_call(Server.account.join(name, "{name}@example.com", "a-password", code))
+// The address is `name` at example.com, and other people know them as `called`.
+pub fn joined_as(name: Str, called: UserName) -> TestClient {
+  if not anyone_may_join { return invited(name, called: called).0 }
+  since = checkpoint()
+  _ = post_join(name, none, called)
+  as_user(name).with_login(post_join(name, mailed_code(name, since), called))
+}
+
+fn post_join(name: Str, code: Text?, called: UserName = "Someone") -> Reply {
+  anonymous().post_call(Server.account.join(called, "{name}@example.com", "a-password", code))
 }
 
 // Returns the code in the newest mail to them, which starts with that or with a link that ends in
