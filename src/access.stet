@@ -19,6 +19,14 @@ pub spec fn State.have_met(self, person_id: Str, other_id: Str) -> Bool {
   }
 }
 
+// Whether they've been in this conversation at the same time. That rests only on lines that both
+// saw.
+pub spec fn State.were_together(self, id: Str, person_id: Str, other_id: Str) -> Bool {
+  any position: Position {
+    @entries.row((id, position)) is some(saved) and saved.brings_together(person_id, other_id)
+  }
+}
+
 // What's saved at a position, whoever is asking. Only claims can call these.
 pub spec fn State.saved_entry(self, id: Str, position: Position) -> Entry? {
   @entries.row((id, position))

@@ -3,6 +3,7 @@ import calls { Edit }
 import codec
 import server/backend { After, Tx, User }
 import ./contacts { Contact, Emails }
+import ./own_view { is_own_name }
 import ./state { State }
 
 pub type Title = state.Title
@@ -39,6 +40,11 @@ export query details(user: User, db: State, id: Text) -> Details {
   }
 
   claim if succeeds and not db.is_in_charge(id, user.id) { result.former.is_empty() }
+  claim if succeeds {
+    every person in [result.host] + result.present + result.former {
+      is_own_name(db, id, user.id, person.id, person.name)
+    }
+  }
 
   viewer = db.viewer(user, id)
   conversation = db.conversation(viewer)

@@ -1,5 +1,6 @@
 // What it means for a reply to be its caller's own view of the conversation `id`. The queries claim
 // these of what they send. They read the saved rows directly, and not through the queries' helpers.
+import unicode
 import ./history { Excerpt, Line, Participant, Quote }
 import ./receipts { Receipt }
 import ./state { Entry, Position, State }
@@ -11,6 +12,7 @@ pub spec fn is_own_line(db: State, id: Str, user_id: Str, line: Line) -> Bool {
     and line.at == entry.at
     and line.author.id == entry.author_id
     and line.author.is_me == (entry.author_id == user_id)
+    and people_in(line).all(it => is_own_name(db, id, user_id, it.id, it.name))
     and match line.content {
       :message(message) => entry.event is :wrote(quoting)
         and db.words(id, line.position) == message.text
@@ -23,6 +25,40 @@ pub spec fn is_own_line(db: State, id: Str, user_id: Str, line: Line) -> Bool {
       :renamed(title) => entry.event is :renamed(saved) and title == saved
       :left => entry.event is :left
     }
+}
+
+// Everyone whom the line names, apart from the writer of its quotation.
+spec fn people_in(line: Line) -> [Participant] {
+  [line.author] + match line.content {
+    :message(message) => message.receipt.read_by + message.receipt.waiting_for
+    :started(people) | :added(people) => people
+    :removed(person) => [person]
+    :rejoined | :renamed(_) | :left => []
+  }
+}
+
+// A name has its address just when the user could take it for their own, or for that of someone
+// else whom they've been with here.
+pub spec fn is_own_name(db: State, id: Str, user_id: Str, person_id: Str, name: Str) -> Bool {
+  profile = db.profiles.row(person_id) else return true
+  if person_id != user_id and could_be_mistaken(db, id, user_id, person_id) {
+    name == "{unicode.trim(profile.name)} ({profile.email})"
+  } else {
+    name == profile.name
+  }
+}
+
+pub spec fn could_be_mistaken(db: State, id: Str, user_id: Str, person_id: Str) -> Bool {
+  key = name_key_of(db, person_id)
+  key == "you" or key == name_key_of(db, user_id) or any other_id: Text {
+    other_id != person_id
+      and db.were_together(id, user_id, other_id)
+      and name_key_of(db, other_id) == key
+  }
+}
+
+pub spec fn name_key_of(db: State, person_id: Str) -> Text {
+  unicode.name_key(db.profiles.row(person_id)?.name else "")
 }
 
 // A quotation is shown just to those who were there for the message that it quotes.
@@ -42,6 +78,7 @@ pub spec fn is_own_excerpt(db: State, id: Str, user_id: Str, excerpt: Excerpt) -
   entry.audience.has(user_id)
     and excerpt.at == entry.at
     and excerpt.author.id == entry.author_id
+    and is_own_name(db, id, user_id, entry.author_id, excerpt.author.name)
     and (excerpt.text == words or excerpt.text == "{words.first_bytes(history.excerpt_bytes)}…")
 }
 

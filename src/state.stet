@@ -61,6 +61,15 @@ spec fn Entry.is_message_to(self, person_id: Str) -> Bool {
   @event is :wrote(_) and @audience.has(person_id) and @author_id != person_id
 }
 
+// Any two people who have been in a conversation together were both there for such a line.
+spec fn Entry.brings_together(self, person_id: Str, other_id: Str) -> Bool {
+  @audience.has(person_id) and @audience.has(other_id) and match @event {
+    :started => true
+    :added(ids) => ids.has(person_id) or ids.has(other_id)
+    else => false
+  }
+}
+
 // `seen_by` finds a person's own history, and `sent_to` just the messages that others wrote in it.
 data EntryIndexes { seen_by: store.Index<Text>, sent_to: store.Index<Text> }
 
