@@ -4,7 +4,7 @@
 The brief is silent on these. Each says what the app does today.
 
 - **Can someone refuse to be added?** No. They can leave, but can't block a host who keeps adding them, or take a conversation off their list. Staff can disable that host's account. A stranger can so bury someone's list, and slow it by about a second for each 100,000 conversations. The alternative is invitations that have to be accepted.
-- **Should two people be able to share a name?** They can. Addresses are shown where people are picked and listed, but a message or a receipt has only the name.
+- **Should a name that imitates an address be refused?** It isn't. Someone can join as "Sam (lee@example.com)", and is then shown just as Lee is when he has a namesake. "People" has their real addresses.
 
 ## Rules that must always hold
 
@@ -35,6 +35,7 @@ The brief is silent on these. Each says what the app does today.
 - Anyone can leave, and can be added again. So everyone who is in a conversation, or ever was, has a membership of it.
 - Nobody comes or goes without a line in the history, which names just those who did. A new name has a line too.
 - Nobody is added or removed while the host is out.
+- How a name is shown never tells someone who came or went while they were out.
 
 ### Reading
 - A message is read by all only when everyone who was there at its sending has read it. Leaving doesn't let anyone off, and joining later doesn't hold it up.
@@ -46,6 +47,7 @@ The brief is silent on these. Each says what the app does today.
 ## Other rules
 - Opening a conversation doesn't mark it read. Pressing "Mark as read" marks all of it, up to that screen's last line. Writing in it does the same, but only if the screen goes back to the first unread message and is scrolled to its end. "Mark these as read", on an older page, marks only what's on that page.
 - Someone who is out of a conversation sees its name and its people as they were when they left.
+- Another person is shown as "Sam (lee@example.com)" if their name is "you", the reader's, or that of anyone else whom the reader has ever been with in that conversation. Capitals and spaces at the ends are ignored. That goes wherever a conversation gives a name without its address, and everyone else keeps their plain name.
 - People are listed with the oldest account first, since the order in which they came would show who had left and come back.
 - The list shows 50 conversations at a time, by the time of the last line that you saw in each. Its filters, its search and the count in the tab's title cover all of them.
 - People can leave or be removed when the server has no room for messages, while the store's reserve lasts. The exception is someone who has made 1,000 changes in a day, all of whose changes Stet refuses once memory is 70% full.

@@ -11,6 +11,8 @@ To try it, create two accounts in different browsers. `stet run` prints the code
 ## How it works
 Each message is saved with its *audience*, the people who were there, and is never changed. What you see, what you can quote and whom a receipt waits for all follow from that. A quotation saves only a position, which each reader looks up for themselves.
 
+Names aren't unique, so src/names.stet adds the address to one that its reader could take for someone else's. Names that only look alike aren't caught, such as "Sam" with a Cyrillic "а" or an invisible character, or one that has an address typed into it. "People" always has each person's real address.
+
 Start at src/state.stet, which has the data and its rules. Its tables are private to its parts: access.stet says who may see and do what, and changes.stet and reading.stet make the changes. The other files in src/ export what the screens in site/src/ call, and src/screens/ tests those screens.
 
 ## What's proved
@@ -38,6 +40,7 @@ The proofs are about calls that return, so they don't rule out a panic. They tru
 - Every line in a history or the list, and every match of a search, is one that you were there for, with its own writer, time and words.
 - A quotation is of the message that was quoted, and is hidden just from those who missed it.
 - The receipt under a message is that message's. It says "read by all" exactly when everyone else in its audience has read that far, and has each of them on the right list.
+- Another person's name has their address just when it's "you", yours, or that of someone else whom you've met in that conversation. You've met if you both saw a line that brought one of you in, so nobody counts who came and went while you were out.
 - Whatever the messages that you missed had said, your histories and your list would be the same, and so would their refusals.
 - While you're in a conversation you see its name and its people. While you're out you see the name that you left it with, and only people whom you've been in some conversation with. Only the host, while in it, is sent the list of its former members.
 - An unread count is its caller's, and is taken only from other people's messages that they were there for.
@@ -46,7 +49,8 @@ The proofs are about calls that return, so they don't rule out a panic. They tru
 
 ## What's only tested
 - That an unread count is exact, that a page of a history skips no line and isn't empty, and that someone who is out sees just the people whom they left. These use a range of an index, which the prover doesn't follow. Each is compared with a scan of every entry, on generated histories.
-- Histories, quotations, receipts and unread counts match a plain model, as four people come and go at random. Gaps, which messages a search finds, what the list's filters keep, the total in the tab's title, contacts and people's names have tests of their own.
+- That the people whom you've met are all who were there for any line that you saw, which is compared with a scan too, and that the page shows the name with the address wherever it should.
+- Histories, quotations, receipts and unread counts match a plain model, as four people come and go at random. Gaps, which messages a search finds, what the list's filters keep, the total in the tab's title, contacts and the names of accounts have tests of their own.
 - That no reply shows *whether* anything happened while you were out: a message, a new name, or people coming and going. The same goes for whether a conversation exists and when it was started, and for missed words in the other routes' replies. Timing isn't compared.
 - Disabled accounts, old screens, lost replies, crashes and disk faults, and three races with 128 seeds each.
 - The built server, with 20 people and 5,100 messages of the greatest length, with 12,000 conversations in one list, and with its memory full (test/full_size.py).
@@ -65,7 +69,7 @@ The page uses the look, icons, avatar, dialog, menus, tabs, toasts, tooltips, re
 ## Putting it online
 Stet's pages are experimental, and `stet doc KNOWN.pages` lists their known bugs.
 
-**Close joining wherever strangers can reach the server,** by setting `anyone_may_join` to false in share/joining.stet. Staff then invite everyone. There's no quota and no message is ever deleted, so one account can store about 1.6 GB a day, and a few can fill the server's memory, after which nobody can write.
+**Close joining wherever strangers can reach the server,** by setting `anyone_may_join` to false in share/joining.stet. Staff then invite everyone. There's no quota and no message is ever deleted, so one account can store a few GB a day, and a few can fill the server's memory, after which nobody can write.
 
 For a hosting service, run `stet release --verify --target x86_64-linux-gnu` and then `stet deploy docker`, which adds a Dockerfile and out/backup. Ship everything in out/, and give it these settings. `stet doc DEPLOY BACKUPS` has the rest.
 - HOST=0.0.0.0 serves other machines, and PORT is 8080 by default. HOSTS lists the names that people call it by, separated by commas, such as notes.example.com or a router's nas.lan or nas.fritz.box. The server refuses any other, apart from an address or a local name such as localhost.

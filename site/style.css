@@ -14,6 +14,8 @@
 }
 
 :where(.message, .dock, .promises, .pane-body) :where(p) { margin: 0 }
+/* A name may end with an address, which mustn't be cut off. */
+.byline strong, .quotation, .person-name, .match, .way-back p { overflow-wrap: anywhere }
 .clipped { min-width: 0; overflow: hidden; text-overflow: ellipsis; white-space: nowrap }
 
 .wordmark {

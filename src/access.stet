@@ -102,8 +102,33 @@ pub fn State.former_members(self, viewer: Viewer) -> List<Text> {
   conversation = @conversation(viewer)
   if not conversation.is_managed_by(viewer.user_id) { return [] }
 
-  everyone = @memberships.all().under(viewer.conversation_id).keys().map(key => key.1)
-  everyone.filter(id => not conversation.present.has(id))
+  @everyone_in(viewer.conversation_id).filter(id => not conversation.present.has(id))
+}
+
+// Everyone else whom the viewer has ever been with in the conversation.
+pub fn State.companions(self, viewer: Viewer) -> List<Text> {
+  claim every other: Text {
+    result.has(other)
+      == (other != viewer.user_id
+        and @was_ever_in(viewer.conversation_id, other)
+        and @were_together(viewer.conversation_id, viewer.user_id, other))
+  }
+
+  (id, user_id) = (viewer.conversation_id, viewer.user_id)
+  @everyone_in(id).filter(other => @has_meeting(id, user_id, other))
+}
+
+fn State.has_meeting(self, id: Text, person_id: Text, other_id: Text) -> Bool {
+  claim result == (person_id != other_id and @were_together(id, person_id, other_id))
+
+  pair = if person_id < other_id { (id, person_id, other_id) } else { (id, other_id, person_id) }
+  not @entries.all_with_key(it => it.meetings, pair).limit(1).keys().is_empty()
+}
+
+fn State.everyone_in(self, id: Str) -> List<Text> {
+  claim every person_id: Text { result.has(person_id) == @was_ever_in(id, person_id) }
+
+  @memberships.all().under(id).keys().map(key => key.1)
 }
 
 // Returns none for an entry that the viewer missed, just as if there weren't one.

@@ -2,7 +2,7 @@ import calls { Edit }
 import server/access_test { Customer }
 import server/scenarios { Reply, TestClient, anonymous, wait }
 import server/two_worlds
-import ./account { joined, signed_in }
+import ./account { joined, joined_as, signed_in }
 import ./conversations { add, remove, started }
 import ./history { lines_of }
 import ./main { play }
@@ -143,6 +143,27 @@ test "someone who is added can't tell what was done and undone while they were o
   })
 }
 
+test "a name doesn't show that its namesake came and went while the reader was out" with scenarios {
+  set_time_limit(5m)
+  is_added_back = each(false, true)
+  two_worlds.run(play, worlds => {
+    (ann, bo) = (joined("ann"), invited("bo").0)
+    (lee, roy) = (joined_as("lee", "Sam"), joined_as("roy", "Sam"))
+    id = started(ann, ["bo", "lee"])
+    hello = write(lee, id, "Hello")
+    bo.send(Server.conversations.leave(id))
+    _ = worlds.secretly(owner: ann, outsiders: [bo], () => all_accepted([
+      ann.post_call(Server.conversations.add_people(id, ["roy@example.com"])),
+      roy.post_call(Server.conversations.leave(id)),
+    ]))
+
+    wait(1s)
+    if is_added_back { add(ann, id, "bo") }
+    bo.send(Server.messages.mark_read(id, hello))
+    add(bo, started(bo, []), "ann")
+  })
+}
+
 test "a latecomer can't tell when the conversation was started" with scenarios {
   set_time_limit(5m)
   two_worlds.run(play, worlds => {
@@ -157,7 +178,9 @@ test "a latecomer can't tell when the conversation was started" with scenarios {
     id = copy ann.send(Server.inbox.list()).summaries[0].id
     add(ann, id, "bo")
     bo.send(Server.messages.mark_read(id, write(bo, id, "Hello")))
+    expect remove(bo, id, ann) fails e and e.kind is :forbidden
     add(bo, started(bo, []), "ann")
+    _ = bo.send(Server.inbox.list(:every_one, "Trip", 0))
   })
 }
 

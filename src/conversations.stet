@@ -2,20 +2,25 @@
 import calls { Edit }
 import codec
 import server/backend { After, Tx, User }
-import ./contacts { Contact, Emails }
+import ./contacts { Emails }
+import ./names { Names }
 import ./own_view { is_own_name }
 import ./state { State }
 
 pub type Title = state.Title
+
+// Its names are a Participant's.
+pub data Member { key id: Text, name: Text, plain_name: Text, email: Text }
 
 // For someone who is out of the conversation, this is as they left it.
 pub data Details {
   key id: Text,
   title: Title,
   my_id: Text,
-  host: Contact,
-  present: List<Contact>,
-  former: List<Contact>,
+  host: Member,
+  present: List<Member>,
+  former: List<Member>,
+  namesakes: List<Member>,  // all who are shown with their address, even if they've gone
   is_present: Bool,
   may_manage: Bool,
   may_rejoin: Bool,
@@ -41,24 +46,41 @@ export query details(user: User, db: State, id: Text) -> Details {
 
   claim if succeeds and not db.is_in_charge(id, user.id) { result.former.is_empty() }
   claim if succeeds {
-    every person in [result.host] + result.present + result.former {
+    every person in [result.host] + result.present + result.former + result.namesakes {
       is_own_name(db, id, user.id, person.id, person.name)
     }
   }
 
+  claim if succeeds {
+    every person in result.namesakes { db.were_together(id, user.id, person.id) }
+  }
+
   viewer = db.viewer(user, id)
   conversation = db.conversation(viewer)
+  known = Names.known_to(db, viewer)
+  companions = db.companions(viewer).map(it => member(db, known, it))
   is_present = conversation.present.has(user.id)
   Details {
     id,
     title: conversation.title,
     my_id: user.id,
-    host: contacts.contact(db, conversation.host_id),
-    present: conversation.present.map(it => contacts.contact(db, it)),
-    former: db.former_members(viewer).map(it => contacts.contact(db, it)),
+    host: member(db, known, conversation.host_id),
+    present: conversation.present.map(it => member(db, known, it)),
+    former: db.former_members(viewer).map(it => member(db, known, it)),
+    namesakes: companions.filter(it => it.name != it.plain_name),
     is_present,
     may_manage: conversation.is_managed_by(user.id),
     may_rejoin: not is_present and conversation.host_id == user.id,
+  }
+}
+
+fn member(db: State, known: Names, id: Str) -> Member {
+  person = known.participant(db, id)
+  Member {
+    id,
+    name: person.name,
+    plain_name: person.plain_name,
+    email: contacts.contact(db, id).email,
   }
 }
 

@@ -2,9 +2,9 @@
 part secrecy
 
 import server/backend { User }
-import ./account
 import ./inbox
 import ./messages { Position }
+import ./names { Names, Participant }
 import ./own_view { is_own_excerpt, is_own_line }
 import ./receipts { Receipt }
 import ./search { SearchText }
@@ -13,8 +13,6 @@ import ./state { Entry, State, Viewer }
 const page_size = 50
 const max_lines = 200
 pub const excerpt_bytes = 240
-
-pub data Participant { key id: Text, name: Text, is_me: Bool }
 
 // The start of a message, with which to find it again.
 pub data Excerpt { position: Position, at: Moment, author: Participant, text: Text }
@@ -62,13 +60,14 @@ export query page(user: User, db: State, id: Text, start: Position?) -> History 
   claim if succeeds { result.unread_count == db.unread_count(db.viewer(user, id)) }
 
   viewer = db.viewer(user, id)
+  known = Names.known_to(db, viewer)
   positions = match start {
     some(first) => db.positions_from(viewer, first, max_lines)
     none => db.positions_before(viewer, none, page_size)
   }
 
   History {
-    lines: positions.map(position => line_at(db, viewer, position)),
+    lines: positions.map(position => line_at(db, viewer, known, position)),
     earlier: db.positions_before(viewer, positions.first(), page_size).first(),
     later: if positions.last() is some(last) {
       db.positions_from(viewer, last + 1, 1).first()
@@ -80,60 +79,64 @@ export query page(user: User, db: State, id: Text, start: Position?) -> History 
   }
 }
 
-pub fn line_at(db: State, viewer: Viewer, position: Position) -> Line {
+pub fn line_at(db: State, viewer: Viewer, known: Names, position: Position) -> Line {
   claim result.position == position
-  claim is_own_line(db, viewer.conversation_id, viewer.user_id, result)
+  claim if known.is_for(db, viewer) {
+    is_own_line(db, viewer.conversation_id, viewer.user_id, result)
+  }
 
   entry = db.entry(viewer, position) else panic("the position is from the viewer's history")
   Line {
     position,
     at: entry.at,
-    author: participant(db, viewer, entry.author_id),
-    content: content_of(db, viewer, position, entry),
+    author: known.participant(db, entry.author_id),
+    content: content_of(db, viewer, known, position, entry),
     gap_before: gap_before(db, viewer, position, entry),
   }
 }
 
-pub fn participant(db: State, viewer: Viewer, id: Str) -> Participant {
-  Participant { id, name: account.name_of(db, id), is_me: id == viewer.user_id }
-}
-
-fn content_of(db: State, viewer: Viewer, position: Position, entry: Entry) -> Content {
+fn content_of(
+  db: State,
+  viewer: Viewer,
+  known: Names,
+  position: Position,
+  entry: Entry,
+) -> Content {
   match entry.event {
     :wrote(quoting) => :message(Message {
       text: db.text(viewer, position) else panic("a message is saved with its text"),
-      quote: quoting.map(quoted => quote_of(db, viewer, quoted)),
-      receipt: receipts.receipt_for(db, viewer, position, entry),
+      quote: quoting.map(quoted => quote_of(db, viewer, known, quoted)),
+      receipt: receipts.receipt_for(db, viewer, known, position, entry),
     })
     :started => {
       guest_ids = entry.audience.filter(id => id != entry.author_id)
-      :started(guest_ids.map(id => participant(db, viewer, id)))
+      :started(guest_ids.map(id => known.participant(db, id)))
     }
     :added(ids) if ids.has(entry.author_id) => :rejoined
-    :added(ids) => :added(ids.map(id => participant(db, viewer, id)))
-    :removed(id) => :removed(participant(db, viewer, id))
+    :added(ids) => :added(ids.map(id => known.participant(db, id)))
+    :removed(id) => :removed(known.participant(db, id))
     :renamed(title) => :renamed(title)
     :left => :left
   }
 }
 
 // A message saves only the position of what it quotes, so each reader looks that up for themselves.
-fn quote_of(db: State, viewer: Viewer, position: Position) -> Quote {
+fn quote_of(db: State, viewer: Viewer, known: Names, position: Position) -> Quote {
   claim if db.entry(viewer, position) is none { result is :hidden }
 
-  :shown(excerpt_at(db, viewer, position) else return :hidden)
+  :shown(excerpt_at(db, viewer, known, position) else return :hidden)
 }
 
-pub fn excerpt_at(db: State, viewer: Viewer, position: Position) -> Excerpt? {
+pub fn excerpt_at(db: State, viewer: Viewer, known: Names, position: Position) -> Excerpt? {
   claim (result is none) == (db.text(viewer, position) is none)
-  claim if result is some(excerpt) {
+  claim if known.is_for(db, viewer) and result is some(excerpt) {
     excerpt.position == position
       and is_own_excerpt(db, viewer.conversation_id, viewer.user_id, excerpt)
   }
 
   entry = try db.entry(viewer, position)
   text = shortened(try db.text(viewer, position))
-  Excerpt { position, at: entry.at, author: participant(db, viewer, entry.author_id), text }
+  Excerpt { position, at: entry.at, author: known.participant(db, entry.author_id), text }
 }
 
 fn shortened(text: Str) -> Text {

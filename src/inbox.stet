@@ -2,6 +2,7 @@
 import text_search
 import server/backend { User }
 import ./history { Line }
+import ./names { Names }
 import ./own_view { is_own_line }
 import ./search { SearchText }
 import ./state { Position, State, Viewer }
@@ -132,6 +133,6 @@ fn summary(db: State, found: Outline) -> Summary {
     title: found.title,
     is_present: found.is_present,
     unread_count: found.unread_count,
-    last_line: history.line_at(db, found.viewer, found.latest),
+    last_line: history.line_at(db, found.viewer, Names.known_to(db, found.viewer), found.latest),
   }
 }

@@ -1,7 +1,8 @@
 // What it means for a reply to be its caller's own view of the conversation `id`. The queries claim
 // these of what they send. They read the saved rows directly, and not through the queries' helpers.
 import unicode
-import ./history { Excerpt, Line, Participant, Quote }
+import ./history { Excerpt, Line, Quote }
+import ./names { Participant }
 import ./receipts { Receipt }
 import ./state { Entry, Position, State }
 
@@ -52,6 +53,7 @@ pub spec fn could_be_mistaken(db: State, id: Str, user_id: Str, person_id: Str) 
   key = name_key_of(db, person_id)
   key == "you" or key == name_key_of(db, user_id) or any other_id: Text {
     other_id != person_id
+      and db.was_ever_in(id, other_id)
       and db.were_together(id, user_id, other_id)
       and name_key_of(db, other_id) == key
   }

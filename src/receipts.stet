@@ -1,5 +1,5 @@
 // Who has read a message, and who still hasn't.
-import ./history { Participant, participant }
+import ./names { Names, Participant }
 import ./own_view { is_receipt_of }
 import ./state { Entry, Position, State, Viewer }
 
@@ -10,7 +10,13 @@ pub data Receipt {
   is_read_by_all: Bool,
 }
 
-pub fn receipt_for(db: State, viewer: Viewer, position: Position, entry: Entry) -> Receipt {
+pub fn receipt_for(
+  db: State,
+  viewer: Viewer,
+  known: Names,
+  position: Position,
+  entry: Entry,
+) -> Receipt {
   // It's read by all just when everyone else who was there has read it, whoever is there now.
   claim result.is_read_by_all
     == every id in entry.audience { id == entry.author_id or db.has_read(viewer, id, position) }
@@ -38,8 +44,8 @@ pub fn receipt_for(db: State, viewer: Viewer, position: Position, entry: Entry) 
   readers = recipients.filter(id => db.has_read(viewer, id, position))
   others = recipients.filter(id => not db.has_read(viewer, id, position))
   Receipt {
-    read_by: readers.map(id => participant(db, viewer, id)),
-    waiting_for: others.map(id => participant(db, viewer, id)),
+    read_by: readers.map(id => known.participant(db, id)),
+    waiting_for: others.map(id => known.participant(db, id)),
     is_read_by_all: others.is_empty(),
   }
 }

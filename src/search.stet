@@ -2,6 +2,7 @@
 import text_search
 import server/backend { User }
 import ./history { Excerpt }
+import ./names { Names }
 import ./own_view { is_own_excerpt }
 import ./state { State }
 
@@ -23,13 +24,16 @@ export query find(user: User, db: State, id: Text, words: SearchText) -> Matches
   viewer = db.viewer(user, id)
   if words.is_blank() { return Matches { newest_first: [], is_complete: true } }
 
+  known = Names.known_to(db, viewer)
   positions = db.positions_before(viewer, none, max_searched)
   var newest_first = List<Excerpt>()
   for position in reverse positions {
     text = db.text(viewer, position) else continue
     if not text_search.contains(text, words.trim()) { continue }
     if newest_first.size == max_matches { return Matches { newest_first, is_complete: false } }
-    if history.excerpt_at(db, viewer, position) is some(excerpt) { newest_first.push(excerpt) }
+    if history.excerpt_at(db, viewer, known, position) is some(excerpt) {
+      newest_first.push(excerpt)
+    }
   }
 
   Matches { newest_first, is_complete: positions.size < max_searched }

@@ -18,17 +18,7 @@ pub fn missed_words_change_no_history(
   proved require db.differs_only_in_missed_words(other, user.id)
   claim result
 
-  prove every viewer: Viewer {
-    every position: Position {
-      if viewer.user_id == user.id {
-        if line_at(db, viewer, position) returns a and line_at(other, viewer, position) returns b {
-          identical(a, b)
-        }
-      }
-    }
-  } by {
-    missed_words_change_no_line(db, other, viewer, position)
-  }
+  proof missed_words_change_no_lines(db, other, user.id)
 
   first = outcome(() => page(user, db, id, start))
   second = outcome(() => page(user, other, id, start))
@@ -46,26 +36,47 @@ pub fn missed_words_change_no_list(
   proved require db.differs_only_in_missed_words(other, user.id)
   claim result
 
-  prove every viewer: Viewer {
-    every position: Position {
-      if viewer.user_id == user.id {
-        if line_at(db, viewer, position) returns a and line_at(other, viewer, position) returns b {
-          identical(a, b)
-        }
-      }
-    }
-  } by {
-    missed_words_change_no_line(db, other, viewer, position)
-  }
+  proof missed_words_change_no_lines(db, other, user.id)
 
   first = outcome(() => inbox.list(user, db, filter, words, number))
   second = outcome(() => inbox.list(user, other, filter, words, number))
   proof_only(identical(first, second))
 }
 
-proof fn missed_words_change_no_line(db: State, other: State, viewer: Viewer, position: Position) {
+proof fn missed_words_change_no_lines(db: State, other: State, user_id: Text) {
+  require db.differs_only_in_missed_words(other, user_id)
+  claim every viewer: Viewer {
+    if Names.known_to(db, viewer) returns a and Names.known_to(other, viewer) returns b {
+      identical(a, b)
+    }
+  }
+
+  claim every viewer: Viewer {
+    every known: Names {
+      every position: Position {
+        if viewer.user_id == user_id {
+          if line_at(db, viewer, known, position) returns a
+              and line_at(other, viewer, known, position) returns b {
+            identical(a, b)
+          }
+        }
+      }
+    }
+  } by {
+    missed_words_change_no_line(db, other, viewer, known, position)
+  }
+}
+
+proof fn missed_words_change_no_line(
+  db: State,
+  other: State,
+  viewer: Viewer,
+  known: Names,
+  position: Position,
+) {
   require db.differs_only_in_missed_words(other, viewer.user_id)
-  claim if line_at(db, viewer, position) returns a and line_at(other, viewer, position) returns b {
+  claim if line_at(db, viewer, known, position) returns a
+      and line_at(other, viewer, known, position) returns b {
     identical(a, b)
   }
 
@@ -76,8 +87,8 @@ proof fn missed_words_change_no_line(db: State, other: State, viewer: Viewer, po
       gap_before(db, viewer, position, entry),
       gap_before(other, viewer, position, entry),
     )
-    prove if content_of(db, viewer, position, entry) returns a
-        and content_of(other, viewer, position, entry) returns b {
+    prove if content_of(db, viewer, known, position, entry) returns a
+        and content_of(other, viewer, known, position, entry) returns b {
       identical(a, b)
     }
   }

@@ -71,10 +71,15 @@ spec fn Entry.brings_together(self, person_id: Str, other_id: Str) -> Bool {
 }
 
 // `seen_by` finds a person's own history, and `sent_to` just the messages that others wrote in it.
-data EntryIndexes { seen_by: store.Index<Text>, sent_to: store.Index<Text> }
+// `meetings` finds the lines that brought two people together, without a walk through the history.
+data EntryIndexes {
+  seen_by: store.Index<Text>,
+  sent_to: store.Index<Text>,
+  meetings: store.Index<(Text, Text, Text)>,  // a conversation's id, and two user ids in order
+}
 
 EntryIndexes is store.Indexes<EntryKey, Entry> {
-  fn add_keys(edit self, _key: EntryKey, entry: Entry) {
+  fn add_keys(edit self, key: EntryKey, entry: Entry) {
     claim every id: Text {
       @seen_by.has(id) == (old @seen_by.has(id) or entry.audience.has(id))
     }
@@ -83,11 +88,44 @@ EntryIndexes is store.Indexes<EntryKey, Entry> {
       @sent_to.has(id) == (old @sent_to.has(id) or entry.is_message_to(id))
     }
 
+    claim every pair: (Text, Text, Text) {
+      @meetings.has(pair)
+        == (old @meetings.has(pair)
+          or (pair.0 == key.0 and pair.1 < pair.2 and entry.brings_together(pair.1, pair.2)))
+    }
+
     for person_id in entry.audience {
       @seen_by.add(person_id)
       if entry.event is :wrote(_) and person_id != entry.author_id { @sent_to.add(person_id) }
     }
+
+    pairs = entry.pairs_who_meet()
+    for done, pair in pairs {
+      invariant every it: (Text, Text, Text) {
+        @meetings.has(it)
+          == (old @meetings.has(it) or (it.0 == key.0 and pairs[..done].has((it.1, it.2))))
+      }
+
+      @meetings.add((key.0, pair.0, pair.1))
+    }
   }
+}
+
+fn Entry.pairs_who_meet(self) -> List<(Text, Text)> {
+  claim every pair: (Text, Text) {
+    result.has(pair) == (pair.0 < pair.1 and @brings_together(pair.0, pair.1))
+  }
+
+  newcomers = match @event {
+    :started => @audience
+    :added(ids) => ids
+    else => return []
+  }
+
+  @audience.flat_map(first => {
+    met = @audience.filter(it => first < it and (newcomers.has(first) or newcomers.has(it)))
+    met.map(second => (first, second))
+  })
 }
 
 pub type State {

@@ -338,3 +338,31 @@ fn make_move(edit db: State, viewer: Viewer, act: Act) {
     }
   }
 }
+
+// Each step adds those whose bits are set, if any of them is out, and otherwise sees the first out.
+test "someone's companions are all who were there for any line that they saw" (steps: [u8; 16]) {
+  var db = State {}
+  (hosts, guests) = (saved_state.fake_tx("host", Moment.epoch()), ["ann", "bo", "cy", "zed"])
+  for place in Place.all { db.start(hosts, place.name, "Trip", ["ann"]) }
+  for step in steps {
+    id = Place.all[step / 16 % 2].name
+    present = db.conversations.get(id)?.present else panic("it was started")
+    chosen = List.filled_by(4, i => i).filter(i => (step >> i) % 2 == 1).map(i => Text(guests[i]))
+    if chosen.any(it => not present.has(it)) {
+      db.add_people(hosts, id, chosen)
+    } else if chosen.first() is some(leaver) {
+      db.remove_person(hosts, id, leaver)
+    }
+
+    db.write(hosts, id, "Hello", none)
+  }
+
+  for (id, user_id) in db.memberships.all().keys() {
+    seen = db.entries.all().under(id).values().filter(it => it.audience.has(user_id))
+    met = seen.flat_map(it => it.audience)
+    expect db.companions(Viewer { user_id, conversation_id: id })
+      == ["ann", "bo", "cy", "host", "zed"]
+        .filter(it => it != user_id and met.has(it))
+        .map(it => Text(it))
+  }
+}

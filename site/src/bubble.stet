@@ -18,10 +18,10 @@ pub view Bubble(
 ) {
   <article class="message" class.mine={line.author.is_me} class.continued={is_continued}>
     if not line.author.is_me and not is_continued {
-      <Avatar name={line.author.name} aria-hidden="true"/>
+      <Avatar name={line.author.plain_name} aria-hidden="true"/>
     }
     <p class="byline" class.sr-only={is_continued}>
-      <strong class="clipped">{wording.subject(line.author)}</strong>
+      <strong>{wording.subject(line.author)}</strong>
       <time>{locale.moment_time(line.at)}</time>
     </p>
     <div class="bubble-row">

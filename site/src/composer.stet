@@ -56,6 +56,8 @@ pub view Composer(details: Details, edit quoting: Line?, seen_through: Position?
 }
 
 view QuotePreview(details: Details, line: Line, message: Message, on.cancel) {
+  // The line is as it was when it was quoted, and a namesake of its writer may have come since.
+  live namesake = details.namesakes.first_where(it => it.id == line.author.id)
   live recipients = message.receipt.read_by + message.receipt.waiting_for
   live missed_it = details.present.filter(
     person => person.id != line.author.id and not @recipients.any(it => it.id == person.id)
@@ -63,7 +65,7 @@ view QuotePreview(details: Details, line: Line, message: Message, on.cancel) {
 
   <div class="quote-preview">
     <div class="quotation">
-      <strong>{wording.subject(line.author)}</strong>
+      <strong>{@namesake?.name else wording.subject(line.author)}</strong>
       <span class="quoted-words">{message.text}</span>
       if not @missed_it.is_empty() {
         <small class="quote-warning">

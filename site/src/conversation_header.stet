@@ -38,7 +38,7 @@ pub view ConversationHeader(details: Details, on.go_to: Position) {
     <button class="ghost" aria-label="People" data-tip="People" on.click={@open = :members}>
       <span class="faces" aria-hidden="true">
         for person in details.present[..min(details.present.size, 4)] {
-          <Avatar name={person.name}/>
+          <Avatar name={person.plain_name}/>
         }
       </span>
       <Icon name={icons.users}/>

@@ -3,12 +3,11 @@ import icons { Icon }
 import widgets/combobox { Option }
 import widgets/dialog
 import widgets/toasts
-import ../../src/contacts { Contact }
-import ../../src/conversations { Details }
+import ../../src/conversations { Details, Member }
 import ./people_picker { PeoplePicker, PersonLabel }
 
 pub view MembersSheet(details: Details, on.close) {
-  action remove(person: Contact) {
+  action remove(person: Member) {
     skip if running
 
     detail = "They'll keep what they have, but they'll never see what's sent while they're out."
@@ -22,7 +21,7 @@ pub view MembersSheet(details: Details, on.close) {
     }
   }
 
-  action add_back(person: Contact) {
+  action add_back(person: Member) {
     skip if running
 
     await Server.conversations.add_people(details.id, [person.email])
@@ -50,7 +49,7 @@ pub view MembersSheet(details: Details, on.close) {
         if details.present.is_empty() { <p class="muted">"Nobody else."</p> }
         for person in details.present {
           <div class="member">
-            <PersonLabel name={person.name} detail={person.email}/>
+            <PersonLabel name={person.plain_name} detail={person.email}/>
             if person.id == details.host.id {
               <span class="badge primary">"Host"</span>
             } else if details.may_manage {
@@ -70,7 +69,7 @@ pub view MembersSheet(details: Details, on.close) {
           <h3>"No longer in it"</h3>
           for person in details.former {
             <div class="member">
-              <PersonLabel name={person.name} detail={person.email}/>
+              <PersonLabel name={person.plain_name} detail={person.email}/>
               <button class="small" aria-label="Add {person.name} back" on.click={add_back(person)}>
                 "Add back"
               </button>
@@ -92,7 +91,11 @@ view AddForm(details: Details) {
       @chosen = []
     }
   >
-    <PeoplePicker label="Add people" chosen={edit @chosen} except={details.present}/>
+    <PeoplePicker
+      label="Add people"
+      chosen={edit @chosen}
+      except={details.present.map(it => it.id)}
+    />
     <div class="member">
       <small class="muted">"They'll see only what's sent from now on."</small>
       <button class="primary">"Add"</button>

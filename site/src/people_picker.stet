@@ -4,11 +4,11 @@ import text_search
 import widgets/combobox { MultiSelect, Option }
 import ../../src/contacts { Contact }
 
-// Its form reads the choice as `emails`. Those in `except` aren't offered.
-pub view PeoplePicker(label: Str, edit chosen: List<Option>, except: [Contact] = []) {
+// Its form reads the choice as `emails`. Those whose ids are in `except` aren't offered.
+pub view PeoplePicker(label: Str, edit chosen: List<Option>, except: [Text] = []) {
   var typed = ""
   live known = Server.contacts.mine()
-  live options = @known.map(all => matches(all.filter(it => not except.has(it)), @typed.trim()))
+  live options = @known.map(all => matches(all.filter(it => not except.has(it.id)), @typed.trim()))
 
   <div class="picker">
     <label for="people">{label}</label>
@@ -55,11 +55,11 @@ fn matches(known: [Contact], typed: Str) -> List<Option> {
   found.map(it => Option { value: it.email, label: it.name })
 }
 
-pub view PersonLabel(name: Str, detail: Str) {
+pub view PersonLabel(name: Str, detail: Str, plain_name: Str? = none) {
   <span class="person">
-    <Avatar name={name} aria-hidden="true"/>
+    <Avatar name={plain_name else name} aria-hidden="true"/>
     <span class="person-text">
-      <span class="person-name clipped">{name}</span>
+      <span class="person-name">{name}</span>
       if not detail.is_empty() { <small class="clipped muted">{detail}</small> }
     </span>
   </span>

@@ -2,7 +2,7 @@
 import icons { Icon }
 import widgets/menus
 import ../../src/conversations { Details }
-import ../../src/history { Participant }
+import ../../src/names { Participant }
 import ../../src/receipts { Receipt }
 import ./people_picker { PersonLabel }
 import ./wording
@@ -37,6 +37,7 @@ view Readers(title: Str, people: [Participant], details: Details) {
       is_here = details.present.any(it => it.id == person.id)
       <PersonLabel
         name={person.name}
+        plain_name={person.plain_name}
         detail={if is_here { "" } else { "No longer in the conversation" }}
       />
     }

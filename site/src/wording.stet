@@ -1,6 +1,7 @@
 // Puts people and events into words.
 import locale
-import ../../src/history { Line, Participant }
+import ../../src/history { Line }
+import ../../src/names { Participant }
 import ../../src/receipts { Receipt }
 
 // For the start of a sentence.
