@@ -1,0 +1,82 @@
+// Getting away from a host, through the page.
+import test_tabs { BrowserTab, css }
+import server/scenarios { TestClient, kill, start, wait }
+import ../account { joined_as }
+import ../conversations { add, started }
+import ../history { lines_of, texts_of }
+import ../inbox
+import ../main { play }
+import ../messages { write }
+
+with scenarios, test_tabs
+
+const nobody_there =
+  "Nobody can be reached here at bo@example.com. Check the address, or ask them to join."
+
+fn titles_under(tab: BrowserTab, filter: Str) -> List<Text> {
+  tab.click(filter)
+  tab.texts(css(".summary strong"))
+}
+
+fn leave_and_block(tab: BrowserTab) {
+  tab.click("More")
+  tab.click("Leave and block")
+  tab.click("Leave and block")
+}
+
+test "blocking a host clears a flood from the list and keeps him away, until he's unblocked" {
+  set_time_limit(5m)
+  play(() => {
+    (ann, bo) = (joined_as("ann", "Ann"), joined_as("bo", "Bo"))
+    (cy, mal) = (joined_as("cy", "Cy"), joined_as("mal", "Mal"))
+    family = started(ann, ["bo"], "Family")
+    _ = (write(ann, family, "One"), write(ann, family, "Two"))
+    first = started(mal, ["bo"], "First")
+    for _ in 0..1_998 { _ = started(mal, ["bo"], "Spam") }
+    last = started(mal, ["bo"], "Last")
+    _ = write(mal, first, "Hey")
+
+    tab = bo.open_tab("/c/{last}")
+    leave_and_block(tab)
+    expect titles_under(tab, "Past") == [] and titles_under(tab, "Unread") == ["Family"]
+    expect titles_under(tab, "All") == ["Family"] and tab.title() == "(2) Last · Alcove"
+    tab.type("Find a conversation", "first")
+    expect tab.is_visible("No conversation here has that name.")
+    tab.close()
+    expect lines_of(mal, first).size == 2
+
+    kill()
+    start([])
+    mals = mal.open_tab("/c/{last}")
+    expect mals.texts(css(".notice span")) == ["You started the conversation with Bo", "Bo left"]
+    mals.click("People")
+    mals.click("Add Bo back")
+    expect mals.has_text(css("body"), nobody_there)
+    mals.close()
+    expect started(mal, ["cy", "bo"]) fails e and e.message == nobody_there
+    expect cy.send(Server.inbox.list()).summaries.is_empty()
+
+    shared = started(ann, ["bo", "mal"], "Shared")
+    _ = (write(bo, shared, "From Bo"), write(mal, shared, "From Mal"))
+    for reader in [bo, mal] { expect texts_of(reader, shared) == ["From Bo", "From Mal"] }
+    expect bo.send(Server.inbox.list()).summaries.map(it => it.title) == ["Shared", "Family"]
+
+    _ = (write(mal, first, "Hey again"), write(mal, last, "Missed"))
+    expect_unblocking_restores(bo)
+    add(mal, last, "bo")
+    expect texts_of(bo, last).is_empty()
+  })
+}
+
+fn expect_unblocking_restores(bo: TestClient) {
+  tab = bo.open_tab("/account")
+  expect tab.texts(css(".blocked .person-text > *")) == ["Mal", "mal@example.com"]
+  tab.click("Unblock Mal (mal@example.com)")
+  expect tab.is_visible("You haven't blocked anyone.")
+
+  oldest = bo.send(Server.inbox.list(:every_one, "", 100))
+  expect oldest.number * 50 + oldest.summaries.size == 2_002
+  expect titles_under(tab, "Unread") == ["First", "Shared", "Family"]
+  expect tab.texts(css(".count")) == ["2 unread", "1 unread", "2 unread"]
+  expect titles_under(tab, "Past") == ["Last"] and tab.texts(css(".preview")) == ["You left"]
+}
