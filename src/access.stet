@@ -27,6 +27,16 @@ pub spec fn State.were_together(self, id: Str, person_id: Str, other_id: Str) ->
   }
 }
 
+pub spec fn State.has_blocked(self, person_id: Str, host_id: Str) -> Bool {
+  @blocks.row((person_id, host_id)) is not none
+}
+
+// A person's list has the conversations that they were ever in, unless they've blocked the host.
+pub spec fn State.is_listed(self, id: Str, person_id: Str) -> Bool {
+  @was_ever_in(id, person_id)
+    and if @conversations.row(id) is some(saved) { not @has_blocked(person_id, saved.host_id) }
+}
+
 // What's saved at a position, whoever is asking. Only claims can call these.
 pub spec fn State.saved_entry(self, id: Str, position: Position) -> Entry? {
   @entries.row((id, position))

@@ -38,7 +38,8 @@ export query list(
 
   // Each row is the user's own view of its conversation.
   claim succeeds and every row in result.summaries {
-    row.title == db.title_known_to(row.id, user.id)
+    db.is_listed(row.id, user.id)
+      and row.title == db.title_known_to(row.id, user.id)
       and row.is_present == db.is_present(row.id, user.id)
       and is_own_line(db, row.id, user.id, row.last_line)
       and row.unread_count == db.unread_count(db.viewer(user, row.id))
@@ -83,10 +84,11 @@ spec fn Outline.is_for(self, db: State, user_id: Str) -> Bool {
 // The most recently active come first, going by what the user can see.
 fn matching(db: State, user: User, filter: Filter, words: Str) -> List<Outline> {
   claim every found in result { found.is_for(db, user.id) and found.matches(filter, words) }
+  claim every found in result { db.is_listed(found.viewer.conversation_id, user.id) }
   claim every i in 1..result.size { result[i - 1].at >= result[i].at }
   claim if filter is :every_one and words.is_blank() {
     every id: Text {
-      result.any(it => it.viewer.conversation_id == id) == db.was_ever_in(id, user.id)
+      result.any(it => it.viewer.conversation_id == id) == db.is_listed(id, user.id)
     }
   }
 

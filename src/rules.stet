@@ -57,6 +57,19 @@ fn has_no_newcomer_without_host(was: Conversation?, now: Conversation?) -> Bool 
     or changed.present.all(id => id == previous.host_id or previous.present.has(id))
 }
 
+fn brings_in_no_blocker(
+  before: State,
+  user_id: Str,
+  was: Conversation?,
+  now: Conversation?,
+) -> Bool {
+  changed = now else return true
+  were_present = was?.present else []
+  changed.present.all(
+    id => id == user_id or were_present.has(id) or not before.blocks.has((id, user_id))
+  )
+}
+
 fn is_at_end(before: State, after: State, key: EntryKey) -> Bool {
   (id, position) = key
   position > (before.conversations.get(id)?.latest else 0)

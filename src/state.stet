@@ -128,6 +128,8 @@ fn Entry.pairs_who_meet(self) -> List<(Text, Text)> {
   })
 }
 
+data Block {}
+
 pub type State {
   pub profiles: store.Table<Text, Profile> = store.Table(),        // by user id
   conversations: store.Table<Text, Conversation> = store.Table(),  // by id
@@ -140,6 +142,9 @@ pub type State {
   // which counts or lists entries has no way to show them.
   entries: store.Table<EntryKey, Entry, store.InMemory, EntryIndexes> = store.Table(),
   texts: store.Table<EntryKey, Private<MessageText>> = store.Table(),
+
+  // By the id of whoever made the block, and the id of the host whom they blocked.
+  blocks: store.Table<(Text, Text), Block> = store.Table(),
 }
 
 pub State is store.Tables
@@ -164,7 +169,7 @@ pub State is saved_state.Stored {
   // `proved require`, no mutation can break it. Their helpers are in rules.stet.
   fn rules(before: State, after: State, edit tx: Tx) {
     // A new table won't compile until it's listed here.
-    State { profiles, conversations, memberships, entries, texts } = after
+    State { profiles, conversations, memberships, entries, texts, blocks } = after
 
     only_own_name =
       profiles.all_changes(before.profiles, (member_id, _, _) => member_id == tx.user_id)
@@ -271,6 +276,20 @@ pub State is saved_state.Stored {
     kept_reading =
       tx.keeps_rule("only you move your read position, to what you can see", own_reading)
     proved require kept_reading
+
+    welcome = conversations.all_changes(
+      before.conversations,
+      (_, was, now) => brings_in_no_blocker(before, tx.user_id, was, now),
+    )
+    kept_welcome = tx.keeps_rule("nobody is brought in by someone whom they've blocked", welcome)
+    proved require kept_welcome
+
+    own_blocks = blocks.all_changes(
+      before.blocks,
+      (key, _, now) => key.0 == tx.user_id and (now is none or key.1 != tx.user_id),
+    )
+    kept_blocks = tx.keeps_rule("only you change your blocks, and can't block yourself", own_blocks)
+    proved require kept_blocks
   }
 
   // This also runs on all the saved rows when a new release starts, with an empty `before`.

@@ -230,6 +230,43 @@ test "only you move your read position, to what you can see" {
   expect broken_rule("cy", db => force_read(edit db, "cy", 30)) == rule
 }
 
+test "nobody is brought in by someone whom they've blocked" {
+  rule = "nobody is brought in by someone whom they've blocked"
+  (block, expected) = each(
+    (("cy", "ann"), some(rule)),
+    (("cy", "bo"), none),
+    (("ann", "cy"), none),
+    (("bo", "ann"), none),
+  )
+  var before = sample_state()
+  before.blocks.put(block, Block {})
+  expect expected == broken_rule_from(before, "ann", db => {
+    force_present(edit db, ["ann", "bo", "cy"])
+    force_entry(edit db, 40, "ann", ["ann", "bo", "cy"], :added(["cy"]))
+  })
+
+  before.conversations.remove("trip")
+  before.entries.clear()
+  expect expected == broken_rule_from(before, "ann", db => {
+    db.conversations.insert("trip", Conversation { title: "Trip", host_id: "ann", present: [] })
+    force_present(edit db, ["ann", "cy"])
+    force_entry(edit db, 40, "ann", ["ann", "cy"], :started)
+  })
+}
+
+test "only you change your blocks, and can't block yourself" {
+  rule = "only you change your blocks, and can't block yourself"
+  expect broken_rule("bo", db => db.blocks.put(("bo", "ann"), Block {})) is none
+  expect broken_rule("ann", db => db.blocks.put(("bo", "ann"), Block {})) == rule
+  expect broken_rule("bo", db => db.blocks.put(("bo", "bo"), Block {})) == rule
+
+  var before = sample_state()
+  before.blocks.put(("bo", "ann"), Block {})
+  expect broken_rule_from(before, "bo", db => db.blocks.remove(("bo", "ann"))) is none
+  expect broken_rule_from(before, "ann", Role.admin.rank(), db => db.blocks.remove(("bo", "ann")))
+    == rule
+}
+
 // A change can't break the same rule for the host or an audience without breaking this one first.
 // If those two were weakened, the proof that saved rows are valid would fail.
 test "everyone who is present has a membership" {
