@@ -79,6 +79,32 @@ pub fn State.viewers(self, user: User) -> List<Viewer> {
   keys.map(key => Viewer { user_id: user.id, conversation_id: key.0 })
 }
 
+// The same, without those whose host the user has blocked.
+pub fn State.listed_viewers(self, user: User) -> List<Viewer> {
+  claim every viewer in result {
+    viewer.user_id == user.id and @is_listed(viewer.conversation_id, user.id)
+  }
+
+  claim every id: Text {
+    result.any(it => it.conversation_id == id) == @is_listed(id, user.id)
+  }
+
+  if @blocks.count_under(user.id) == 0 { return @viewers(user) }
+  @viewers(user).filter(viewer => not @has_blocked_host(viewer))
+}
+
+pub fn State.has_blocked_host(self, viewer: Viewer) -> Bool {
+  current = @conversations.get(viewer.conversation_id) else panic("a conversation is never removed")
+  @blocks.has((viewer.user_id, current.host_id))
+}
+
+// The ids of the hosts whom the user has blocked.
+pub fn State.blocked_by(self, user: User) -> List<Text> {
+  claim every host_id: Text { result.has(host_id) == @has_blocked(user.id, host_id) }
+
+  @blocks.all().under(user.id).keys().map(key => key.1)
+}
+
 // A stranger is told the same as for an id that doesn't exist.
 fn no_such_conversation() -> CallError { calls.not_found("We couldn't find that conversation.") }
 
@@ -199,6 +225,11 @@ fn State.seen_by(self, viewer: Viewer) -> EntryWalk {
 
 pub fn Conversation.is_managed_by(self, user_id: Str) -> Bool {
   @host_id == user_id and @present.has(user_id)
+}
+
+// Whether the user may start a conversation with this person, or add them to one.
+pub fn State.may_bring_in(self, tx: Tx, person_id: Str) -> Bool {
+  not @blocks.has((person_id, tx.user_id))
 }
 
 // Each of these returns the conversation to change, or else says why the user may not.

@@ -3,6 +3,7 @@ import server/access_test { Customer }
 import server/scenarios { Reply, TestClient, anonymous, wait }
 import server/two_worlds
 import ./account { joined, joined_as, signed_in }
+import ./blocks { block }
 import ./conversations { add, remove, started }
 import ./history { lines_of }
 import ./main { play }
@@ -26,18 +27,20 @@ test "each route keeps users apart" with scenarios {
 test "someone whose account is disabled can't use their conversation until it's enabled"
     with scenarios {
   play(() => {
-    (admin, (ann, ann_id), (_, bo_id)) = (signed_in("admin"), invited("ann"), invited("bo"))
-    id = started(ann, [])
+    (admin, (ann, ann_id), (bo, bo_id)) = (signed_in("admin"), invited("ann"), invited("bo"))
+    (id, bos) = (started(ann, []), started(bo, ["ann"]))
     hello = write(ann, id, "Hello")
     admin.send(Server.people.set_disabled(ann_id, true))
-    for reply in use_everything(ann, id, hello, bo_id) { expect reply.status() == 401 }
+    for reply in use_everything(ann, id, hello, bo_id, bos) { expect reply.status() == 401 }
 
     admin.send(Server.people.set_disabled(ann_id, false))
-    for reply in use_everything(signed_in("ann"), id, hello, bo_id) { expect reply.status() == 200 }
+    for reply in use_everything(signed_in("ann"), id, hello, bo_id, bos) {
+      expect reply.status() == 200
+    }
   })
 }
 
-fn use_everything(host: TestClient, id: Str, position: Int, bo_id: Str) -> List<Reply> {
+fn use_everything(host: TestClient, id: Str, position: Int, bo_id: Str, bos: Str) -> List<Reply> {
   [
     host.post_call(Server.inbox.list()),
     host.post_call(Server.contacts.mine()),
@@ -51,6 +54,9 @@ fn use_everything(host: TestClient, id: Str, position: Int, bo_id: Str) -> List<
     host.post_call(Server.conversations.remove_person(id, bo_id)),
     host.post_call(Server.conversations.leave(id)),
     host.post_call(Server.conversations.rejoin(id)),
+    host.post_call(Server.blocks.block_host(bos)),
+    host.post_call(Server.blocks.mine()),
+    host.post_call(Server.blocks.unblock(bo_id)),
   ]
 }
 
@@ -62,6 +68,7 @@ test "a stranger isn't shown a member's email address" with scenarios {
     (admin, (bo, _)) = (signed_in("admin"), invited("bo"))
     id = started(bo, [])
     add(bo, id, "admin")
+    block(bo, started(admin, ["bo"]))
     bo.send(Server.messages.mark_read(id, write(bo, id, "Hello")))
     _ = worlds.secretly_either(
       owner: admin,
@@ -204,6 +211,7 @@ test "a host who is out can't tell that anyone wrote or left" with scenarios {
       ]))
 
       ann.send(Server.messages.mark_read(id, hello))
+      block(ann, started(cy, ["ann"]))
       add(ann, started(ann, []), "bo")
     },
     except: ["POST /_calls/conversations/rejoin"],
@@ -223,8 +231,28 @@ test "a stranger, or an admin, gets the same replies whether or not a conversati
 
     own = started(bo, [])
     add(bo, own, "ann")
+    block(bo, started(admin, ["bo"]))
     bo.send(Server.messages.mark_read(own, write(bo, own, "Hello")))
   })
+}
+
+test "nobody else can tell that there's a block, until the host tries to add its maker"
+    with scenarios {
+  set_time_limit(5m)
+  two_worlds.run(
+    play,
+    worlds => {
+      (bo, mal, admin) = (joined("bo"), invited("mal").0, signed_in("admin"))
+      (left, stayed) = (started(mal, ["bo"]), started(mal, ["bo", "admin"]))
+      remove(mal, left, bo)
+      _ = worlds.secretly(owner: bo, outsiders: [mal, admin], () => all_accepted([
+        bo.post_call(Server.blocks.block_host(left)),
+      ]))
+
+      mal.send(Server.messages.mark_read(stayed, write(mal, stayed, "Hello")))
+    },
+    except: ["POST /_calls/conversations/start", "POST /_calls/conversations/add_people"],
+  )
 }
 
 // A step that was refused would leave nothing to give away. Returns the first reply.
@@ -279,6 +307,7 @@ fn set_up_users(name: Str) -> Customer {
   hello = write(user, id, "Hello from {name}")
   user.send(Server.messages.send(id, "Again from {name}", hello, hello))
   user.send(Server.messages.mark_read(id, hello))
+  block(user, started(joined("pest-{name}"), [name], "Spam for {name}"))
   admin.send(Server.people.invite("new-{name}", "new-{name}@example.com", :member))
   admin.send(Server.people.withdraw(id_of(admin, "new-{name}")))
   Customer {

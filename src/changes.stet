@@ -7,7 +7,7 @@ pub spec fn State.is_present(self, id: Str, person_id: Str) -> Bool {
   @conversations.row(id) is some(saved) and saved.present.has(person_id)
 }
 
-spec fn State.is_host(self, id: Str, person_id: Str) -> Bool {
+pub spec fn State.is_host(self, id: Str, person_id: Str) -> Bool {
   @conversations.row(id)?.host_id == person_id
 }
 
@@ -39,6 +39,8 @@ pub spec fn State.has_new_message(
 }
 
 pub fn State.start(edit self, tx: Tx, id: Str, title: Title, guest_ids: [Text]) {
+  proved require every guest_id in guest_ids { not @has_blocked(guest_id, tx.user_id) }
+
   // Anyone can start one with up to 19 others, and just they are in it.
   claim if guest_ids.size <= 19 { succeeds }
   claim if succeeds { @is_host(id, tx.user_id) and @head_count(id) <= 20 }
@@ -59,6 +61,8 @@ pub fn State.start(edit self, tx: Tx, id: Str, title: Title, guest_ids: [Text]) 
 
 // Anyone who is in it already is passed over, since the host's screen may have been out of date.
 pub fn State.add_people(edit self, tx: Tx, id: Str, person_ids: [Text]) {
+  proved require every person_id in person_ids { not @has_blocked(person_id, tx.user_id) }
+
   // The host can add anyone who is out, if there's room, and just they come in.
   spec absent_count = person_ids.count(it => not old @is_present(id, it))
   spec has_room = old @head_count(id) + absent_count <= 20

@@ -34,12 +34,20 @@ pub type Emails = List<Text>
     "Enter the addresses of up to 19 people."
 
 // Returns the ids of the accounts that have these addresses, or fails at one that can't be added.
-pub fn find_all(tx: Tx, emails: Emails) -> List<Text> { emails.map(email => find(tx, email)) }
+pub fn find_all(db: State, tx: Tx, emails: Emails) -> List<Text> {
+  claim if succeeds {
+    every id in result { not db.has_blocked(id, tx.user_id) }
+  }
 
-fn find(tx: Tx, email: Str) -> Text {
+  emails.map(email => find(db, tx, email))
+}
+
+// Someone who has blocked the user is refused here, so that it looks just like having no account.
+fn find(db: State, tx: Tx, email: Str) -> Text {
   if tx.members.by_name(unicode.trim(email)) is some(member)
       and not member.invited
-      and not member.disabled {
+      and not member.disabled
+      and db.may_bring_in(tx, member.id) {
     return member.id
   }
 

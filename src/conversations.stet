@@ -93,7 +93,8 @@ data Start { id: Text, title: Title, emails: Emails }
 
 Start is backend.Change {
   fn save(self, _: User, edit db: State, edit tx: Tx) -> Text {
-    db.start(tx, @id, @title, contacts.find_all(tx, @emails))
+    guest_ids = contacts.find_all(db, tx, @emails)
+    db.start(tx, @id, @title, guest_ids)
     @id
   }
 }
@@ -104,7 +105,8 @@ export mutation rename(edit db: State, edit tx: Tx, id: Text, title: Edit<Title>
 
 export mutation add_people(edit db: State, edit tx: Tx, id: Text, emails: Emails) {
   if emails.is_empty() { fail calls.invalid("Choose someone to add.") }
-  db.add_people(tx, id, contacts.find_all(tx, emails))
+  person_ids = contacts.find_all(db, tx, emails)
+  db.add_people(tx, id, person_ids)
 }
 
 // Going works even on a full server. Coming back doesn't, so this can't use up the reserve.

@@ -7,14 +7,14 @@ import ./own_view { is_own_line }
 import ./search { SearchText }
 import ./state { Position, State, Viewer }
 
-// Anyone can add to a person's list, and nothing takes from it, so it's never sent whole.
+// Anyone whom a person hasn't blocked can add to their list, so it's never sent whole.
 const page_size = 50
 
 pub type Filter = every_one | unread | past
 
 pub data Summary { key id: Text, title: Text, is_present: Bool, unread_count: Int, last_line: Line }
 
-// Pages are numbered from 0. `total_unread` counts all of the user's conversations.
+// Pages are numbered from 0. `total_unread` counts the whole list, whatever the filter.
 pub data ListPage { summaries: List<Summary>, number: Int, has_older: Bool, total_unread: Int }
 
 // A number past the end gives the last page, since a filtered list can shrink.
@@ -57,7 +57,7 @@ export query list(
     summaries: found[first..min(first + page_size, found.size)].map(it => summary(db, it)),
     number: shown_number,
     has_older: shown_number < last_number,
-    total_unread: db.viewers(user).map(viewer => db.unread_count(viewer)).sum(),
+    total_unread: db.listed_viewers(user).map(viewer => db.unread_count(viewer)).sum(),
   }
 }
 
@@ -74,7 +74,7 @@ data Outline {
 spec fn Outline.is_for(self, db: State, user_id: Str) -> Bool {
   id = @viewer.conversation_id
   @viewer.user_id == user_id
-    and db.was_ever_in(id, user_id)
+    and db.is_listed(id, user_id)
     and db.title_known_to(id, user_id) == @title
     and @is_present == db.is_present(id, user_id)
     and @unread_count == db.unread_count(@viewer)
@@ -84,7 +84,6 @@ spec fn Outline.is_for(self, db: State, user_id: Str) -> Bool {
 // The most recently active come first, going by what the user can see.
 fn matching(db: State, user: User, filter: Filter, words: Str) -> List<Outline> {
   claim every found in result { found.is_for(db, user.id) and found.matches(filter, words) }
-  claim every found in result { db.is_listed(found.viewer.conversation_id, user.id) }
   claim every i in 1..result.size { result[i - 1].at >= result[i].at }
   claim if filter is :every_one and words.is_blank() {
     every id: Text {
@@ -92,7 +91,7 @@ fn matching(db: State, user: User, filter: Filter, words: Str) -> List<Outline> 
     }
   }
 
-  outlines = db.viewers(user).map(viewer => outline(db, viewer))
+  outlines = db.listed_viewers(user).map(viewer => outline(db, viewer))
   prove every found in outlines { found.is_for(db, user.id) }
   kept = outlines.filter(it => it.matches(filter, words))
   prove every found in kept { found.is_for(db, user.id) }
@@ -113,7 +112,7 @@ fn Outline.matches(self, filter: Filter, words: Str) -> Bool {
 
 fn outline(db: State, viewer: Viewer) -> Outline {
   claim identical(result.viewer, viewer)
-  claim if db.was_ever_in(viewer.conversation_id, viewer.user_id) {
+  claim if db.is_listed(viewer.conversation_id, viewer.user_id) {
     result.is_for(db, viewer.user_id)
   }
 

@@ -86,7 +86,7 @@ test "nobody can mark the future read, or a message that they can't see" {
 
 // Makes calls that overlap, and returns their statuses. A scene is too long to be simulated in many
 // orders, so the seed also sets how far apart they start, which may be not at all.
-fn race(seed: sim.Seed, count: Int, call: concurrent fn(Int) -> Reply) -> List<Int> {
+pub fn race(seed: sim.Seed, count: Int, call: concurrent fn(Int) -> Reply) -> List<Int> {
   var rng = random.new(seed)
   delays = List.filled_by(count, _ => 1ms * rng.below(4))
   simulate(only: [], () => tasks.map_index(count, i => {

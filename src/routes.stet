@@ -3,6 +3,7 @@ import server/backend
 import server/http
 import ./account
 import ./account_mail
+import ./blocks
 import ./contacts
 import ./conversations
 import ./history
@@ -23,6 +24,7 @@ pub fn config() -> http.Config {
 // A file's add_routes serves its queries and mutations.
 pub fn add(edit router: backend.Router) {
   account.add_routes(edit router)
+  blocks.add_routes(edit router)
   contacts.add_routes(edit router)
   conversations.add_routes(edit router)
   history.add_routes(edit router)

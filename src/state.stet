@@ -1,6 +1,7 @@
 // What the server saves. Rows are held in memory, and each change is synced to a log on disk before
 // the reply is sent. Only this module's parts can reach the tables that conversations are in.
 part access
+part blocking
 part changes
 part reading
 part rules
