@@ -3,7 +3,6 @@
 ## Open questions
 The brief is silent on these. Each says what the app does today.
 
-- **Can someone refuse to be added?** No. They can leave, but can't block a host who keeps adding them, or take a conversation off their list. Staff can disable that host's account. A stranger can so bury someone's list, and slow it by about a second for each 100,000 conversations. The alternative is invitations that have to be accepted.
 - **Should a name that imitates an address be refused?** It isn't. Someone can join as "Sam (lee@example.com)", and is then shown just as Lee is when he has a namesake. "People" has their real addresses.
 
 ## Rules that must always hold
@@ -12,7 +11,7 @@ The brief is silent on these. Each says what the app does today.
 | Who | Sees | Can |
 |-|-|-|
 | A visitor | Nothing | Join, or sign in |
-| Anyone signed in | The conversations that they're in, or once were | Start a conversation |
+| Anyone signed in | The conversations that they're in, or once were, and whom they've blocked | Start a conversation, block the host of one of theirs, and unblock them |
 | Someone in a conversation | Who is in it, and all that happened while they were | Write, quote, mark it read, and leave |
 | Its host, while in it | The same, and who used to be in it | Also add people, remove them and rename it |
 | Someone who is out of it | What happened while they were in it, and who has read that | Mark that read. The host can also rejoin |
@@ -32,10 +31,15 @@ The brief is silent on these. Each says what the app does today.
 ### People
 - Only the host adds or removes other people, and the host never changes.
 - A host who leaves stays the host, and can rejoin by themselves.
-- Anyone can leave, and can be added again. So everyone who is in a conversation, or ever was, has a membership of it.
+- Anyone can leave, and can be added again unless they've blocked the host. So everyone who is in a conversation, or ever was, has a membership of it.
 - Nobody comes or goes without a line in the history, which names just those who did. A new name has a line too.
 - Nobody is added or removed while the host is out.
 - How a name is shown never tells someone who came or went while they were out.
+
+### Blocks
+- Nobody whom you've blocked can bring you into a conversation, even from an old screen.
+- Blocking and unblocking change nobody's read position, no receipt and nothing that's already in a history.
+- Only you can see or change your blocks. A blocked host who gives your address is refused just as for one with no account, even if you're already in that conversation, and is told nothing else.
 
 ### Reading
 - A message is read by all only when everyone who was there at its sending has read it. Leaving doesn't let anyone off, and joining later doesn't hold it up.
@@ -50,7 +54,10 @@ The brief is silent on these. Each says what the app does today.
 - Another person is shown as "Sam (lee@example.com)" if their name is "you", the reader's, or that of anyone else whom the reader has ever been with in that conversation. Capitals and spaces at the ends are ignored. That goes wherever a conversation gives a name without its address, and everyone else keeps their plain name.
 - People are listed with the oldest account first, since the order in which they came would show who had left and come back.
 - The list shows 50 conversations at a time, by the time of the last line that you saw in each. Its filters, its search and the count in the tab's title cover all of them.
-- People can leave or be removed when the server has no room for messages, while the store's reserve lasts. The exception is someone who has made 1,000 changes in a day, all of whose changes Stet refuses once memory is 70% full.
+- A conversation's "More" menu has "Leave and block" for a guest who is in it, and "Block" for one who is out, until they've blocked its host. Each asks first. Either way they end up out of that one, even if they were added back while they were being asked.
+- The conversations of a host whom you've blocked are left out of your list, its filters, its search and the title's count. You stay in the others that you were in, and can open any by its link. Those with other hosts are unchanged, and you can still add the blocked person to your own.
+- "Your account" lists whom you've blocked, by name and address, each with "Unblock". Blocking or unblocking twice is harmless.
+- People can leave, block a host or be removed when the server has no room for messages, while the store's reserve lasts. The exception is someone who has made 1,000 changes in a day, all of whose changes Stet refuses once memory is 70% full.
 - People are found by email address, and there's no directory. So a signed-in person can learn whether an address has an account, and people who share a conversation see each other's addresses.
 - A disabled account stays in its conversations. Messages wait for it to read them, and it sees them all if it's enabled again.
 - There's no outbox. If a tab is closed or reloaded while it says "Sending", the next page says that the message wasn't saved, but its words are gone.

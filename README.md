@@ -13,7 +13,7 @@ Each message is saved with its *audience*, the people who were there, and is nev
 
 Names aren't unique, so src/names.stet adds the address to one that its reader could take for someone else's. Names that only look alike aren't caught, such as "Sam" with a Cyrillic "а" or an invisible character, or one that has an address typed into it. "People" always has each person's real address.
 
-Start at src/state.stet, which has the data and its rules. Its tables are private to its parts: access.stet says who may see and do what, and changes.stet and reading.stet make the changes. The other files in src/ export what the screens in site/src/ call, and src/screens/ tests those screens.
+Start at src/state.stet, which has the data and its rules. Its tables are private to its parts: access.stet says who may see and do what, and changes.stet, reading.stet and blocking.stet make the changes. The other files in src/ export what the screens in site/src/ call, and src/screens/ tests those screens.
 
 ## What's proved
 The proofs are about calls that return, so they don't rule out a panic. They trust Stet's store, and that sign-in finds the right user.
@@ -25,18 +25,21 @@ The proofs are about calls that return, so they don't rule out a panic. They tru
 - Nobody comes or goes without a line that names just those who did, and a new name has a line that gives it.
 - Whenever someone is added, the people are put in an order that doesn't show who came last.
 - Someone who goes keeps the name that the conversation had then.
+- Nobody is brought into a conversation by someone whom they've blocked. Only you change your blocks, and you can't block yourself.
 - Nobody quotes a message that they weren't there for.
 - A read position never moves backward. Only its owner moves it, and only to something that they can see.
 - The host, everyone present and everyone in an audience has a membership. Each membership has its conversation, and each message its words. A new release tests the rows that are already saved for this.
 
-**That valid requests work** (changes.stet, reading.stet and their exports), if the store has room:
+**That valid requests work** (changes.stet, reading.stet, blocking.stet and their exports), if the store has room:
 - Anyone who is there can send a message, and quote any that they were there for. It's saved with the words and the quotation that were sent, and marks no more read than was asked.
-- Anyone can start a conversation with up to 19 others. Its host can add people who are out, or rejoin, while there's room for them among 20, and can remove anyone. Anyone can leave. Each of these moves just the people that it names.
+- Anyone can start a conversation with up to 19 others. Its host can add people who are out, or rejoin, while there's room for them among 20, and can remove anyone. Nobody who is brought in may have blocked the host. Anyone can leave. Each of these moves just the people that it names.
 - Anyone can mark read what they were there for. That goes just as far as was asked, unless they were further already.
+- Anyone who was ever in a conversation, but for its host, can block the host, and is then out of it. That adds just that block, moves no read position and changes no other conversation. Unblocking lifts just that block, and changes nothing else.
 - For starting, adding and rejoining, these proofs start at State's methods. That the exports call them rightly, and finding accounts by their addresses, are only tested. So is that a valid new name is accepted.
 
 **About what the queries send** (their own claims, with own_view.stet and secrecy.stet):
-- Your list has just the conversations that you're in or once were, newest first, in pages of up to 50 that skip none. Only those can be opened or searched.
+- Your list has just the conversations that you're in or once were, less those whose host you've blocked, newest first, in pages of up to 50 that skip none. You can open and search just those that you were ever in, blocked or not.
+- Your list of blocked people has just those whom you've blocked.
 - Every line in a history or the list, and every match of a search, is one that you were there for, with its own writer, time and words.
 - A quotation is of the message that was quoted, and is hidden just from those who missed it.
 - The receipt under a message is that message's. It says "read by all" exactly when everyone else in its audience has read that far, and has each of them on the right list.
@@ -52,8 +55,9 @@ The proofs are about calls that return, so they don't rule out a panic. They tru
 - That the people whom you've met are all who were there for any line that you saw, which is compared with a scan too, and that the page shows the name with the address wherever it should.
 - Histories, quotations, receipts and unread counts match a plain model, as four people come and go at random. Gaps, which messages a search finds, what the list's filters keep, the total in the tab's title, contacts and the names of accounts have tests of their own.
 - That no reply shows *whether* anything happened while you were out: a message, a new name, or people coming and going. The same goes for whether a conversation exists and when it was started, and for missed words in the other routes' replies. Timing isn't compared.
-- Disabled accounts, old screens, lost replies, crashes and disk faults, and three races with 128 seeds each.
-- The built server, with 20 people and 5,100 messages of the greatest length, with 12,000 conversations in one list, and with its memory full (test/full_size.py).
+- That a blocked host is refused just as for an address with no account, and that no other reply shows a block to anyone else.
+- Disabled accounts, old screens, lost replies, crashes and disk faults, and four races with 128 seeds each.
+- The built server, with 20 people and 5,100 messages of the greatest length, with 5,000 comings and goings, with 12,000 conversations in one list and their host blocked, and with its memory full (test/full_size.py).
 - Accounts, and the rest of the page, including how far it asks to mark read. That only staff set someone else's name is checked at each change.
 
 Two leaks are known, and neither shows what was said:

@@ -15,7 +15,7 @@
 
 :where(.message, .dock, .promises, .pane-body) :where(p) { margin: 0 }
 /* A name may end with an address, which mustn't be cut off. */
-.byline strong, .quotation, .person-name, .match, .way-back p { overflow-wrap: anywhere }
+.byline strong, .quotation, .person-text, .match, .way-back p, dialog :is(h2, p) { overflow-wrap: anywhere }
 .clipped { min-width: 0; overflow: hidden; text-overflow: ellipsis; white-space: nowrap }
 
 .wordmark {

@@ -24,6 +24,8 @@ pub data Details {
   is_present: Bool,
   may_manage: Bool,
   may_rejoin: Bool,
+  may_block: Bool,
+  has_blocked_host: Bool,
 }
 
 export query details(user: User, db: State, id: Text) -> Details {
@@ -60,6 +62,7 @@ export query details(user: User, db: State, id: Text) -> Details {
   known = Names.known_to(db, viewer)
   companions = db.companions(viewer).map(it => member(db, known, it))
   is_present = conversation.present.has(user.id)
+  has_blocked_host = db.has_blocked_host(viewer)
   Details {
     id,
     title: conversation.title,
@@ -71,6 +74,8 @@ export query details(user: User, db: State, id: Text) -> Details {
     is_present,
     may_manage: conversation.is_managed_by(user.id),
     may_rejoin: not is_present and conversation.host_id == user.id,
+    may_block: conversation.host_id != user.id and not has_blocked_host,
+    has_blocked_host,
   }
 }
 

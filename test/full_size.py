@@ -1,7 +1,8 @@
 #!/usr/bin/env python3
 """Starts the built server, fills a conversation with 20 people and over 5,000 of the longest
-messages, kills the server, and reads everything back. Then it floods one person's list, and fills a
-small server's memory. It prints how long reads take."""
+messages, kills the server, and reads everything back. Then someone comes and goes thousands of
+times, one person's list is flooded until they block its host, and a small server's memory is
+filled. It prints how long reads take."""
 import json
 import os
 import re
@@ -20,6 +21,7 @@ LOG = Path("server.log")
 EMAILS = [f"person{number}@example.com" for number in range(20)]
 MESSAGE_COUNT = 5_100
 FLOOD_COUNT = 12_000
+RETURN_COUNT = 2_500
 
 
 def eventually(attempt):
@@ -68,7 +70,7 @@ def timed(cookie, export, **arguments):
 
 def join(number, email):
     """Returns the session's cookie. The code to join is in the mail that the server logs."""
-    account = {"name": f"Person {number}", "email": email, "password": "a-password"}
+    account = {"name": f"Person {number % 10}", "email": email, "password": "a-password"}
     call("", "account/join", **account, code=None)
     code = eventually(lambda: re.findall(r"\b\w{4}-\w{4}-\w{4}\b", LOG.read_text())[number])
     return post("", "account/join", **account, code=code).headers["Set-Cookie"].split(";")[0]
@@ -96,7 +98,7 @@ def fill_memory(cookies, conversation):
 
 
 with server():
-    host, reader, *_ = [join(number, email) for number, email in enumerate(EMAILS)]
+    host, reader, *_, wanderer = [join(number, email) for number, email in enumerate(EMAILS)]
     conversation = call(host, "conversations/start", title="Full", emails=EMAILS)
     with ThreadPoolExecutor(8) as pool:
         list(pool.map(lambda number: write(host, conversation, number), range(MESSAGE_COUNT)))
@@ -114,6 +116,13 @@ with server():
     found = timed(reader, "search/find", id=conversation, words=f"#{MESSAGE_COUNT - 1}")
     assert len(found["newest_first"]) == 1 and not found["is_complete"]
 
+    # Everyone has a namesake, whom the reader met before all of these lines.
+    for _ in range(RETURN_COUNT):
+        call(wanderer, "conversations/leave", id=conversation)
+        call(host, "conversations/add_people", id=conversation, emails=EMAILS[-1:])
+    lines = timed(reader, "history/page", id=conversation, start=None)["lines"]
+    assert lines[-1]["author"]["name"] == f"Person 0 ({EMAILS[0]})"
+
     with ThreadPoolExecutor(8) as pool:
         list(pool.map(lambda _: pester(host, EMAILS[1]), range(FLOOD_COUNT)))
     page = timed(reader, "inbox/list")
@@ -121,12 +130,21 @@ with server():
     assert page["total_unread"] == FLOOD_COUNT + MESSAGE_COUNT - 199
     assert call(reader, "inbox/list", words="full")["summaries"][0]["id"] == conversation
 
-# People can still leave, or be removed, when there's no room for messages.
+    timed(reader, "blocks/block_host", id=page["summaries"][0]["id"])
+    hidden = timed(reader, "inbox/list")
+    assert hidden["summaries"] == [] and hidden["total_unread"] == 0
+    timed(reader, "blocks/unblock", host_id=call(reader, "blocks/mine")[0]["id"])
+    assert call(reader, "inbox/list")["total_unread"] == page["total_unread"]
+
+# People can still leave, block the host or be removed when there's no room for messages.
 with server(DATA="small", STET_MEMORY="64M", STET_CORES="1"):
-    host, leaver, removed, _ = cookies = [join(number, EMAILS[number]) for number in range(4)]
+    cookies = [join(number, EMAILS[number]) for number in range(4)]
+    host, leaver, removed, blocker = cookies
     conversation = call(host, "conversations/start", title="Small", emails=EMAILS[:4])
     removed_id = call(removed, "contacts/me")["id"]
     fill_memory(cookies, conversation)
     call(leaver, "conversations/leave", id=conversation)
     call(host, "conversations/remove_person", id=conversation, person_id=removed_id)
-    assert len(call(host, "conversations/details", id=conversation)["present"]) == 2
+    call(blocker, "blocks/block_host", id=conversation)
+    assert len(call(host, "conversations/details", id=conversation)["present"]) == 1
+    assert call(blocker, "inbox/list")["summaries"] == []

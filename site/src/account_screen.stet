@@ -1,12 +1,14 @@
 // A user's own account.
 import ../../src/account
-import ../../src/contacts
+import ../../src/blocks
+import ../../src/contacts { Contact }
 import ./layout { BackToList, Field }
 import ./people_picker { PersonLabel }
 import ./shell { ScreenTitle, Shell }
 
 view AccountScreen() at "/account" in Shell {
   live me = await Server.contacts.me()
+  live blocked = await Server.blocks.mine()
   var is_changed = false
 
   <ScreenTitle text="Your account"/>
@@ -43,6 +45,32 @@ view AccountScreen() at "/account" in Shell {
           if @is_changed { "Your password has been changed." }
         </p>
       </form>
+      <h2>"Blocked people"</h2>
+      <BlockedPeople people={@blocked}/>
     </div>
   </main>
+}
+
+view BlockedPeople(people: [Contact]) {
+  <div class="roster blocked">
+    <p class="muted">
+      if people.is_empty() {
+        "You haven't blocked anyone."
+      } else {
+        "They can't add you to a conversation, and those that they host are hidden from your list."
+      }
+    </p>
+    for person in people {
+      <div class="member">
+        <PersonLabel name={person.name} detail={person.email}/>
+        <button
+          class="small"
+          aria-label="Unblock {person.name} ({person.email})"
+          on.click={await Server.blocks.unblock(person.id)}
+        >
+          "Unblock"
+        </button>
+      </div>
+    }
+  </div>
 }

@@ -60,7 +60,7 @@ pub view PersonLabel(name: Str, detail: Str, plain_name: Str? = none) {
     <Avatar name={plain_name else name} aria-hidden="true"/>
     <span class="person-text">
       <span class="person-name">{name}</span>
-      if not detail.is_empty() { <small class="clipped muted">{detail}</small> }
+      if not detail.is_empty() { <small class="muted">{detail}</small> }
     </span>
   </span>
 }

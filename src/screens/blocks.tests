@@ -2,7 +2,8 @@
 import test_tabs { BrowserTab, css }
 import server/scenarios { TestClient, kill, start, wait }
 import ../account { joined_as }
-import ../conversations { add, started }
+import ../blocks { block }
+import ../conversations { add, remove, started }
 import ../history { lines_of, texts_of }
 import ../inbox
 import ../main { play }
@@ -18,12 +19,6 @@ fn titles_under(tab: BrowserTab, filter: Str) -> List<Text> {
   tab.texts(css(".summary strong"))
 }
 
-fn leave_and_block(tab: BrowserTab) {
-  tab.click("More")
-  tab.click("Leave and block")
-  tab.click("Leave and block")
-}
-
 test "blocking a host clears a flood from the list and keeps him away, until he's unblocked" {
   set_time_limit(5m)
   play(() => {
@@ -37,7 +32,7 @@ test "blocking a host clears a flood from the list and keeps him away, until he'
     _ = write(mal, first, "Hey")
 
     tab = bo.open_tab("/c/{last}")
-    leave_and_block(tab)
+    for control in ["More", "Leave and block", "Leave and block"] { tab.click(control) }
     expect titles_under(tab, "Past") == [] and titles_under(tab, "Unread") == ["Family"]
     expect titles_under(tab, "All") == ["Family"] and tab.title() == "(2) Last · Alcove"
     tab.type("Find a conversation", "first")
@@ -79,4 +74,72 @@ fn expect_unblocking_restores(bo: TestClient) {
   expect titles_under(tab, "Unread") == ["First", "Shared", "Family"]
   expect tab.texts(css(".count")) == ["2 unread", "1 unread", "2 unread"]
   expect titles_under(tab, "Past") == ["Last"] and tab.texts(css(".preview")) == ["You left"]
+}
+
+test "someone who is out is asked before they block, and a host is offered neither way" {
+  set_time_limit(3m)
+  play(() => {
+    (bo, mal) = (joined_as("bo", "Bo"), joined_as("mal", "Mal"))
+    id = started(mal, ["bo"])
+    remove(mal, id, bo)
+    tab = bo.open_tab("/c/{id}")
+    tab.click("More")
+    tab.click("Block")
+    expect tab.has_text(css("dialog"), "Mal won't be able to add you to any conversation.")
+    tab.click("Cancel")
+    expect titles_under(tab, "All") == ["Trip"]
+
+    for control in ["More", "Block", "Block"] { tab.click(control) }
+    expect titles_under(tab, "All") == [] and not tab.is_visible("More")
+    expect tab.has_text(css(".way-back"), "You've blocked Mal")
+    expect tab.texts(css(".notice span"))[1..] == ["Mal removed you"]
+
+    mals = mal.open_tab("/c/{id}")
+    mals.click("More")
+    expect not mals.is_visible("Leave and block")
+    mals.click("Leave conversation")
+    mals.click("Leave")
+    expect mals.is_visible("Rejoin") and not mals.is_visible("More")
+  })
+}
+
+test "a host can't stop a block by removing its maker, or adding them back, as they make it" {
+  set_time_limit(3m)
+  (was_in, is_already_asked) = (each(true, false), each(true, false))
+  play(() => {
+    (bo, mal) = (joined_as("bo", "Bo"), joined_as("mal", "Mal"))
+    id = started(mal, ["bo"])
+    if not was_in { remove(mal, id, bo) }
+    tab = bo.open_tab("/c/{id}")
+    tab.click("More")
+    if is_already_asked {
+      tab.click(if was_in { "Leave and block" } else { "Block" })
+    }
+
+    if was_in { remove(mal, id, bo) } else { add(mal, id, "bo") }
+    wait(2s)
+    if not is_already_asked {
+      tab.click(if was_in { "Block" } else { "Leave and block" })
+    }
+
+    tab.click(css("dialog .danger"))
+    expect tab.has_text(css(".way-back"), "You've blocked Mal")
+  })
+}
+
+test "a press of “Add back” that's already on its way is refused once there's a block" {
+  set_time_limit(3m)
+  play(() => {
+    (bo, mal) = (joined_as("bo", "Bo"), joined_as("mal", "Mal"))
+    id = started(mal, ["bo"])
+    remove(mal, id, bo)
+    tab = mal.open_tab("/c/{id}")
+    tab.click("People")
+    tab.set_network(:late_request(1500ms))
+    tab.click("Add Bo back")
+    block(bo, id)
+    wait(3s)
+    expect tab.has_text(css("body"), nobody_there)
+    expect not bo.send(Server.conversations.details(id)).is_present
+  })
 }
