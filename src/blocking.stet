@@ -1,9 +1,8 @@
 // Blocks, which keep a host from adding someone, and hide that host's conversations from them.
 part of state
 
-// This blocks the conversation's host, and leaves it if the user is in it. Returns false if there
-// was nothing to do.
-pub fn State.block_host(edit self, tx: Tx, id: Str) -> Bool {
+// This blocks the conversation's host, and leaves it if the user is in it.
+pub fn State.block_host(edit self, tx: Tx, id: Str) {
   // Anyone who was ever in it but its host can, and is then out of it.
   claim succeeds == (old @was_ever_in(id, tx.user_id) and not old @is_host(id, tx.user_id))
   claim if succeeds {
@@ -36,11 +35,8 @@ pub fn State.block_host(edit self, tx: Tx, id: Str) -> Bool {
   conversation = @as_known(tx, id)
   if conversation.host_id == tx.user_id { fail calls.invalid("You can't block yourself.") }
 
-  key = (tx.user_id, conversation.host_id)
-  (is_new, is_in) = (not @blocks.has(key), conversation.present.has(tx.user_id))
-  if is_new { @blocks.insert(key, Block {}) }
-  if is_in { @see_out(tx, id, conversation, tx.user_id) }
-  is_new or is_in
+  @blocks.put((tx.user_id, conversation.host_id), Block {})
+  if conversation.present.has(tx.user_id) { @see_out(tx, id, conversation, tx.user_id) }
 }
 
 pub fn State.unblock(edit self, tx: Tx, host_id: Str) {

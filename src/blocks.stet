@@ -13,8 +13,7 @@ export query mine(user: User, db: State) -> List<Contact> {
   hosts.sorted_by(it => (unicode.lower(it.name), it.email))
 }
 
-// `id` is a conversation's, and the user leaves it too. Like leaving, this works on a full server,
-// but a repeat that changes nothing isn't given the reserve.
+// `id` is a conversation's, and the user leaves it too. Like leaving, this works on a full server.
 export mutation block_host(edit db: State, edit tx: Tx, id: Text) {
   claim succeeds
     == ((old db).was_ever_in(id, old tx.user_id) and not (old db).is_host(id, old tx.user_id))
@@ -22,7 +21,8 @@ export mutation block_host(edit db: State, edit tx: Tx, id: Text) {
     not db.is_present(id, old tx.user_id) and not db.is_listed(id, old tx.user_id)
   }
 
-  if db.block_host(tx, id) { tx.allow_when_full() }
+  db.block_host(tx, id)
+  tx.allow_when_full()
 }
 
 export mutation unblock(edit db: State, edit tx: Tx, host_id: Text) {

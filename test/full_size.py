@@ -145,6 +145,7 @@ with server(DATA="small", STET_MEMORY="64M", STET_CORES="1"):
     fill_memory(cookies, conversation)
     call(leaver, "conversations/leave", id=conversation)
     call(host, "conversations/remove_person", id=conversation, person_id=removed_id)
-    call(blocker, "blocks/block_host", id=conversation)
+    for _ in range(2):
+        call(blocker, "blocks/block_host", id=conversation)
     assert len(call(host, "conversations/details", id=conversation)["present"]) == 1
     assert call(blocker, "inbox/list")["summaries"] == []
