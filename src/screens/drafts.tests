@@ -1,5 +1,5 @@
 // Words and quotations that haven't been sent yet.
-import test_tabs { BrowserTab, css }
+import test_tabs { BrowserTab, TabStorageArea, css }
 import server/scenarios
 import ../account { joined, sign_in_by_form }
 import ../conversations { started }
@@ -43,4 +43,87 @@ test "each conversation keeps its own words and quotation, until they're sent or
     open(tab, "Other")
     expect draft_in(tab) == ("", []) and not tab.screen().contains("hello")
   })
+}
+
+type Room = busy | other
+
+type Step =
+  | write_words
+  | erase
+  | quote
+  | stop_quoting
+  | send
+  | switch
+  | go_home_and_back
+  | reload
+  | reopen
+
+test "whatever its writer does, a draft is as they left it, and is never stored" (
+  steps: [Step; 10],
+) {
+  set_time_limit(5m)
+  play(() => {
+    bo = joined("bo")
+    ids = [started(bo, [], "busy"), started(bo, [], "other")]
+    for i, id in ids {
+      _ = write(bo, id, if i == 0 { "busy news" } else { "other news" })
+    }
+
+    var tab = bo.open_tab("/c/{ids[0]}")
+    var room = Room.busy, expected = List<(Text, List<Text>)>.filled(2, ("", []))
+    for number, step in steps {
+      edit draft = expected[Int(room)]
+      match step {
+        :write_words => {
+          draft.0 = "secret {number}"
+          tab.type("Message", draft.0)
+        }
+        :erase => {
+          draft.0 = ""
+          tab.type("Message", "")
+        }
+        :quote => {
+          draft.1 = ["{room.name} news"]
+          tab.click("Quote {room.name} news")
+        }
+        :stop_quoting => {
+          draft.1 = []
+          tab.press_in("Message", "escape")
+        }
+        :send => {
+          if not draft.0.is_empty() { draft = ("", []) }
+          tab.press_in("Message", "enter")
+        }
+        :switch => {
+          room = if room is :busy { :other } else { :busy }
+          open(tab, room.name)
+        }
+        :go_home_and_back => {
+          tab.click("Alcove")
+          tab.back()
+        }
+        :reload => {
+          expected.fill(("", []))
+          tab.reload()
+        }
+        :reopen => {
+          expected.fill(("", []))
+          tab.close()
+          tab = bo.open_tab("/c/{ids[Int(room)]}")
+        }
+      }
+
+      expect draft_in(tab) == expected[Int(room)]
+      expect not tab.screen().contains("You had typed")  // Stet says that of text that it stored.
+    }
+
+    expect not is_stored(tab, "secret") and not is_stored(tab, "news")
+  })
+}
+
+fn is_stored(tab: BrowserTab, words: Str) -> Bool {
+  TabStorageArea.all.any(
+    area => tab.stored_keys(area)
+      .any(key => tab.stored(area, key) is some(value) and value.contains(words))
+  )
 }
