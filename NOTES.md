@@ -4,6 +4,7 @@
 The brief is silent on these. Each says what the app does today.
 
 - **Should a name that imitates an address be refused?** It isn't. Someone can join as "Sam (lee@example.com)", and is then shown just as Lee is when he has a namesake. "People" has their real addresses.
+- **Does a session that ends by itself count as being signed out?** It does, so drafts go when it expires, the password is changed elsewhere or the account is disabled. They don't come back if the same person signs in again, and nor does a message that was refused for that reason.
 
 ## Rules that must always hold
 
@@ -23,6 +24,7 @@ The brief is silent on these. Each says what the app does today.
 - Nobody can quote a message that they can't see.
 - Only someone who is in a conversation can write in it, and only in their own name.
 - History is never rewritten: not what was said, not its order, and not who was there.
+- Unsent words and quotations are never stored, on the device or the server.
 - A stranger can't tell that a conversation exists.
 - Someone who has left or was removed keeps their history.
 - A gap doesn't say how much was missed. It looks the same whether or not anything was said.
@@ -60,6 +62,7 @@ The brief is silent on these. Each says what the app does today.
 - People can leave, block a host or be removed when the server has no room for messages, while the store's reserve lasts. The exception is someone who has made 1,000 changes in a day, all of whose changes Stet refuses once memory is 70% full.
 - People are found by email address, and there's no directory. So a signed-in person can learn whether an address has an account, and people who share a conversation see each other's addresses.
 - A disabled account stays in its conversations. Messages wait for it to read them, and it sees them all if it's enabled again.
+- Each conversation keeps its unsent words and quotation in the tab's memory, until they're sent or cleared, the tab is reloaded or closed, or the person is signed out. A message that fails goes back there. Someone who is out of it sees their words under "Not sent", and can discard them.
 - There's no outbox. If a tab is closed or reloaded while it says "Sending", the next page says that the message wasn't saved, but its words are gone.
 - There's no quota, and no conversation or message is ever deleted.
 - An address that's typed with its @ is taken as it is, and never completed to a contact's.

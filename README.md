@@ -58,6 +58,7 @@ The proofs are about calls that return, so they don't rule out a panic. They tru
 - That a blocked host is refused just as for an address with no account, and that no other reply shows a block to anyone else.
 - Disabled accounts, old screens, lost replies, crashes and disk faults, and four races with 128 seeds each.
 - The built server, with 20 people and 5,100 messages of the greatest length, with 5,000 comings and goings, with 12,000 conversations in one list and their host blocked, and with its memory full (test/full_size.py).
+- That drafts stay with their conversations and off the device, which is compared with a model as someone types, quotes, sends, moves about and reloads at random.
 - Accounts, and the rest of the page, including how far it asks to mark read. That only staff set someone else's name is checked at each change.
 
 Two leaks are known, and neither shows what was said:
@@ -68,6 +69,7 @@ Two leaks are known, and neither shows what was said:
 The page uses the look, icons, avatar, dialog, menus, tabs, toasts, tooltips, relative_time and combobox. It leaves out these:
 - extra/panes, since a phone shows one pane at a time, and the list has nothing to gain from being resized.
 - extra/data_table, since there's no table. The staff's accounts are the starter's list.
+- drafts.Autosave, since it stores a draft on the device. site/src/unsent.stet keeps them in memory.
 - widgets/shortcuts, since the only keys are Enter and Escape in the message field.
 
 ## Putting it online

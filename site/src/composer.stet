@@ -5,24 +5,24 @@ import locale
 import ../../src/conversations { Details }
 import ../../src/history { Line, Message }
 import ../../src/messages { MessageText, Position }
+import ./unsent { Draft }
 import ./wording
 
-pub view Composer(details: Details, edit quoting: Line?, seen_through: Position?, on.sent) {
-  var draft = ""
+pub view Composer(details: Details, seen_through: Position?, on.sent) {
+  live draft = unsent.draft_in(details.id)
 
   // The field is cleared at once, since a quick typist is on to the next message before this one is
   // saved. A tab's mutations keep their order.
   action send() {
     overlap if running
 
-    if @draft.is_blank() { return }
-    text = MessageText.of(Text(@draft.trim()))
+    Draft { text: typed, quoting } = unsent.draft_in(details.id)
+    if typed.is_blank() { return }
+    text = MessageText.of(Text(typed.trim()))
       else fail calls.invalid("Keep a message to 4,000 characters.")
-    quoted = @quoting.take()
-    @draft = ""
-    await Server.messages.send(details.id, text, quoted?.position, seen_through) catch error {
-      @draft = if @draft.is_blank() { "{text}" } else { "{@draft}\n{text}" }
-      if @quoting is none { @quoting = quoted }
+    unsent.clear(details.id)
+    await Server.messages.send(details.id, text, quoting?.position, seen_through) catch error {
+      unsent.put_back(details.id, Draft { text, quoting })
       fail error
     }
 
@@ -32,9 +32,14 @@ pub view Composer(details: Details, edit quoting: Line?, seen_through: Position?
   for call in Server.messages.send.pending key call.number {
     if call.args.id == details.id { <p class="sending clipped">"Sending: {call.args.text}"</p> }
   }
-  <form class="composer" key={details.id} on.submit={send()}>
-    if @quoting is some(line) and line.content is :message(message) {
-      <QuotePreview details={details} line={line} message={message} on.cancel={@quoting = none}/>
+  <form class="composer" key={details.id} data-never-store="" autocomplete="off" on.submit={send()}>
+    if @draft.quoting is some(line) and line.content is :message(message) {
+      <QuotePreview
+        details={details}
+        line={line}
+        message={message}
+        on.cancel={unsent.set_quoting(details.id, none)}
+      />
     }
     <div class="compose-row">
       <textarea
@@ -44,15 +49,28 @@ pub view Composer(details: Details, edit quoting: Line?, seen_through: Position?
         dir="auto"
         rows="1"
         enterkeyhint="send"
-        value={edit @draft}
+        value={@draft.text}
+        on.input={unsent.set_text(details.id, value)}
         on.keydown.enter.prevent={send()}
-        on.keydown.escape={@quoting = none}
+        on.keydown.escape={unsent.set_quoting(details.id, none)}
       ></textarea>
-      <button class="primary icon" aria-label="Send" disabled={@draft.is_blank()}>
+      <button class="primary icon" aria-label="Send" disabled={@draft.text.is_blank()}>
         <Icon name={icons.arrow_up}/>
       </button>
     </div>
   </form>
+}
+
+// Someone who is out has no field, but can still read and copy what they had written.
+pub view NotSent(id: Str) {
+  live text = unsent.draft_in(id).text
+
+  if not @text.is_blank() {
+    <div class="not-sent">
+      <p class="words" dir="auto" tabindex="0"><strong>"Not sent: "</strong>{@text}</p>
+      <button class="small" on.click={unsent.clear(id)}>"Discard"</button>
+    </div>
+  }
 }
 
 view QuotePreview(details: Details, line: Line, message: Message, on.cancel) {

@@ -1,18 +1,18 @@
 // One conversation: its history, and a place to write.
 import icons { Icon }
 import ../../src/conversations
-import ../../src/history { Line }
+import ../../src/history
 import ../../src/messages { Position }
-import ./composer { Composer }
+import ./composer { Composer, NotSent }
 import ./conversation_header { ConversationHeader, WayBack }
 import ./shell { ScreenTitle, Shell }
 import ./timeline { Timeline }
+import ./unsent
 
 view ConversationScreen(id: Text, edit start: Position? = none) at "/c/{id}" in Shell {
   live details = await Server.conversations.details(id)
   live page = await Server.history.page(id, @start)
   live last_shown = @page.lines.last()?.position
-  var quoting: Line? = none
   var target: Position? = none  // the line to scroll to and point out
   var returns = 0               // how many times the timeline has been sent back to its end
   var is_at_end = true
@@ -48,7 +48,7 @@ view ConversationScreen(id: Text, edit start: Position? = none) at "/c/{id}" in 
       on.go_to={go_to(value)}
       on.go_to_latest={go_to_latest()}
       on.quote={
-        @quoting = value
+        unsent.set_quoting(id, value)
         Window.focus("draft")
       }
     />
@@ -69,11 +69,11 @@ view ConversationScreen(id: Text, edit start: Position? = none) at "/c/{id}" in 
       if @details.is_present {
         <Composer
           details={@details}
-          quoting={edit @quoting}
           seen_through={if @has_first_unread and @is_at_end { @last_shown } else { none }}
           on.sent={go_to_latest()}
         />
       } else {
+        <NotSent id={id}/>
         <WayBack details={@details}/>
       }
     </footer>

@@ -70,6 +70,10 @@ button.receipt:hover { text-decoration: underline }
 .quote-preview .quotation { background: var(--muted) }
 .quote-warning { display: flex; align-items: center; gap: .35rem; margin-top: .25rem; font-size: inherit; font-weight: 600 }
 
+.not-sent { display: flex; align-items: center; gap: .75rem; padding-inline: 1rem }
+.not-sent .words { flex: 1; max-height: 6rem; overflow-y: auto }
+.not-sent button { flex: none }
+
 /* A message is usually saved before this would show. */
 .sending { padding-inline: 1rem; color: var(--muted-foreground); font-size: .85rem; animation: not-yet .4s step-end }
 @keyframes not-yet { from { height: 0; margin-bottom: -.5rem } }

@@ -1,8 +1,8 @@
 // Words and quotations that haven't been sent yet.
 import test_tabs { BrowserTab, TabStorageArea, css }
-import server/scenarios
-import ../account { joined, sign_in_by_form }
-import ../conversations { started }
+import server/scenarios { wait }
+import ../account { joined, sign_in_by_form, signed_in }
+import ../conversations { add, remove, started }
 import ../main { play }
 import ../messages { write }
 
@@ -42,6 +42,72 @@ test "each conversation keeps its own words and quotation, until they're sent or
     sign_in_by_form(tab, "cy", "a-password")
     open(tab, "Other")
     expect draft_in(tab) == ("", []) and not tab.screen().contains("hello")
+  })
+}
+
+test "a message that fails goes back to its own conversation, with its quotation" {
+  set_time_limit(3m)
+  play(() => {
+    (ann, bo) = (joined("ann"), joined("bo"))
+    (busy, _) = (started(ann, ["bo"], "Busy"), started(ann, ["bo"], "Other"))
+    _ = write(ann, busy, "Lunch?")
+    tab = bo.open_tab("/c/{busy}")
+    tab.click("Quote Lunch?")
+    tab.type("Message", "Yes please")
+    tab.set_network(:late_request(1500ms))
+    tab.click("Send")
+    open(tab, "Other")
+    remove(ann, busy, bo)
+    wait(3s)
+    expect tab.texts(css("h1")) == ["Other"] and draft_in(tab) == ("", [])
+
+    add(ann, busy, "bo")
+    open(tab, "Busy")
+    expect draft_in(tab) == ("Yes please", ["Lunch?"])
+  })
+}
+
+test "someone who is removed as they write can still read their words, or discard them" {
+  set_time_limit(3m)
+  play(() => {
+    (ann, bo) = (joined("ann"), joined("bo"))
+    id = started(ann, ["bo"])
+    tab = bo.open_tab("/c/{id}")
+    tab.type("Message", "half a thought")
+    remove(ann, id, bo)
+    wait(2s)
+    expect tab.is_visible("Not sent: half a thought")
+
+    is_discarded = each(false, true)
+    if is_discarded { tab.click("Discard") }
+    add(ann, id, "bo")
+    wait(2s)
+    expect tab.value("Message") == if is_discarded { "" } else { "half a thought" }
+  })
+}
+
+test "drafts go when their writer's session is ended from elsewhere" {
+  set_time_limit(3m)
+  play(() => {
+    bo = joined("bo")
+    (busy, _) = (started(bo, [], "Busy"), started(bo, [], "Other"))
+    tab = bo.open_tab("/c/{busy}")
+    tab.type("Message", "half a thought")
+    open(tab, "Other")
+    tab.type("Message", "hello")
+    is_sending = each(false, true)
+    if is_sending {
+      tab.set_network(:late_request(1500ms))
+      tab.click("Send")
+    }
+
+    _ = signed_in("bo").post_call(Server.account.change_password("a-password", "another-password"))
+    wait(5s)
+    expect tab.is_visible("Your session has ended.") and not tab.screen().contains("hello")
+    sign_in_by_form(tab, "bo", "another-password")
+    expect draft_in(tab) == ("", [])
+    open(tab, "Busy")
+    expect draft_in(tab) == ("", [])
   })
 }
 

@@ -1,0 +1,31 @@
+// What has been written or quoted in each conversation, and not sent. It's only in the page's
+// memory, so it goes with a reload, which signing out also brings about.
+import ../../src/history { Line }
+
+pub data Draft { text: Text = "", quoting: Line? = none }
+
+var drafts = Map<Text, Draft>()  // by conversation
+
+pub fn draft_in(id: Str) -> Draft { @drafts.get(id) else Draft {} }
+
+pub fn set_text(id: Str, text: Str) { @drafts[id] = Draft { ..draft_in(id), text } }
+pub fn set_quoting(id: Str, quoting: Line?) { @drafts[id] = Draft { ..draft_in(id), quoting } }
+pub fn clear(id: Str) { _ = @drafts.swap_remove(id) }
+
+// For a message that couldn't be sent. Whatever has been written or quoted since is kept too.
+pub fn put_back(id: Str, failed: Draft) {
+  if Server.session_ended { return }
+
+  since = draft_in(id)
+  @drafts[id] = Draft {
+    text: if since.text.is_blank() { failed.text } else { "{since.text}\n{failed.text}" },
+    quoting: since.quoting else failed.quoting,
+  }
+}
+
+// A session can also end with no reload, as when the password is changed elsewhere.
+task forget_when_signed_out {
+  run while Server.session_ended
+
+  @drafts.clear()
+}
