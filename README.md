@@ -11,7 +11,7 @@ To try it, create two accounts in different browsers. `stet run` prints the code
 ## How it works
 Each message is saved with its *audience*, the people who were there, and is never changed. What you see, what you can quote and whom a receipt waits for all follow from that. A quotation saves only a position, which each reader looks up for themselves.
 
-Names aren't unique, so src/names.stet adds the address to one that its reader could take for someone else's. Names that only look alike aren't caught, such as "Sam" with a Cyrillic "а" or an invisible character, or one that has an address typed into it. "People" always has each person's real address.
+Names aren't unique, so src/names.stet adds the address to one that its reader could take for someone else's. Names that only look alike aren't caught, such as "Sam" with a Cyrillic "а" or an invisible character, or one that has an address typed into it. "People" gives the real address of everyone who is there.
 
 Start at src/state.stet, which has the data and its rules. Its tables are private to its parts: access.stet says who may see and do what, and changes.stet, reading.stet and blocking.stet make the changes. The other files in src/ export what the screens in site/src/ call, and src/screens/ tests those screens.
 
@@ -32,7 +32,7 @@ The proofs are about calls that return, so they don't rule out a panic. They tru
 
 **That valid requests work** (changes.stet, reading.stet, blocking.stet and their exports), if the store has room:
 - Anyone who is there can send a message, and quote any that they were there for. It's saved with the words and the quotation that were sent, and marks no more read than was asked.
-- Anyone can start a conversation with up to 19 others. Its host can add people who are out, or rejoin, while there's room for them among 20, and can remove anyone. Nobody who is brought in may have blocked the host. Anyone can leave. Each of these moves just the people that it names.
+- Anyone can start a conversation with up to 19 others. Its host can add people who are out, or rejoin, while there's room for them among 20, and can remove anyone. Starting and adding are only for people who haven't blocked the host. Anyone can leave. Each of these moves just the people that it names.
 - Anyone can mark read what they were there for. That goes just as far as was asked, unless they were further already.
 - Anyone who was ever in a conversation, but for its host, can block the host, and is then out of it. That adds just that block, moves no read position and changes no other conversation. Unblocking lifts just that block, and changes nothing else.
 - For starting, adding and rejoining, these proofs start at State's methods. That the exports call them rightly, and finding accounts by their addresses, are only tested. So is that a valid new name is accepted.
@@ -43,7 +43,7 @@ The proofs are about calls that return, so they don't rule out a panic. They tru
 - Every line in a history or the list, and every match of a search, is one that you were there for, with its own writer, time and words.
 - A quotation is of the message that was quoted, and is hidden just from those who missed it.
 - The receipt under a message is that message's. It says "read by all" exactly when everyone else in its audience has read that far, and has each of them on the right list.
-- Another person's name has their address just when it's "you", yours, or that of someone else whom you've met in that conversation. You've met if you both saw a line that brought one of you in, so nobody counts who came and went while you were out.
+- Another person's name has their address just when it's "you", yours, or that of someone else whom you've met in that conversation. You've met if you both saw a line that brought one of you in, so someone who came and went while you were out makes no difference.
 - Whatever the messages that you missed had said, your histories and your list would be the same, and so would their refusals.
 - While you're in a conversation you see its name and its people. While you're out you see the name that you left it with, and only people whom you've been in some conversation with. Only the host, while in it, is sent the list of its former members.
 - An unread count is its caller's, and is taken only from other people's messages that they were there for.
@@ -75,7 +75,7 @@ The page uses the look, icons, avatar, dialog, menus, tabs, toasts, tooltips, re
 ## Putting it online
 Stet's pages are experimental, and `stet doc KNOWN.pages` lists their known bugs.
 
-**Close joining wherever strangers can reach the server,** by setting `anyone_may_join` to false in share/joining.stet. Staff then invite everyone. There's no quota and no message is ever deleted, so one account can store a few GB a day, and a few can fill the server's memory, after which nobody can write.
+**Close joining wherever strangers can reach the server,** by setting `anyone_may_join` to false in share/joining.stet. Staff then invite everyone. There's no quota and no message is ever deleted, so one account can store several GB a day, and a few accounts can fill the server's memory, after which nobody can write.
 
 For a hosting service, run `stet release --verify --target x86_64-linux-gnu` and then `stet deploy docker`, which adds a Dockerfile and out/backup. Ship everything in out/, and give it these settings. `stet doc DEPLOY BACKUPS` has the rest.
 - HOST=0.0.0.0 serves other machines, and PORT is 8080 by default. HOSTS lists the names that people call it by, separated by commas, such as notes.example.com or a router's nas.lan or nas.fritz.box. The server refuses any other, apart from an address or a local name such as localhost.

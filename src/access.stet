@@ -19,8 +19,7 @@ pub spec fn State.have_met(self, person_id: Str, other_id: Str) -> Bool {
   }
 }
 
-// Whether they've been in this conversation at the same time. That rests only on lines that both
-// saw.
+// Whether they've been in this conversation at the same time, going only by lines that both saw.
 pub spec fn State.were_together(self, id: Str, person_id: Str, other_id: Str) -> Bool {
   any position: Position {
     @entries.row((id, position)) is some(saved) and saved.brings_together(person_id, other_id)
@@ -158,7 +157,7 @@ fn State.has_meeting(self, id: Text, person_id: Text, other_id: Text) -> Bool {
   claim result == (person_id != other_id and @were_together(id, person_id, other_id))
 
   pair = if person_id < other_id { (id, person_id, other_id) } else { (id, other_id, person_id) }
-  not @entries.all_with_key(it => it.meetings, pair).limit(1).keys().is_empty()
+  @entries.count_by(it => it.meetings, pair) > 0
 }
 
 fn State.everyone_in(self, id: Str) -> List<Text> {

@@ -80,6 +80,7 @@ proof fn missed_words_change_no_line(
     identical(a, b)
   }
 
+  // A line only gets words from `text`, which gives none for a message that the viewer missed.
   prove every at: Position { identical(db.text(viewer, at), other.text(viewer, at)) }
 
   if db.entry(viewer, position) is some(entry) {
