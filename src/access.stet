@@ -12,6 +12,34 @@ pub spec fn State.was_there(self, id: Str, person_id: Str, position: Position) -
   @entries.row((id, position)) is some(saved) and saved.audience.has(person_id)
 }
 
+pub spec fn State.is_correction(self, id: Str, position: Position, message: Position) -> Bool {
+  @entries.row((id, position))?.event == Event.corrected(message)
+}
+
+// Whether this is the message itself or a correction of it, and the person was there for it.
+pub spec fn State.got_wording(
+  self,
+  id: Str,
+  person_id: Str,
+  message: Position,
+  wording: Position,
+) -> Bool {
+  (wording == message or @is_correction(id, wording, message))
+    and @was_there(id, person_id, wording)
+}
+
+pub spec fn State.is_newest_wording(
+  self,
+  id: Str,
+  person_id: Str,
+  message: Position,
+  wording: Position,
+) -> Bool {
+  @got_wording(id, person_id, message, wording) and every other: Position {
+    if @got_wording(id, person_id, message, other) { other <= wording }
+  }
+}
+
 // Whether both were there for some line, in any conversation.
 pub spec fn State.have_met(self, person_id: Str, other_id: Str) -> Bool {
   any key: EntryKey {
@@ -119,7 +147,13 @@ pub spec fn State.title_known_to(self, id: Str, person_id: Str) -> Title? {
 // The conversation as the viewer knows it. For someone who is out, that's as they left it.
 pub fn State.conversation(self, viewer: Viewer) -> Conversation {
   current = @conversations.get(viewer.conversation_id) else panic("a conversation is never removed")
-  if current.present.has(viewer.user_id) { return current }
+  if current.present.has(viewer.user_id) {
+    if @entry(viewer, current.latest) is not none { return current }
+
+    // The newest line is a correction that didn't go to them.
+    [latest] = @positions_before(viewer, none, 1) else panic("joining adds an entry")
+    return Conversation { ..current, latest }
+  }
 
   membership = @memberships.get((viewer.conversation_id, viewer.user_id))
   [(key, departure)] =
@@ -176,6 +210,33 @@ fn State.entry_for(self, user_id: Str, key: EntryKey) -> Entry? {
 
   entry = try @entries.get(key)
   if entry.audience.has(user_id) { entry } else { none }
+}
+
+// The wordings of a message that the viewer got, oldest first.
+pub fn State.wordings(self, viewer: Viewer, message: Position) -> List<Position> {
+  claim every wording: Position {
+    result.has(wording) == @got_wording(viewer.conversation_id, viewer.user_id, message, wording)
+  }
+
+  first: List<Position> = [message]
+  all = first + @corrections_of(viewer.conversation_id, message)
+  all.filter(position => @entry(viewer, position) is not none)
+}
+
+pub fn State.newest_wording(self, viewer: Viewer, message: Position) -> Position {
+  claim if @was_there(viewer.conversation_id, viewer.user_id, message) {
+    @is_newest_wording(viewer.conversation_id, viewer.user_id, message, result)
+  }
+
+  @wordings(viewer, message).max() else panic("the message is from the viewer's history")
+}
+
+fn State.corrections_of(self, id: Str, message: Position) -> List<Position> {
+  claim every position: Position {
+    result.has(position) == @is_correction(id, position, message)
+  }
+
+  @entries.all_with_key(it => it.corrections, (id, message)).keys().map(key => key.1)
 }
 
 // This is the only way to a message's words, as main.stet claims.
@@ -253,4 +314,15 @@ fn State.as_host(self, tx: Tx, id: Str) -> Conversation {
   }
 
   conversation
+}
+
+// The refusal is the same for another's message, for one that the user missed and for none at all.
+fn State.own_message(self, tx: Tx, id: Str, position: Position) -> Entry {
+  if @entry_for(tx.user_id, (id, position)) is some(entry)
+      and entry.event is :wrote(_)
+      and entry.author_id == tx.user_id {
+    return entry
+  }
+
+  fail calls.forbidden("Only the person who wrote a message can do that.")
 }

@@ -48,6 +48,7 @@ fn use_everything(host: TestClient, id: Str, position: Int, bo_id: Str, bos: Str
     host.post_call(Server.history.page(id, none)),
     host.post_call(Server.search.find(id, "Hello")),
     host.post_call(Server.messages.send(id, "Again", position, none)),
+    host.post_call(Server.messages.correct(id, position, "Hello again")),
     host.post_call(Server.messages.mark_read(id, position)),
     host.post_call(Server.conversations.rename(id, Edit.of("Trip", "Lake"))),
     host.post_call(Server.conversations.add_people(id, ["bo@example.com"])),
@@ -306,6 +307,7 @@ fn set_up_users(name: Str) -> Customer {
   _ = write(leaver, id, "Goodbye from {name}")
   hello = write(user, id, "Hello from {name}")
   user.send(Server.messages.send(id, "Again from {name}", hello, hello))
+  user.send(Server.messages.correct(id, hello, "Hello there from {name}"))
   user.send(Server.messages.mark_read(id, hello))
   block(user, started(joined("pest-{name}"), [name], "Spam for {name}"))
   admin.send(Server.people.invite("new-{name}", "new-{name}@example.com", :member))

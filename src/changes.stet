@@ -231,8 +231,20 @@ fn State.record(
   edit conversation: Conversation,
   event: Event,
 ) -> Position {
+  @record_for(tx, id, edit conversation, copy conversation.present, event)
+}
+
+// The same, for just some of them.
+fn State.record_for(
+  edit self,
+  tx: Tx,
+  id: Str,
+  edit conversation: Conversation,
+  audience: List<Text>,
+  event: Event,
+) -> Position {
   conversation.latest = max(tx.now.ms(), conversation.latest + 1)
-  entry = Entry { author_id: tx.user_id, at: tx.now, audience: conversation.present, event }
+  entry = Entry { author_id: tx.user_id, at: tx.now, audience, event }
   @entries.insert((id, conversation.latest), entry)
   conversation.latest
 }

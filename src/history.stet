@@ -20,10 +20,12 @@ pub data Excerpt { position: Position, at: Moment, author: Participant, text: Te
 // A quotation is hidden from someone who wasn't there for the message that it quotes.
 pub type Quote = shown(Excerpt) | hidden
 
-pub data Message { text: Text, quote: Quote?, receipt: Receipt }
+// `wording` is where `text` is from: the message's own position, or else that of a correction.
+pub data Message { text: Text, wording: Position, quote: Quote?, receipt: Receipt }
 
 pub type Content =
   | message(Message)
+  | corrected(message: Position, text: Text)
   | started(List<Participant>)
   | added(List<Participant>)
   | renamed(Text)
@@ -103,11 +105,17 @@ fn content_of(
   entry: Entry,
 ) -> Content {
   match entry.event {
-    :wrote(quoting) => :message(Message {
-      text: db.text(viewer, position) else panic("a message is saved with its text"),
-      quote: quoting.map(quoted => quote_of(db, viewer, known, quoted)),
-      receipt: receipts.receipt_for(db, viewer, known, position, entry),
-    })
+    :wrote(quoting) => {
+      wording = db.newest_wording(viewer, position)
+      :message(Message {
+        text: db.text(viewer, wording) else panic("a wording is saved with its text"),
+        wording,
+        quote: quoting.map(quoted => quote_of(db, viewer, known, quoted)),
+        receipt: receipts.receipt_for(db, viewer, known, position, entry),
+      })
+    }
+    :corrected(message) =>
+      :corrected(message, db.text(viewer, position) else panic("a wording is saved with its text"))
     :started => {
       guest_ids = entry.audience.filter(id => id != entry.author_id)
       :started(guest_ids.map(id => known.participant(db, id)))

@@ -1,4 +1,4 @@
-// Writing in a conversation, and marking it read.
+// Writing in a conversation, correcting what was written, and marking it read.
 import server/backend { Tx }
 import ./state { State }
 
@@ -33,6 +33,22 @@ export mutation send(
 
   db.write(tx, id, text, quoting)
   if seen_through is some(position) { db.mark_read(tx, id, position) }
+}
+
+// This returns nothing, and takes no `Edit`, which would have to return the words. A result is kept
+// to answer a repeat with, and would outlast the message being taken back.
+export mutation correct(
+  edit db: State,
+  edit tx: Tx,
+  id: Text,
+  message: Position,
+  text: MessageText,
+) {
+  claim if succeeds {
+    identical(db, old db) or db.has_new_wording(old db, id, message, text)
+  }
+
+  db.correct(tx, id, message, text)
 }
 
 // `through` is the last line that the screen showed, so a message that has come since stays unread.

@@ -1,9 +1,10 @@
-import server/scenarios { TestClient, kill, start }
+import server/scenarios { TestClient, kill, start, wait }
 import ./account { joined }
 import ./conversations { add, remove, started }
-import ./history { lines_of, texts_of }
+import ./history { lines_of, messages_in, texts_of }
 import ./main { play }
 import ./receipts { unread_count }
+import ./inbox
 
 with scenarios
 
@@ -16,6 +17,12 @@ pub fn write(
 ) -> Position {
   writer.send(Server.messages.send(id, text, quoting, none))
   lines_of(writer, id).last()?.position else panic("it was just written")
+}
+
+// Returns the position of the message's newest wording.
+pub fn reword(writer: TestClient, id: Str, message: Position, text: MessageText) -> Position {
+  writer.send(Server.messages.correct(id, message, text))
+  messages_in(writer.send(Server.history.page(id, message)).lines)[0].wording
 }
 
 test "only someone who is in the conversation can write in it" {
@@ -66,5 +73,80 @@ test "a reply and its read position are saved together, even if the server or it
     is_saved = texts_of(ann, id) == ["Hello", "Hi"]
     expect is_saved or (has_failed and texts_of(ann, id) == ["Hello"])
     expect unread_count(bo) == if is_saved { 0 } else { 1 }
+  })
+}
+
+test "a correction goes to just those who were there for the message and are there now" {
+  play(() => {
+    (ann, bo, cy, di) = (joined("ann"), joined("bo"), joined("cy"), joined("di"))
+    id = started(ann, ["bo", "cy"])
+    plan = write(ann, id, "We leave at 6")
+    remove(ann, id, cy)
+    add(ann, id, "di")
+    wait(1s)
+    _ = started(ann, ["cy", "di"], "Newer")
+    wait(1s)
+    before = [all_shown_to(cy, id), all_shown_to(di, id)]
+
+    _ = reword(ann, id, plan, "We leave at 7")
+    expect texts_of(ann, id) == ["We leave at 7"] and texts_of(bo, id) == ["We leave at 7"]
+    expect bo.send(Server.inbox.list()).summaries[0].last_line.content
+      == history.Content.corrected(plan, "We leave at 7")
+    expect unread_count(bo) == 2 and unread_count(ann) == 0
+    expect [all_shown_to(cy, id), all_shown_to(di, id)] == before
+
+    add(ann, id, "cy")
+    expect texts_of(cy, id) == ["We leave at 6"] and unread_count(cy) == 1
+    _ = reword(ann, id, plan, "We leave at 8")
+    expect texts_of(cy, id) == ["We leave at 8"] and unread_count(cy) == 2
+  })
+}
+
+pub fn all_shown_to(reader: TestClient, id: Str) -> (history.History, inbox.ListPage) {
+  (reader.send(Server.history.page(id, none)), reader.send(Server.inbox.list()))
+}
+
+test "only its writer corrects a message, and only while they're in the conversation" {
+  play(() => {
+    (ann, bo, mal) = (joined("ann"), joined("bo"), joined("mal"))
+    id = started(ann, [])
+    missed = write(ann, id, "Secret")
+    add(ann, id, "bo")
+    (anns, bos) = (write(ann, id, "Hello"), write(bo, id, "Hi"))
+    correction = reword(bo, id, bos, "Hi there")
+    refusal = "Only the person who wrote a message can do that."
+    expect reword(ann, id, bos, "Bye") fails e and e.message == refusal
+    for position in [anns, missed, correction, -1, Int.max_value()] {
+      expect reword(bo, id, position, "Bye") fails e and e.message == refusal
+    }
+
+    expect reword(mal, id, bos, "Bye") fails e and e.kind is :not_found
+    bo.send(Server.conversations.leave(id))
+    expect reword(bo, id, bos, "Bye") fails e
+      and e.message == "You're no longer in this conversation."
+    expect texts_of(ann, id) == ["Secret", "Hello", "Hi there"]
+  })
+}
+
+test "a message can be corrected 10 times, and unchanged words do nothing" {
+  play(() => {
+    (ann, bo) = (joined("ann"), joined("bo"))
+    id = started(ann, ["bo"])
+    (first, _) = (write(ann, id, "Even"), write(bo, id, "Hello"))
+    expect reword(ann, id, first, "Even") == first
+    for words in ["", " ", "x".repeat(4_001)] {
+      body = `{"id":"` + id + `","message":` + "{first}" + `,"text":"` + words + `"}`
+      expect ann.post("/_calls/messages/correct", body).status() == 400
+    }
+
+    for count in 1..=10 {
+      text: MessageText = if count % 2 == 0 { "Even" } else { "Odd" }
+      expect reword(ann, id, first, text) == reword(ann, id, first, text)
+      expect lines_of(bo, id).size == 3 + count and unread_count(bo) == 1 + count
+    }
+
+    expect reword(ann, id, first, "Odd") fails e
+      and e.message == "A message can only be corrected 10 times."
+    expect unread_count(ann) == 1
   })
 }

@@ -16,9 +16,12 @@ pub spec fn is_own_line(db: State, id: Str, user_id: Str, line: Line) -> Bool {
     and people_in(line).all(it => is_own_name(db, id, user_id, it.id, it.name))
     and match line.content {
       :message(message) => entry.event is :wrote(quoting)
-        and db.words(id, line.position) == message.text
+        and db.is_newest_wording(id, user_id, line.position, message.wording)
+        and db.words(id, message.wording) == message.text
         and is_own_quote(db, id, user_id, quoting, message.quote)
         and is_receipt_of(db, id, line.position, entry, message.receipt)
+      :corrected(message, text) =>
+        db.is_correction(id, line.position, message) and db.words(id, line.position) == text
       :started(guests) => entry.event is :started and ids_of(guests) == recipients(entry)
       :added(people) => entry.event is :added(ids) and ids_of(people) == ids
       :rejoined => entry.event is :added(ids) and ids.has(entry.author_id)
@@ -34,7 +37,7 @@ spec fn people_in(line: Line) -> [Participant] {
     :message(message) => message.receipt.read_by + message.receipt.waiting_for
     :started(people) | :added(people) => people
     :removed(person) => [person]
-    :rejoined | :renamed(_) | :left => []
+    :corrected(_, _) | :rejoined | :renamed(_) | :left => []
   }
 }
 

@@ -31,7 +31,7 @@ fn tells_what_changed(line: Entry, was: Conversation?, now: Conversation) -> Boo
 
   has_right_title and match line.event {
     :started => false
-    :wrote(_) | :renamed(_) => now.present == previous.present
+    :wrote(_) | :corrected(_) | :renamed(_) => now.present == previous.present
     :added(ids) => are_just_who_came(ids, previous.present, now.present)
     :removed(id) => id != line.author_id and is_just_who_went(id, previous.present, now.present)
     :left => is_just_who_went(line.author_id, previous.present, now.present)
@@ -84,6 +84,9 @@ fn is_for_those_present(before: State, after: State, id: Str, entry: Entry) -> B
     :wrote(_) | :renamed(_) => were_present and are_present
     :started | :added(_) => are_present
     :removed(_) | :left => were_present
+    :corrected(message) => before.entries.get((id, message)) is some(sent)
+      and after.conversations.get(id) is some(conversation)
+      and entry.audience == sent.audience.filter(it => conversation.present.has(it))
   }
 }
 
@@ -110,6 +113,12 @@ fn quotes_what_was_seen(before: State, id: Str, entry: Entry) -> Bool {
   quoted.event is :wrote(_) and quoted.audience.has(entry.author_id)
 }
 
+fn corrects_own_message(before: State, id: Str, entry: Entry) -> Bool {
+  :corrected(position) = entry.event else return true
+  message = before.entries.get((id, position)) else return false
+  message.event is :wrote(_) and message.author_id == entry.author_id
+}
+
 fn is_own_reading(
   after: State,
   user_id: Str,
@@ -132,7 +141,8 @@ fn are_enrolled(before: State, after: State, id: Str, person_ids: [Text]) -> Boo
 }
 
 fn has_words_if_message(after: State, key: EntryKey) -> Bool {
-  after.entries.get(key)?.event is not some(:wrote(_)) or after.texts.get(key)?.owner == key.0
+  after.entries.get(key)?.event is not some(:wrote(_) | :corrected(_))
+    or after.texts.get(key)?.owner == key.0
 }
 
 // ## What the invariants keep true of all the rows, so that other claims may suppose it
@@ -171,7 +181,9 @@ spec fn State.memberships_have_conversations(self) -> Bool {
 
 spec fn State.messages_have_words(self) -> Bool {
   every key: EntryKey {
-    if @entries.row(key)?.event is some(:wrote(_)) { @texts.row(key)?.owner == key.0 }
+    if @entries.row(key)?.event is some(:wrote(_) | :corrected(_)) {
+      @texts.row(key)?.owner == key.0
+    }
   }
 }
 

@@ -3,6 +3,7 @@
 part access
 part blocking
 part changes
+part correcting
 part reading
 part rules
 
@@ -53,13 +54,17 @@ pub type Event =
   | added(List<Text>)
   | removed(Text)
   | left
+  | corrected(message: Position)
 
 // One line of a history. `audience` has the ids of everyone who was there when it happened. That
 // alone decides who may see it, and who has to read it, however they come and go afterward.
 pub data Entry { author_id: Text, at: Moment, audience: List<Text>, event: Event }
 
+// A message and each of its corrections is a *wording* of it, and has words at its own position.
+pub fn Entry.is_wording(self) -> Bool { @event is :wrote(_) | :corrected(_) }
+
 spec fn Entry.is_message_to(self, person_id: Str) -> Bool {
-  @event is :wrote(_) and @audience.has(person_id) and @author_id != person_id
+  @event is :wrote(_) | :corrected(_) and @audience.has(person_id) and @author_id != person_id
 }
 
 // Any two people who have been in a conversation together were both there for such a line.
@@ -71,12 +76,13 @@ spec fn Entry.brings_together(self, person_id: Str, other_id: Str) -> Bool {
   }
 }
 
-// `seen_by` finds a person's own history, and `sent_to` just the messages that others wrote in it.
+// `seen_by` finds a person's own history, and `sent_to` just the wordings that others wrote in it.
 // `meetings` finds the lines that brought two people together, without a walk through the history.
 data EntryIndexes {
   seen_by: store.Index<Text>,
   sent_to: store.Index<Text>,
   meetings: store.Index<(Text, Text, Text)>,  // a conversation's id, and two user ids in order
+  corrections: store.Index<EntryKey>,         // the message that's corrected
 }
 
 EntryIndexes is store.Indexes<EntryKey, Entry> {
@@ -95,9 +101,16 @@ EntryIndexes is store.Indexes<EntryKey, Entry> {
           or (pair.0 == key.0 and pair.1 < pair.2 and entry.brings_together(pair.1, pair.2)))
     }
 
+    claim every message: EntryKey {
+      @corrections.has(message)
+        == (old @corrections.has(message)
+          or (message.0 == key.0 and entry.event == Event.corrected(message.1)))
+    }
+
+    if entry.event is :corrected(message) { @corrections.add((key.0, message)) }
     for person_id in entry.audience {
       @seen_by.add(person_id)
-      if entry.event is :wrote(_) and person_id != entry.author_id { @sent_to.add(person_id) }
+      if entry.is_wording() and person_id != entry.author_id { @sent_to.add(person_id) }
     }
 
     pairs = entry.pairs_who_meet()
@@ -262,6 +275,13 @@ pub State is saved_state.Stored {
     )
     kept_quotes = tx.keeps_rule("nobody quotes a message that they can't see", fair_quotes)
     proved require kept_quotes
+
+    own_corrections = entries.all_changes(
+      before.entries,
+      (key, _, now) => now is some(entry) and corrects_own_message(before, key.0, entry),
+    )
+    kept_corrections = tx.keeps_rule("only its writer corrects a message", own_corrections)
+    proved require kept_corrections
 
     forward = memberships.all_changes(
       before.memberships,

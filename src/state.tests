@@ -25,7 +25,10 @@ fn force_entry(
   event: Event = :wrote(none),
 ) {
   db.entries.put(("trip", position), Entry { author_id, at: Moment.epoch(), audience, event })
-  if event is :wrote(_) { db.texts.put(("trip", position), Private("trip", "Hello")) }
+  if event is :wrote(_) | :corrected(_) {
+    db.texts.put(("trip", position), Private("trip", "Hello"))
+  }
+
   _ = db.conversations.update("trip", trip => { trip.latest = max(trip.latest, position) })
 }
 
@@ -216,6 +219,41 @@ test "nobody quotes a message that they can't see" {
   ) == "nobody quotes a message that they can't see"
 }
 
+test "a correction is for just those who were there for its message and are there now" {
+  rule = "a message is for just the people who are there"
+  var before = sample_state()
+  expect broken_by_correction(before, "ann", 20, ["ann", "bo"]) is none
+  expect broken_by_correction(before, "ann", 20, ["ann"]) == rule
+  expect broken_by_correction(before, "ann", 10, ["ann"]) is none
+  expect broken_by_correction(before, "ann", 10, ["ann", "bo"]) == rule
+  expect broken_by_correction(before, "ann", 15, ["ann", "bo"]) == rule
+
+  force_present(edit before, ["ann"])
+  expect broken_by_correction(before, "ann", 20, ["ann"]) is none
+  expect broken_by_correction(before, "ann", 20, ["ann", "bo"]) == rule
+}
+
+test "only its writer corrects a message" {
+  rule = "only its writer corrects a message"
+  var before = sample_state()
+  force_entry(edit before, 35, "ann", ["ann", "bo"], each(:corrected(30), :renamed("Trip")))
+  expect broken_by_correction(before, "bo", 20, ["ann", "bo"]) == rule
+  expect broken_by_correction(before, "ann", 35, ["ann", "bo"]) == rule
+}
+
+fn broken_by_correction(
+  before: State,
+  user_id: Str,
+  message: Position,
+  audience: List<Text>,
+) -> Text? {
+  broken_rule_from(
+    before,
+    user_id,
+    db => force_entry(edit db, 40, user_id, audience, :corrected(message)),
+  )
+}
+
 test "a read position never moves backward" {
   rule = "a read position never moves backward"
   expect broken_rule("bo", db => force_read(edit db, "bo", each(0, 10))) == rule
@@ -285,7 +323,7 @@ test "a membership's conversation exists" {
 test "every message has its words" {
   rule = "every message has its words"
   expect rule == broken_rule("ann", db => {
-    force_entry(edit db, 40, "ann", ["ann", "bo"])
+    force_entry(edit db, 40, "ann", ["ann", "bo"], each(:wrote(none), :corrected(30)))
     db.texts.remove(("trip", 40))
   })
 

@@ -19,6 +19,7 @@ pub fn describe(line: Line) -> Text {
   who = subject(line.author)
   match line.content {
     :message(message) => "{who}: {message.text}"
+    :corrected(_, text) => "{who} corrected a message: {text}"
     :started([]) => "{who} started the conversation"
     :started(guests) => "{who} started the conversation with {names(guests)}"
     :added(people) => "{who} added {names(people)}"

@@ -1,0 +1,59 @@
+// What a writer can do about a message once it's sent.
+part of state
+
+const max_corrections = 10
+
+pub spec fn State.is_writer(self, id: Str, person_id: Str, position: Position) -> Bool {
+  @entries.row((id, position)) is some(saved)
+    and saved.event is :wrote(_)
+    and saved.author_id == person_id
+    and saved.audience.has(person_id)
+}
+
+// Whether the newest line gives the message these words, and wasn't there before.
+pub spec fn State.has_new_wording(
+  self,
+  before: State,
+  id: Str,
+  message: Position,
+  text: MessageText,
+) -> Bool {
+  @conversations.row(id) is some(saved)
+    and before.entries.row((id, saved.latest)) is none
+    and @is_correction(id, saved.latest, message)
+    and @words(id, saved.latest) == text
+}
+
+// A correction is a new line, for those who were there for the message and are there now.
+pub fn State.correct(edit self, tx: Tx, id: Str, position: Position, text: MessageText) {
+  // Its writer can, while they're in the conversation, 10 times. Nobody else can.
+  spec is_allowed = old @is_present(id, tx.user_id) and old @is_writer(id, tx.user_id, position)
+  spec count = old @entries.count_by(it => it.corrections, (id, position))
+  claim if succeeds { is_allowed }
+  claim if old @is_valid() and is_allowed and count < 10 { succeeds }
+
+  // It saves the words that were sent, unless they're the newest already, and marks nothing read.
+  spec newest = old @newest_wording(Viewer { user_id: tx.user_id, conversation_id: id }, position)
+  claim if succeeds {
+    if old @words(id, newest) == text {
+      identical(self, old self)
+    } else {
+      count < 10 and @has_new_wording(old self, id, position, text)
+    }
+  }
+
+  claim identical(@memberships, old @memberships)
+
+  var conversation = @as_member(tx, id)
+  message = @own_message(tx, id, position)
+  writer = Viewer { user_id: tx.user_id, conversation_id: id }
+  if @text(writer, @newest_wording(writer, position)) == text { return }
+  if @entries.count_by(it => it.corrections, (id, position)) >= max_corrections {
+    fail calls.invalid("A message can only be corrected {max_corrections} times.")
+  }
+
+  audience = message.audience.filter(it => conversation.present.has(it))
+  wording = @record_for(tx, id, edit conversation, audience, :corrected(position))
+  @texts.insert((id, wording), Private(id, text))
+  @conversations.put(id, conversation)
+}
