@@ -1,13 +1,13 @@
 import calls { Edit }
 import server/access_test { Customer }
-import server/scenarios { Reply, TestClient, anonymous, wait }
+import server/scenarios { Reply, TestClient, anonymous, move_clock, wait }
 import server/two_worlds
 import ./account { joined, joined_as, signed_in }
 import ./blocks { block }
 import ./conversations { add, remove, started }
 import ./history { lines_of }
 import ./main { play }
-import ./messages { write }
+import ./messages { reword, write }
 import ./people { id_of, invited }
 import ./inbox
 import ./contacts
@@ -284,6 +284,46 @@ test "a quotation tells a latecomer, or an admin, nothing of the message" with s
   })
 }
 
+// Bo joined after the message, or was out for the correction, or was out for it and is back.
+test "someone who didn't get a correction can't tell that there was one" with scenarios {
+  set_time_limit(5m)
+  (was_there, is_in_after) = each((false, true), (true, false), (true, true))
+  two_worlds.run(play, worlds => {
+    (ann, bo, cy) = (joined("ann"), invited("bo").0, joined("cy"))
+    id = started(ann, if was_there { ["bo", "cy"] } else { ["cy"] })
+    plan = write(ann, id, "We leave at 6")
+    if was_there { remove(ann, id, bo) } else { add(ann, id, "bo") }
+    _ = worlds.secretly(owner: ann, outsiders: [bo], () => all_accepted([
+      ann.post_call(Server.messages.correct(id, plan, "We leave at 7")),
+    ]))
+
+    wait(1s)
+    if was_there and is_in_after { add(ann, id, "bo") }
+    cy.send(Server.messages.mark_read(id, plan))
+    expect remove(bo, id, ann) fails e and e.kind is :forbidden
+    own = started(bo, [])
+    add(bo, own, "ann")
+    bo.send(Server.messages.mark_read(own, reword(bo, own, write(bo, own, "Hi"), "Hello")))
+  })
+}
+
+test "the next line's position doesn't show a missed correction, even if the clock is behind"
+    with scenarios {
+  play(() => {
+    (ann, bo) = (joined("ann"), joined("bo"))
+    id = started(ann, [])
+    plan = write(ann, id, "We leave at 6")
+    add(ann, id, "bo")
+    move_clock(-5h)
+    (first, second) = (write(bo, id, "One"), write(bo, id, "Two"))
+    _ = reword(ann, id, plan, "We leave at 7")
+    third = write(bo, id, "Three")
+    _ = (reword(ann, id, plan, "We leave at 8"), reword(ann, id, plan, "We leave at 9"))
+    fourth = reword(bo, id, third, "Four")
+    expect third - second == second - first and fourth - third == second - first
+  })
+}
+
 // List what a lower role may use after `except`, so that a route that's added later is refused too.
 const only_for_admins = """
   /_calls/people/* except /_calls/people/list /_calls/people/invite /_calls/people/withdraw
@@ -306,8 +346,10 @@ fn set_up_users(name: Str) -> Customer {
   add(user, id, "left-{name}")
   _ = write(leaver, id, "Goodbye from {name}")
   hello = write(user, id, "Hello from {name}")
-  user.send(Server.messages.send(id, "Again from {name}", hello, hello))
   user.send(Server.messages.correct(id, hello, "Hello there from {name}"))
+
+  // The test only gets `correct` to work if the newest line is one of the user's own messages.
+  user.send(Server.messages.send(id, "Again from {name}", hello, hello))
   user.send(Server.messages.mark_read(id, hello))
   block(user, started(joined("pest-{name}"), [name], "Spam for {name}"))
   admin.send(Server.people.invite("new-{name}", "new-{name}@example.com", :member))

@@ -2,6 +2,7 @@
 part of state
 
 const max_people = 20
+const positions_per_ms = 100
 
 pub spec fn State.is_present(self, id: Str, person_id: Str) -> Bool {
   @conversations.row(id) is some(saved) and saved.present.has(person_id)
@@ -243,8 +244,19 @@ fn State.record_for(
   audience: List<Text>,
   event: Event,
 ) -> Position {
-  conversation.latest = max(tx.now.ms(), conversation.latest + 1)
+  is_for_everyone = conversation.present.all(it => audience.has(it))
+  conversation.latest = next_position(conversation.latest, tx.now, is_for_everyone)
   entry = Entry { author_id: tx.user_id, at: tx.now, audience, event }
   @entries.insert((id, conversation.latest), entry)
   conversation.latest
+}
+
+// A line for everyone who is there takes the millisecond in which it was made, or else the next
+// free one. A correction that some of them miss goes just before that, and so doesn't use it up.
+// Otherwise they could tell from the next line's position that there had been one.
+fn next_position(latest: Position, now: Moment, is_for_everyone: Bool) -> Position {
+  claim result > latest
+
+  free = max(now.ms(), latest / positions_per_ms + 1) * positions_per_ms
+  if is_for_everyone { free } else { max(latest, free - positions_per_ms) + 1 }
 }

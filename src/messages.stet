@@ -41,14 +41,14 @@ export mutation correct(
   edit db: State,
   edit tx: Tx,
   id: Text,
-  message: Position,
+  position: Position,
   text: MessageText,
 ) {
   claim if succeeds {
-    identical(db, old db) or db.has_new_wording(old db, id, message, text)
+    identical(db, old db) or db.has_new_wording(old db, id, position, text)
   }
 
-  db.correct(tx, id, message, text)
+  db.correct(tx, id, position, text)
 }
 
 // `through` is the last line that the screen showed, so a message that has come since stays unread.

@@ -135,7 +135,7 @@ test "a message can be corrected 10 times, and unchanged words do nothing" {
     (first, _) = (write(ann, id, "Even"), write(bo, id, "Hello"))
     expect reword(ann, id, first, "Even") == first
     for words in ["", " ", "x".repeat(4_001)] {
-      body = `{"id":"` + id + `","message":` + "{first}" + `,"text":"` + words + `"}`
+      body = `{"id":"` + id + `","position":` + "{first}" + `,"text":"` + words + `"}`
       expect ann.post("/_calls/messages/correct", body).status() == 400
     }
 

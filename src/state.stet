@@ -27,8 +27,8 @@ pub type MessageText = Text
 
 pub data Profile { name: UserName, email: Text }
 
-// An entry's place in its conversation: the millisecond in which it was made, or else the next free
-// one. With 1, 2, 3 and so on, someone who had been away could count the messages that they missed.
+// An entry's place in its conversation, which goes by the clock (see `next_position`). With 1, 2, 3
+// and so on, someone who had been away could count the messages that they missed.
 pub type Position = Int
 
 type EntryKey = (Text, Position)  // a conversation's id, and a position in it

@@ -368,7 +368,7 @@ test "counts, pages and people are what a look at every entry gives" (
   for number, move in moves {
     viewer = Viewer { user_id: move.who.name, conversation_id: move.place.name }
     make_move(edit db, viewer, move.act)
-    compare_with_scan(db, viewer, number / 4, limit % 4)
+    compare_with_scan(db, viewer, number / 4 * positions_per_ms, limit % 4)
   }
 }
 
