@@ -212,15 +212,33 @@ fn State.entry_for(self, user_id: Str, key: EntryKey) -> Entry? {
   if entry.audience.has(user_id) { entry } else { none }
 }
 
-// The wordings of a message that the viewer got, oldest first.
+pub data Correction { position: Position, audience: List<Text> }
+
+// The corrections of a message that the viewer got, oldest first.
+pub fn State.corrections(self, viewer: Viewer, message: Position) -> List<Correction> {
+  spec id = viewer.conversation_id
+  claim every position: Position {
+    result.any(it => it.position == position)
+      == (@is_correction(id, position, message) and @was_there(id, viewer.user_id, position))
+  }
+
+  claim every it in result { @saved_entry(id, it.position)?.audience == it.audience }
+
+  @corrections_of(viewer.conversation_id, message).filter_map(position => {
+    @entry(viewer, position).map(entry => Correction { position, audience: entry.audience })
+  })
+}
+
+// The wordings that the viewer got of one of the messages in their history, oldest first.
 pub fn State.wordings(self, viewer: Viewer, message: Position) -> List<Position> {
-  claim every wording: Position {
-    result.has(wording) == @got_wording(viewer.conversation_id, viewer.user_id, message, wording)
+  claim if @was_there(viewer.conversation_id, viewer.user_id, message) {
+    every wording: Position {
+      result.has(wording) == @got_wording(viewer.conversation_id, viewer.user_id, message, wording)
+    }
   }
 
   first: List<Position> = [message]
-  all = first + @corrections_of(viewer.conversation_id, message)
-  all.filter(position => @entry(viewer, position) is not none)
+  first + @corrections(viewer, message).map(it => it.position)
 }
 
 pub fn State.newest_wording(self, viewer: Viewer, message: Position) -> Position {
@@ -228,7 +246,7 @@ pub fn State.newest_wording(self, viewer: Viewer, message: Position) -> Position
     @is_newest_wording(viewer.conversation_id, viewer.user_id, message, result)
   }
 
-  @wordings(viewer, message).max() else panic("the message is from the viewer's history")
+  @wordings(viewer, message).max() else panic("the message is its own first wording")
 }
 
 fn State.corrections_of(self, id: Str, message: Position) -> List<Position> {

@@ -111,7 +111,7 @@ fn content_of(
         text: db.text(viewer, wording) else panic("a wording is saved with its text"),
         wording,
         quote: quoting.map(quoted => quote_of(db, viewer, known, quoted)),
-        receipt: receipts.receipt_for(db, viewer, known, position, entry),
+        receipt: receipts.receipt_for(db, viewer, known, position, entry, wording),
       })
     }
     :corrected(message) =>

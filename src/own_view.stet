@@ -19,7 +19,7 @@ pub spec fn is_own_line(db: State, id: Str, user_id: Str, line: Line) -> Bool {
         and db.is_newest_wording(id, user_id, line.position, message.wording)
         and db.words(id, message.wording) == message.text
         and is_own_quote(db, id, user_id, quoting, message.quote)
-        and is_receipt_of(db, id, line.position, entry, message.receipt)
+        and is_receipt_of(db, id, user_id, line.position, entry, message.wording, message.receipt)
       :corrected(message, text) =>
         db.is_correction(id, line.position, message) and db.words(id, line.position) == text
       :started(guests) => entry.event is :started and ids_of(guests) == recipients(entry)
@@ -34,7 +34,8 @@ pub spec fn is_own_line(db: State, id: Str, user_id: Str, line: Line) -> Bool {
 // Everyone whom the line names, apart from the writer of its quotation.
 spec fn people_in(line: Line) -> [Participant] {
   [line.author] + match line.content {
-    :message(message) => message.receipt.read_by + message.receipt.waiting_for
+    :message(message) =>
+      message.receipt.read_by + message.receipt.waiting_for + message.receipt.missed_by
     :started(people) | :added(people) => people
     :removed(person) => [person]
     :corrected(_, _) | :rejoined | :renamed(_) | :left => []
@@ -90,14 +91,18 @@ pub spec fn is_own_excerpt(db: State, id: Str, user_id: Str, excerpt: Excerpt) -
 pub spec fn is_receipt_of(
   db: State,
   id: Str,
+  user_id: Str,
   position: Position,
   entry: Entry,
+  wording: Position,
   receipt: Receipt,
 ) -> Bool {
   sent_to = recipients(entry)
-  ids_of(receipt.read_by) == sent_to.filter(it => db.read_position(id, it) >= position)
-    and ids_of(receipt.waiting_for) == sent_to.filter(it => db.read_position(id, it) < position)
-    and receipt.is_read_by_all == sent_to.all(it => db.read_position(id, it) >= position)
+  ids_of(receipt.read_by) == sent_to.filter(it => db.is_read_by(id, user_id, it, position))
+    and ids_of(receipt.waiting_for)
+      == sent_to.filter(it => not db.is_read_by(id, user_id, it, position))
+    and ids_of(receipt.missed_by) == sent_to.filter(it => not db.was_there(id, it, wording))
+    and receipt.is_read_by_all == sent_to.all(it => db.is_read_by(id, user_id, it, position))
 }
 
 spec fn recipients(entry: Entry) -> [Text] { entry.audience.filter(it => it != entry.author_id) }

@@ -32,10 +32,37 @@ fn State.read_through(self, id: Str, person_id: Str) -> Position {
   @memberships.get((id, person_id))?.read_through else 0
 }
 
-pub fn State.has_read(self, viewer: Viewer, person_id: Str, position: Position) -> Bool {
-  claim result == (position <= @read_through(viewer.conversation_id, person_id))
+// Whether this person has read the message, and each correction that they and the viewer both got.
+pub spec fn State.is_read_by(
+  self,
+  id: Str,
+  viewer_id: Str,
+  person_id: Str,
+  message: Position,
+) -> Bool {
+  message <= @read_position(id, person_id) and every wording: Position {
+    if @got_wording(id, viewer_id, message, wording) and @was_there(id, person_id, wording) {
+      wording <= @read_position(id, person_id)
+    }
+  }
+}
 
-  @read_through(viewer.conversation_id, person_id) >= position
+// Those of these people who have read the message, as far as the viewer may know.
+pub fn State.readers_among(
+  self,
+  viewer: Viewer,
+  person_ids: [Text],
+  message: Position,
+) -> List<Text> {
+  claim result
+    == person_ids.filter(it => @is_read_by(viewer.conversation_id, viewer.user_id, it, message))
+
+  corrections = @corrections(viewer, message)
+  person_ids.filter(person_id => {
+    through = @read_through(viewer.conversation_id, person_id)
+    message <= through
+      and corrections.all(it => it.position <= through or not it.audience.has(person_id))
+  })
 }
 
 pub fn State.unread_count(self, viewer: Viewer) -> Int { @unread(viewer).count() }
@@ -48,7 +75,7 @@ fn State.unread(self, viewer: Viewer) -> EntryWalk {
   from self
   claim not result.has_started
 
-  // Nothing is counted but other people's messages that the viewer was there for, each once. The
+  // Nothing is counted but other people's wordings that the viewer was there for, each once. The
   // prover doesn't follow `under` or `after` on an index, so state.tests checks the exact count.
   claim result.plan.is_exact
   claim every key: EntryKey {

@@ -3,10 +3,12 @@ import ./names { Names, Participant }
 import ./own_view { is_receipt_of }
 import ./state { Entry, Position, State, Viewer }
 
-// The writer is in neither list.
+// The writer is in no list. `missed_by` didn't get the wording that the viewer sees, and each of
+// them is in one of the other lists too.
 pub data Receipt {
   read_by: List<Participant>,
   waiting_for: List<Participant>,
+  missed_by: List<Participant>,
   is_read_by_all: Bool,
 }
 
@@ -16,18 +18,31 @@ pub fn receipt_for(
   known: Names,
   position: Position,
   entry: Entry,
+  wording: Position,
 ) -> Receipt {
+  spec conversation_id = viewer.conversation_id
+
   // It's read by all just when everyone else who was there has read it, whoever is there now.
-  claim result.is_read_by_all
-    == every id in entry.audience { id == entry.author_id or db.has_read(viewer, id, position) }
+  claim result.is_read_by_all == every id in entry.audience {
+    id == entry.author_id or db.is_read_by(conversation_id, viewer.user_id, id, position)
+  }
+
+  // No correction lets anyone off.
+  claim if result.is_read_by_all {
+    every id in entry.audience {
+      id == entry.author_id or db.read_position(conversation_id, id) >= position
+    }
+  }
 
   // Nobody is said to have read it who hasn't, or to be keeping it waiting who wasn't sent it.
   claim every reader in result.read_by {
-    entry.audience.has(reader.id) and db.has_read(viewer, reader.id, position)
+    entry.audience.has(reader.id)
+      and db.is_read_by(conversation_id, viewer.user_id, reader.id, position)
   }
 
   claim every other in result.waiting_for {
-    entry.audience.has(other.id) and not db.has_read(viewer, other.id, position)
+    entry.audience.has(other.id)
+      and not db.is_read_by(conversation_id, viewer.user_id, other.id, position)
   }
 
   // Nobody who was sent it is left off both lists.
@@ -38,14 +53,17 @@ pub fn receipt_for(
   }
 
   // The same, in terms of the saved read positions.
-  claim is_receipt_of(db, viewer.conversation_id, position, entry, result)
+  claim is_receipt_of(db, conversation_id, viewer.user_id, position, entry, wording, result)
 
+  shown = db.entry(viewer, wording) else panic("the wording is one that the viewer got")
   recipients = entry.audience.filter(id => id != entry.author_id)
-  readers = recipients.filter(id => db.has_read(viewer, id, position))
-  others = recipients.filter(id => not db.has_read(viewer, id, position))
+  readers = db.readers_among(viewer, recipients, position)
+  others = recipients.filter(id => not readers.has(id))
+  missed = recipients.filter(id => not shown.audience.has(id))
   Receipt {
     read_by: readers.map(id => known.participant(db, id)),
     waiting_for: others.map(id => known.participant(db, id)),
+    missed_by: missed.map(id => known.participant(db, id)),
     is_read_by_all: others.is_empty(),
   }
 }

@@ -6,7 +6,7 @@ import ./account { joined }
 import ./conversations { add, remove, started }
 import ./history { lines_of, messages_in, texts_of }
 import ./main { play }
-import ./messages { write }
+import ./messages { reword, write }
 import ./inbox
 
 with scenarios
@@ -39,6 +39,40 @@ test "a message waits for someone who has left since, and not for someone who ha
 
     cy.send(Server.messages.mark_read(id, hello))
     expect first_receipt(ann, id) == (["bo", "cy"], [], true)
+  })
+}
+
+fn first_missed_by(viewer: TestClient, id: Str) -> List<Text> {
+  messages_in(lines_of(viewer, id))[0].receipt.missed_by.map(it => it.name)
+}
+
+test "someone has read a message once they've read the newest wording that they and the viewer got" {
+  play(() => {
+    (ann, bo, cy, di) = (joined("ann"), joined("bo"), joined("cy"), joined("di"))
+    id = started(ann, ["bo", "cy", "di"])
+    plan = write(ann, id, "At 6")
+    for reader in [bo, cy] { reader.send(Server.messages.mark_read(id, plan)) }
+    remove(ann, id, cy)
+    seven = reword(ann, id, plan, "At 7")
+    expect first_receipt(ann, id) == (["cy"], ["bo", "di"], false)
+    expect first_receipt(cy, id) == (["bo", "cy"], ["di"], false)
+    expect first_missed_by(ann, id) == ["cy"] and first_missed_by(cy, id) == []
+
+    // Di and Cy now have only the first wording in common.
+    remove(ann, id, di)
+    add(ann, id, "cy")
+    eight = reword(ann, id, plan, "At 8")
+    di.send(Server.messages.mark_read(id, plan))
+    bo.send(Server.messages.mark_read(id, seven))
+    expect first_receipt(ann, id) == ([], ["bo", "cy", "di"], false)
+    expect first_receipt(cy, id) == (["di"], ["bo", "cy"], false)
+    expect first_receipt(di, id) == (["bo", "cy"], ["di"], false)
+    expect first_missed_by(cy, id) == ["di"] and first_missed_by(di, id) == ["cy"]
+
+    for reader in [bo, cy] { reader.send(Server.messages.mark_read(id, eight)) }
+    di.send(Server.messages.mark_read(id, seven))
+    expect first_receipt(ann, id) == (["bo", "cy", "di"], [], true)
+    expect first_missed_by(ann, id) == ["di"]
   })
 }
 
@@ -147,5 +181,32 @@ test "a message that races its writer's removal, and an arrival, goes by the his
     expect not earlier.any(it => it.content is :removed(_))
     expect (texts_of(cy, id) == ["Hello"]) == earlier.any(it => it.content is :added(_))
     expect unread_count(cy) == texts_of(cy, id).size
+  })
+}
+
+test "corrections that race each other and a departure keep to the limit and the history's order" (
+  seed: sim.Seed,
+) {
+  play(() => {
+    (ann, bo) = (joined("ann"), joined("bo"))
+    id = started(ann, ["bo"])
+    plan = write(ann, id, "Even")
+    for count in 1..=9 {
+      _ = reword(ann, id, plan, if count % 2 == 0 { "Even" } else { "Odd" })
+    }
+
+    statuses = race(seed, 3, i => match i {
+      0 => ann.post_call(Server.messages.correct(id, plan, "From the phone"))
+      1 => ann.post_call(Server.messages.correct(id, plan, "From the desk"))
+      else => bo.post_call(Server.conversations.leave(id))
+    })
+
+    expect statuses.sorted() == [200, 200, 400]
+    expect texts_of(ann, id)
+      == [if statuses[0] == 200 { "From the phone" } else { "From the desk" }]
+    was_there = lines_of(ann, id)[12].content is :left
+    expect texts_of(bo, id) == if was_there { texts_of(ann, id) } else { ["Odd"] }
+    expect first_missed_by(ann, id).is_empty() == was_there
+    expect unread_count(bo) == if was_there { 11 } else { 10 }
   })
 }
