@@ -46,6 +46,7 @@ fn use_everything(host: TestClient, id: Str, position: Int, bo_id: Str, bos: Str
     host.post_call(Server.contacts.mine()),
     host.post_call(Server.conversations.details(id)),
     host.post_call(Server.history.page(id, none)),
+    host.post_call(Server.history.wordings(id, position)),
     host.post_call(Server.search.find(id, "Hello")),
     host.post_call(Server.messages.send(id, "Again", position, none)),
     host.post_call(Server.messages.correct(id, position, "Hello again")),

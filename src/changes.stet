@@ -21,7 +21,8 @@ spec fn State.head_count(self, id: Str) -> Int { @conversations.row(id)?.present
 pub spec fn State.may_write(self, id: Str, person_id: Str, quoting: Position?) -> Bool {
   @is_present(id, person_id)
     and if quoting is some(quoted) {
-      @was_there(id, person_id, quoted) and @entries.row((id, quoted))?.event is some(:wrote(_))
+      @was_there(id, person_id, quoted)
+        and @entries.row((id, quoted))?.event is some(:wrote(_) | :corrected(_))
     }
 }
 
@@ -162,13 +163,12 @@ pub fn State.rename(edit self, tx: Tx, id: Str, change: Edit<Title>) -> Title {
 }
 
 pub fn State.write(edit self, tx: Tx, id: Str, text: MessageText, quoting: Position?) {
-  // Anyone who is there can write, and quote any message that they were there for.
+  // Anyone who is there can write, and quote any wording that they were there for.
   claim if old @is_valid() { succeeds == old @may_write(id, tx.user_id, quoting) }
   claim if succeeds { @has_new_message(old self, id, text, quoting) }
 
   var conversation = @as_member(tx, id)
-  if quoting is some(quoted)
-      and @entry_for(tx.user_id, (id, quoted))?.event is not some(:wrote(_)) {
+  if quoting is some(quoted) and @entry_for(tx.user_id, (id, quoted))?.is_wording() != true {
     fail calls.invalid("You can only quote a message that you can see.")
   }
 

@@ -1,6 +1,7 @@
 // A conversation's history, as one person sees it.
 part secrecy
 
+import calls
 import server/backend { User }
 import ./inbox
 import ./messages { Position }
@@ -14,11 +15,20 @@ const page_size = 50
 const max_lines = 200
 pub const excerpt_bytes = 240
 
-// The start of a message, with which to find it again.
-pub data Excerpt { position: Position, at: Moment, author: Participant, text: Text }
+// The start of one wording of a message. The position and the time are the message's own.
+pub data Excerpt {
+  position: Position,
+  at: Moment,
+  author: Participant,
+  wording: Position,
+  text: Text,
+  is_since_corrected: Bool,
+}
 
-// A quotation is hidden from someone who wasn't there for the message that it quotes.
+// A quotation is hidden from someone who wasn't there for the wording that it quotes.
 pub type Quote = shown(Excerpt) | hidden
+
+pub data Wording { key position: Position, at: Moment, text: Text }
 
 // `wording` is where `text` is from: the message's own position, or else that of a correction.
 pub data Message { text: Text, wording: Position, quote: Quote?, receipt: Receipt }
@@ -81,6 +91,33 @@ export query page(user: User, db: State, id: Text, start: Position?) -> History 
   }
 }
 
+// The wordings of a message that the user got, oldest first. They'd make a page of the history up
+// to 11 times the size, so they're fetched when they're wanted.
+export query wordings(user: User, db: State, id: Text, message: Position) -> List<Wording> {
+  claim succeeds
+    == (db.was_ever_in(id, user.id)
+      and db.was_there(id, user.id, message)
+      and db.saved_entry(id, message)?.event is some(:wrote(_)))
+  claim if succeeds {
+    every it in result {
+      db.got_wording(id, user.id, message, it.position)
+        and db.saved_entry(id, it.position)?.at == it.at
+        and db.words(id, it.position) == it.text
+    }
+  }
+
+  viewer = db.viewer(user, id)
+  if db.entry(viewer, message)?.event is not some(:wrote(_)) {
+    fail calls.not_found("We couldn't find that message.")
+  }
+
+  db.wordings(viewer, message).filter_map(position => wording_at(db, viewer, position))
+}
+
+fn wording_at(db: State, viewer: Viewer, position: Position) -> Wording? {
+  Wording { position, at: (try db.entry(viewer, position)).at, text: try db.text(viewer, position) }
+}
+
 pub fn line_at(db: State, viewer: Viewer, known: Names, position: Position) -> Line {
   claim result.position == position
   claim if known.is_for(db, viewer) {
@@ -135,16 +172,25 @@ fn quote_of(db: State, viewer: Viewer, known: Names, position: Position) -> Quot
   :shown(excerpt_at(db, viewer, known, position) else return :hidden)
 }
 
-pub fn excerpt_at(db: State, viewer: Viewer, known: Names, position: Position) -> Excerpt? {
-  claim (result is none) == (db.text(viewer, position) is none)
+pub fn excerpt_at(db: State, viewer: Viewer, known: Names, wording: Position) -> Excerpt? {
+  claim (result is none) == (db.text(viewer, wording) is none)
   claim if known.is_for(db, viewer) and result is some(excerpt) {
-    excerpt.position == position
+    excerpt.wording == wording
       and is_own_excerpt(db, viewer.conversation_id, viewer.user_id, excerpt)
   }
 
-  entry = try db.entry(viewer, position)
-  text = shortened(try db.text(viewer, position))
-  Excerpt { position, at: entry.at, author: known.participant(db, entry.author_id), text }
+  text = shortened(try db.text(viewer, wording))
+  position = db.entry(viewer, wording)?.message(wording) else panic("only a wording has words")
+  entry =
+    db.entry(viewer, position) else panic("a correction is only for those who got its message")
+  Excerpt {
+    position,
+    at: entry.at,
+    author: known.participant(db, entry.author_id),
+    wording,
+    text,
+    is_since_corrected: db.newest_wording(viewer, position) != wording,
+  }
 }
 
 fn shortened(text: Str) -> Text {

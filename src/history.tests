@@ -2,7 +2,7 @@ import server/scenarios { TestClient, wait }
 import ./account { joined }
 import ./conversations { add, remove, started }
 import ./main { play }
-import ./messages { write }
+import ./messages { reword, write }
 
 with scenarios
 
@@ -60,6 +60,39 @@ test "a quotation is hidden from someone who missed it, even inside another" {
     expect for_bo[1].quote is some(:shown(reply)) and reply.text == "As I said"
     expect not bo.post_call(Server.history.page(id, none)).contains("Secret")
   })
+}
+
+test "a quotation keeps its wording, and each reader has just the wordings that they got" {
+  play(() => {
+    (ann, bo, cy, di) = (joined("ann"), joined("bo"), joined("cy"), joined("di"))
+    id = started(ann, ["bo", "cy", "di"])
+    plan = write(ann, id, "At 6")
+    remove(ann, id, cy)
+    seven = reword(ann, id, plan, "At 7")
+    add(ann, id, "cy")
+    expect write(cy, id, "What?", quoting: seven) fails e
+      and e.message == "You can only quote a message that you can see."
+    _ = write(bo, id, "Fine", quoting: seven)
+    remove(ann, id, di)
+    _ = reword(ann, id, plan, "At 8")
+
+    for (reader, is_since_corrected) in [(bo, true), (di, false)] {
+      expect messages_in(lines_of(reader, id))[1].quote is some(:shown(excerpt))
+        and (excerpt.position, excerpt.text) == (plan, "At 7")
+        and excerpt.is_since_corrected == is_since_corrected
+    }
+
+    expect messages_in(lines_of(cy, id))[1].quote is some(:hidden)
+    expect wordings_of(bo, id, plan) == ["At 6", "At 7", "At 8"]
+    expect wordings_of(cy, id, plan) == ["At 6", "At 8"]
+    expect wordings_of(di, id, plan) == ["At 6", "At 7"]
+    expect wordings_of(cy, id, each(seven, -1)) fails e
+      and e.message == "We couldn't find that message."
+  })
+}
+
+pub fn wordings_of(reader: TestClient, id: Str, message: Position) -> List<Text> {
+  reader.send(Server.history.wordings(id, message)).map(it => it.text)
 }
 
 test "a long history can be walked in both directions, and no line is skipped" {

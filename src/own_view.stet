@@ -67,21 +67,23 @@ pub spec fn name_key_of(db: State, person_id: Str) -> Text {
   unicode.name_key(db.profiles.row(person_id)?.name else "")
 }
 
-// A quotation is shown just to those who were there for the message that it quotes.
+// A quotation is shown just to those who were there for the wording that it quotes.
 spec fn is_own_quote(db: State, id: Str, user_id: Str, quoting: Position?, quote: Quote?) -> Bool {
   match quote {
     none => quoting is none
     some(:hidden) => quoting is some(position)
       and (not db.was_there(id, user_id, position) or db.words(id, position) is none)
-    some(:shown(excerpt)) =>
-      quoting == excerpt.position and is_own_excerpt(db, id, user_id, excerpt)
+    some(:shown(excerpt)) => quoting == excerpt.wording and is_own_excerpt(db, id, user_id, excerpt)
   }
 }
 
 pub spec fn is_own_excerpt(db: State, id: Str, user_id: Str, excerpt: Excerpt) -> Bool {
   entry = db.saved_entry(id, excerpt.position) else return false
-  words = db.words(id, excerpt.position) else return false
+  words = db.words(id, excerpt.wording) else return false
   entry.audience.has(user_id)
+    and db.got_wording(id, user_id, excerpt.position, excerpt.wording)
+    and excerpt.is_since_corrected
+      != db.is_newest_wording(id, user_id, excerpt.position, excerpt.wording)
     and excerpt.at == entry.at
     and excerpt.author.id == entry.author_id
     and is_own_name(db, id, user_id, entry.author_id, excerpt.author.name)

@@ -110,7 +110,7 @@ fn saves_parting_title(after: State, id: Str, entry: Entry) -> Bool {
 fn quotes_what_was_seen(before: State, id: Str, entry: Entry) -> Bool {
   :wrote(some(position)) = entry.event else return true
   quoted = before.entries.get((id, position)) else return false
-  quoted.event is :wrote(_) and quoted.audience.has(entry.author_id)
+  quoted.event is :wrote(_) | :corrected(_) and quoted.audience.has(entry.author_id)
 }
 
 fn corrects_own_message(before: State, id: Str, entry: Entry) -> Bool {

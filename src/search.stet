@@ -4,7 +4,7 @@ import server/backend { User }
 import ./history { Excerpt }
 import ./names { Names }
 import ./own_view { is_own_excerpt }
-import ./state { State }
+import ./state { Position, State, Viewer }
 
 // Both limits count only what the user can see, so neither says anything of what they missed.
 const max_searched = 5_000
@@ -18,7 +18,9 @@ pub data Matches { newest_first: List<Excerpt>, is_complete: Bool }
 export query find(user: User, db: State, id: Text, words: SearchText) -> Matches {
   claim succeeds == db.was_ever_in(id, user.id)
   claim if succeeds {
-    every found in result.newest_first { is_own_excerpt(db, id, user.id, found) }
+    every found in result.newest_first {
+      is_own_excerpt(db, id, user.id, found) and not found.is_since_corrected
+    }
   }
 
   viewer = db.viewer(user, id)
@@ -27,14 +29,21 @@ export query find(user: User, db: State, id: Text, words: SearchText) -> Matches
   known = Names.known_to(db, viewer)
   positions = db.positions_before(viewer, none, max_searched)
   var newest_first = List<Excerpt>()
-  for position in reverse positions {
-    text = db.text(viewer, position) else continue
+  for message in reverse messages_at(db, viewer, positions) {
+    wording = db.newest_wording(viewer, message)
+    text = db.text(viewer, wording) else continue
     if not text_search.contains(text, words.trim()) { continue }
     if newest_first.size == max_matches { return Matches { newest_first, is_complete: false } }
-    if history.excerpt_at(db, viewer, known, position) is some(excerpt) {
+    if history.excerpt_at(db, viewer, known, wording) is some(excerpt) {
       newest_first.push(excerpt)
     }
   }
 
   Matches { newest_first, is_complete: positions.size < max_searched }
+}
+
+// The messages that these lines send or correct, each once, oldest first.
+fn messages_at(db: State, viewer: Viewer, positions: [Position]) -> List<Position> {
+  messages = positions.filter_map(it => db.entry(viewer, it)?.message(it))
+  Set.of(messages).into_list().sorted()
 }

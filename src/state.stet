@@ -47,6 +47,7 @@ MembershipIndexes is store.Indexes<(Text, Text), Membership> {
   fn add_keys(edit self, key: (Text, Text), _membership: Membership) { @person.add(key.1) }
 }
 
+// `quoting` is the position of the wording that's quoted, which may be a correction's.
 pub type Event =
   | wrote(quoting: Position?)
   | started
@@ -62,6 +63,15 @@ pub data Entry { author_id: Text, at: Moment, audience: List<Text>, event: Event
 
 // A message and each of its corrections is a *wording* of it, and has words at its own position.
 pub fn Entry.is_wording(self) -> Bool { @event is :wrote(_) | :corrected(_) }
+
+// The message that this is a wording of, given this entry's position.
+pub fn Entry.message(self, position: Position) -> Position? {
+  match @event {
+    :wrote(_) => position
+    :corrected(message) => message
+    else => none
+  }
+}
 
 spec fn Entry.is_message_to(self, person_id: Str) -> Bool {
   @event is :wrote(_) | :corrected(_) and @audience.has(person_id) and @author_id != person_id

@@ -217,6 +217,19 @@ test "nobody quotes a message that they can't see" {
     "bo",
     db => force_entry(edit db, 40, "bo", ["ann", "bo"], :wrote(each(10, 15))),
   ) == "nobody quotes a message that they can't see"
+
+  var before = sample_state()
+  force_entry(edit before, 35, "ann", ["ann"], :corrected(30))
+  for (user_id, expected) in [
+    ("ann", none),
+    ("bo", some("nobody quotes a message that they can't see")),
+  ] {
+    expect expected == broken_rule_from(
+      before,
+      user_id,
+      db => force_entry(edit db, 40, user_id, ["ann", "bo"], :wrote(35)),
+    )
+  }
 }
 
 test "a correction is for just those who were there for its message and are there now" {
