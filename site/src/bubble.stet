@@ -2,6 +2,7 @@
 import avatar { Avatar }
 import icons { Icon }
 import locale
+import widgets/menus
 import ../../src/conversations { Details }
 import ../../src/history { Line, Message, Quote }
 import ../../src/messages { Position }
@@ -14,6 +15,7 @@ pub view Bubble(
   details: Details,
   is_continued: Bool,
   on.quote,
+  on.correct,
   on.go_to: Position,
 ) {
   <article class="message" class.mine={line.author.is_me} class.continued={is_continued}>
@@ -28,10 +30,16 @@ pub view Bubble(
       <div class="bubble">
         if message.quote is some(quote) { <Quotation quote={quote} on.go_to={on.go_to(value)}/> }
         <p class="words" dir="auto">{message.text}</p>
+        if message.wording != line.position {
+          <menus.Popover class="plain mark" popup_label="Earlier wordings">
+            view label() { "Corrected" }
+            <EarlierWordings id={details.id} message={line.position} shown={message.wording}/>
+          </menus.Popover>
+        }
       </div>
       if details.is_present {
         <button
-          class="ghost icon small quote-button"
+          class="ghost icon small message-button"
           aria-label="Quote {message.text.first_bytes(60)}"
           data-tip="Quote"
           on.click={on.quote()}
@@ -39,9 +47,33 @@ pub view Bubble(
           <Icon name={icons.reply}/>
         </button>
       }
+      if line.author.is_me and details.is_present {
+        <menus.Menu
+          class="ghost icon small message-button"
+          aria-label="Change {message.text.first_bytes(60)}"
+        >
+          view label() { <Icon name={icons.ellipsis}/> }
+          <menus.MenuItem on.click={on.correct()}>"Correct"</menus.MenuItem>
+        </menus.Menu>
+      }
     </div>
     <ReceiptLine receipt={message.receipt} details={details}/>
   </article>
+}
+
+view EarlierWordings(id: Str, message: Position, shown: Position) {
+  live wordings = Server.history.wordings(id, message)
+
+  <section class="roster">
+    <h3>"Earlier wordings"</h3>
+    if @wordings.failure is some(error) { <p role="alert">{error.message}</p> }
+    for earlier in @wordings else [] if earlier.position < shown {
+      <div class="earlier">
+        <time>{locale.date_time(earlier.at)}</time>
+        <p class="words" dir="auto">{earlier.text}</p>
+      </div>
+    }
+  </section>
 }
 
 view Quotation(quote: Quote, on.go_to: Position) {
@@ -49,6 +81,7 @@ view Quotation(quote: Quote, on.go_to: Position) {
     :shown(excerpt) => <button class="plain quotation" on.click={on.go_to(excerpt.position)}>
       <strong>{wording.subject(excerpt.author)}</strong>
       <span class="quoted-words" dir="auto">{excerpt.text}</span>
+      if excerpt.is_since_corrected { <span class="mark">"since corrected"</span> }
     </button>
     :hidden => <p class="quotation withheld">
       <Icon name={icons.eye_off}/>"Quotes a message that you weren't here for"

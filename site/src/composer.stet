@@ -21,7 +21,13 @@ pub view Composer(details: Details, seen_through: Position?, on.sent) {
     text = MessageText.of(Text(typed.trim()))
       else fail calls.invalid("Keep a message to 4,000 characters.")
     unsent.clear(details.id)
-    await Server.messages.send(details.id, text, quoting?.position, seen_through) catch error {
+    quoted: Position? = if quoting?.content is some(:message(message)) {
+      message.wording
+    } else {
+      none
+    }
+
+    await Server.messages.send(details.id, text, quoted, seen_through) catch error {
       unsent.put_back(details.id, Draft { text, quoting })
       fail error
     }
@@ -76,7 +82,9 @@ pub view NotSent(id: Str) {
 view QuotePreview(details: Details, line: Line, message: Message, on.cancel) {
   // The line is as it was when it was quoted, and a namesake of its writer may have come since.
   live namesake = details.namesakes.first_where(it => it.id == line.author.id)
-  live recipients = message.receipt.read_by + message.receipt.waiting_for
+  live recipients = (message.receipt.read_by + message.receipt.waiting_for).filter(
+    person => not message.receipt.missed_by.any(it => it.id == person.id)
+  )
   live missed_it = details.present.filter(
     person => person.id != line.author.id and not @recipients.any(it => it.id == person.id)
   )

@@ -87,7 +87,13 @@ view SummaryLink(summary: Summary) {
     class="summary"
     class.has-unread={summary.unread_count > 0}
     class.past={not summary.is_present}
-    href="/c/{summary.id}"
+    href={
+      if summary.last_line.content is :corrected(message, _) {
+        "/c/{summary.id}?show={message}"
+      } else {
+        "/c/{summary.id}"
+      }
+    }
     aria-current={if router.segments().get(1) == summary.id { "page" }}
   >
     <Avatar name={summary.title} aria-hidden="true"/>

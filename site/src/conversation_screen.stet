@@ -1,21 +1,28 @@
 // One conversation: its history, and a place to write.
 import icons { Icon }
 import ../../src/conversations
-import ../../src/history
+import ../../src/history { Line }
 import ../../src/messages { Position }
 import ./composer { Composer, NotSent }
 import ./conversation_header { ConversationHeader, WayBack }
+import ./correct_dialog { CorrectDialog }
 import ./shell { ScreenTitle, Shell }
 import ./timeline { Timeline }
 import ./unsent
 
-view ConversationScreen(id: Text, edit start: Position? = none) at "/c/{id}" in Shell {
+// `show` is a message to go to once the screen has opened.
+view ConversationScreen(
+  id: Text,
+  edit start: Position? = none,
+  edit show: Position? = none,
+) at "/c/{id}" in Shell {
   live details = await Server.conversations.details(id)
   live page = await Server.history.page(id, @start)
   live last_shown = @page.lines.last()?.position
   var target: Position? = none  // the line to scroll to and point out
   var returns = 0               // how many times the timeline has been sent back to its end
   var is_at_end = true
+  var correcting: Line? = none
 
   // A read position covers everything before it, including what's too old to be on this page.
   live has_first_unread = @page.lines.any(line => line.position == @page.first_unread)
@@ -35,6 +42,13 @@ view ConversationScreen(id: Text, edit start: Position? = none) at "/c/{id}" in 
     @returns += 1
   }
 
+  task follow_link {
+    run while @show is not none
+
+    if @show is some(position) { go_to(position) }
+    @show = none
+  }
+
   <ScreenTitle text={@details.title}/>
   <main class="pane">
     <ConversationHeader details={@details} on.go_to={go_to(value)}/>
@@ -51,6 +65,7 @@ view ConversationScreen(id: Text, edit start: Position? = none) at "/c/{id}" in 
         unsent.set_quoting(id, value)
         Window.focus("draft")
       }
+      on.correct={@correcting = value}
     />
     <footer class="dock">
       if @page.first_unread is some(first) {
@@ -78,4 +93,12 @@ view ConversationScreen(id: Text, edit start: Position? = none) at "/c/{id}" in 
       }
     </footer>
   </main>
+  if @correcting is some(line) and line.content is :message(message) {
+    <CorrectDialog
+      details={@details}
+      position={line.position}
+      message={message}
+      on.close={@correcting = none}
+    />
+  }
 }

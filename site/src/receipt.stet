@@ -16,15 +16,21 @@ pub view ReceiptLine(receipt: Receipt, details: Details) {
       popup_label="Who has read this"
     >
       view label() {
-        <Icon name={if receipt.is_read_by_all { icons.check_check } else { icons.check }}/>
+        if not receipt.read_by.is_empty() {
+          <Icon name={if receipt.is_read_by_all { icons.check_check } else { icons.check }}/>
+        }
         <span>{wording.describe_receipt(receipt)}</span>
       }
       <div class="stack">
         <Readers title="Read by" people={receipt.read_by} details={details}/>
         <Readers title="Not read yet by" people={receipt.waiting_for} details={details}/>
+        <Readers title="Missed the correction" people={receipt.missed_by} details={details}/>
         <small class="muted">"Only those who were here for it count."</small>
       </div>
     </menus.Popover>
+  }
+  if not receipt.missed_by.is_empty() {
+    <p class="mark missed">"{wording.a_few_names(receipt.missed_by)} missed the correction"</p>
   }
 }
 

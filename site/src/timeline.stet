@@ -17,6 +17,7 @@ pub view Timeline(
   on.go_to: Position,
   on.go_to_latest,
   on.quote: Line,
+  on.correct: Line,
 ) {
   var old_top: Position? = none
   live top = page.lines.first()?.position
@@ -77,8 +78,15 @@ pub view Timeline(
               details={details}
               is_continued={continues(line, previous)}
               on.quote={on.quote(line)}
+              on.correct={on.correct(line)}
               on.go_to={on.go_to(value)}
             />
+          } else if line.content is :corrected(message, _) {
+            <p class="notice">
+              <button class="plain correction" on.click={on.go_to(message)}>
+                <span>{wording.describe(line)}</span><time>{locale.moment_time(line.at)}</time>
+              </button>
+            </p>
           } else {
             <p class="notice">
               <span>{wording.describe(line)}</span><time>{locale.moment_time(line.at)}</time>

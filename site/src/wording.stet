@@ -37,7 +37,7 @@ pub fn describe_receipt(receipt: Receipt) -> Text {
   "Read by {readers} · Not yet by {others}"
 }
 
-fn a_few_names(people: [Participant]) -> Text {
+pub fn a_few_names(people: [Participant]) -> Text {
   if people.size <= 4 { return names(people) }
   locale.list(people[..3].map(object) + ["{people.size - 3} others"])
 }

@@ -12,6 +12,8 @@
 .day { margin-block: 1.1rem .3rem; color: var(--muted-foreground); font-size: .78rem; font-weight: 600; letter-spacing: 0; text-align: center }
 .notice { margin-block: .4rem; color: var(--muted-foreground); font-size: .85rem; text-align: center; overflow-wrap: anywhere }
 .notice time { margin-inline-start: .5rem; font-size: .72rem; white-space: nowrap }
+.correction { display: inline; max-width: 100%; text-align: inherit; white-space: pre-wrap }
+.correction:hover span, button.mark:hover { text-decoration: underline }
 
 .gap {
   display: grid; justify-items: center; margin-block: .6rem; padding: .9rem;
@@ -34,10 +36,14 @@
 .mine .bubble-row { flex-direction: row-reverse }
 .mine .bubble { border-radius: 1rem .3rem 1rem 1rem; background: color-mix(in oklab, var(--primary) 20%, var(--background)) }
 .words { white-space: pre-wrap; overflow-wrap: anywhere }
-.quote-button { flex: none; color: var(--muted-foreground) }
+.message-button { flex: none; color: var(--muted-foreground) }
 @media (hover: hover) {
-  .message:not(:hover, :focus-within) .quote-button { opacity: 0 }
+  .message:not(:hover, :focus-within) .message-button { opacity: 0 }
 }
+.mark { justify-self: start; width: auto; color: var(--muted-foreground); font-size: .76rem; font-style: italic }
+.mark.missed { justify-self: auto; overflow-wrap: anywhere }
+.earlier time { color: var(--muted-foreground); font-size: .76rem }
+.new-words { max-height: 50dvh }
 
 .quotation {
   display: grid; justify-content: stretch; gap: 0; width: 100%; padding: .35rem .6rem;
