@@ -12,6 +12,10 @@ pub spec fn State.was_there(self, id: Str, person_id: Str, position: Position) -
   @entries.row((id, position)) is some(saved) and saved.audience.has(person_id)
 }
 
+pub spec fn State.is_taken_back(self, id: Str, position: Position) -> Bool {
+  @entries.row((id, position))?.is_taken_back == true
+}
+
 pub spec fn State.is_correction(self, id: Str, position: Position, message: Position) -> Bool {
   @entries.row((id, position))?.event == Event.corrected(message)
 }
@@ -263,6 +267,15 @@ pub fn State.text(self, viewer: Viewer, position: Position) -> Text? {
   claim if result is not none {
     @entries.row((viewer.conversation_id, position)) is some(saved)
       and saved.audience.has(viewer.user_id)
+  }
+
+  // Nobody gets any wording of a message that was taken back.
+  claim every message: Position {
+    if @is_valid()
+        and @is_taken_back(viewer.conversation_id, message)
+        and (position == message or @is_correction(viewer.conversation_id, position, message)) {
+      result is none
+    }
   }
 
   // Anyone who was there gets that message's own words.

@@ -50,6 +50,7 @@ fn use_everything(host: TestClient, id: Str, position: Int, bo_id: Str, bos: Str
     host.post_call(Server.search.find(id, "Hello")),
     host.post_call(Server.messages.send(id, "Again", position, none)),
     host.post_call(Server.messages.correct(id, position, "Hello again")),
+    host.post_call(Server.messages.take_back(id, position)),
     host.post_call(Server.messages.mark_read(id, position)),
     host.post_call(Server.conversations.rename(id, Edit.of("Trip", "Lake"))),
     host.post_call(Server.conversations.add_people(id, ["bo@example.com"])),

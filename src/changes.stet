@@ -23,6 +23,7 @@ pub spec fn State.may_write(self, id: Str, person_id: Str, quoting: Position?) -
     and if quoting is some(quoted) {
       @was_there(id, person_id, quoted)
         and @entries.row((id, quoted))?.event is some(:wrote(_) | :corrected(_))
+        and not @is_taken_back(id, quoted)
     }
 }
 
@@ -163,13 +164,20 @@ pub fn State.rename(edit self, tx: Tx, id: Str, change: Edit<Title>) -> Title {
 }
 
 pub fn State.write(edit self, tx: Tx, id: Str, text: MessageText, quoting: Position?) {
-  // Anyone who is there can write, and quote any wording that they were there for.
+  // Anyone who is there can write, and quote any wording that they got, until it's taken back.
   claim if old @is_valid() { succeeds == old @may_write(id, tx.user_id, quoting) }
   claim if succeeds { @has_new_message(old self, id, text, quoting) }
 
   var conversation = @as_member(tx, id)
-  if quoting is some(quoted) and @entry_for(tx.user_id, (id, quoted))?.is_wording() != true {
-    fail calls.invalid("You can only quote a message that you can see.")
+  if quoting is some(quoted) {
+    wording = @entry_for(tx.user_id, (id, quoted))
+    if wording?.is_wording() != true {
+      fail calls.invalid("You can only quote a message that you can see.")
+    }
+
+    if wording?.is_taken_back == true {
+      fail calls.invalid("The message that you quoted was taken back, so your reply wasn't sent.")
+    }
   }
 
   position = @record(tx, id, edit conversation, :wrote(quoting))

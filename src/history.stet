@@ -26,7 +26,7 @@ pub data Excerpt {
 }
 
 // A quotation is hidden from someone who wasn't there for the wording that it quotes.
-pub type Quote = shown(Excerpt) | hidden
+pub type Quote = shown(Excerpt) | hidden | taken_back
 
 pub data Wording { key position: Position, at: Moment, text: Text }
 
@@ -35,7 +35,8 @@ pub data Message { text: Text, wording: Position, quote: Quote?, receipt: Receip
 
 pub type Content =
   | message(Message)
-  | corrected(message: Position, text: Text)
+  | taken_back
+  | corrected(message: Position, text: Text?)  // with no text once it's taken back
   | started(List<Participant>)
   | added(List<Participant>)
   | renamed(Text)
@@ -91,8 +92,8 @@ export query page(user: User, db: State, id: Text, start: Position?) -> History 
   }
 }
 
-// The wordings of a message that the user got, oldest first. They'd make a page of the history up
-// to 11 times the size, so they're fetched when they're wanted.
+// The wordings of a message that the user got, oldest first, or none once it's taken back. They'd
+// make a page of the history up to 11 times the size, so they're fetched when they're wanted.
 export query wordings(user: User, db: State, id: Text, message: Position) -> List<Wording> {
   claim succeeds
     == (db.was_ever_in(id, user.id)
@@ -142,6 +143,7 @@ fn content_of(
   entry: Entry,
 ) -> Content {
   match entry.event {
+    :wrote(_) if entry.is_taken_back => :taken_back
     :wrote(quoting) => {
       wording = db.newest_wording(viewer, position)
       :message(Message {
@@ -151,8 +153,7 @@ fn content_of(
         receipt: receipts.receipt_for(db, viewer, known, position, entry, wording),
       })
     }
-    :corrected(message) =>
-      :corrected(message, db.text(viewer, position) else panic("a wording is saved with its text"))
+    :corrected(message) => :corrected(message, db.text(viewer, position))
     :started => {
       guest_ids = entry.audience.filter(id => id != entry.author_id)
       :started(guest_ids.map(id => known.participant(db, id)))
@@ -169,6 +170,7 @@ fn content_of(
 fn quote_of(db: State, viewer: Viewer, known: Names, position: Position) -> Quote {
   claim if db.entry(viewer, position) is none { result is :hidden }
 
+  if db.entry(viewer, position)?.is_taken_back == true { return :taken_back }
   :shown(excerpt_at(db, viewer, known, position) else return :hidden)
 }
 

@@ -1,4 +1,4 @@
-// Writing in a conversation, correcting what was written, and marking it read.
+// Writing in a conversation, correcting or taking back what was written, and marking it read.
 import server/backend { Tx }
 import ./state { State }
 
@@ -49,6 +49,15 @@ export mutation correct(
   }
 
   db.correct(tx, id, position, text)
+}
+
+// Like leaving, this works on a full server.
+export mutation take_back(edit db: State, edit tx: Tx, id: Text, position: Position) {
+  claim if (old db).is_valid() { succeeds == (old db).is_writer(id, old tx.user_id, position) }
+  claim if succeeds { db.is_taken_back(id, position) }
+
+  db.take_back(tx, id, position)
+  tx.allow_when_full()
 }
 
 // `through` is the last line that the screen showed, so a message that has come since stays unread.

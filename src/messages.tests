@@ -1,10 +1,11 @@
 import server/scenarios { TestClient, kill, start, wait }
 import ./account { joined }
 import ./conversations { add, remove, started }
-import ./history { lines_of, messages_in, texts_of }
+import ./history { lines_of, messages_in, texts_of, wordings_of }
 import ./main { play }
 import ./receipts { unread_count }
 import ./inbox
+import ./search
 
 with scenarios
 
@@ -148,5 +149,92 @@ test "a message can be corrected 10 times, and unchanged words do nothing" {
     expect reword(ann, id, first, "Odd") fails e
       and e.message == "A message can only be corrected 10 times."
     expect unread_count(ann) == 1
+  })
+}
+
+test "taking back removes every wording for everyone, and moves nothing" {
+  play(() => {
+    (ann, bo, cy) = (joined("ann"), joined("bo"), joined("cy"))
+    id = started(ann, ["bo", "cy"])
+    pin = write(ann, id, "PIN 4821")
+    remove(ann, id, cy)
+    correction = reword(ann, id, pin, "PIN 4822")
+    _ = write(bo, id, "Wrong group?", quoting: correction)
+    ann.send(Server.conversations.leave(id))
+    wait(1s)
+    _ = started(ann, ["bo", "cy"], "Newer")
+    wait(1s)
+    places = [ann, bo, cy].map(it => lines_of(it, id).map(line => (line.position, line.at)))
+
+    for _ in 0..2 { ann.send(Server.messages.take_back(id, pin)) }
+    for i, reader in [ann, bo, cy] {
+      (page, list) = all_shown_to(reader, id)
+      expect page.lines.map(line => (line.position, line.at)) == places[i]
+      expect page.lines[1].content is :taken_back and page.unread_count == [1, 0, 0][i]
+      expect list.summaries.map(it => it.title) == ["Newer", "Trip"]
+      expect not reader.post_call(Server.history.page(id, none)).contains("PIN")
+      expect wordings_of(reader, id, pin).is_empty()
+      expect reader.send(Server.search.find(id, "PIN")).newest_first.is_empty()
+    }
+
+    expect messages_in(lines_of(bo, id))[0].quote is some(:taken_back)
+    expect write(bo, id, "What?", quoting: each(pin, correction)) fails e
+      and e.message == "The message that you quoted was taken back, so your reply wasn't sent."
+    ann.send(Server.conversations.rejoin(id))
+    expect reword(ann, id, pin, "PIN 4822") fails e and e.message == "That message was taken back."
+  })
+}
+
+test "only its writer takes a message back, and not even the host" {
+  play(() => {
+    (ann, bo, mal) = (joined("ann"), joined("bo"), joined("mal"))
+    id = started(ann, [])
+    missed = write(ann, id, "Secret")
+    add(ann, id, "bo")
+    (anns, bos) = (write(ann, id, "Hello"), write(bo, id, "Hi"))
+    correction = reword(bo, id, bos, "Hi there")
+    for (caller, position) in [(ann, bos), (bo, anns), (bo, missed), (bo, correction), (bo, -1)] {
+      expect caller.send(Server.messages.take_back(id, position)) fails e
+        and e.message == "Only the person who wrote a message can do that."
+    }
+
+    expect mal.send(Server.messages.take_back(id, bos)) fails e and e.kind is :not_found
+    expect texts_of(ann, id) == ["Secret", "Hello", "Hi there"]
+  })
+}
+
+test "a call that's repeated after its message is taken back neither sends nor restores the words" {
+  play(() => {
+    ann = joined("ann")
+    id = started(ann, [])
+    (sender, corrector) = (
+      ann.with_header("idempotency-key", "sending"),
+      ann.with_header("idempotency-key", "correcting"),
+    )
+    sender.send(Server.messages.send(id, "PIN 4821", none, none))
+    pin = lines_of(ann, id)[1].position
+    corrector.send(Server.messages.correct(id, pin, "PIN 4822"))
+    ann.send(Server.messages.take_back(id, pin))
+    for reply in [
+      sender.post_call(Server.messages.send(id, "PIN 4821", none, none)),
+      corrector.post_call(Server.messages.correct(id, pin, "PIN 4822")),
+      ann.post_call(Server.history.page(id, none)),
+    ] {
+      expect reply.status() == 200 and not reply.contains("PIN")
+    }
+  })
+}
+
+test "all of a message's wordings go together, even if the server or its disk fails" {
+  set_time_limit(5m)
+  play(() => {
+    (ann, bo) = (joined("ann"), joined("bo"))
+    id = started(ann, ["bo"])
+    pin = write(ann, id, "PIN 4821")
+    _ = reword(ann, id, pin, "PIN 4822")
+    has_failed = simulate(() => (ann.send(Server.messages.take_back(id, pin)) fails _))
+    left = wordings_of(bo, id, pin)
+    expect left.is_empty() or (has_failed and left == ["PIN 4821", "PIN 4822"])
+    expect unread_count(bo) == left.size
   })
 }

@@ -16,10 +16,12 @@ pub spec fn is_own_line(db: State, id: Str, user_id: Str, line: Line) -> Bool {
     and people_in(line).all(it => is_own_name(db, id, user_id, it.id, it.name))
     and match line.content {
       :message(message) => entry.event is :wrote(quoting)
+        and not entry.is_taken_back
         and db.is_newest_wording(id, user_id, line.position, message.wording)
         and db.words(id, message.wording) == message.text
         and is_own_quote(db, id, user_id, quoting, message.quote)
         and is_receipt_of(db, id, user_id, line.position, entry, message.wording, message.receipt)
+      :taken_back => entry.event is :wrote(_) and entry.is_taken_back
       :corrected(message, text) =>
         db.is_correction(id, line.position, message) and db.words(id, line.position) == text
       :started(guests) => entry.event is :started and ids_of(guests) == recipients(entry)
@@ -38,7 +40,7 @@ spec fn people_in(line: Line) -> [Participant] {
       message.receipt.read_by + message.receipt.waiting_for + message.receipt.missed_by
     :started(people) | :added(people) => people
     :removed(person) => [person]
-    :corrected(_, _) | :rejoined | :renamed(_) | :left => []
+    :taken_back | :corrected(_, _) | :rejoined | :renamed(_) | :left => []
   }
 }
 
@@ -72,7 +74,11 @@ spec fn is_own_quote(db: State, id: Str, user_id: Str, quoting: Position?, quote
   match quote {
     none => quoting is none
     some(:hidden) => quoting is some(position)
-      and (not db.was_there(id, user_id, position) or db.words(id, position) is none)
+      and (not db.was_there(id, user_id, position)
+        or (db.words(id, position) is none and not db.is_taken_back(id, position)))
+    some(:taken_back) => quoting is some(position)
+      and db.was_there(id, user_id, position)
+      and db.is_taken_back(id, position)
     some(:shown(excerpt)) => quoting == excerpt.wording and is_own_excerpt(db, id, user_id, excerpt)
   }
 }

@@ -210,3 +210,23 @@ test "corrections that race each other and a departure keep to the limit and the
     expect unread_count(bo) == if was_there { 11 } else { 10 }
   })
 }
+
+test "a correction and a reply that race a taking back leave none of its words" (seed: sim.Seed) {
+  play(() => {
+    (ann, bo) = (joined("ann"), joined("bo"))
+    id = started(ann, ["bo"])
+    pin = write(ann, id, "PIN 4821")
+    statuses = race(seed, 3, i => match i {
+      0 => ann.post_call(Server.messages.take_back(id, pin))
+      1 => ann.post_call(Server.messages.correct(id, pin, "PIN 4822"))
+      else => bo.post_call(Server.messages.send(id, "What?", pin, none))
+    })
+
+    lines = lines_of(bo, id)
+    has_correction = lines.any(it => it.content is :corrected(_, none))
+    has_reply = messages_in(lines).any(it => it.quote is some(:taken_back))
+    expect statuses
+      == [200, if has_correction { 200 } else { 400 }, if has_reply { 200 } else { 400 }]
+    expect not bo.post_call(Server.history.page(id, none)).contains("PIN") and unread_count(bo) == 0
+  })
+}

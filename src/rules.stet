@@ -70,6 +70,27 @@ fn brings_in_no_blocker(
   )
 }
 
+fn is_new_or_taken_back(was: Entry?, now: Entry?) -> Bool {
+  entry = now else return false
+  previous = was else return not entry.is_taken_back
+  entry == previous or entry == Entry { ..previous, is_taken_back: true }
+}
+
+// Whether this is a wording of a message that's the user's, and is now taken back.
+fn is_taken_back_by(after: State, user_id: Str, key: EntryKey) -> Bool {
+  position = if after.entries.get(key)?.event is some(:corrected(it)) { it } else { key.1 }
+  message = after.entries.get((key.0, position)) else return false
+  message.event is :wrote(_) and message.author_id == user_id and message.is_taken_back
+}
+
+// This passes over an entry that's being taken back, which was tested when it was new.
+fn all_new_entries(before: State, after: State, rule: fn(EntryKey, Entry) -> Bool) -> Bool {
+  after.entries.all_changes(
+    before.entries,
+    (key, was, now) => was is not none or (now is some(entry) and rule(key, entry)),
+  )
+}
+
 fn is_at_end(before: State, after: State, key: EntryKey) -> Bool {
   (id, position) = key
   position > (before.conversations.get(id)?.latest else 0)
@@ -110,13 +131,15 @@ fn saves_parting_title(after: State, id: Str, entry: Entry) -> Bool {
 fn quotes_what_was_seen(before: State, id: Str, entry: Entry) -> Bool {
   :wrote(some(position)) = entry.event else return true
   quoted = before.entries.get((id, position)) else return false
-  quoted.event is :wrote(_) | :corrected(_) and quoted.audience.has(entry.author_id)
+  quoted.event is :wrote(_) | :corrected(_)
+    and quoted.audience.has(entry.author_id)
+    and not quoted.is_taken_back
 }
 
 fn corrects_own_message(before: State, id: Str, entry: Entry) -> Bool {
   :corrected(position) = entry.event else return true
   message = before.entries.get((id, position)) else return false
-  message.event is :wrote(_) and message.author_id == entry.author_id
+  message.event is :wrote(_) and message.author_id == entry.author_id and not message.is_taken_back
 }
 
 fn is_own_reading(
@@ -140,9 +163,22 @@ fn are_enrolled(before: State, after: State, id: Str, person_ids: [Text]) -> Boo
   person_ids.all(it => were_present.has(it) or after.memberships.has((id, it)))
 }
 
-fn has_words_if_message(after: State, key: EntryKey) -> Bool {
-  after.entries.get(key)?.event is not some(:wrote(_) | :corrected(_))
-    or after.texts.get(key)?.owner == key.0
+fn has_words_if_due(after: State, key: EntryKey) -> Bool {
+  entry = after.entries.get(key) else return true
+  if entry.is_taken_back { return not after.texts.has(key) }
+  entry.event is not :wrote(_) | :corrected(_) or after.texts.get(key)?.owner == key.0
+}
+
+fn leaves_no_correction_behind(after: State, key: EntryKey, entry: Entry) -> Bool {
+  if entry.is_taken_back {
+    return after.entries
+      .all_with_key(it => it.corrections, key)
+      .values()
+      .all(it => it.is_taken_back)
+  }
+
+  :corrected(message) = entry.event else return true
+  after.entries.get((key.0, message))?.is_taken_back != true
 }
 
 // ## What the invariants keep true of all the rows, so that other claims may suppose it
@@ -152,6 +188,7 @@ pub spec fn State.is_valid(self) -> Bool {
     and @audiences_are_members()
     and @memberships_have_conversations()
     and @messages_have_words()
+    and @corrections_go_with_messages()
 }
 
 pub proof fn new_state_is_valid() { claim State {}.is_valid() }
@@ -181,8 +218,20 @@ spec fn State.memberships_have_conversations(self) -> Bool {
 
 spec fn State.messages_have_words(self) -> Bool {
   every key: EntryKey {
-    if @entries.row(key)?.event is some(:wrote(_) | :corrected(_)) {
-      @texts.row(key)?.owner == key.0
+    if @entries.row(key) is some(saved) {
+      if saved.is_taken_back {
+        @texts.row(key) is none
+      } else {
+        saved.event is not :wrote(_) | :corrected(_) or @texts.row(key)?.owner == key.0
+      }
+    }
+  }
+}
+
+spec fn State.corrections_go_with_messages(self) -> Bool {
+  every key: EntryKey {
+    if @entries.row(key) is some(saved) and saved.event is :corrected(message) {
+      saved.is_taken_back or not @is_taken_back(key.0, message)
     }
   }
 }

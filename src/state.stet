@@ -59,7 +59,14 @@ pub type Event =
 
 // One line of a history. `audience` has the ids of everyone who was there when it happened. That
 // alone decides who may see it, and who has to read it, however they come and go afterward.
-pub data Entry { author_id: Text, at: Moment, audience: List<Text>, event: Event }
+// Taking a message back marks it and its corrections, and nothing else ever changes an entry.
+pub data Entry {
+  author_id: Text,
+  at: Moment,
+  audience: List<Text>,
+  event: Event,
+  is_taken_back: Bool = false,
+}
 
 // A message and each of its corrections is a *wording* of it, and has words at its own position.
 pub fn Entry.is_wording(self) -> Bool { @event is :wrote(_) | :corrected(_) }
@@ -74,7 +81,10 @@ pub fn Entry.message(self, position: Position) -> Position? {
 }
 
 spec fn Entry.is_message_to(self, person_id: Str) -> Bool {
-  @event is :wrote(_) | :corrected(_) and @audience.has(person_id) and @author_id != person_id
+  @event is :wrote(_) | :corrected(_)
+    and @audience.has(person_id)
+    and @author_id != person_id
+    and not @is_taken_back
 }
 
 // Any two people who have been in a conversation together were both there for such a line.
@@ -86,7 +96,7 @@ spec fn Entry.brings_together(self, person_id: Str, other_id: Str) -> Bool {
   }
 }
 
-// `seen_by` finds a person's own history, and `sent_to` just the wordings that others wrote in it.
+// `seen_by` finds a person's own history, and `sent_to` just the wordings that they have to read.
 // `meetings` finds the lines that brought two people together, without a walk through the history.
 data EntryIndexes {
   seen_by: store.Index<Text>,
@@ -120,7 +130,9 @@ EntryIndexes is store.Indexes<EntryKey, Entry> {
     if entry.event is :corrected(message) { @corrections.add((key.0, message)) }
     for person_id in entry.audience {
       @seen_by.add(person_id)
-      if entry.is_wording() and person_id != entry.author_id { @sent_to.add(person_id) }
+      if entry.is_wording() and not entry.is_taken_back and person_id != entry.author_id {
+        @sent_to.add(person_id)
+      }
     }
 
     pairs = entry.pairs_who_meet()
@@ -216,30 +228,39 @@ pub State is saved_state.Stored {
     kept_announced = tx.keeps_rule("nobody comes or goes without a line in the history", announced)
     proved require kept_announced
 
-    fixed = entries.all_old_rows(before.entries, _ => false)
-      and texts.all_changes(
-        before.texts,
-        (key, was, _) => was is none and entries.has(key) and not before.entries.has(key),
-      )
+    fixed = entries.all_changes(before.entries, (_, was, now) => is_new_or_taken_back(was, now))
+      and texts.all_changes(before.texts, (key, was, now) => if was is none {
+        entries.has(key) and not before.entries.has(key)
+      } else {
+        now is none and entries.get(key)?.is_taken_back == true
+      })
+
     kept_fixed = tx.keeps_rule("history is never rewritten", fixed)
     proved require kept_fixed
 
-    in_order = entries.all_changes(before.entries, (key, _, _) => is_at_end(before, after, key))
+    own_taking_back = entries.all_changes(
+      before.entries,
+      (key, was, now) => was is none or was == now or is_taken_back_by(after, tx.user_id, key),
+    )
+    kept_taking_back = tx.keeps_rule("only its writer takes a message back", own_taking_back)
+    proved require kept_taking_back
+
+    in_order = all_new_entries(before, after, (key, _) => is_at_end(before, after, key))
     kept_order = tx.keeps_rule("what's new comes after all that's old", in_order)
     proved require kept_order
 
-    witnessed = entries.all_changes(
-      before.entries,
-      (key, _, now) => now is some(entry) and is_for_those_present(before, after, key.0, entry),
+    witnessed = all_new_entries(
+      before,
+      after,
+      (key, entry) => is_for_those_present(before, after, key.0, entry),
     )
     kept_audience = tx.keeps_rule("a message is for just the people who are there", witnessed)
     proved require kept_audience
 
-    signed = entries.all_changes(
-      before.entries,
-      (_, _, now) => now is some(entry)
-        and entry.author_id == tx.user_id
-        and entry.audience.has(tx.user_id),
+    signed = all_new_entries(
+      before,
+      after,
+      (_, entry) => entry.author_id == tx.user_id and entry.audience.has(tx.user_id),
     )
     kept_signed = tx.keeps_rule("only someone who is there writes, in their own name", signed)
     proved require kept_signed
@@ -260,10 +281,10 @@ pub State is saved_state.Stored {
     kept_alone = tx.keeps_rule("nobody is added while the host is out", rejoins_alone)
     proved require kept_alone
 
-    lined_up = entries.all_changes(
-      before.entries,
-      (_, _, now) => now is some(entry)
-        and (entry.event is not :started | :added(_) or entry.audience.is_sorted()),
+    lined_up = all_new_entries(
+      before,
+      after,
+      (_, entry) => entry.event is not :started | :added(_) or entry.audience.is_sorted(),
     )
     kept_lined_up = tx.keeps_rule("the order of people doesn't show who came last", lined_up)
     proved require kept_lined_up
@@ -271,25 +292,17 @@ pub State is saved_state.Stored {
     keeps_name = memberships.all_changes(
       before.memberships,
       (key, was, now) => is_title_seen(before, key, was, now),
-    )
-      and entries.all_changes(
-        before.entries,
-        (key, _, now) => now is some(entry) and saves_parting_title(after, key.0, entry),
-      )
+    ) and all_new_entries(before, after, (key, entry) => saves_parting_title(after, key.0, entry))
     kept_name = tx.keeps_rule("someone who goes keeps the name that they last saw", keeps_name)
     proved require kept_name
 
-    fair_quotes = entries.all_changes(
-      before.entries,
-      (key, _, now) => now is some(entry) and quotes_what_was_seen(before, key.0, entry),
-    )
+    fair_quotes =
+      all_new_entries(before, after, (key, entry) => quotes_what_was_seen(before, key.0, entry))
     kept_quotes = tx.keeps_rule("nobody quotes a message that they can't see", fair_quotes)
     proved require kept_quotes
 
-    own_corrections = entries.all_changes(
-      before.entries,
-      (key, _, now) => now is some(entry) and corrects_own_message(before, key.0, entry),
-    )
+    own_corrections =
+      all_new_entries(before, after, (key, entry) => corrects_own_message(before, key.0, entry))
     kept_corrections = tx.keeps_rule("only its writer corrects a message", own_corrections)
     proved require kept_corrections
 
@@ -356,10 +369,17 @@ pub State is saved_state.Stored {
     kept_anchored = checks.keeps_rule("a membership's conversation exists", anchored)
     proved require kept_anchored
 
-    worded = entries.all_changes(before.entries, (key, _, _) => has_words_if_message(after, key))
-      and texts.all_old_rows(before.texts, _ => false)
-    kept_worded = checks.keeps_rule("every message has its words", worded)
+    worded = entries.all_changes(before.entries, (key, _, _) => has_words_if_due(after, key))
+      and texts.all_changes(before.texts, (key, _, _) => has_words_if_due(after, key))
+    kept_worded = checks.keeps_rule("every message has its words until it's taken back", worded)
     proved require kept_worded
+
+    whole = entries.all_changes(
+      before.entries,
+      (key, _, now) => now is some(entry) and leaves_no_correction_behind(after, key, entry),
+    )
+    kept_whole = checks.keeps_rule("a message is taken back with all its corrections", whole)
+    proved require kept_whole
 
     spec has_passed = before.is_valid()
       and is_one_change(before, after)
@@ -368,10 +388,12 @@ pub State is saved_state.Stored {
       and reachable
       and anchored
       and worded
+      and whole
     prove if has_passed { after.hosts_and_guests_are_members() }
     prove if has_passed { after.audiences_are_members() }
     prove if has_passed { after.memberships_have_conversations() }
     prove if has_passed { after.messages_have_words() }
+    prove if has_passed { after.corrections_go_with_messages() }
     proved require if before.is_valid() and checks.have_passed() { after.is_valid() }
   }
 }

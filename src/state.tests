@@ -267,6 +267,53 @@ fn broken_by_correction(
   )
 }
 
+fn force_mark(edit db: State, position: Position, is_taken_back: Bool) {
+  _ = db.entries.update(("trip", position), it => { it.is_taken_back = is_taken_back })
+}
+
+fn force_take_back(edit db: State, positions: [Position]) {
+  for position in positions {
+    force_mark(edit db, position, true)
+    db.texts.remove(("trip", position))
+  }
+}
+
+test "only its writer takes a message back, with all its corrections" {
+  var before = sample_state()
+  force_entry(edit before, 33, "ann", ["ann", "bo"], :renamed("Trip"))
+  force_entry(edit before, 35, "ann", ["ann", "bo"], :corrected(30))
+  expect broken_rule_from(before, "ann", db => force_take_back(edit db, [30, 35])) is none
+  expect broken_rule_from(before, "ann", db => force_take_back(edit db, [30]))
+    == "a message is taken back with all its corrections"
+
+  rule = "only its writer takes a message back"
+  expect broken_rule_from(before, "bo", Role.admin.rank(), db => force_take_back(edit db, [30, 35]))
+    == rule
+  expect broken_rule_from(before, "ann", db => force_take_back(edit db, [each(33, 35)])) == rule
+}
+
+test "what's taken back stays so, and can't be corrected or quoted" {
+  var before = sample_state()
+  force_take_back(edit before, [30])
+  rule = "history is never rewritten"
+  expect broken_rule_from(before, "ann", db => force_mark(edit db, 30, false)) == rule
+  expect broken_rule_from(before, "ann", db => db.texts.put(("trip", 30), Private("trip", "Hello")))
+    == rule
+  expect broken_rule("ann", db => db.texts.remove(("trip", 30))) == rule
+  expect rule == broken_rule("ann", db => {
+    force_entry(edit db, 10, "ann", ["ann", "bo"])
+    force_take_back(edit db, [10])
+  })
+
+  expect broken_by_correction(before, "ann", 30, ["ann", "bo"])
+    == "only its writer corrects a message"
+  expect broken_rule_from(
+    before,
+    "bo",
+    db => force_entry(edit db, 40, "bo", ["ann", "bo"], :wrote(30)),
+  ) == "nobody quotes a message that they can't see"
+}
+
 test "a read position never moves backward" {
   rule = "a read position never moves backward"
   expect broken_rule("bo", db => force_read(edit db, "bo", each(0, 10))) == rule
@@ -333,8 +380,9 @@ test "a membership's conversation exists" {
     == "a membership's conversation exists"
 }
 
-test "every message has its words" {
-  rule = "every message has its words"
+test "every message has its words until it's taken back" {
+  rule = "every message has its words until it's taken back"
+  expect broken_rule("ann", db => force_mark(edit db, 20, true)) == rule
   expect rule == broken_rule("ann", db => {
     force_entry(edit db, 40, "ann", ["ann", "bo"], each(:wrote(none), :corrected(30)))
     db.texts.remove(("trip", 40))

@@ -86,5 +86,8 @@ view Quotation(quote: Quote, on.go_to: Position) {
     :hidden => <p class="quotation withheld">
       <Icon name={icons.eye_off}/>"Quotes a message that you weren't here for"
     </p>
+    :taken_back => <p class="quotation withheld">
+      <Icon name={icons.undo_2}/>"Quotes a message that was taken back"
+    </p>
   }
 }

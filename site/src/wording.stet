@@ -19,7 +19,9 @@ pub fn describe(line: Line) -> Text {
   who = subject(line.author)
   match line.content {
     :message(message) => "{who}: {message.text}"
-    :corrected(_, text) => "{who} corrected a message: {text}"
+    :taken_back => "{who}: Message taken back"
+    :corrected(_, some(text)) => "{who} corrected a message: {text}"
+    :corrected(_, none) => "{who} corrected a message"
     :started([]) => "{who} started the conversation"
     :started(guests) => "{who} started the conversation with {names(guests)}"
     :added(people) => "{who} added {names(people)}"
