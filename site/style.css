@@ -8,11 +8,11 @@
 :root {
   --radius: 10px;
   --font-size: 15px;
-  --toasts-inset: 4.5rem 1rem auto auto;
   --tint: color-mix(in oklab, var(--primary) 12%, var(--background));
   --wash: color-mix(in oklab, var(--primary) 4%, var(--background));
 }
 
+.toasts { --toasts-inset: 4.5rem 1rem auto auto }
 :where(.message, .dock, .promises, .pane-body) :where(p) { margin: 0 }
 /* A name may end with an address, which mustn't be cut off. */
 .byline strong, .quotation, .person-text, .match, .way-back p, dialog :is(h2, p) { overflow-wrap: anywhere }

@@ -2,6 +2,7 @@
 import avatar { Avatar }
 import icons { Icon }
 import locale
+import widgets/dialog
 import widgets/menus
 import ../../src/conversations { Details }
 import ../../src/history { Line, Message, Quote }
@@ -19,13 +20,7 @@ pub view Bubble(
   on.go_to: Position,
 ) {
   <article class="message" class.mine={line.author.is_me} class.continued={is_continued}>
-    if not line.author.is_me and not is_continued {
-      <Avatar name={line.author.plain_name} aria-hidden="true"/>
-    }
-    <p class="byline" class.sr-only={is_continued}>
-      <strong>{wording.subject(line.author)}</strong>
-      <time>{locale.moment_time(line.at)}</time>
-    </p>
+    <Byline line={line} is_continued={is_continued}/>
     <div class="bubble-row">
       <div class="bubble">
         if message.quote is some(quote) { <Quotation quote={quote} on.go_to={on.go_to(value)}/> }
@@ -47,18 +42,54 @@ pub view Bubble(
           <Icon name={icons.reply}/>
         </button>
       }
-      if line.author.is_me and details.is_present {
+      if line.author.is_me {
         <menus.Menu
           class="ghost icon small message-button"
           aria-label="Change {message.text.first_bytes(60)}"
         >
           view label() { <Icon name={icons.ellipsis}/> }
-          <menus.MenuItem on.click={on.correct()}>"Correct"</menus.MenuItem>
+          if details.is_present {
+            <menus.MenuItem on.click={on.correct()}>"Correct"</menus.MenuItem>
+          }
+          <menus.MenuItem on.click={take_back(details.id, line.position)}>
+            "Take back"
+          </menus.MenuItem>
         </menus.Menu>
       }
     </div>
     <ReceiptLine receipt={message.receipt} details={details}/>
   </article>
+}
+
+pub view TakenBack(line: Line) {
+  <article class="message" class.mine={line.author.is_me}>
+    <Byline line={line} is_continued={false}/>
+    <p class="bubble taken-back"><Icon name={icons.undo_2}/>"Message taken back"</p>
+  </article>
+}
+
+view Byline(line: Line, is_continued: Bool) {
+  if not line.author.is_me and not is_continued {
+    <Avatar name={line.author.plain_name} aria-hidden="true"/>
+  }
+  <p class="byline" class.sr-only={is_continued}>
+    <strong>{wording.subject(line.author)}</strong>
+    <time>{locale.moment_time(line.at)}</time>
+  </p>
+}
+
+action take_back(id: Text, position: Position) {
+  skip if running
+
+  detail = "Its words will go for everyone, even those who have left, though they may have read them already. This can't be undone."
+  if await dialog.confirm(
+    "Take this message back?",
+    detail: detail,
+    accept: "Take it back",
+    is_destructive: true,
+  ) {
+    await Server.messages.take_back(id, position)
+  }
 }
 
 view EarlierWordings(id: Str, message: Position, shown: Position) {

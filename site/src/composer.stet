@@ -2,13 +2,14 @@
 import calls
 import icons { Icon }
 import locale
+import widgets/toasts
 import ../../src/conversations { Details }
-import ../../src/history { Line, Message }
+import ../../src/history { Line }
 import ../../src/messages { MessageText, Position }
-import ./unsent { Draft }
+import ./unsent { Draft, Quoting }
 import ./wording
 
-pub view Composer(details: Details, seen_through: Position?, on.sent) {
+pub view Composer(details: Details, lines: [Line], seen_through: Position?, on.sent) {
   live draft = unsent.draft_in(details.id)
 
   // The field is cleared at once, since a quick typist is on to the next message before this one is
@@ -21,13 +22,7 @@ pub view Composer(details: Details, seen_through: Position?, on.sent) {
     text = MessageText.of(Text(typed.trim()))
       else fail calls.invalid("Keep a message to 4,000 characters.")
     unsent.clear(details.id)
-    quoted: Position? = if quoting?.content is some(:message(message)) {
-      message.wording
-    } else {
-      none
-    }
-
-    await Server.messages.send(details.id, text, quoted, seen_through) catch error {
+    await Server.messages.send(details.id, text, quoting?.wording, seen_through) catch error {
       unsent.put_back(details.id, Draft { text, quoting })
       fail error
     }
@@ -39,11 +34,11 @@ pub view Composer(details: Details, seen_through: Position?, on.sent) {
     if call.args.id == details.id { <p class="sending clipped">"Sending: {call.args.text}"</p> }
   }
   <form class="composer" key={details.id} data-never-store="" autocomplete="off" on.submit={send()}>
-    if @draft.quoting is some(line) and line.content is :message(message) {
+    if @draft.quoting is some(quoting) {
       <QuotePreview
         details={details}
-        line={line}
-        message={message}
+        quoting={quoting}
+        lines={lines}
         on.cancel={unsent.set_quoting(details.id, none)}
       />
     }
@@ -79,20 +74,34 @@ pub view NotSent(id: Str) {
   }
 }
 
-view QuotePreview(details: Details, line: Line, message: Message, on.cancel) {
-  // The line is as it was when it was quoted, and a namesake of its writer may have come since.
-  live namesake = details.namesakes.first_where(it => it.id == line.author.id)
-  live recipients = (message.receipt.read_by + message.receipt.waiting_for).filter(
-    person => not message.receipt.missed_by.any(it => it.id == person.id)
-  )
+view QuotePreview(details: Details, quoting: Quoting, lines: [Line], on.cancel) {
+  // The author is as they were when quoted, and a namesake of theirs may have come since.
+  live namesake = details.namesakes.first_where(it => it.id == quoting.author.id)
   live missed_it = details.present.filter(
-    person => person.id != line.author.id and not @recipients.any(it => it.id == person.id)
+    person => person.id != quoting.author.id and not quoting.recipient_ids.has(person.id)
   )
+
+  // The message may have left the page, which only stands in until this has come.
+  live wordings = Server.history.wordings(details.id, quoting.message)
+  live words = match @wordings {
+    some(got) => got.first_where(it => it.position == quoting.wording)?.text
+    none => words_on_page(lines, quoting.wording)
+  }
+
+  task drop_if_taken_back {
+    run while @wordings?.is_empty() == true
+
+    toasts.show("The message that you were quoting was taken back.")
+    on.cancel()
+  }
 
   <div class="quote-preview">
     <div class="quotation">
-      <strong>{@namesake?.name else wording.subject(line.author)}</strong>
-      <span class="quoted-words">{message.text}</span>
+      <strong>{@namesake?.name else wording.subject(quoting.author)}</strong>
+      <span class="quoted-words">{@words else ""}</span>
+      if @wordings?.any(it => it.position > quoting.wording) == true {
+        <span class="mark">"since corrected"</span>
+      }
       if not @missed_it.is_empty() {
         <small class="quote-warning">
           <Icon name={icons.eye_off}/>
@@ -104,4 +113,12 @@ view QuotePreview(details: Details, line: Line, message: Message, on.cancel) {
       <Icon name={icons.x}/>
     </button>
   </div>
+}
+
+fn words_on_page(lines: [Line], position: Position) -> Text? {
+  for line in lines {
+    if line.content is :message(message) and message.wording == position { return message.text }
+  }
+
+  none
 }

@@ -8,7 +8,7 @@ import ./conversation_header { ConversationHeader, WayBack }
 import ./correct_dialog { CorrectDialog }
 import ./shell { ScreenTitle, Shell }
 import ./timeline { Timeline }
-import ./unsent
+import ./unsent { Quoting }
 
 // `show` is a message to go to once the screen has opened.
 view ConversationScreen(
@@ -62,7 +62,7 @@ view ConversationScreen(
       on.go_to={go_to(value)}
       on.go_to_latest={go_to_latest()}
       on.quote={
-        unsent.set_quoting(id, value)
+        unsent.set_quoting(id, Quoting.of(value))
         Window.focus("draft")
       }
       on.correct={@correcting = value}
@@ -84,6 +84,7 @@ view ConversationScreen(
       if @details.is_present {
         <Composer
           details={@details}
+          lines={@page.lines}
           seen_through={if @has_first_unread and @is_at_end { @last_shown } else { none }}
           on.sent={go_to_latest()}
         />
@@ -95,6 +96,7 @@ view ConversationScreen(
   </main>
   if @correcting is some(line) and line.content is :message(message) {
     <CorrectDialog
+      key={line.position}
       details={@details}
       position={line.position}
       message={message}

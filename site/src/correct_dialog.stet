@@ -12,6 +12,8 @@ pub view CorrectDialog(details: Details, position: Position, message: Message, o
   var typed = message.text
   live recipients = message.receipt.read_by + message.receipt.waiting_for
   live absent = @recipients.filter(person => not details.present.any(it => it.id == person.id))
+  live wordings = Server.history.wordings(details.id, position)
+  live is_taken_back = @wordings?.is_empty() == true
 
   <dialog.Dialog aria-label="Correct this message" on.close={on.close()}>
     <h2>"Correct this message"</h2>
@@ -25,14 +27,19 @@ pub view CorrectDialog(details: Details, position: Position, message: Message, o
         on.close()
       }
     >
+      // Its writer may take it back in another tab. If the field were then emptied or removed, Stet
+      // would quote what had been typed in a notice, and with it the message's words.
       <textarea
         class="new-words"
         aria-label="New words"
         dir="auto"
         autofocus
+        hidden={@is_taken_back}
         value={edit @typed}
       ></textarea>
-      if not @absent.is_empty() {
+      if @is_taken_back {
+        <p role="status">"There's nothing left to correct, since you took this message back."</p>
+      } else if not @absent.is_empty() {
         <p class="alert warning" role="status">
           <Icon name={icons.eye_off}/>
           "{locale.list(@absent.map(it => it.name))} will keep the earlier words, since they're no longer here."
@@ -41,7 +48,7 @@ pub view CorrectDialog(details: Details, position: Position, message: Message, o
       <small class="muted">"Those who get the correction can still open the earlier words."</small>
       <footer>
         <button type="button" on.click={on.close()}>"Cancel"</button>
-        <button class="primary">"Save"</button>
+        <button class="primary" disabled={@is_taken_back}>"Save"</button>
       </footer>
     </form>
   </dialog.Dialog>

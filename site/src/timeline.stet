@@ -4,7 +4,7 @@ import locale
 import ../../src/conversations { Details }
 import ../../src/history { Gap, History, Line }
 import ../../src/messages { Position }
-import ./bubble { Bubble }
+import ./bubble { Bubble, TakenBack }
 import ./wording
 
 pub view Timeline(
@@ -81,6 +81,8 @@ pub view Timeline(
               on.correct={on.correct(line)}
               on.go_to={on.go_to(value)}
             />
+          } else if line.content is :taken_back {
+            <TakenBack line={line}/>
           } else if line.content is :corrected(message, _) {
             <p class="notice">
               <button class="plain correction" on.click={on.go_to(message)}>

@@ -33,8 +33,9 @@
 
 .bubble-row { display: flex; align-items: center; gap: .25rem }
 .bubble { display: grid; gap: .4rem; min-width: 0; max-width: 34rem; padding: .5rem .8rem; border-radius: .3rem 1rem 1rem; background: var(--muted) }
-.mine .bubble-row { flex-direction: row-reverse }
+.mine .bubble-row { grid-column: 1 / -1; flex-direction: row-reverse }
 .mine .bubble { border-radius: 1rem .3rem 1rem 1rem; background: color-mix(in oklab, var(--primary) 20%, var(--background)) }
+.message .taken-back { display: flex; align-items: center; border: 1px dashed var(--input); background: none; color: var(--muted-foreground); font-style: italic }
 .words { white-space: pre-wrap; overflow-wrap: anywhere }
 .message-button { flex: none; color: var(--muted-foreground) }
 @media (hover: hover) {

@@ -190,6 +190,14 @@ test "a correction has a message's limits, can be made 10 times, and leaves a dr
     anns.click("Cancel")
     expect anns.texts(css(".words")) == ["Take 10", "Hello"]
     expect anns.value("Message") == "half a thought" and unread_count(ann) == 1
+
+    bo.send(Server.conversations.leave(id))
+    wait(2s)
+    bos.click("Change Hello")
+    expect bos.texts(css("[role=menuitem]")) == ["Take back"]
+    bos.click("Take back")
+    bos.click("Take it back")
+    expect bos.is_visible("Message taken back")
   })
 }
 
