@@ -326,6 +326,57 @@ test "the next line's position doesn't show a missed correction, even if the clo
   })
 }
 
+test "someone who never saw a message can't tell that it was taken back, even from its quotation"
+    with scenarios {
+  set_time_limit(5m)
+  two_worlds.run(play, worlds => {
+    (ann, bo) = (joined("ann"), invited("bo").0)
+    id = started(ann, [])
+    pin = write(ann, id, "PIN 4821")
+    add(ann, id, "bo")
+    reply = write(ann, id, "As I said", quoting: reword(ann, id, pin, "PIN 1234"))
+    _ = worlds.secretly(owner: ann, outsiders: [bo], () => all_accepted([
+      ann.post_call(Server.messages.take_back(id, pin)),
+    ]))
+
+    _ = bo.post_call(Server.messages.send(id, "What?", pin, reply))
+    _ = bo.post_call(Server.messages.correct(id, pin, "What?"))
+    _ = bo.post_call(Server.messages.take_back(id, pin))
+    _ = bo.post_call(Server.history.wordings(id, pin))
+    expect remove(bo, id, ann) fails e and e.kind is :forbidden
+    add(bo, started(bo, []), "ann")
+  })
+}
+
+// Bo is out, and gets back in afterward or doesn't.
+test "nothing shows when a message was taken back, or what it was corrected to meanwhile"
+    with scenarios {
+  set_time_limit(5m)
+  is_added_back = each(false, true)
+  two_worlds.run(play, worlds => {
+    (ann, bo) = (joined("ann"), invited("bo").0)
+    id = started(ann, ["bo"])
+    pin = write(ann, id, "PIN 4821")
+    remove(ann, id, bo)
+    _ = worlds.secretly_either(
+      owner: ann,
+      outsiders: [bo],
+      () => {
+        _ = reword(ann, id, pin, "PIN 1234")
+        wait(10s)
+        ann.post_call(Server.messages.take_back(id, pin))
+      },
+      () => ann.post_call(Server.messages.take_back(id, pin)),
+    )
+
+    wait(1s)
+    if is_added_back { add(ann, id, "bo") }
+    bo.send(Server.messages.mark_read(id, pin))
+    expect remove(bo, id, ann) fails e and e.kind is :forbidden
+    add(bo, started(bo, []), "ann")
+  })
+}
+
 // List what a lower role may use after `except`, so that a route that's added later is refused too.
 const only_for_admins = """
   /_calls/people/* except /_calls/people/list /_calls/people/invite /_calls/people/withdraw

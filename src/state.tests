@@ -406,12 +406,12 @@ test "a conversation has room for 20 people at a time" {
 
 type Who = ann | bo
 type Place = trip | trip_2  // One id begins with the other, so a walk could mix them up.
-type Act = come | go | say | catch_up(u8)
+type Act = come | go | say | catch_up(u8) | correct(u8) | take_back(u8)
 data Move { who: Who, place: Place, act: Act }
 
 // The clock stands still, as if it had been set back, so both conversations use the same positions.
 test "counts, pages and people are what a look at every entry gives" (
-  moves: [Move; 40],
+  moves: [Move; 60],
   limit: u8,
 ) {
   var db = State {}
@@ -437,17 +437,18 @@ fn compare_with_scan(db: State, viewer: Viewer, middle: Position, limit: Int) {
   (id, user_id) = (viewer.conversation_id, viewer.user_id)
   read_through = db.memberships.get((id, user_id))?.read_through else panic("they were added")
   var earlier = List<Position>(), later = List<Position>(), unread = List<Position>()
-  var last_met = List<Text>()
+  var last_met = List<Text>(), latest = 0
   for (key, entry) in db.entries.all().to_list() {
     if key.0 != id or not entry.audience.has(user_id) { continue }
+    latest = key.1
     last_met = entry.audience.filter(it => it != user_id)
     if key.1 < middle { earlier.push(key.1) } else { later.push(key.1) }
-    if entry.event is :wrote(_) and entry.author_id != user_id and key.1 > read_through {
-      unread.push(key.1)
-    }
+    has_words = db.texts.has(key)
+    if has_words and entry.author_id != user_id and key.1 > read_through { unread.push(key.1) }
   }
 
   expect db.unread_count(viewer) == unread.size
+  expect db.conversation(viewer).latest == latest
   expect db.first_unread(viewer) == unread.first()
   expect db.positions_from(viewer, middle, limit) == later[..min(limit, later.size)]
   expect db.positions_before(viewer, middle, limit) == earlier[max(earlier.size - limit, 0)..]
@@ -471,6 +472,17 @@ fn make_move(edit db: State, viewer: Viewer, act: Act) {
     :catch_up(pick) => {
       seen = db.positions_before(viewer, none, 100)
       db.mark_read(own, id, seen[Int(pick) % seen.size])
+    }
+    :correct(pick) | :take_back(pick) => {
+      messages = db.entries.all().under(id).to_list().filter(it => it.1.event is :wrote(_))
+      if messages.is_empty() { return }
+
+      ((_, position), message) = messages[Int(pick) % messages.size]
+      writers = saved_state.fake_tx(message.author_id, Moment.epoch())
+      if act is :take_back(_) { return db.take_back(writers, id, position) }
+      db.correct(writers, id, position, "Wording {pick}") catch refusal {
+        expect refusal.kind is :forbidden | :invalid
+      }
     }
   }
 }
