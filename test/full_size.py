@@ -1,8 +1,8 @@
 #!/usr/bin/env python3
 """Starts the built server, fills a conversation with 20 people and over 5,000 of the longest
-messages, kills the server, and reads everything back. Then someone comes and goes thousands of
-times, one person's list is flooded until they block its host, and a small server's memory is
-filled. It prints how long reads take."""
+messages, kills the server, and reads everything back. Then a page of them is corrected to the
+limit and taken back, someone comes and goes thousands of times, one person's list is flooded until
+they block its host, and a small server's memory is filled. It prints how long reads take."""
 import json
 import os
 import re
@@ -81,6 +81,12 @@ def write(cookie, conversation, number):
     call(cookie, "messages/send", id=conversation, text=text, quoting=None, seen_through=None)
 
 
+def correct_to_limit(cookie, conversation, position):
+    for number in range(10):
+        text = f"Corrected {position}.{number} ".ljust(4_000, "é")
+        call(cookie, "messages/correct", id=conversation, position=position, text=text)
+
+
 def pester(cookie, email):
     """Each of these characters takes six bytes in a reply."""
     unwanted = call(cookie, "conversations/start", title="Spam", emails=[email])
@@ -116,6 +122,25 @@ with server():
     found = timed(reader, "search/find", id=conversation, words=f"#{MESSAGE_COUNT - 1}")
     assert len(found["newest_first"]) == 1 and not found["is_complete"]
 
+    # These messages are too old for a search to reach, but their corrections aren't.
+    positions = [line["position"] for line in lines[1:]]
+    with ThreadPoolExecutor(8) as pool:
+        list(pool.map(lambda position: correct_to_limit(host, conversation, position), positions))
+    assert timed(reader, "inbox/list")["total_unread"] == MESSAGE_COUNT - 199 + 1_990
+    lines = timed(reader, "history/page", id=conversation, start=0)["lines"]
+    assert lines[1]["content"]["message"]["text"].startswith(f"Corrected {positions[0]}.9 ")
+    assert len(lines[1]["content"]["message"]["receipt"]["waiting_for"]) == 19
+    assert len(timed(reader, "history/wordings", id=conversation, message=positions[0])) == 11
+    found = timed(reader, "search/find", id=conversation, words=f"Corrected {positions[0]}.")
+    assert [match["position"] for match in found["newest_first"]] == positions[:1]
+
+    timed(host, "messages/take_back", id=conversation, position=positions[0])
+    for position in positions:
+        call(host, "messages/take_back", id=conversation, position=position)
+    assert call(reader, "inbox/list")["total_unread"] == MESSAGE_COUNT - 199
+    for start in [0, None]:
+        assert "Corrected" not in str(call(reader, "history/page", id=conversation, start=start))
+
     # Everyone has a namesake, whom the reader met before all of these lines.
     for _ in range(RETURN_COUNT):
         call(wanderer, "conversations/leave", id=conversation)
@@ -136,14 +161,19 @@ with server():
     timed(reader, "blocks/unblock", host_id=call(reader, "blocks/mine")[0]["id"])
     assert call(reader, "inbox/list")["total_unread"] == page["total_unread"]
 
-# People can still leave, block the host or be removed when there's no room for messages.
+# People can still leave, block the host, take back or be removed when there's no room for messages.
 with server(DATA="small", STET_MEMORY="64M", STET_CORES="1"):
     cookies = [join(number, EMAILS[number]) for number in range(4)]
     host, leaver, removed, blocker = cookies
     conversation = call(host, "conversations/start", title="Small", emails=EMAILS[:4])
     removed_id = call(removed, "contacts/me")["id"]
+    call(leaver, "messages/send", id=conversation, text="PIN", quoting=None, seen_through=None)
+    pin = call(leaver, "history/page", id=conversation, start=None)["lines"][-1]["position"]
     fill_memory(cookies, conversation)
     call(leaver, "conversations/leave", id=conversation)
+    for _ in range(2):
+        call(leaver, "messages/take_back", id=conversation, position=pin)
+    assert call(host, "history/wordings", id=conversation, message=pin) == []
     call(host, "conversations/remove_person", id=conversation, person_id=removed_id)
     for _ in range(2):
         call(blocker, "blocks/block_host", id=conversation)
