@@ -1,0 +1,82 @@
+#!/usr/bin/env python3
+"""Starts the built server on data that the last release without corrections saved.
+
+In that data, Ann wrote "We leave at 6" to Bo, who read it. She added Cy, Bo quoted her and wrote
+"Fine", and she wrote "PIN 4821". The three are Person 0, 1 and 2, and what they're first expected
+to see here is what that release showed them."""
+import json
+import os
+import subprocess
+import tarfile
+import time
+import urllib.request
+import uuid
+from pathlib import Path
+
+URL = os.environ["URL"].rstrip("/")
+
+
+def post(cookie, export, **arguments):
+    headers = {
+        "Content-Type": "application/json",
+        "Cookie": cookie,
+        "Idempotency-Key": str(uuid.uuid4()),
+        "Origin": URL,
+    }
+    body = json.dumps(arguments).encode()
+    return urllib.request.urlopen(urllib.request.Request(f"{URL}/_calls/{export}", body, headers))
+
+
+def call(cookie, export, **arguments):
+    return json.load(post(cookie, export, **arguments))
+
+
+def wait_for_server():
+    for _ in range(600):
+        try:
+            return urllib.request.urlopen(f"{URL}/healthz")
+        except OSError:
+            time.sleep(0.1)
+
+
+def sign_in(number):
+    reply = post("", "account/sign_in", email=f"person{number}@example.com", password="a-password")
+    return reply.headers["Set-Cookie"].split(";")[0]
+
+
+def shown_to(cookie, conversation):
+    """The unread count, and then each message's words, its quotation and whom it waits for."""
+    page = call(cookie, "history/page", id=conversation, start=None)
+    shown = [page["unread_count"]]
+    for line in page["lines"]:
+        if "message" in line["content"]:
+            message = line["content"]["message"]
+            quote = message.get("quote")
+            quoted = quote["shown"]["text"] if isinstance(quote, dict) else quote
+            waiting = [int(person["name"][-1]) for person in message["receipt"]["waiting_for"]]
+            shown.append((message["text"], quoted, waiting))
+    return shown
+
+
+with tarfile.open(Path(__file__).parent / "saved/before_corrections.tar.xz") as saved:
+    saved.extractall()
+server = subprocess.Popen([os.environ["PROGRAM"]], env={**os.environ, "SMTP": "log"})
+try:
+    wait_for_server()
+    ann, bo, cy = map(sign_in, range(3))
+    trip = call(ann, "inbox/list")["summaries"][0]["id"]
+    fine, pin = ("Fine", "We leave at 6", [0, 2]), ("PIN 4821", None, [1, 2])
+    assert shown_to(ann, trip) == shown_to(bo, trip) == [1, ("We leave at 6", None, []), fine, pin]
+    assert shown_to(cy, trip) == [2, ("Fine", "hidden", [0, 2]), pin]
+
+    lines = call(ann, "history/page", id=trip, start=None)["lines"]
+    call(ann, "messages/correct", id=trip, position=lines[1]["position"], text="We leave at 7")
+    assert shown_to(bo, trip) == [2, ("We leave at 7", None, [1]), fine, pin]
+
+    for line in lines[1], lines[-1]:
+        call(ann, "messages/take_back", id=trip, position=line["position"])
+    assert shown_to(bo, trip) == [0, ("Fine", "taken_back", [0, 2])]
+    assert shown_to(cy, trip) == [1, ("Fine", "hidden", [0, 2])]
+finally:
+    server.kill()
+    server.wait()
