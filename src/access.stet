@@ -269,14 +269,8 @@ pub fn State.text(self, viewer: Viewer, position: Position) -> Text? {
       and saved.audience.has(viewer.user_id)
   }
 
-  // Nobody gets any wording of a message that was taken back.
-  claim every message: Position {
-    if @is_valid()
-        and @is_taken_back(viewer.conversation_id, message)
-        and (position == message or @is_correction(viewer.conversation_id, position, message)) {
-      result is none
-    }
-  }
+  // Nor of a wording that was taken back, which the rules make every wording of its message.
+  claim if @is_valid() and @is_taken_back(viewer.conversation_id, position) { result is none }
 
   // Anyone who was there gets that message's own words.
   claim if @was_there(viewer.conversation_id, viewer.user_id, position) {

@@ -268,3 +268,11 @@ fn next_position(latest: Position, now: Moment, is_for_everyone: Bool) -> Positi
   free = max(now.ms(), latest / positions_per_ms + 1) * positions_per_ms
   if is_for_everyone { free } else { max(latest, free - positions_per_ms) + 1 }
 }
+
+// The next line for everyone goes where it would have anyway, unless the clock has just been set
+// back, or there have been 99 such corrections in a row with no time between them.
+pub proof fn missed_correction_leaves_no_trace(latest: Position, now: Moment, later: Moment) {
+  require 0 <= latest and latest % positions_per_ms < 99 and now <= later
+  claim next_position(next_position(latest, now, false), later, true)
+    == next_position(latest, later, true)
+}

@@ -85,7 +85,17 @@ pub fn State.take_back(edit self, tx: Tx, id: Str, position: Position) {
   _ = @as_known(tx, id)
   _ = @own_message(tx, id, position)
   first: List<Position> = [position]
-  for wording in first + @corrections_of(id, position) {
+  wordings = first + @corrections_of(id, position)
+  for done, wording in wordings {
+    invariant every key: EntryKey {
+      if key.0 == id and wordings[..done].has(key.1) {
+        @entries.row(key) == (old @entries.row(key)).map(it => Entry { ..it, is_taken_back: true })
+          and @texts.row(key) is none
+      } else {
+        @entries.row(key) == old @entries.row(key) and @texts.row(key) == old @texts.row(key)
+      }
+    }
+
     _ = @entries.update((id, wording), it => { it.is_taken_back = true })
     @texts.remove((id, wording))
   }

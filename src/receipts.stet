@@ -59,7 +59,10 @@ pub fn receipt_for(
   recipients = entry.audience.filter(id => id != entry.author_id)
   readers = db.readers_among(viewer, recipients, position)
   others = recipients.filter(id => not readers.has(id))
+  prove others
+    == recipients.filter(id => not db.is_read_by(conversation_id, viewer.user_id, id, position))
   missed = recipients.filter(id => not shown.audience.has(id))
+  prove missed == recipients.filter(id => not db.was_there(conversation_id, id, wording))
   Receipt {
     read_by: readers.map(id => known.participant(db, id)),
     waiting_for: others.map(id => known.participant(db, id)),

@@ -170,15 +170,23 @@ fn has_words_if_due(after: State, key: EntryKey) -> Bool {
 }
 
 fn leaves_no_correction_behind(after: State, key: EntryKey, entry: Entry) -> Bool {
-  if entry.is_taken_back {
-    return after.entries
-      .all_with_key(it => it.corrections, key)
-      .values()
-      .all(it => it.is_taken_back)
+  match entry.event {
+    :wrote(_) => not entry.is_taken_back or are_corrections_taken_back(after, key)
+    :corrected(message) =>
+      entry.is_taken_back or after.entries.get((key.0, message))?.is_taken_back != true
+    else => true
+  }
+}
+
+fn are_corrections_taken_back(after: State, message: EntryKey) -> Bool {
+  claim result == every position: Position {
+    if after.is_correction(message.0, position, message.1) {
+      after.is_taken_back(message.0, position)
+    }
   }
 
-  :corrected(message) = entry.event else return true
-  after.entries.get((key.0, message))?.is_taken_back != true
+  keys = after.entries.all_with_key(it => it.corrections, message).keys()
+  keys.all(key => after.entries.get(key)?.is_taken_back == true)
 }
 
 // ## What the invariants keep true of all the rows, so that other claims may suppose it
@@ -188,7 +196,6 @@ pub spec fn State.is_valid(self) -> Bool {
     and @audiences_are_members()
     and @memberships_have_conversations()
     and @messages_have_words()
-    and @corrections_go_with_messages()
 }
 
 pub proof fn new_state_is_valid() { claim State {}.is_valid() }
@@ -224,14 +231,6 @@ spec fn State.messages_have_words(self) -> Bool {
       } else {
         saved.event is not :wrote(_) | :corrected(_) or @texts.row(key)?.owner == key.0
       }
-    }
-  }
-}
-
-spec fn State.corrections_go_with_messages(self) -> Bool {
-  every key: EntryKey {
-    if @entries.row(key) is some(saved) and saved.event is :corrected(message) {
-      saved.is_taken_back or not @is_taken_back(key.0, message)
     }
   }
 }

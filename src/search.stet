@@ -30,6 +30,10 @@ export query find(user: User, db: State, id: Text, words: SearchText) -> Matches
   positions = db.positions_before(viewer, none, max_searched)
   var newest_first = List<Excerpt>()
   for message in reverse messages_at(db, viewer, positions) {
+    invariant every found in newest_first {
+      is_own_excerpt(db, id, user.id, found) and not found.is_since_corrected
+    }
+
     wording = db.newest_wording(viewer, message)
     text = db.text(viewer, wording) else continue
     if not text_search.contains(text, words.trim()) { continue }
@@ -44,6 +48,16 @@ export query find(user: User, db: State, id: Text, words: SearchText) -> Matches
 
 // The messages that these lines send or correct, each once, oldest first.
 fn messages_at(db: State, viewer: Viewer, positions: [Position]) -> List<Position> {
-  messages = positions.filter_map(it => db.entry(viewer, it)?.message(it))
+  claim every it in result { db.entry(viewer, it)?.event is some(:wrote(_)) }
+
+  messages = positions.filter_map(it => message_at(db, viewer, it))
   Set.of(messages).into_list().sorted()
+}
+
+fn message_at(db: State, viewer: Viewer, position: Position) -> Position? {
+  match db.entry(viewer, position)?.event {
+    some(:wrote(_)) => position
+    some(:corrected(message)) if db.entry(viewer, message)?.event is some(:wrote(_)) => message
+    else => none
+  }
 }

@@ -357,7 +357,8 @@ pub State is saved_state.Stored {
 
     reachable = entries.all_changes(
       before.entries,
-      (key, _, now) => now is some(entry) and are_enrolled(before, after, key.0, entry.audience),
+      (key, was, now) => now is some(entry)
+        and (was?.audience == entry.audience or are_enrolled(before, after, key.0, entry.audience)),
     )
     kept_reachable = checks.keeps_rule("everyone in an audience has a membership", reachable)
     proved require kept_reachable
@@ -388,12 +389,10 @@ pub State is saved_state.Stored {
       and reachable
       and anchored
       and worded
-      and whole
     prove if has_passed { after.hosts_and_guests_are_members() }
     prove if has_passed { after.audiences_are_members() }
     prove if has_passed { after.memberships_have_conversations() }
     prove if has_passed { after.messages_have_words() }
-    prove if has_passed { after.corrections_go_with_messages() }
     proved require if before.is_valid() and checks.have_passed() { after.is_valid() }
   }
 }

@@ -2,6 +2,7 @@
 import calls
 import icons { Icon }
 import locale
+import notices
 import widgets/dialog
 import ../../src/conversations { Details }
 import ../../src/history { Message }
@@ -14,6 +15,14 @@ pub view CorrectDialog(details: Details, position: Position, message: Message, o
   live absent = @recipients.filter(person => not details.present.any(it => it.id == person.id))
   live wordings = Server.history.wordings(details.id, position)
   live is_taken_back = @wordings?.is_empty() == true
+
+  // What's typed here goes with the session, as a draft does.
+  task close_when_signed_out {
+    run while Server.session_ended
+
+    @dropped = @typed
+    on.close()
+  }
 
   <dialog.Dialog aria-label="Correct this message" on.close={on.close()}>
     <h2>"Correct this message"</h2>
@@ -52,4 +61,18 @@ pub view CorrectDialog(details: Details, position: Position, message: Message, o
       </footer>
     </form>
   </dialog.Dialog>
+}
+
+var dropped: Text? = none  // what had been typed when the session ended
+
+// Stet would otherwise quote those words in a notice, if their writer signed in again.
+task withhold_dropped_words {
+  run while @dropped is not none
+  restart on notices.all
+
+  if notices.all.first_where(it => it.kind is :text_removed and it.quote.trim() == @dropped?.trim())
+      is some(notice) {
+    notice.choose(:dismiss)
+    @dropped = none
+  }
 }

@@ -1,12 +1,13 @@
 // Correcting a message, through the page. The cases are the ticket's.
 import test_tabs { BrowserTab, css }
 import server/scenarios { TestClient, wait }
-import ../account { joined_as }
+import ../account { joined_as, sign_in_by_form, signed_in }
 import ../conversations { add, started }
 import ../history { lines_of }
 import ../main { play }
 import ../messages { all_shown_to, reword, write }
 import ../receipts { unread_count }
+import ./drafts { is_stored }
 import ./writing { is_in_view, say }
 
 with scenarios, test_tabs
@@ -218,5 +219,29 @@ test "a correction's line leads to its message from the history and the list, ho
     tab.click(css(".correction"))
     expect is_in_view(tab, "We leave at 7")
       and tab.texts(css(".target .words")) == ["We leave at 7"]
+  })
+}
+
+test "a half-made correction isn't stored, and goes when its writer's session ends" {
+  set_time_limit(3m)
+  play(() => {
+    (ann, _, _, _) = everyone()
+    id = started(ann, [])
+    _ = write(ann, id, "Hello")
+    tab = ann.open_tab("/c/{id}")
+    choose(tab, "Hello", "Correct")
+    tab.paste("New words", "half a thought \n".repeat(200))
+    wait(2s)
+    expect not is_stored(tab, "half a thought")
+    if each(false, true) {
+      tab.set_network(:late_request(1500ms))
+      tab.click("Save")
+    }
+
+    _ = signed_in("ann").post_call(Server.account.change_password("a-password", "another-password"))
+    wait(5s)
+    expect tab.is_visible("Your session has ended.") and not tab.screen().contains("half a thought")
+    sign_in_by_form(tab, "ann", "another-password")
+    expect tab.texts(css(".words")) == ["Hello"] and not tab.screen().contains("half a thought")
   })
 }

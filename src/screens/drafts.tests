@@ -187,7 +187,7 @@ test "whatever its writer does, a draft is as they left it, and is never stored"
   })
 }
 
-fn is_stored(tab: BrowserTab, words: Str) -> Bool {
+pub fn is_stored(tab: BrowserTab, words: Str) -> Bool {
   TabStorageArea.all.any(
     area => tab.stored_keys(area)
       .any(key => tab.stored(area, key) is some(value) and value.contains(words))
