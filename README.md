@@ -1,6 +1,6 @@
 # Alcove
 
-Private conversations for small groups whose members come and go. You see only what was sent while you were in the group, with a gap for each time that you weren't, and each message says who has read it and who still hasn't. NOTES.md has the rules, and the questions that the brief left open.
+Private conversations for small groups whose members come and go. You see only what was sent while you were in the group, with a gap for each time that you weren't, and each message says who has read it and who still hasn't. You can correct your own messages, or take them back. NOTES.md has the rules, and the questions that the brief left open.
 
     stet run --watch    # serves it at http://127.0.0.1:8081, and needs Node 22.15 or later
     stet prove
@@ -9,29 +9,35 @@ Private conversations for small groups whose members come and go. You see only w
 To try it, create two accounts in different browsers. `stet run` prints the codes that it would mail. Then start a conversation with the other's address. Staff can invite people and disable accounts, and admins give roles and can demote or disable each other. Neither can open other people's conversations, but messages aren't encrypted, so whoever has the server's disk can read them.
 
 ## How it works
-Each message is saved with its *audience*, the people who were there, and is never changed. What you see, what you can quote and whom a receipt waits for all follow from that. A quotation saves only a position, which each reader looks up for themselves.
+Each message is saved with its *audience*, the people who were there, which never changes. What you see, what you can quote and whom a receipt waits for all follow from that. A quotation saves only a position, which each reader looks up for themselves.
+
+A correction is a line of its own, with its own words and audience. It and its message are both *wordings*. You're shown the newest that you got, and a quotation saves the position of one. Taking a message back marks each of its wordings and removes their words, and is the only change that's ever made to a saved line.
 
 Names aren't unique, so src/names.stet adds the address to one that its reader could take for someone else's. Names that only look alike aren't caught, such as "Sam" with a Cyrillic "а" or an invisible character, or one that has an address typed into it. "People" gives the real address of everyone who is there.
 
-Start at src/state.stet, which has the data and its rules. Its tables are private to its parts: access.stet says who may see and do what, and changes.stet, reading.stet and blocking.stet make the changes. The other files in src/ export what the screens in site/src/ call, and src/screens/ tests those screens.
+Start at src/state.stet, which has the data and its rules. Its tables are private to its parts: access.stet says who may see and do what, and changes.stet, correcting.stet, reading.stet and blocking.stet make the changes. The other files in src/ export what the screens in site/src/ call, and src/screens/ tests those screens.
 
 ## What's proved
 The proofs are about calls that return, so they don't rule out a panic. They trust Stet's store, and that sign-in finds the right user.
 
 **For every mutation,** including any that's added later (`State.rules` and `State.invariants`, which also run at each change):
 - A message's audience is just the people in the conversation at that moment, and its writer is one of them.
-- History is never rewritten, and what's new goes at its end.
+- Only its writer corrects a message, and only while they're there. The correction's audience is just those who were there for the message and are there now.
+- History is never rewritten, but for taking back, and what's new goes at its end.
+- Only its writer takes a message back, and all its corrections go with it. Their words are removed, and can't be put back. It can't then be corrected or quoted.
 - Only the host adds or removes other people or renames the conversation, and only while in it. The host never changes.
 - Nobody comes or goes without a line that names just those who did, and a new name has a line that gives it.
 - Whenever someone is added, the people are put in an order that doesn't show who came last.
 - Someone who goes keeps the name that the conversation had then.
 - Nobody is brought into a conversation by someone whom they've blocked. Only you change your blocks, and you can't block yourself.
-- Nobody quotes a message that they weren't there for.
+- Nobody quotes a wording that they weren't there for.
 - A read position never moves backward. Only its owner moves it, and only to something that they can see.
-- The host, everyone present and everyone in an audience has a membership. Each membership has its conversation, and each message its words. A new release tests the rows that are already saved for this.
+- The host, everyone present and everyone in an audience has a membership. Each membership has its conversation, and each wording its words until it's taken back. A new release tests the rows that are already saved for this.
 
-**That valid requests work** (changes.stet, reading.stet, blocking.stet and their exports), if the store has room:
-- Anyone who is there can send a message, and quote any that they were there for. It's saved with the words and the quotation that were sent, and marks no more read than was asked.
+**That valid requests work** (changes.stet, correcting.stet, reading.stet, blocking.stet and their exports), if the store has room:
+- Anyone who is there can send a message, and quote any wording that they got, unless it's been taken back. It's saved with the words and the quotation that were sent, and marks no more read than was asked.
+- A writer who is there can correct their message 10 times, and no more. That saves the words that were sent, changes nothing if they're the newest already, and moves no read position.
+- A writer can take their message back, in or out, and more than once. That adds no line, and changes no other line, no read position and no conversation.
 - Anyone can start a conversation with up to 19 others. Its host can add people who are out, or rejoin, while there's room for them among 20, and can remove anyone. Starting and adding are only for people who haven't blocked the host. Anyone can leave. Each of these moves just the people that it names.
 - Anyone can mark read what they were there for. That goes just as far as was asked, unless they were further already.
 - Anyone who was ever in a conversation, but for its host, can block the host, and is then out of it. That adds just that block, moves no read position and changes no other conversation. Unblocking lifts just that block, and changes nothing else.
@@ -40,42 +46,56 @@ The proofs are about calls that return, so they don't rule out a panic. They tru
 **About what the queries send** (their own claims, with own_view.stet and secrecy.stet):
 - Your list has just the conversations that you're in or once were, less those whose host you've blocked, newest first, in pages of up to 50 that skip none. You can open and search just those that you were ever in, blocked or not.
 - Your list of blocked people has just those whom you've blocked.
-- Every line in a history or the list, and every match of a search, is one that you were there for, with its own writer, time and words.
-- A quotation is of the message that was quoted, and is hidden just from those who missed it.
-- The receipt under a message is that message's. It says "read by all" exactly when everyone else in its audience has read that far, and has each of them on the right list.
+- Every line in a history or the list, and every match of a search, is one that you were there for, with its own writer and time. A message has the words of the newest wording that you got, and a correction's line has its own. Its earlier wordings are only those that you got.
+- The one function that reads saved words gives none of a wording that's been taken back.
+- A quotation is of the wording that was quoted, and is hidden just from those who missed it, even once it's taken back. It's "since corrected" just when you got a later one.
+- The receipt under a message is that message's. It says "read by all" exactly when everyone else in its audience has read the message, and each correction that they and you both got. It has each of them on the right list, and names just those who missed the wording that you see.
 - Another person's name has their address just when it's "you", yours, or that of someone else whom you've met in that conversation. You've met if you both saw a line that brought one of you in, so someone who came and went while you were out makes no difference.
-- Whatever the messages that you missed had said, your histories and your list would be the same, and so would their refusals.
+- Whatever the messages and corrections that you missed had said, your histories and your list would be the same, and so would their refusals.
 - While you're in a conversation you see its name and its people. While you're out you see the name that you left it with, and only people whom you've been in some conversation with. Only the host, while in it, is sent the list of its former members.
-- An unread count is its caller's, and is taken only from other people's messages that they were there for.
+- An unread count is its caller's, and is taken only from other people's wordings that they were there for, and that haven't been taken back.
 
 **About the page:** once what's typed in the people picker has an @, no other address is offered.
 
 ## What's only tested
 - That an unread count is exact, that a page of a history skips no line and isn't empty, and that someone who is out sees just the people whom they left. These use a range of an index, which the prover doesn't follow. Each is compared with a scan of every entry, on generated histories.
 - That the people whom you've met are all who were there for any line that you saw, which is compared with a scan too, and that the page shows the name with the address wherever it should.
-- Histories, quotations, receipts and unread counts match a plain model, as four people come and go at random. Gaps, which messages a search finds, what the list's filters keep, the total in the tab's title, contacts and the names of accounts have tests of their own.
+- Histories, wordings, quotations, receipts, unread counts, searches and the list's last line match a plain model, as four people come, go, correct and take back at random. Gaps, what the list's filters keep, the total in the tab's title, contacts and the names of accounts have tests of their own.
 - That no reply shows *whether* anything happened while you were out: a message, a new name, or people coming and going. The same goes for whether a conversation exists and when it was started, and for missed words in the other routes' replies. Timing isn't compared.
+- That no reply shows *whether* there was a correction that you didn't get, that a message which you never saw was taken back, or when one that you saw was. The same goes for open screens dropping the words, and for a repeated call not bringing them back.
+- That the data of the last release without corrections still opens (test/old_data.py).
 - That a blocked host is refused just as for an address with no account, and that no other reply shows a block to anyone else.
-- Disabled accounts, old screens, lost replies, crashes and disk faults, and four races with 128 seeds each.
-- The built server, with 20 people and 5,100 messages of the greatest length, with 5,000 comings and goings, with 12,000 conversations in one list and their host blocked, and with its memory full (test/full_size.py).
+- Disabled accounts, old screens, lost replies, crashes and disk faults, and six races with 128 seeds each.
+- The built server, with 20 people and 5,100 messages of the greatest length, with a page of them corrected 10 times and taken back, with 5,000 comings and goings, with 12,000 conversations in one list and their host blocked, and with its memory full (test/full_size.py).
 - That drafts stay with their conversations and off the device, which is compared with a model as someone types, quotes, sends, moves about and reloads at random.
 - Accounts, and the rest of the page, including how far it asks to mark read. That only staff set someone else's name is checked at each change.
 
 Two leaks are known, and neither shows what was said:
-- A position is a millisecond, or else the next free one. So if you're added while positions are ahead of the clock, your line's position can show how many lines you missed. They get ahead when lines come faster than one a millisecond, which a member's script can bring about for a short while, or when the server's clock is set back.
+- A position goes by the millisecond, or else is the next free one. So if you're added while positions are ahead of the clock, your line's position can show how many lines you missed. They get ahead when lines come faster than one a millisecond, which a member's script can bring about for a short while, or when the server's clock is set back. A correction that you miss doesn't move the next line that's for everyone. It can show in a position only if the clock is set back just after it, or if the next line is a correction that you get and someone else who is there doesn't, or if 100 come in a row. The last two also take positions that aren't behind the clock.
 - A conversation from a release that didn't yet make ids at random has the time that it was started in its id.
+
+## What may stay of a message that's taken back
+Its words leave the server's memory at once, and are never sent again. They aren't in the server's log. But:
+- **The store's files** keep them until they're next rewritten, which is within a day while the server runs (`erase_within` in `saved_state.Options`). A hash of the request that sent them is kept for a day too, to recognize a repeat, and is then erased in the same way. Words as short as a PIN could be guessed from it.
+- **The disk** may keep them in blocks that those files no longer use, so encrypt it.
+- **Backups and other copies of the data** keep them for as long as you keep those. That includes any made before the store's files were rewritten. Restoring one from before the message was taken back shows it to its readers again, and nothing records that it has to go.
+- **Its writer, its time, its audience** and the lines of its corrections stay for good. When it was taken back isn't saved with it, but the log has the time of each call, with its caller and its conversation.
+- **A browser** that's offline shows the words until it's back, and a hidden tab holds them for up to a minute or so. Back and Forward can show a screen as it last was, until the server answers. Nothing recalls what someone has copied, or typed into a message of their own.
 
 ## Stet's parts
 The page uses the look, icons, avatar, dialog, menus, tabs, toasts, tooltips, relative_time and combobox. It leaves out these:
 - extra/panes, since a phone shows one pane at a time, and the list has nothing to gain from being resized.
 - extra/data_table, since there's no table. The staff's accounts are the starter's list.
 - drafts.Autosave, since it stores a draft on the device. site/src/unsent.stet keeps them in memory.
+- A form's `edits` and `calls.Edit`, for a correction, since the server would keep the words to answer a repeat with. Earlier wordings are kept, so one correction can't lose another.
 - widgets/shortcuts, since the only keys are Enter and Escape in the message field.
 
 ## Putting it online
 Stet's pages are experimental, and `stet doc KNOWN.pages` lists their known bugs.
 
 **Close joining wherever strangers can reach the server,** by setting `anyone_may_join` to false in share/joining.stet. Staff then invite everyone. There's no quota and no message is ever deleted, so one account can store several GB a day, and a few accounts can fill the server's memory, after which nobody can write.
+
+**Back up before you deploy corrections.** Earlier releases refuse the data once a message has been corrected or taken back.
 
 For a hosting service, run `stet release --verify --target x86_64-linux-gnu` and then `stet deploy docker`, which adds a Dockerfile and out/backup. Ship everything in out/, and give it these settings. `stet doc DEPLOY BACKUPS` has the rest.
 - HOST=0.0.0.0 serves other machines, and PORT is 8080 by default. HOSTS lists the names that people call it by, separated by commas, such as notes.example.com or a router's nas.lan or nas.fritz.box. The server refuses any other, apart from an address or a local name such as localhost.
