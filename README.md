@@ -41,7 +41,7 @@ The proofs are about calls that return, so they don't rule out a panic. They tru
 - Anyone can start a conversation with up to 19 others. Its host can add people who are out, or rejoin, while there's room for them among 20, and can remove anyone. Starting and adding are only for people who haven't blocked the host. Anyone can leave. Each of these moves just the people that it names.
 - Anyone can mark read what they were there for. That goes just as far as was asked, unless they were further already.
 - Anyone who was ever in a conversation, but for its host, can block the host, and is then out of it. That adds just that block, moves no read position and changes no other conversation. Unblocking lifts just that block, and changes nothing else.
-- For starting, adding and rejoining, these proofs start at State's methods. That the exports call them rightly, and finding accounts by their addresses, are only tested. So is that a valid new name is accepted.
+- For starting, adding, rejoining and correcting, these proofs start at State's methods. That the exports call them rightly, and finding accounts by their addresses, are only tested. So is that a valid new name is accepted.
 
 **About what the queries send** (their own claims, with own_view.stet and secrecy.stet):
 - Your list has just the conversations that you're in or once were, less those whose host you've blocked, newest first, in pages of up to 50 that skip none. You can open and search just those that you were ever in, blocked or not.
@@ -75,7 +75,7 @@ Two leaks are known, and neither shows what was said:
 - A conversation from a release that didn't yet make ids at random has the time that it was started in its id.
 
 ## What may stay of a message that's taken back
-Its words leave the server's memory at once, and are never sent again. They aren't in the server's log. But:
+Its words are removed from the store at once, and are never sent again. They aren't in the server's log. But:
 - **The store's files** keep them until they're next rewritten, which is within a day while the server runs (`erase_within` in `saved_state.Options`). A hash of the request that sent them is kept for a day too, to recognize a repeat, and is then erased in the same way. Words as short as a PIN could be guessed from it.
 - **The disk** may keep them in blocks that those files no longer use, so encrypt it.
 - **Backups and other copies of the data** keep them for as long as you keep those. That includes any made before the store's files were rewritten. Restoring one from before the message was taken back shows it to its readers again, and nothing records that it has to go.
