@@ -1,9 +1,7 @@
 # Notes
 
 ## Open questions
-Each says what the app does today.
-
-- **Is it acceptable that a position can, rarely, hint at a correction that you missed?** It's the leak about positions that the owner has accepted, and README.md says when it reaches corrections. Closing it would take a separate numbering of lines for each reader.
+None.
 
 ## Rules that must always hold
 
@@ -32,10 +30,16 @@ Each says what the app does today.
 ### Corrections, and taking back
 - Only a message's writer can correct it or take it back, and not even the host. Correcting takes being in the conversation.
 - A correction goes to just those who were there for the message and are there now. Nobody else sees it, or can tell that there was one, by a line, a mark, a count, a receipt or a move in their list.
+- The one exception is that a position can, rarely, hint at a correction that you missed, in the cases that README.md names. The owner accepts that.
 - A quotation keeps the wording that its writer's screen had, and is hidden from anyone who didn't get that wording.
 - Once a message is taken back, none of its words is ever sent to anyone again, in any of its wordings. That can't be undone.
 - Those who saw a message learn that it was taken back, but not when. Someone who never saw it learns nothing.
 - Taking back adds no line, and changes no read position and no list's order. Correcting marks nothing read.
+
+### Replies
+- The count under a message agrees with the list that it opens.
+- Looking at replies marks nothing read.
+- A reply counts, and is listed, only for those who were there for it and got the wording that it quotes. For anyone else it would give away a message or a correction that they missed, or what a hidden quotation is of. So two people can see different counts.
 
 ### People
 - Only the host adds or removes other people, and the host never changes.
@@ -88,3 +92,6 @@ Each says what the app does today.
 - A receipt names those who were there for the message but missed the wording that you see. It has no tick while nobody has read it.
 - A message that was taken back keeps its place, its writer and its time, and says "Message taken back", with no receipt and no quotation of its own. Its corrections' lines lose their words. Quotations of it say "Quotes a message that was taken back", but those that were hidden stay so. It can't be found, corrected or quoted.
 - An unsent quotation of a message that's taken back is dropped, with a notice, and the reply's own words stay. A reply that quotes it from an old screen is refused, and its words go back to the field.
+- A reply is a message that quotes any wording of another, whoever wrote it and however long ago. It counts once, and only under the message that it quotes. One that's taken back drops out, and a message that's taken back has no count.
+- A message with replies says "1 reply" or "3 replies", which opens them, oldest first by when they were sent. Each has its writer, its time and the start of the newest wording that you got, and leads to its place in the history. With more than 50, the list has the last 50 and says "Showing the last 50 of 60", and the count is still exact.
+- The count and an open list keep up without a reload, and leave an unsent draft alone. A list stays open until it's closed or a reply is pressed, even if its message leaves the page or it has nothing left to show.
