@@ -261,6 +261,31 @@ fn State.corrections_of(self, id: Str, message: Position) -> List<Position> {
   @entries.all_with_key(it => it.corrections, (id, message)).keys().map(key => key.1)
 }
 
+// How many replies the viewer sees to one of the messages in their history.
+pub fn State.reply_count(self, viewer: Viewer, message: Position) -> Int {
+  @quotable_wordings(viewer, message).sum(wording => @replies_to(viewer, wording).count())
+}
+
+// The last `limit` of those replies, oldest first.
+pub fn State.last_replies(self, viewer: Viewer, message: Position, limit: Size) -> List<Position> {
+  keys = @quotable_wordings(viewer, message)
+    .flat_map(wording => @replies_to(viewer, wording).reversed().limit(limit).keys())
+  oldest_first = keys.map(key => key.1).sorted()
+  oldest_first[max(oldest_first.size - limit, 0)..]
+}
+
+// Replies to any other wording are left out, or they'd show that the viewer had missed one.
+fn State.quotable_wordings(self, viewer: Viewer, message: Position) -> List<Position> {
+  if @entry(viewer, message)?.is_taken_back == false { @wordings(viewer, message) } else { [] }
+}
+
+fn State.replies_to(self, viewer: Viewer, wording: Position) -> EntryWalk {
+  from self
+  claim not result.has_started
+
+  @entries.all_with_key(it => it.replies, (viewer.conversation_id, wording, viewer.user_id))
+}
+
 // This is the only way to a message's words, as main.stet claims.
 pub fn State.text(self, viewer: Viewer, position: Position) -> Text? {
   // Nobody gets the words of a message that they weren't there for.

@@ -47,6 +47,7 @@ fn use_everything(host: TestClient, id: Str, position: Int, bo_id: Str, bos: Str
     host.post_call(Server.conversations.details(id)),
     host.post_call(Server.history.page(id, none)),
     host.post_call(Server.history.wordings(id, position)),
+    host.post_call(Server.history.replies(id, position)),
     host.post_call(Server.search.find(id, "Hello")),
     host.post_call(Server.messages.send(id, "Again", position, none)),
     host.post_call(Server.messages.correct(id, position, "Hello again")),
@@ -372,6 +373,34 @@ test "nothing shows when a message was taken back, or what it was corrected to m
     wait(1s)
     if is_added_back { add(ann, id, "bo") }
     bo.send(Server.messages.mark_read(id, pin))
+    expect remove(bo, id, ann) fails e and e.kind is :forbidden
+    add(bo, started(bo, []), "ann")
+  })
+}
+
+// Bo saw the plan, and then missed its correction and an aside. He's out for the reply, or is back.
+test "replies show neither one that was missed, nor what a hidden quotation is of" with scenarios {
+  set_time_limit(5m)
+  is_back = each(false, true)
+  two_worlds.run(play, worlds => {
+    (ann, bo) = (joined("ann"), invited("bo").0)
+    id = started(ann, ["bo"])
+    plan = write(ann, id, "We leave at 6")
+    _ = write(bo, id, "Fine", quoting: plan)
+    remove(ann, id, bo)
+    (seven, aside) = (reword(ann, id, plan, "We leave at 7"), write(ann, id, "Bo is slow"))
+    if is_back { add(ann, id, "bo") }
+    _ = worlds.secretly_either(
+      owner: ann,
+      outsiders: [bo],
+      () => ann.post_call(
+        Server.messages.send(id, "See", if is_back { seven } else { plan }, none)
+      ),
+      () => ann.post_call(Server.messages.send(id, "See", aside, none)),
+    )
+
+    for position in [plan, seven, aside] { _ = bo.post_call(Server.history.replies(id, position)) }
+    bo.send(Server.messages.mark_read(id, plan))
     expect remove(bo, id, ann) fails e and e.kind is :forbidden
     add(bo, started(bo, []), "ann")
   })

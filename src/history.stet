@@ -13,6 +13,7 @@ import ./state { Entry, State, Viewer }
 
 const page_size = 50
 const max_lines = 200
+const max_replies = 50
 pub const excerpt_bytes = 240
 
 // The start of one wording of a message. The position and the time are the message's own.
@@ -31,7 +32,13 @@ pub type Quote = shown(Excerpt) | hidden | taken_back
 pub data Wording { key position: Position, at: Moment, text: Text }
 
 // `wording` is where `text` is from: the message's own position, or else that of a correction.
-pub data Message { text: Text, wording: Position, quote: Quote?, receipt: Receipt }
+pub data Message {
+  text: Text,
+  wording: Position,
+  quote: Quote?,
+  receipt: Receipt,
+  reply_count: Int,
+}
 
 pub type Content =
   | message(Message)
@@ -107,12 +114,34 @@ export query wordings(user: User, db: State, id: Text, message: Position) -> Lis
     }
   }
 
+  viewer = viewer_of_message(db, user, id, message)
+  db.wordings(viewer, message).filter_map(position => wording_at(db, viewer, position))
+}
+
+// `count` has them all, and `latest` just the last 50, oldest first.
+pub data Replies { count: Int, latest: List<Excerpt> }
+
+// The replies to a message, each in the newest wording that the user got.
+export query replies(user: User, db: State, id: Text, message: Position) -> Replies {
+  viewer = viewer_of_message(db, user, id, message)
+  known = Names.known_to(db, viewer)
+  Replies {
+    count: db.reply_count(viewer, message),
+    latest: db.last_replies(viewer, message, max_replies).map(reply => {
+      excerpt_at(db, viewer, known, db.newest_wording(viewer, reply))
+        else panic("a reply that's taken back isn't listed")
+    }),
+  }
+}
+
+// The refusal is the same for a message that the user missed as for none at all.
+fn viewer_of_message(db: State, user: User, id: Str, message: Position) -> Viewer {
   viewer = db.viewer(user, id)
   if db.entry(viewer, message)?.event is not some(:wrote(_)) {
     fail calls.not_found("We couldn't find that message.")
   }
 
-  db.wordings(viewer, message).filter_map(position => wording_at(db, viewer, position))
+  viewer
 }
 
 fn wording_at(db: State, viewer: Viewer, position: Position) -> Wording? {
@@ -151,6 +180,7 @@ fn content_of(
         wording,
         quote: quoting.map(quoted => quote_of(db, viewer, known, quoted)),
         receipt: receipts.receipt_for(db, viewer, known, position, entry, wording),
+        reply_count: db.reply_count(viewer, position),
       })
     }
     :corrected(message) => :corrected(message, db.text(viewer, position))

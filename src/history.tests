@@ -95,6 +95,75 @@ pub fn wordings_of(reader: TestClient, id: Str, message: Position) -> List<Text>
   reader.send(Server.history.wordings(id, message)).map(it => it.text)
 }
 
+// The words of the listed replies, which have to be as many as the history counts.
+pub fn replies_of(reader: TestClient, id: Str, message: Position) -> List<Text> {
+  Replies { count, latest } = reader.send(Server.history.replies(id, message))
+  expect latest.size == min(count, 50) and count == count_under(reader, id, message)
+  latest.map(it => it.text)
+}
+
+fn count_under(reader: TestClient, id: Str, message: Position) -> Int {
+  match reader.send(Server.history.page(id, message)).lines[0].content {
+    :message(shown) => shown.reply_count
+    else => 0
+  }
+}
+
+test "each reader has just the replies that they saw, to the wordings that they got" {
+  play(() => {
+    (ann, bo, cy, di) = (joined("ann"), joined("bo"), joined("cy"), joined("di"))
+    id = started(ann, ["bo", "cy"])
+    plan = write(ann, id, "At 6")
+    early = write(bo, id, "Too early", quoting: plan)
+    remove(ann, id, cy)
+    _ = (write(bo, id, "Cy can't", quoting: plan), reword(bo, id, early, "Far too early"))
+    seven = reword(ann, id, plan, "At 7")
+    expect replies_of(cy, id, plan) == ["Too early"]
+
+    add(ann, id, "cy")
+    add(ann, id, "di")
+    _ = (write(bo, id, "Better", quoting: seven), write(cy, id, "6 suits me", quoting: plan))
+    _ = write(bo, id, "Worse", quoting: reword(ann, id, plan, "At 8"))
+    expect replies_of(ann, id, plan)
+      == ["Far too early", "Cy can't", "Better", "6 suits me", "Worse"]
+    expect replies_of(cy, id, plan) == ["Too early", "6 suits me", "Worse"]
+
+    notice = lines_of(di, id)[0].position
+    for (reader, position) in [(di, plan), (di, notice), (ann, seven), (ann, Int.max_value())] {
+      expect reader.send(Server.history.replies(id, position)) fails e
+        and e.message == "We couldn't find that message."
+    }
+
+    expect joined("mal").send(Server.history.replies(id, plan)) fails e
+      and e.message == "We couldn't find that conversation."
+  })
+}
+
+test "the last 50 replies are listed, whichever wordings they quote and whichever are taken back" {
+  play(() => {
+    (ann, bo) = (joined("ann"), joined("bo"))
+    id = started(ann, ["bo"])
+    plan = write(ann, id, "At 6")
+    seven = reword(ann, id, plan, "At 7")
+    for number in 1..=110 {
+      bo.send(
+        Server.messages.send(id, "{number}", if number % 2 == 0 { plan } else { seven }, none)
+      )
+    }
+
+    expect replies_of(ann, id, plan) == List.filled_by(50, i => "{61 + i}")
+    expect count_under(ann, id, plan) == 110
+
+    bo.send(Server.messages.take_back(id, write(bo, id, "Oops", quoting: plan)))
+    bo.send(Server.messages.take_back(id, lines_of(bo, id)[48].position))
+    expect replies_of(ann, id, plan) == List.filled_by(50, i => "{60 + i}")
+    expect count_under(ann, id, plan) == 109
+
+    ann.send(Server.messages.take_back(id, plan))
+    expect replies_of(ann, id, plan).is_empty()
+  })
+}
+
 test "a long history can be walked in both directions, and no line is skipped" {
   play(() => {
     ann = joined("ann")

@@ -4,7 +4,7 @@
 import server/scenarios { TestClient, move_clock, wait }
 import ./account { joined }
 import ./conversations { add, remove, started }
-import ./history { Content, Quote, lines_of, wordings_of }
+import ./history { Content, Quote, lines_of, replies_of, wordings_of }
 import ./main { play }
 import ./messages { reword, write }
 import ./receipts { Receipt, unread_count }
@@ -45,6 +45,13 @@ fn Model.is_gone(self, note: Int) -> Bool { @taken_back.has(@notes[note].first) 
 fn Model.wordings(self, who: Who, note: Int) -> List<Int> {
   held = @letters.filter(it => it.holder == who).map(it => it.note)
   held.filter(it => @notes[it].first == @notes[note].first)
+}
+
+// The newest words that this person holds of each message of theirs that quotes one of these notes.
+fn Model.replies(self, who: Who, notes: [Int]) -> List<Text> {
+  held = @letters.filter(it => it.holder == who and not @is_gone(it.note)).map(it => it.note)
+  quoting = held.filter(it => @notes[it].quoted is some(quoted) and notes.has(quoted))
+  quoting.map(it => "{@wordings(who, it).last() else it}")
 }
 
 // Ann is the host.
@@ -181,6 +188,7 @@ fn compare_line(group: Group, model: Model, who: Who, note: Int, content: Conten
 
   wordings = if model.is_gone(note) { [] } else { model.wordings(who, note) }
   expect wordings_of(group.client(who), group.id, position) == wordings.map(it => "{it}")
+  expect replies_of(group.client(who), group.id, position) == model.replies(who, wordings)
   newest = wordings.last() else {
     expect content is :taken_back
     return

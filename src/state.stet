@@ -87,6 +87,10 @@ spec fn Entry.is_message_to(self, person_id: Str) -> Bool {
     and not @is_taken_back
 }
 
+spec fn Entry.is_reply_for(self, person_id: Str, wording: Position) -> Bool {
+  @event == Event.wrote(wording) and @audience.has(person_id) and not @is_taken_back
+}
+
 // Any two people who have been in a conversation together were both there for such a line.
 spec fn Entry.brings_together(self, person_id: Str, other_id: Str) -> Bool {
   @audience.has(person_id) and @audience.has(other_id) and match @event {
@@ -98,11 +102,13 @@ spec fn Entry.brings_together(self, person_id: Str, other_id: Str) -> Bool {
 
 // `seen_by` finds a person's own history, and `sent_to` just the wordings that they have to read.
 // `meetings` finds the lines that brought two people together, without a walk through the history.
+// `replies` has a key for each reader, so that theirs are counted without visiting any.
 data EntryIndexes {
   seen_by: store.Index<Text>,
   sent_to: store.Index<Text>,
-  meetings: store.Index<(Text, Text, Text)>,  // a conversation's id, and two user ids in order
-  corrections: store.Index<EntryKey>,         // the message that's corrected
+  meetings: store.Index<(Text, Text, Text)>,     // a conversation's id, and two user ids in order
+  corrections: store.Index<EntryKey>,            // the message that's corrected
+  replies: store.Index<(Text, Position, Text)>,  // the wording that's quoted, and a user id
 }
 
 EntryIndexes is store.Indexes<EntryKey, Entry> {
@@ -127,12 +133,21 @@ EntryIndexes is store.Indexes<EntryKey, Entry> {
           or (message.0 == key.0 and entry.event == Event.corrected(message.1)))
     }
 
+    claim every it: (Text, Position, Text) {
+      @replies.has(it)
+        == (old @replies.has(it) or (it.0 == key.0 and entry.is_reply_for(it.2, it.1)))
+    }
+
     if entry.event is :corrected(message) { @corrections.add((key.0, message)) }
     for person_id in entry.audience {
       @seen_by.add(person_id)
       if entry.is_wording() and not entry.is_taken_back and person_id != entry.author_id {
         @sent_to.add(person_id)
       }
+    }
+
+    if entry.event is :wrote(some(wording)) and not entry.is_taken_back {
+      for person_id in entry.audience { @replies.add((key.0, wording, person_id)) }
     }
 
     pairs = entry.pairs_who_meet()
