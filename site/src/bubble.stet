@@ -17,6 +17,7 @@ pub view Bubble(
   is_continued: Bool,
   on.quote,
   on.correct,
+  on.show_replies,
   on.go_to: Position,
 ) {
   <article class="message" class.mine={line.author.is_me} class.continued={is_continued}>
@@ -57,6 +58,11 @@ pub view Bubble(
         </menus.Menu>
       }
     </div>
+    if message.reply_count > 0 {
+      <button class="plain reply-count" aria-haspopup="dialog" on.click={on.show_replies()}>
+        <Icon name={icons.message_square_reply}/>{wording.reply_count(message.reply_count)}
+      </button>
+    }
     <ReceiptLine receipt={message.receipt} details={details}/>
   </article>
 }

@@ -6,6 +6,7 @@ import ../../src/messages { Position }
 import ./composer { Composer, NotSent }
 import ./conversation_header { ConversationHeader, WayBack }
 import ./correct_dialog { CorrectDialog }
+import ./replies_dialog { RepliesDialog }
 import ./shell { ScreenTitle, Shell }
 import ./timeline { Timeline }
 import ./unsent { Quoting }
@@ -23,6 +24,7 @@ view ConversationScreen(
   var returns = 0               // how many times the timeline has been sent back to its end
   var is_at_end = true
   var correcting: Line? = none
+  var replied_to: Position? = none  // the message whose replies are open
 
   // A read position covers everything before it, including what's too old to be on this page.
   live has_first_unread = @page.lines.any(line => line.position == @page.first_unread)
@@ -66,6 +68,7 @@ view ConversationScreen(
         Window.focus("draft")
       }
       on.correct={@correcting = value}
+      on.show_replies={@replied_to = value}
     />
     <footer class="dock">
       if @page.first_unread is some(first) {
@@ -94,6 +97,9 @@ view ConversationScreen(
       }
     </footer>
   </main>
+  if @replied_to is some(position) {
+    <RepliesDialog id={id} message={position} on.pick={go_to(value)} on.close={@replied_to = none}/>
+  }
   if @correcting is some(line) and line.content is :message(message) {
     <CorrectDialog
       key={line.position}

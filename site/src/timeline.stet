@@ -18,6 +18,7 @@ pub view Timeline(
   on.go_to_latest,
   on.quote: Line,
   on.correct: Line,
+  on.show_replies: Position,
 ) {
   var old_top: Position? = none
   live top = page.lines.first()?.position
@@ -79,6 +80,7 @@ pub view Timeline(
               is_continued={continues(line, previous)}
               on.quote={on.quote(line)}
               on.correct={on.correct(line)}
+              on.show_replies={on.show_replies(line.position)}
               on.go_to={on.go_to(value)}
             />
           } else if line.content is :taken_back {

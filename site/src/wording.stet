@@ -44,6 +44,8 @@ pub fn a_few_names(people: [Participant]) -> Text {
   locale.list(people[..3].map(object) + ["{people.size - 3} others"])
 }
 
+pub fn reply_count(count: Int) -> Text { count.with_noun("reply", "replies") }
+
 pub fn period(from: Moment, to: Moment) -> Text {
   is_one_day = locale.local_date(from) == locale.local_date(to)
   end = if is_one_day { locale.moment_time(to) } else { locale.date_time(to) }

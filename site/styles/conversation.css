@@ -61,6 +61,15 @@
 .receipt.by-all { color: var(--primary-text) }
 button.receipt:hover { text-decoration: underline }
 
+.reply-count { display: flex; align-items: center; gap: .3rem; width: auto; min-height: 1.75rem; color: var(--primary-text); font-size: .82rem; font-weight: 600 }
+.reply-count:hover { text-decoration: underline }
+/* The heading stays in view while the list scrolls. */
+.replies[open] { display: flex; flex-direction: column; gap: .5rem; max-height: min(40rem, 85dvh) }
+.replies :is(h2, p, ol, li) { margin: 0 }
+.replies ol { margin-inline: -.5rem; padding: 0; overflow-y: auto; list-style: none }
+.replies .match { justify-content: stretch; gap: 0; width: 100%; padding: .5rem; border-radius: var(--radius); outline-offset: -2px; text-align: start }
+.replies .match:hover { background: var(--muted) }
+
 .first-unread::before {
   content: "Unread"; display: block; margin-top: .5rem; border-bottom: 1px solid var(--primary);
   color: var(--primary-text); font-size: .75rem; font-weight: 700;

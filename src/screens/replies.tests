@@ -1,0 +1,188 @@
+// The replies to a message, through the page.
+import test_tabs { BrowserTab, css, open_blank_tab }
+import server/scenarios { becomes_true, wait }
+import ../account { joined, joined_as, sign_in_by_form }
+import ../conversations { started }
+import ../history { lines_of }
+import ../main { play }
+import ../messages { all_shown_to, reword, write }
+import ../receipts { unread_count }
+import ./correcting { everyone }
+import ./writing { is_in_view, say }
+
+with scenarios, test_tabs
+
+// The words of each message that has a count, and then its count.
+fn counts(tab: BrowserTab) -> List<Text> {
+  tab.texts(css(".message:has(.reply-count) :is(.words, .reply-count)"))
+}
+
+// This first lets the others' changes arrive, since the page ignores a click on what has just
+// moved.
+fn open_replies(tab: BrowserTab, message: Int) {
+  wait(2s)
+  tab.click(css("#line-{message} .reply-count"))
+}
+
+fn listed(tab: BrowserTab) -> List<Text> { tab.texts(css(".replies .quoted-words")) }
+
+test "a count and its list keep up as replies are sent, corrected and taken back" {
+  set_time_limit(3m)
+  play(() => {
+    (ann, bo, cy, _) = everyone()
+    id = started(ann, ["bo", "cy"])
+    question = write(ann, id, "Who can drive?")
+    (anns, bos, cys) = (ann.open_tab("/c/{id}"), bo.open_tab("/c/{id}"), cy.open_tab("/c/{id}"))
+    expect counts(anns) == []
+    bos.click("Quote Who can drive?")
+    say(bos, "I can")
+    for tab in [anns, bos, cys] {
+      expect becomes_true(2s, () => counts(tab) == ["Who can drive?", "1 reply"])
+    }
+
+    i_can = lines_of(bo, id)[2].position
+    wait(1m)
+    _ = write(cy, id, "Nice weather")
+    me_too = write(cy, id, "Me too", quoting: question)
+    open_replies(anns, question)
+    expect counts(anns) == ["Who can drive?", "2 replies"]
+    expect anns.texts(css(".replies .match > *"))
+      == ["Bo · Mar 1, 2027, 9:00 AM", "I can", "Cy · Mar 1, 2027, 9:01 AM", "Me too"]
+
+    thanks = write(ann, id, "Thanks", quoting: i_can)
+    wait(2s)
+    expect counts(bos) == ["Who can drive?", "2 replies", "I can", "1 reply"]
+    _ = write(ann, id, "One more, please", quoting: question)
+    wait(2s)
+    expect counts(bos) == ["Who can drive?", "3 replies", "I can", "1 reply"]
+
+    wait(1m)
+    _ = reword(bo, id, i_can, "I can, after 5")
+    friday = reword(ann, id, question, "Who can drive on Friday?")
+    _ = write(cy, id, "Friday works", quoting: friday)
+    open_replies(bos, question)
+    for tab in [anns, bos] {
+      expect counts(tab) == ["Who can drive on Friday?", "4 replies", "I can, after 5", "1 reply"]
+      expect listed(tab) == ["I can, after 5", "Me too", "One more, please", "Friday works"]
+    }
+
+    expect bos.texts(css(".replies small"))[0] == "You · Mar 1, 2027, 9:00 AM"
+    cy.send(Server.messages.take_back(id, me_too))
+    wait(2s)
+    expect counts(bos)[1] == "3 replies" and bos.texts(css(".replies h2")) == ["3 replies"]
+    expect listed(bos).size == 3 and not bos.screen().contains("Me too")
+
+    ann.send(Server.messages.take_back(id, thanks))
+    wait(2s)
+    expect counts(bos) == ["Who can drive on Friday?", "3 replies"]
+    ann.send(Server.messages.take_back(id, question))
+    wait(2s)
+    expect counts(bos) == [] and listed(bos) == []
+    expect bos.is_visible("There's nothing to show any more.")
+    bos.click("Close")
+    expect bos.texts(css(".words"))
+      == ["I can, after 5", "Nice weather", "One more, please", "Friday works"]
+  })
+}
+
+test "on a phone, a reply leads far down the history, and leaves the draft and what's unread" {
+  set_time_limit(3m)
+  play(() => {
+    (ann, bo, _, _) = everyone()
+    id = started(ann, ["bo", "cy"])
+    question = write(ann, id, "Who can drive?")
+    for number in 1..=300 { bo.send(Server.messages.send(id, "{number}", none, none)) }
+    _ = write(bo, id, "I can", quoting: question)
+    before = [all_shown_to(ann, id), all_shown_to(bo, id)]
+
+    tab = open_phone(id)
+    tab.type("Message", "half a thought")
+    tab.tap("Search")
+    tab.type("Search this conversation", "drive")
+    tab.tap(css(".match"))
+    expect is_in_view(tab, "Who can drive?")
+    tab.tap("1 reply")
+    tab.tap(css(".replies .quoted-words", text: "I can"))
+    expect is_in_view(tab, "I can") and tab.count(css(".replies")) == 0
+    expect tab.is_visible("301 unread messages") and tab.value("Message") == "half a thought"
+    expect unread_count(ann) == 301 and [all_shown_to(ann, id), all_shown_to(bo, id)] == before
+  })
+}
+
+fn open_phone(id: Str) -> BrowserTab {
+  tab = open_blank_tab(browser: "phone")
+  tab.add_touch_screen()
+  tab.resize(360, 740)
+  tab.visit("/c/{id}")
+  sign_in_by_form(tab, "ann", "a-password")
+  tab
+}
+
+test "a list has the last 50 replies, and stays open when they push its message off the page" {
+  set_time_limit(3m)
+  play(() => {
+    (ann, bo, _, _) = everyone()
+    id = started(ann, ["bo", "cy"])
+    question = write(ann, id, "Who can drive?")
+    _ = write(bo, id, "Reply 1", quoting: question)
+    tab = ann.open_tab("/c/{id}")
+    open_replies(tab, question)
+    for number in 2..=60 {
+      bo.send(Server.messages.send(id, "Reply {number}", question, none))
+      if number == 50 {
+        wait(2s)
+        expect listed(tab).size == 50 and not tab.screen().contains("Showing the last")
+      }
+    }
+
+    wait(2s)
+    expect counts(tab) == [] and listed(tab) == List.filled_by(50, i => "Reply {11 + i}")
+    expect tab.is_visible("Showing the last 50 of 60")
+    tab.click("Close")
+    tab.click("Show earlier messages")
+    expect counts(tab) == ["Who can drive?", "60 replies"]
+  })
+}
+
+test "a reply that's on the page is scrolled to each time, and an unsent quotation stays" {
+  set_time_limit(3m)
+  play(() => {
+    (ann, bo, _, _) = everyone()
+    id = started(ann, ["bo"])
+    question = write(ann, id, "Who can drive?")
+    for number in 1..=40 {
+      bo.send(
+        Server.messages.send(id, "{number}", if number == 20 { question } else { none }, none)
+      )
+    }
+
+    tab = ann.open_tab("/c/{id}")
+    tab.click("Quote 40")
+    for _ in 0..2 {
+      tab.click(css(".timeline .quotation"))
+      expect is_in_view(tab, "Who can drive?") and not is_in_view(tab, "20")
+      open_replies(tab, question)
+      tab.click(css(".replies .match"))
+      wait(1s)
+      expect is_in_view(tab, "20") and not is_in_view(tab, "Who can drive?")
+    }
+
+    expect tab.texts(css(".quote-preview .quoted-words")) == ["40"] and unread_count(ann) == 40
+  })
+}
+
+test "a long name and long replies fit on a phone" {
+  set_time_limit(3m)
+  play(() => {
+    (ann, bo) = (joined("ann"), joined_as("bo", "W".repeat(100)))
+    id = started(ann, ["bo"])
+    question = write(ann, id, "Who can drive?")
+    for _ in 0..12 { _ = write(bo, id, "M".repeat(4_000), quoting: question) }
+    tab = open_phone(id)
+    tab.tap("12 replies")
+    expect listed(tab) == List.filled(12, "{"M".repeat(240)}…")
+    for part in ["html", ".replies", ".replies ol"] {
+      expect not tab.overflows_horizontally(css(part))
+    }
+  })
+}
