@@ -44,6 +44,11 @@ view ConversationScreen(
     @returns += 1
   }
 
+  fn show_replies(message: Position) {
+    @replied_to = message
+    Server.refresh()  // A screen that had fallen behind would have an older count than the list.
+  }
+
   task follow_link {
     run while @show is not none
 
@@ -68,7 +73,7 @@ view ConversationScreen(
         Window.focus("draft")
       }
       on.correct={@correcting = value}
-      on.show_replies={@replied_to = value}
+      on.show_replies={show_replies(value)}
     />
     <footer class="dock">
       if @page.first_unread is some(first) {

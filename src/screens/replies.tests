@@ -1,4 +1,5 @@
 // The replies to a message, through the page.
+import test_server
 import test_tabs { BrowserTab, css, open_blank_tab }
 import server/scenarios { becomes_true, wait }
 import ../account { joined, joined_as, sign_in_by_form }
@@ -184,5 +185,53 @@ test "a long name and long replies fit on a phone" {
     for part in ["html", ".replies", ".replies ol"] {
       expect not tab.overflows_horizontally(css(part))
     }
+  })
+}
+
+test "a count agrees with the list that it opens, even on a screen that has fallen behind" {
+  set_time_limit(3m)
+  play(() => {
+    (ann, bo, _, _) = everyone()
+    id = started(ann, ["bo"])
+    question = write(ann, id, "Who can drive?")
+    oops = write(bo, id, "PIN 4821", quoting: question)
+    tab = ann.open_tab("/c/{id}")
+    open_replies(tab, question)
+    tab.click("Close")
+    wait(2s)
+
+    // The call that's already waiting for a change gets this one, and those after it are lost.
+    tab.set_network(:lost_request(test_server.every_time), only: "/_calls/live")
+    _ = write(bo, id, "Hello")
+    wait(2s)
+    bo.send(Server.messages.take_back(id, oops))
+    _ = (write(bo, id, "I can", quoting: question), write(bo, id, "After 5", quoting: question))
+    wait(1s)
+    expect counts(tab) == ["Who can drive?", "1 reply"]
+    tab.click("1 reply")
+    expect listed(tab) == ["I can", "After 5"] and counts(tab) == ["Who can drive?", "2 replies"]
+    expect not tab.screen().contains("4821")
+  })
+}
+
+test "someone who is out can follow the replies that they saw, to the middle of a long history" {
+  set_time_limit(3m)
+  play(() => {
+    (ann, bo, _, _) = everyone()
+    id = started(ann, ["bo"])
+    question = write(ann, id, "Who can drive?")
+    for number in 1..=300 {
+      quoting: Int? = if number == 210 { question } else { none }
+      ann.send(Server.messages.send(id, "{number}", quoting, none))
+    }
+
+    bo.send(Server.conversations.leave(id))
+    _ = write(ann, id, "Not Bo, then", quoting: question)
+    tab = bo.open_tab("/c/{id}?show={question}")
+    open_replies(tab, question)
+    expect counts(tab) == ["Who can drive?", "1 reply"] and listed(tab) == ["210"]
+    tab.click(css(".replies .match"))
+    wait(1s)
+    expect is_in_view(tab, "210") and not tab.received_text().contains("Not Bo")
   })
 }
