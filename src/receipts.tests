@@ -4,7 +4,7 @@ import tasks
 import server/scenarios { Reply, TestClient, kill, start }
 import ./account { joined }
 import ./conversations { add, remove, started }
-import ./history { lines_of, messages_in, texts_of }
+import ./history { lines_of, messages_in, replies_of, texts_of }
 import ./main { play }
 import ./messages { reword, write }
 import ./inbox
@@ -228,5 +228,28 @@ test "a correction and a reply that race a taking back leave none of its words" 
     expect statuses
       == [200, if has_correction { 200 } else { 400 }, if has_reply { 200 } else { 400 }]
     expect not bo.post_call(Server.history.page(id, none)).contains("PIN") and unread_count(bo) == 0
+  })
+}
+
+test "replies that race each other, a taking back and a departure go by the history's order" (
+  seed: sim.Seed,
+) {
+  play(() => {
+    (ann, bo, cy) = (joined("ann"), joined("bo"), joined("cy"))
+    id = started(ann, ["bo", "cy"])
+    question = write(ann, id, "Who can drive?")
+    oops = write(bo, id, "Oops", quoting: question)
+    statuses = race(seed, 4, i => match i {
+      0 => ann.post_call(Server.messages.send(id, "Anyone?", question, none))
+      1 => bo.post_call(Server.messages.send(id, "I can", question, none))
+      2 => bo.post_call(Server.messages.take_back(id, oops))
+      else => cy.post_call(Server.conversations.leave(id))
+    })
+
+    expect statuses == [200, 200, 200, 200]
+    expect replies_of(ann, id, question).sorted() == ["Anyone?", "I can"]
+    for reader in [ann, cy] {
+      expect replies_of(reader, id, question) == texts_of(reader, id)[1..]
+    }
   })
 }

@@ -406,11 +406,11 @@ test "a conversation has room for 20 people at a time" {
 
 type Who = ann | bo
 type Place = trip | trip_2  // One id begins with the other, so a walk could mix them up.
-type Act = come | go | say | catch_up(u8) | correct(u8) | take_back(u8)
+type Act = come | go | say | quote(u8) | catch_up(u8) | correct(u8) | take_back(u8)
 data Move { who: Who, place: Place, act: Act }
 
 // The clock stands still, as if it had been set back, so both conversations use the same positions.
-test "counts, pages and people are what a look at every entry gives" (
+test "counts, pages, replies and people are what a look at every entry gives" (
   moves: [Move; 60],
   limit: u8,
 ) {
@@ -430,6 +430,7 @@ test "counts, pages and people are what a look at every entry gives" (
     viewer = Viewer { user_id: move.who.name, conversation_id: move.place.name }
     make_move(edit db, viewer, move.act)
     compare_with_scan(db, viewer, number / 4 * positions_per_ms, limit % 4)
+    compare_replies(db, viewer, limit % 4)
   }
 }
 
@@ -457,6 +458,20 @@ fn compare_with_scan(db: State, viewer: Viewer, middle: Position, limit: Int) {
   }
 }
 
+fn compare_replies(db: State, viewer: Viewer, limit: Size) {
+  in_conversation = db.entries.all().under(viewer.conversation_id).to_list()
+  held = in_conversation.filter(it => it.1.audience.has(viewer.user_id) and db.texts.has(it.0))
+  for ((_, message), entry) in in_conversation {
+    if entry.event is not :wrote(_) or not entry.audience.has(viewer.user_id) { continue }
+
+    wordings = held.filter(it => it.0.1 == message or it.1.event == Event.corrected(message))
+    replies = held.filter(it => wordings.any(wording => it.1.event == Event.wrote(wording.0.1)))
+    expect db.reply_count(viewer, message) == replies.size
+    expect db.last_replies(viewer, message, limit)
+      == replies[max(replies.size - limit, 0)..].map(it => it.0.1)
+  }
+}
+
 fn make_move(edit db: State, viewer: Viewer, act: Act) {
   (id, own) = (viewer.conversation_id, saved_state.fake_tx(viewer.user_id, Moment.epoch()))
   hosts = saved_state.fake_tx("host", Moment.epoch())
@@ -468,6 +483,13 @@ fn make_move(edit db: State, viewer: Viewer, act: Act) {
       db.write(own, id, "Hello", none)
     } else {
       db.write(hosts, id, "Missed", none)
+    }
+    :quote(pick) => {
+      // The host is there for everything, so the viewer may have missed either end of this.
+      wordings = db.texts.all().under(id).keys()
+      if not wordings.is_empty() {
+        db.write(hosts, id, "Yes", wordings[Int(pick) % wordings.size].1)
+      }
     }
     :catch_up(pick) => {
       seen = db.positions_before(viewer, none, 100)
