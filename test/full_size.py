@@ -2,7 +2,8 @@
 """Starts the built server, fills a conversation with 20 people and over 5,000 of the longest
 messages, kills the server, and reads everything back. Then a page of them is corrected to the
 limit and taken back, someone comes and goes thousands of times, one person's list is flooded until
-they block its host, and a small server's memory is filled. It prints how long reads take."""
+they block its host, one message gets thousands of replies, and a small server's memory is filled.
+It prints how long reads take."""
 import json
 import os
 import re
@@ -22,6 +23,7 @@ EMAILS = [f"person{number}@example.com" for number in range(20)]
 MESSAGE_COUNT = 5_100
 FLOOD_COUNT = 12_000
 RETURN_COUNT = 2_500
+REPLY_COUNT = 5_500
 
 
 def eventually(attempt):
@@ -76,9 +78,9 @@ def join(number, email):
     return post("", "account/join", **account, code=code).headers["Set-Cookie"].split(";")[0]
 
 
-def write(cookie, conversation, number):
+def write(cookie, conversation, number, quoting=None):
     text = f"#{number} ".ljust(4_000, "é")
-    call(cookie, "messages/send", id=conversation, text=text, quoting=None, seen_through=None)
+    call(cookie, "messages/send", id=conversation, text=text, quoting=quoting, seen_through=None)
 
 
 def correct_to_limit(cookie, conversation, position):
@@ -160,6 +162,33 @@ with server():
     assert hidden["summaries"] == [] and hidden["total_unread"] == 0
     timed(reader, "blocks/unblock", host_id=call(reader, "blocks/mine")[0]["id"])
     assert call(reader, "inbox/list")["total_unread"] == page["total_unread"]
+
+# The replies are spread over all of a message's wordings, and the latecomer got only the first.
+with server(DATA="replies"):
+    host, reader, *_, latecomer = [join(number, email) for number, email in enumerate(EMAILS)]
+    conversation = call(host, "conversations/start", title="Replies", emails=EMAILS)
+    write(host, conversation, 0)
+    question = call(host, "history/page", id=conversation, start=None)["lines"][-1]["position"]
+    call(latecomer, "conversations/leave", id=conversation)
+    correct_to_limit(host, conversation, question)
+    call(host, "conversations/add_people", id=conversation, emails=EMAILS[-1:])
+    wordings = call(host, "history/wordings", id=conversation, message=question)
+    quoted = [wording["position"] for wording in wordings] * (REPLY_COUNT // 11)
+    with ThreadPoolExecutor(8) as pool:
+        list(pool.map(lambda reply: write(host, conversation, *reply), enumerate(quoted)))
+
+with server(DATA="replies"):
+    for cookie, count in (reader, REPLY_COUNT), (latecomer, REPLY_COUNT // 11):
+        lines = timed(cookie, "history/page", id=conversation, start=question)["lines"]
+        replies = timed(cookie, "history/replies", id=conversation, message=question)
+        assert lines[0]["content"]["message"]["reply_count"] == replies["count"] == count
+        assert len(replies["latest"]) == 50
+
+    newest = timed(reader, "history/page", id=conversation, start=None)["lines"]
+    listed = call(reader, "history/replies", id=conversation, message=question)["latest"]
+    assert [reply["position"] for reply in listed] == [line["position"] for line in newest]
+    timed(host, "messages/take_back", id=conversation, position=question)
+    assert call(reader, "history/replies", id=conversation, message=question)["count"] == 0
 
 # People can still leave, block the host, take back or be removed when there's no room for messages.
 with server(DATA="small", STET_MEMORY="64M", STET_CORES="1"):

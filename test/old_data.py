@@ -1,9 +1,6 @@
 #!/usr/bin/env python3
-"""Starts the built server on data that the last release without corrections saved.
-
-In that data, Ann wrote "We leave at 6" to Bo, who read it. She added Cy, Bo quoted her and wrote
-"Fine", and she wrote "PIN 4821". The three are Person 0, 1 and 2, and what they're first expected
-to see here is what that release showed them."""
+"""Starts the built server on data that earlier releases saved. Ann, Bo and Cy are Person 0, 1 and 2,
+and what they're first expected to see here is what that release showed them."""
 import json
 import os
 import subprocess
@@ -11,6 +8,7 @@ import tarfile
 import time
 import urllib.request
 import uuid
+from contextlib import contextmanager
 from pathlib import Path
 
 URL = os.environ["URL"].rstrip("/")
@@ -58,11 +56,23 @@ def shown_to(cookie, conversation):
     return shown
 
 
-with tarfile.open(Path(__file__).parent / "saved/before_corrections.tar.xz") as saved:
-    saved.extractall()
-server = subprocess.Popen([os.environ["PROGRAM"]], env={**os.environ, "SMTP": "log"})
-try:
-    wait_for_server()
+@contextmanager
+def server_on(name):
+    with tarfile.open(Path(__file__).parent / f"saved/{name}.tar.xz") as saved:
+        saved.extractall(name)
+    settings = {**os.environ, "SMTP": "log", "DATA": f"{name}/data"}
+    server = subprocess.Popen([os.environ["PROGRAM"]], env=settings)
+    try:
+        wait_for_server()
+        yield
+    finally:
+        server.kill()
+        server.wait()
+
+
+# Ann wrote "We leave at 6" to Bo, who read it. She added Cy, Bo quoted her and wrote "Fine", and
+# she wrote "PIN 4821".
+with server_on("before_corrections"):
     ann, bo, cy = map(sign_in, range(3))
     trip = call(ann, "inbox/list")["summaries"][0]["id"]
     fine, pin = ("Fine", "We leave at 6", [0, 2]), ("PIN 4821", None, [1, 2])
@@ -77,6 +87,15 @@ try:
         call(ann, "messages/take_back", id=trip, position=line["position"])
     assert shown_to(bo, trip) == [0, ("Fine", "taken_back", [0, 2])]
     assert shown_to(cy, trip) == [1, ("Fine", "hidden", [0, 2])]
-finally:
-    server.kill()
-    server.wait()
+
+# Ann wrote "Who can drive?". Bo read it and quoted it, and Cy quoted it without marking it read.
+with server_on("before_reply_counts"):
+    for number, unread_count in enumerate([2, 1, 2]):
+        cookie = sign_in(number)
+        trip = call(cookie, "inbox/list")["summaries"][0]["id"]
+        _, question, *answers = call(cookie, "history/page", id=trip, start=None)["lines"]
+        counts = [line["content"]["message"]["reply_count"] for line in [question, *answers]]
+        assert counts == [2, 0, 0]
+        replies = call(cookie, "history/replies", id=trip, message=question["position"])
+        assert [reply["text"] for reply in replies["latest"]] == ["I can", "Me too"]
+        assert call(cookie, "inbox/list")["total_unread"] == unread_count
