@@ -78,6 +78,13 @@ export query page(user: User, db: State, id: Text, start: Position?) -> History 
   }
 
   claim if succeeds { result.unread_count == db.unread_count(db.viewer(user, id)) }
+  claim if succeeds {
+    every line in result.lines {
+      if line.content is :message(shown) {
+        shown.reply_count == db.reply_count(db.viewer(user, id), line.position)
+      }
+    }
+  }
 
   viewer = db.viewer(user, id)
   known = Names.known_to(db, viewer)
@@ -123,6 +130,34 @@ pub data Replies { count: Int, latest: List<Excerpt> }
 
 // The replies to a message, each in the newest wording that the user got.
 export query replies(user: User, db: State, id: Text, message: Position) -> Replies {
+  claim succeeds
+    == (db.was_ever_in(id, user.id)
+      and db.was_there(id, user.id, message)
+      and db.saved_entry(id, message)?.event is some(:wrote(_)))
+
+  // The count is the one that `page` puts under the message, and the list has that many, up to 50.
+  claim if succeeds { result.count == db.reply_count(db.viewer(user, id), message) }
+  claim if succeeds { result.latest.size == min(result.count, 50) }
+  claim if succeeds {
+    every reply in result.latest {
+      db.sees_reply(id, user.id, message, reply.position)
+        and is_own_excerpt(db, id, user.id, reply)
+        and not reply.is_since_corrected
+    }
+  }
+
+  claim if succeeds {
+    every i in 1..result.latest.size { result.latest[i - 1].position <= result.latest[i].position }
+  }
+
+  // The list never gives away what a quotation that's hidden from the user is of.
+  claim if succeeds {
+    every reply in result.latest {
+      db.saved_entry(id, reply.position)?.event is some(:wrote(some(quoted)))
+        and db.was_there(id, user.id, quoted)
+    }
+  }
+
   viewer = viewer_of_message(db, user, id, message)
   known = Names.known_to(db, viewer)
   Replies {

@@ -458,7 +458,7 @@ fn compare_with_scan(db: State, viewer: Viewer, middle: Position, limit: Int) {
   }
 }
 
-fn compare_replies(db: State, viewer: Viewer, limit: Size) {
+fn compare_replies(db: State, viewer: Viewer, limit: u8) {
   in_conversation = db.entries.all().under(viewer.conversation_id).to_list()
   held = in_conversation.filter(it => it.1.audience.has(viewer.user_id) and db.texts.has(it.0))
   for ((_, message), entry) in in_conversation {

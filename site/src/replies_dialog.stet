@@ -13,7 +13,9 @@ pub view RepliesDialog(id: Str, message: Position, on.pick: Position, on.close) 
 
   <dialog.Dialog class="replies" aria-label="Replies" on.close={on.close()}>
     <div class="row">
-      <h2>{if @count > 0 { wording.reply_count(@count) } else { "Replies" }}</h2>
+      <h2>
+        {if @count > 0 { wording.reply_count(@count) } else { "Replies" }}
+      </h2>
       <button class="ghost icon end" aria-label="Close" on.click={on.close()}>
         <Icon name={icons.x}/>
       </button>
