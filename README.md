@@ -1,6 +1,6 @@
 # Alcove
 
-Private conversations for small groups whose members come and go. You see only what was sent while you were in the group, with a gap for each time that you weren't, and each message says who has read it and who still hasn't. You can correct your own messages, or take them back. NOTES.md has the rules, and the questions that the brief left open.
+Private conversations for small groups whose members come and go. You see only what was sent while you were in the group, with a gap for each time that you weren't, and each message says who has read it and who still hasn't. You can correct your own messages, or take them back, and a message that's been quoted leads to its replies. NOTES.md has the rules.
 
     stet run --watch    # serves it at http://127.0.0.1:8081, and needs Node 22.15 or later
     stet prove
@@ -12,6 +12,8 @@ To try it, create two accounts in different browsers. `stet run` prints the code
 Each message is saved with its *audience*, the people who were there, which never changes. What you see, what you can quote and whom a receipt waits for all follow from that. A quotation saves only a position, which each reader looks up for themselves.
 
 A correction is a line of its own, with its own words and audience. It and its message are both *wordings*. You're shown the newest that you got, and a quotation saves the position of one. Taking a message back marks each of its wordings and removes their words, and is the only change that's ever made to a saved line.
+
+Replies aren't saved with the message that they quote. An index has each one under the wording that it quotes, once for each person in its audience. So your count adds up a number for each wording that you got, however many replies there are, and the list reads only the last 50 of each.
 
 Names aren't unique, so src/names.stet adds the address to one that its reader could take for someone else's. Names that only look alike aren't caught, such as "Sam" with a Cyrillic "а" or an invisible character, or one that has an address typed into it. "People" gives the real address of everyone who is there.
 
@@ -49,6 +51,8 @@ The proofs are about calls that return, so they don't rule out a panic. They tru
 - Every line in a history or the list, and every match of a search, is one that you were there for, with its own writer and time. A message has the words of the newest wording that you got, and a correction's line has its own. Its earlier wordings are only those that you got.
 - The one function that reads saved words gives none of a wording that's been taken back.
 - A quotation is of the wording that was quoted, and is hidden just from those who missed it, even once it's taken back. It's "since corrected" just when you got a later one.
+- A message has a count of replies just when you saw a reply that quotes a wording of it that you got, and neither has been taken back. Its list has only such replies, oldest first, each with its own writer and time and the start of the newest wording that you got. So it never shows what a hidden quotation is of.
+- For the same saved data, the count under a message is the one that its list gives, and the list has that many rows, up to 50. That each reply is counted and listed once, and that those 50 are the last, are only tested.
 - The receipt under a message is that message's. It says "read by all" exactly when everyone else in its audience has read the message, and each correction that they and you both got. It has each of them on the right list, and names just those who missed the wording that you see.
 - Another person's name has their address just when it's "you", yours, or that of someone else whom you've met in that conversation. You've met if you both saw a line that brought one of you in, so someone who came and went while you were out makes no difference.
 - Whatever the messages and corrections that you missed had said, your histories and your list would be the same, and so would their refusals.
@@ -59,14 +63,15 @@ The proofs are about calls that return, so they don't rule out a panic. They tru
 
 ## What's only tested
 - That an unread count is exact, that a page of a history skips no line and isn't empty, and that someone who is out sees just the people whom they left. These use a range of an index, which the prover doesn't follow. Each is compared with a scan of every entry, on generated histories.
+- That a count of replies is exact and its list has the last of them, which is compared with a scan too. The page has tests that both keep up, and that looking at them marks nothing read and leaves a draft alone.
 - That the people whom you've met are all who were there for any line that you saw, which is compared with a scan too, and that the page shows the name with the address wherever it should.
-- Histories, wordings, quotations, receipts, unread counts, searches and the list's last line match a plain model, as four people come, go, correct and take back at random. Gaps, what the list's filters keep, the total in the tab's title, contacts and the names of accounts have tests of their own.
+- Histories, wordings, quotations, replies, receipts, unread counts, searches and the list's last line match a plain model, as four people come, go, correct and take back at random. Gaps, what the list's filters keep, the total in the tab's title, contacts and the names of accounts have tests of their own.
 - That no reply shows *whether* anything happened while you were out: a message, a new name, or people coming and going. The same goes for whether a conversation exists and when it was started, and for missed words in the other routes' replies. Timing isn't compared.
 - That no reply shows *whether* there was a correction that you didn't get, that a message which you never saw was taken back, or when one that you saw was. The same goes for open screens dropping the words, and for a repeated call not bringing them back.
-- That the data of the last release without corrections still opens (test/old_data.py).
+- That the data of the last releases without corrections and without counts of replies still opens, and that its replies are counted (test/old_data.py).
 - That a blocked host is refused just as for an address with no account, and that no other reply shows a block to anyone else.
-- Disabled accounts, old screens, lost replies, crashes and disk faults, and six races with 128 seeds each.
-- The built server, with 20 people and 5,100 messages of the greatest length, with a page of them corrected 10 times and taken back, with 5,000 comings and goings, with 12,000 conversations in one list and their host blocked, and with its memory full (test/full_size.py).
+- Disabled accounts, old screens, lost replies, crashes and disk faults, and seven races with 128 seeds each.
+- The built server, with 20 people and 5,100 messages of the greatest length, with a page of them corrected 10 times and taken back, with 5,000 comings and goings, with 5,500 replies to one message, with 12,000 conversations in one list and their host blocked, and with its memory full (test/full_size.py).
 - That drafts stay with their conversations and off the device, which is compared with a model as someone types, quotes, sends, moves about and reloads at random.
 - Accounts, and the rest of the page, including how far it asks to mark read. That only staff set someone else's name is checked at each change.
 
@@ -88,6 +93,7 @@ The page uses the look, icons, avatar, dialog, menus, tabs, toasts, tooltips, re
 - extra/data_table, since there's no table. The staff's accounts are the starter's list.
 - drafts.Autosave, since it stores a draft on the device. site/src/unsent.stet keeps them in memory.
 - A form's `edits` and `calls.Edit`, for a correction, since the server would keep the words to answer a repeat with. Earlier wordings are kept, so one correction can't lose another.
+- A menus.Popover, for a message's replies, since new replies can push that message off the page, and would close it. They're in a dialog.
 - widgets/shortcuts, since the only keys are Enter and Escape in the message field.
 
 ## Putting it online
@@ -96,6 +102,8 @@ Stet's pages are experimental, and `stet doc KNOWN.pages` lists their known bugs
 **Close joining wherever strangers can reach the server,** by setting `anyone_may_join` to false in share/joining.stet. Staff then invite everyone. There's no quota and no message is ever deleted, so one account can store several GB a day, and a few accounts can fill the server's memory, after which nobody can write.
 
 **Back up before you deploy corrections.** Earlier releases refuse the data once a message has been corrected or taken back.
+
+**Counting replies takes memory,** about 60 bytes for each reader of each reply, including those that are already saved. A server that's nearly full needs room for that before it's upgraded.
 
 For a hosting service, run `stet release --verify --target x86_64-linux-gnu` and then `stet deploy docker`, which adds a Dockerfile and out/backup. Ship everything in out/, and give it these settings. `stet doc DEPLOY BACKUPS` has the rest.
 - HOST=0.0.0.0 serves other machines, and PORT is 8080 by default. HOSTS lists the names that people call it by, separated by commas, such as notes.example.com or a router's nas.lan or nas.fritz.box. The server refuses any other, apart from an address or a local name such as localhost.
