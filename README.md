@@ -20,9 +20,11 @@ Names aren't unique, so src/names.stet adds the address to one that its reader c
 Start at src/state.stet, which has the data and its rules. Its tables are private to its parts: access.stet says who may see and do what, and changes.stet, correcting.stet, reading.stet and blocking.stet make the changes. The other files in src/ export what the screens in site/src/ call, and src/screens/ tests those screens.
 
 ## What's proved
-The proofs are about calls that return, so they don't rule out a panic. They trust Stet's store, and that sign-in finds the right user.
+All but the last of these are about the server. What the page shows, and that a press sends the right call, are only tested. The proofs are about calls that return, so they don't rule out a panic. They trust Stet's store, and that sign-in finds the right user.
 
-**For every mutation,** including any that's added later (`State.rules` and `State.invariants`, which also run at each change):
+A *line* is anything in a history: a message, a correction, a new name, or someone coming or going. The *host* is whoever started the conversation.
+
+**For every call that changes the data,** including any that's added later (`State.rules` and `State.invariants`, which also run at each change):
 - A message's audience is just the people in the conversation at that moment, and its writer is one of them.
 - Only its writer corrects a message, and only while they're there. The correction's audience is just those who were there for the message and are there now.
 - History is never rewritten, but for taking back, and what's new goes at its end.
@@ -30,36 +32,38 @@ The proofs are about calls that return, so they don't rule out a panic. They tru
 - Only the host adds or removes other people or renames the conversation, and only while in it. The host never changes.
 - Nobody comes or goes without a line that names just those who did, and a new name has a line that gives it.
 - Whenever someone is added, the people are put in an order that doesn't show who came last.
-- Someone who goes keeps the name that the conversation had then.
+- Someone who leaves or is removed keeps the name that the conversation had then.
 - Nobody is brought into a conversation by someone whom they've blocked. Only you change your blocks, and you can't block yourself.
 - Nobody quotes a wording that they weren't there for.
 - A read position never moves backward. Only its owner moves it, and only to something that they can see.
-- The host, everyone present and everyone in an audience has a membership. Each membership has its conversation, and each wording its words until it's taken back. A new release tests the rows that are already saved for this.
+- The host, everyone present and everyone in an audience is on record as a member, of a conversation that exists. Each wording has its words until it's taken back. A new release checks the saved data for this.
 
-**That valid requests work** (changes.stet, correcting.stet, reading.stet, blocking.stet and their exports), if the store has room:
+**That valid requests work,** if the store has room (changes.stet, correcting.stet, reading.stet and blocking.stet):
 - Anyone who is there can send a message, and quote any wording that they got, unless it's been taken back. It's saved with the words and the quotation that were sent, and marks no more read than was asked.
 - A writer who is there can correct their message 10 times, and no more. That saves the words that were sent, changes nothing if they're the newest already, and moves no read position.
-- A writer can take their message back, in or out, and more than once. That adds no line, and changes no other line, no read position and no conversation.
-- Anyone can start a conversation with up to 19 others. Its host can add people who are out, or rejoin, while there's room for them among 20, and can remove anyone. Starting and adding are only for people who haven't blocked the host. Anyone can leave. Each of these moves just the people that it names.
+- A writer can take their message back, even once they're out, and more than once. That adds no line, and changes no other line, no read position and no conversation.
+- Anyone can start a conversation with up to 19 others. While its host is in it, they can remove anyone, and add people up to 20 in all. Both starting and adding take only people who haven't blocked the host. Anyone can leave, and a host who has left can rejoin if there's room. Each of these moves just the people that it names.
 - Anyone can mark read what they were there for. That goes just as far as was asked, unless they were further already.
 - Anyone who was ever in a conversation, but for its host, can block the host, and is then out of it. That adds just that block, moves no read position and changes no other conversation. Unblocking lifts just that block, and changes nothing else.
-- For starting, adding, rejoining and correcting, these proofs start at State's methods. That the exports call them rightly, and finding accounts by their addresses, are only tested. So is that a valid new name is accepted.
 
-**About what the queries send** (their own claims, with own_view.stet and secrecy.stet):
-- Your list has just the conversations that you're in or once were, less those whose host you've blocked, newest first, in pages of up to 50 that skip none. You can open and search just those that you were ever in, blocked or not.
+For sending and marking read, these proofs cover the whole call. For the rest they cover the method that makes the change, and the few lines that call it are partly proved and partly tested. Finding accounts by their addresses, and accepting a valid new name, are only tested.
+
+**About what the server sends you** (the queries' claims, with own_view.stet and secrecy.stet):
+- With no filter or search, your list has just the conversations that you're in or once were, less those whose host you've blocked. It's in pages of up to 50 that skip none, with the newest line first. That each row shows the *last* line that you saw is only tested.
+- You can open and search just the conversations that you were ever in, even if you've blocked their host.
 - Your list of blocked people has just those whom you've blocked.
-- Every line in a history or the list, and every match of a search, is one that you were there for, with its own writer and time. A message has the words of the newest wording that you got, and a correction's line has its own. Its earlier wordings are only those that you got.
+- Every line in a history or the list, and every match of a search, is one that you were there for, with its own writer and time. A message has the newest wording that you got, and offers only earlier ones that you got. A correction's line has that correction's words. That a history leaves nothing out, that its gaps are right, and that a search finds what it should, are only tested.
 - The one function that reads saved words gives none of a wording that's been taken back.
-- A quotation is of the wording that was quoted, and is hidden just from those who missed it, even once it's taken back. It's "since corrected" just when you got a later one.
+- A quotation shows the wording that was quoted, and is marked "since corrected" just when you got a later one. It's hidden just from those who missed that wording, and stays hidden from them if the message is taken back.
 - A message has a count of replies just when you saw a reply that quotes a wording of it that you got, and neither has been taken back. Its list has only such replies, oldest first, each with its own writer and time and the start of the newest wording that you got. So it never shows what a hidden quotation is of.
 - For the same saved data, the count under a message is the one that its list gives, and the list has that many rows, up to 50. That each reply is counted and listed once, and that those 50 are the last, are only tested.
-- The receipt under a message is that message's. It says "read by all" exactly when everyone else in its audience has read the message, and each correction that they and you both got. It has each of them on the right list, and names just those who missed the wording that you see.
-- Another person's name has their address just when it's "you", yours, or that of someone else whom you've met in that conversation. You've met if you both saw a line that brought one of you in, so someone who came and went while you were out makes no difference.
-- Whatever the messages and corrections that you missed had said, your histories and your list would be the same, and so would their refusals.
-- While you're in a conversation you see its name and its people. While you're out you see the name that you left it with, and only people whom you've been in some conversation with. Only the host, while in it, is sent the list of its former members.
-- An unread count is its caller's, and is taken only from other people's wordings that they were there for, and that haven't been taken back.
+- A message is "read by all" exactly when everyone in its audience but its writer has read it, along with each correction that they and you both got. Its receipt rightly lists each of them as having read it or not, and says just which of them missed the wording that you see.
+- Another person's address is added to their name just when that name is "you", yours, or that of someone else whom you've met in that conversation. You've met if you both saw a line that brought one of you in, so someone who came and went while you were out makes no difference.
+- Whatever the messages and corrections that you missed had said, your histories and your list would be the same, and so would any refusal to show them. That you can't tell *whether* you missed any is only tested, and has two known leaks (below).
+- While you're in a conversation you see its name and its people. While you're out you see the name that you left it with, and only people whom you've been in some conversation with. Its list of former members is empty for all but the host, while they're in it.
+- The lines from which your unread counts are taken are only other people's messages and corrections that you were there for, and that haven't been taken back. The numbers themselves are only tested.
 
-**About the page:** once what's typed in the people picker has an @, no other address is offered.
+**About the page:** once what's typed in the people picker has an @, no other address is offered. Which of your contacts it does offer is only tested.
 
 ## What's only tested
 - That an unread count is exact, that a page of a history skips no line and isn't empty, and that someone who is out sees just the people whom they left. These use a range of an index, which the prover doesn't follow. Each is compared with a scan of every entry, on generated histories.
