@@ -1,5 +1,41 @@
 # Reviews
 
+## 2027-01-08, second review, at 48f0adc
+
+Three more small bugs, all on the page, and none on the server. I looked where the review below didn't. The code hasn't changed since, so its three bugs are still open.
+
+### What I tried
+- **Accounts:** joining with a wrong code, a taken address, an invited one and a reload. Invitations, staff against admins, another site's requests, and mail through a relay that's busy or refuses an address.
+- **The data folder:** cut short, damaged, missing, reached through a link, and opened by a second server. It worked through the link, and was otherwise refused, but for a file cut short after a kill, which opened with a warning. I didn't try a release or out/backup.
+- **The page, in Chromium:** drafts and failed messages with Back, Forward and a session that ends. Paging through 420 lines, odd addresses, eight tabs, two renames at once, writing while a removal is on its way, typing before the script has come, and pasted lists of people. Small screens, four time zones, odd names, right-to-left text, and searches in other alphabets.
+- **What's left behind:** the server's log had no words of a message or a search. After a sign-out, neither Back nor the browser's files had a message or a draft.
+
+### Bugs, worst first
+
+**1. Unsent words come back after their session has ended.**
+- Input: Ann types "my secret" in one conversation, and opens another from her list. Her password is changed on another device. She signs in again in the dialog, and opens the first conversation.
+- Right: the words are gone. NOTES.md says that drafts go with the session, and "don't come back if the same person signs in again, and nor does a message that was refused for that reason".
+- Seen: her field is empty, but a notice says "This page has changed, and your text may not have been saved. You had typed: “my secret”". It's the same by Back, and if her account was disabled and enabled again. The words do go if she never left that conversation, or if someone else signs in.
+- Likewise, with calls that take 2 seconds, she sends two messages, and her session ends while they say "Sending". Once she signs in again, that notice quotes both.
+
+**2. A correction in the list doesn't lead to its message, if that's among the last 50 lines.**
+- Input: Bo writes "We leave at 6" and 40 other messages, and corrects the first to "We leave at 7". From the first screen, Ann presses the row that says "Bo corrected a message: We leave at 7".
+- Right: the corrected message is in view. NOTES.md says that a correction's line leads to the message in both the history and the list.
+- Seen: the conversation opens at its end, with only the last 10 or so messages in view, on a desktop and on a phone. It fails with 15 other messages too. It works with 60, or if the conversation is open already.
+
+**3. A line that ends in Hebrew or Arabic is mixed up with its time.**
+- Input: Ann adds someone named "שרה" or "أحمد" at 4:18 PM.
+- Right: from the left, the line has "You added", the name and "4:18 PM", as it does for any other name.
+- Seen: it has "You added", "4:18", the name with no space before it, and "PM".
+- Likewise, a message is corrected to "נתראה ליד Aroma היום". Its bubble is right, but its correction's line has the words in another order, with "4:18" among them.
+
+### For the owner to decide
+I saw each of these. No rule forbids them, but they could hurt someone.
+- **The picker forgets a friend who has left, and offers a stranger, even a blocked one.** Ann and Bo talk in Cy's conversation, and Bo leaves. A stranger joins as "Bo" and starts a conversation with Ann, who blocks him. In "New conversation" she types "Bo" and presses "Start", picking nobody. The stranger is put in it, and reads what she writes. The suggestion had his address, but the conversation says only "With Bo".
+- **Back or a reload skips what you were reading.** Ann has 150 unread, and goes to the first. She opens another screen and presses Back, and is now at messages 141–150. Writing "hi" then marks all 150 read.
+- **A notice can keep your own words after you take them back.** Ann's "PIN 4711" is refused while she's in another conversation, and a notice quotes it. She sends it again and takes it back, and the notice stays until it's dismissed. Leaving a half-made correction by Back, and going Forward once the message is taken back, quotes its words too. Nobody else sees these.
+- **A name can scramble other people's receipts.** Someone can join as "Mo" with a right-to-left override (U+202E) after it. Whatever follows that name in a receipt is then drawn backward, as "oB dna uoy yb tey toN".
+
 ## 2027-01-08, at cfa8edd
 
 Three small bugs, all on the page. I found no way to see a missed message, to get a wrong receipt or count, to move a read position back, or to lose a saved message.
