@@ -1,0 +1,71 @@
+// Choosing people, in "New conversation" and "Add people".
+import test_tabs { BrowserTab, css }
+import server/scenarios { TestClient, wait }
+import ../account { joined_as }
+import ../blocks { block }
+import ../conversations { started }
+import ../inbox
+import ../main { play }
+import ./correcting { everyone }
+
+with scenarios, test_tabs
+
+fn offered(tab: BrowserTab) -> List<Text> { tab.texts(css("[role=option] .person-text > *")) }
+
+fn titles(person: TestClient) -> List<Text> {
+  person.send(Server.inbox.list()).summaries.map(it => it.title)
+}
+
+// The addresses of those who are in the conversation that the tab has open.
+fn people_in(host: TestClient, tab: BrowserTab) -> List<Text> {
+  id = Text(tab.address().strip_prefix("/c/") else panic("no conversation is open"))
+  host.send(Server.conversations.details(id)).present.map(it => it.email)
+}
+
+test "a friend who has left is offered, someone who is blocked isn't, and a name has to be picked" {
+  set_time_limit(3m)
+  play(() => {
+    (ann, bo, cy, _) = everyone()
+    bo.send(Server.conversations.leave(started(cy, ["ann", "bo"])))
+    stranger = joined_as("mal", "Bo")
+    strangers = started(stranger, ["ann"])
+    tab = ann.open_tab("/new")
+    tab.type("People", "Bo")
+    expect offered(tab) == ["Bo", "bo@example.com", "Bo", "mal@example.com"]
+
+    tab.type("People", "")
+    block(ann, strangers)
+    wait(2s)
+    tab.type("People", "Bo")
+    expect offered(tab) == ["Bo", "bo@example.com"]
+    tab.type("Name", "Private")
+    tab.click("Start")
+    expect tab.has_text(css("form"), "Pick “Bo” from the suggestions, or type their whole address.")
+    expect tab.value("People") == "Bo" and tab.value("Name") == "Private"
+    for person in [ann, bo, cy, stranger] { expect not titles(person).has("Private") }
+
+    tab.click("People")
+    tab.click(css("[role=option]"))
+    expect tab.texts(css(".chip")) == ["Bo (bo@example.com) ×"]
+    tab.click("Start")
+    expect people_in(ann, tab) == ["ann@example.com", "bo@example.com"]
+
+    tab.click("People")
+    tab.type("Add people", "Cy")
+    tab.click("Add")
+    expect tab.has_text(css("dialog form"), "Pick “Cy” from the suggestions")
+    expect tab.value("Add people") == "Cy" and people_in(ann, tab).size == 2
+    for words in ["mal", "mal@example.com"] {
+      tab.type("Add people", words)
+      expect offered(tab) == []
+    }
+
+    tab.click("Add")
+    expect people_in(ann, tab) == ["ann@example.com", "bo@example.com", "mal@example.com"]
+
+    tab.click("Remove Bo (mal@example.com)")
+    tab.click("Remove")
+    tab.click("Add Bo (mal@example.com) back")
+    expect people_in(ann, tab).has("mal@example.com")
+  })
+}
