@@ -15,6 +15,16 @@ export query me(user: User, db: State) -> Contact { contact(db, user.id) }
 
 // The people whom the user knows from their conversations, by name.
 export query mine(user: User, db: State) -> List<Contact> {
+  // Only lines that the user saw count, and only their own blocks, so it shows nothing of others'.
+  claim succeeds and every other: Text {
+    result.any(it => it.id == other)
+      == (other != user.id and not db.has_blocked(user.id, other) and any id: Text {
+        db.was_ever_in(id, user.id)
+          and db.was_ever_in(id, other)
+          and db.were_together(id, user.id, other)
+      })
+  }
+
   var ids = Set<Text>()
   for viewer in db.viewers(user) {
     for id in db.conversation(viewer).present + db.former_members(viewer) { ids.add(id) }

@@ -45,6 +45,9 @@ fn matches(known: [Contact], typed: Str) -> List<Option> {
     every option in result { option.value == typed.lower_ascii() }
   }
 
+  // A chip shows its label, and entering a label picks it. So no label is just a name.
+  claim every option in result { option.label.ends_with("({option.value})") }
+
   address = typed.lower_ascii()
   found = if typed.has('@') {
     known.filter(it => it.email == address)

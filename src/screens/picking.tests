@@ -69,3 +69,57 @@ test "a friend who has left is offered, someone who is blocked isn't, and a name
     expect people_in(ann, tab).has("mal@example.com")
   })
 }
+
+// The ways to get text into the picker without picking a suggestion.
+type Entering = typing | typing_a_comma | tabbing_away | escape_and_enter | pasting | pasting_a_list
+
+fn enter(tab: BrowserTab, field: Str, way: Entering, words: Str) {
+  match way {
+    :typing => tab.type(field, words)
+    :typing_a_comma => {
+      tab.type(field, words)
+      tab.paste(field, ",")
+    }
+    :tabbing_away => {
+      tab.type(field, words)
+      tab.press("tab")
+    }
+    :escape_and_enter => {
+      tab.type(field, words)
+      if tab.count(css("[role=option]")) > 0 { tab.press("escape") }
+      tab.press("enter")
+    }
+    :pasting => tab.paste(field, words)
+    :pasting_a_list => tab.paste(field, "{words}, ann@example.com")
+  }
+}
+
+test "with nobody picked, an address brings in its owner, and a name is refused and kept" {
+  set_time_limit(5m)
+  (field, button) = each(("People", "Start"), ("Add people", "Add"))
+  play(() => {
+    (ann, bo, _, _) = everyone()
+    strangers = [joined_as("mal", "Cy"), joined_as("max", "bo@example.com")]
+    for stranger in strangers { _ = started(stranger, ["ann"]) }
+    for way in Entering.all {
+      for words in ["Cy", "ma", "bo@example.com"] {
+        tab = ann.open_tab(
+          if button == "Add" { "/c/{started(ann, [], "Private")}" } else { "/new" }
+        )
+        if button == "Add" { tab.click("People") } else { tab.type("Name", "Private") }
+        bos_before = titles(bo).size
+        enter(tab, field, way, words)
+        tab.click(button)
+        for stranger in strangers { expect titles(stranger) == ["Trip"] }
+        if words.has('@') {
+          expect titles(bo).size == bos_before + 1
+        } else {
+          expect tab.has_text(css("form:has(.picker)"), "from the suggestions")
+          expect (tab.texts(css(".chip")) + [tab.value(field)]).any(it => it.starts_with(words))
+        }
+
+        tab.close()
+      }
+    }
+  })
+}
