@@ -48,6 +48,8 @@ None.
 - Nobody comes or goes without a line in the history, which names just those who did. A new name has a line too.
 - Nobody is added or removed while the host is out.
 - How a name is shown never tells someone who came or went while they were out.
+- Nobody is brought into your conversation unless you picked them, pressed "Add back" for them or gave their address.
+- Whom you're offered tells you nothing of who came or went while you were out, or of who has blocked you.
 
 ### Blocks
 - Nobody whom you've blocked can bring you into a conversation, even from an old screen.
@@ -79,7 +81,9 @@ None.
 - A session that ends by itself counts as being signed out, so drafts and a half-made correction go when it expires, the password is changed elsewhere or the account is disabled. They don't come back if the same person signs in again, and nor does a message that was refused for that reason.
 - There's no outbox. If a tab is closed or reloaded while it says "Sending", the next page says that the message wasn't saved, but its words are gone.
 - There's no quota, and nothing is ever deleted but the words of a message that's taken back.
-- An address that's typed with its @ is taken as it is, and never completed to a contact's.
+- "New conversation" and "Add people" offer everyone whom you've ever been with in a conversation, even if they've left, each with their address. They never offer someone whom you've blocked, who can still be added by their whole address or by "Add back".
+- A name brings someone in only once their suggestion is pressed, or picked with Enter. "Start" or "Add" with a name that's only typed or pasted changes nothing, says why, and keeps what was entered.
+- An address that's typed or pasted with its @ is taken as it is. It's never completed to a contact's, or taken for a contact's name.
 - A writer counts as having read their own message.
 - A conversation has up to 20 people at a time, a name of up to 60 characters, and messages of up to 4,000.
 - Only someone with a working account can be added. If one address in a list can't be, nobody in that list is. Repeats are passed over, but a list of over 100 is refused, and so is an address of over 1,000 bytes.

@@ -52,6 +52,7 @@ For sending and marking read, these proofs cover the whole call. For the rest th
 - With no filter or search, your list has just the conversations that you're in or once were, less those whose host you've blocked. It's in pages of up to 50 that skip none, with the newest line first. That each row shows the *last* line that you saw is only tested.
 - You can open and search just the conversations that you were ever in, even if you've blocked their host.
 - Your list of blocked people has just those whom you've blocked.
+- Your contacts are just the others whom you've met in some conversation, less those whom you've blocked. So who came or went while you were out, and who has blocked you, make no difference to who they are.
 - Every line in a history or the list, and every match of a search, is one that you were there for, with its own writer and time. A message has the newest wording that you got, and offers only earlier ones that you got. A correction's line has that correction's words. That a history leaves nothing out, that its gaps are right, and that a search finds what it should, are only tested.
 - The one function that reads saved words gives none of a wording that's been taken back.
 - A quotation shows the wording that was quoted, and is marked "since corrected" just when you got a later one. It's hidden just from those who missed that wording, and stays hidden from them if the message is taken back.
@@ -63,13 +64,13 @@ For sending and marking read, these proofs cover the whole call. For the rest th
 - While you're in a conversation you see its name and its people. While you're out you see the name that you left it with, and only people whom you've been in some conversation with. Its list of former members is empty for all but the host, while they're in it.
 - The lines from which your unread counts are taken are only other people's messages and corrections that you were there for, and that haven't been taken back. The numbers themselves are only tested.
 
-**About the page:** once what's typed in the people picker has an @, no other address is offered. Which of your contacts it does offer is only tested.
+**About the page:** once what's typed in the people picker has an @, no other address is offered, and each suggestion's label ends with its address. A picker gives no addresses while it holds a name that wasn't picked, and otherwise just those of its chips. Which of your contacts it offers, and how typing becomes a chip, are only tested.
 
 ## What's only tested
 - That an unread count is exact, that a page of a history skips no line and isn't empty, and that someone who is out sees just the people whom they left. These use a range of an index, which the prover doesn't follow. Each is compared with a scan of every entry, on generated histories.
 - That a count of replies is exact and its list has the last of them, which is compared with a scan too. The page has tests that both keep up, and that looking at them marks nothing read and leaves a draft alone.
 - That the people whom you've met are all who were there for any line that you saw, which is compared with a scan too, and that the page shows the name with the address wherever it should.
-- Histories, wordings, quotations, replies, receipts, unread counts, searches and the list's last line match a plain model, as four people come, go, correct and take back at random. Gaps, what the list's filters keep, the total in the tab's title, contacts and the names of accounts have tests of their own.
+- Histories, wordings, quotations, replies, receipts, unread counts, searches and the list's last line match a plain model, as four people come, go, correct and take back at random. Gaps, what the list's filters keep, the total in the tab's title and the names of accounts have tests of their own.
 - That no reply shows *whether* anything happened while you were out: a message, a new name, or people coming and going. The same goes for whether a conversation exists and when it was started, and for missed words in the other routes' replies. Timing isn't compared.
 - That no reply shows *whether* there was a correction that you didn't get, that a message which you never saw was taken back, or when one that you saw was. The same goes for open screens dropping the words, and for a repeated call not bringing them back.
 - That the data of the last releases without corrections and without counts of replies still opens, and that its replies are counted (test/old_data.py).

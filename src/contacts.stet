@@ -13,7 +13,7 @@ pub fn contact(db: State, id: Str) -> Contact {
 
 export query me(user: User, db: State) -> Contact { contact(db, user.id) }
 
-// The people whom the user knows from their conversations, by name.
+// The people whom the user has ever been with in a conversation and hasn't blocked, by name.
 export query mine(user: User, db: State) -> List<Contact> {
   // Only lines that the user saw count, and only their own blocks, so it shows nothing of others'.
   claim succeeds and every other: Text {
@@ -25,16 +25,21 @@ export query mine(user: User, db: State) -> List<Contact> {
       })
   }
 
+  viewers = db.viewers(user)
   var ids = Set<Text>()
-  for viewer in db.viewers(user) {
-    for id in db.conversation(viewer).present + db.former_members(viewer) { ids.add(id) }
+  for done, viewer in viewers {
+    invariant every other: Text {
+      ids.has(other) == viewers[..done].any(it => db.companions(it).has(other))
+    }
+
+    ids.extend(db.companions(viewer))
   }
 
-  var contacts = List<Contact>()
-  for id in ids {
-    if id != user.id { contacts.push(contact(db, id)) }
-  }
-
+  blocked = Set.of(db.blocked_by(user))
+  offered = ids.keys().filter(id => not blocked.has(id))
+  prove every other: Text { offered.has(other) == (ids.has(other) and not db.has_blocked(user.id, other)) }
+  contacts = offered.map(id => contact(db, id))
+  prove every other: Text { contacts.any(it => it.id == other) == offered.has(other) }
   contacts.sorted_by(it => (unicode.lower(it.name), it.email))
 }
 

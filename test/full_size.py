@@ -156,8 +156,10 @@ with server():
     assert len(page["summaries"]) == 50
     assert page["total_unread"] == FLOOD_COUNT + MESSAGE_COUNT - 199
     assert call(reader, "inbox/list", words="full")["summaries"][0]["id"] == conversation
+    assert len(timed(reader, "contacts/mine")) == 19
 
     timed(reader, "blocks/block_host", id=page["summaries"][0]["id"])
+    assert len(timed(reader, "contacts/mine")) == 18
     hidden = timed(reader, "inbox/list")
     assert hidden["summaries"] == [] and hidden["total_unread"] == 0
     timed(reader, "blocks/unblock", host_id=call(reader, "blocks/mine")[0]["id"])

@@ -1,10 +1,9 @@
 // Who is in a conversation. Its host adds and removes people here.
 import icons { Icon }
-import widgets/combobox { Option }
 import widgets/dialog
 import widgets/toasts
 import ../../src/conversations { Details, Member }
-import ./people_picker { PeoplePicker, PersonLabel }
+import ./people_picker { Choice, PeoplePicker, PersonLabel }
 
 pub view MembersSheet(details: Details, on.close) {
   action remove(person: Member) {
@@ -82,18 +81,17 @@ pub view MembersSheet(details: Details, on.close) {
 }
 
 view AddForm(details: Details) {
-  var chosen: List<Option> = []
+  var choice = Choice {}
 
   <form
     on.submit={
-      // allow(unchecked-edit): it starts empty, and only adds people.
-      await Server.conversations.add_people(details.id, form)
-      @chosen = []
+      await Server.conversations.add_people(details.id, @choice.emails())
+      @choice.chips = []
     }
   >
     <PeoplePicker
       label="Add people"
-      chosen={edit @chosen}
+      choice={edit @choice}
       except={details.present.map(it => it.id)}
     />
     <div class="member">

@@ -1,24 +1,23 @@
 // Starting a conversation.
 import router
-import widgets/combobox { Option }
-import ../../src/conversations
+import ../../src/conversations { Title }
 import ./layout { BackToList, Field }
-import ./people_picker { PeoplePicker }
+import ./people_picker { Choice, PeoplePicker }
 import ./shell { ScreenTitle, Shell }
 
 view NewScreen() at "/new" in Shell {
-  var chosen: List<Option> = []
+  var choice = Choice {}
+
+  fn start(title: Title) {
+    id = await Server.conversations.start(title, @choice.emails())
+    router.push("/c/{id}")
+  }
 
   <ScreenTitle text="New conversation"/>
   <main class="pane">
     <header class="bar"><BackToList/><h1>"New conversation"</h1></header>
     <div class="pane-body">
-      <form
-        on.submit={
-          id = await Server.conversations.start(form)
-          router.push("/c/{id}")
-        }
-      >
+      <form on.submit={await start(form)}>
         <Field
           label="Name"
           name="title"
@@ -27,7 +26,7 @@ view NewScreen() at "/new" in Shell {
           autocomplete="off"
           autofocus
         />
-        <PeoplePicker label="People" chosen={edit @chosen}/>
+        <PeoplePicker label="People" choice={edit @choice}/>
         <p class="muted">
           "Pick people that you've talked with, or type the address that someone joined with. You'll be the host, so only you can add and remove people later."
         </p>

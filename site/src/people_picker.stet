@@ -1,39 +1,49 @@
 // A field that takes people whom the user knows by name, and anyone else by email address.
 import avatar { Avatar }
+import calls
 import text_search
 import widgets/combobox { MultiSelect, Option }
-import ../../src/contacts { Contact }
+import ../../src/contacts { Contact, Emails }
 
-// Its form reads the choice as `emails`. Those whose ids are in `except` aren't offered.
-pub view PeoplePicker(label: Str, edit chosen: List<Option>, except: [Text] = []) {
-  var typed = ""
+// What's in a picker: its chips, and whatever has been typed after them.
+pub data Choice { chips: List<Option> = [], typed: Text = "" }
+
+// The addresses to send. Anyone can take a friend's name, so a name that wasn't picked is refused.
+pub fn Choice.emails(self) -> Emails {
+  claim if succeeds { result == @chips.map(it => it.value) }
+  claim if is_name(@typed) or @chips.any(it => is_name(it.value)) { fails }
+
+  emails = @chips.map(it => it.value)
+  if ([@typed] + emails).first_where(it => is_name(it)) is some(name) {
+    fail calls.invalid("Pick “{name.trim()}” from the suggestions, or type their whole address.")
+  }
+
+  Emails.of(emails) else fail calls.invalid("Enter the addresses of up to 19 people.")
+}
+
+fn is_name(text: Str) -> Bool { not text.is_blank() and not text.has('@') }
+
+// Those whose ids are in `except` aren't offered.
+pub view PeoplePicker(label: Str, edit choice: Choice, except: [Text] = []) {
   live known = Server.contacts.mine()
-  live options = @known.map(all => matches(all.filter(it => not except.has(it.id)), @typed.trim()))
+  live names = Map.of(@known else [], it => (it.email, it.name))
+  live options =
+    @known.map(all => matches(all.filter(it => not except.has(it.id)), @choice.typed.trim()))
 
   <div class="picker">
     <label for="people">{label}</label>
     <MultiSelect
       id="people"
-      name="emails"
-      allows_custom={true}
+      allows_custom={not is_name(@choice.typed)}
       no_options=""
       placeholder="Name or email address"
       options={@options}
-      chosen={@chosen}
-      on.search={@typed = value}
-      on.change={@chosen = value}
+      chosen={@choice.chips}
+      on.search={@choice.typed = value}
+      on.change={@choice.chips = value}
     >
-      view row(option) { <PersonLabel name={option.label} detail={option.value}/> }
-
-      // Anyone can take a friend's name, so a chip always has the address.
-      view chip(option) {
-        {
-          if option.label == option.value {
-            option.value
-          } else {
-            "{option.label} ({option.value})"
-          }
-        }
+      view row(option) {
+        <PersonLabel name={@names.get(option.value) else ""} detail={option.value}/>
       }
     </MultiSelect>
   </div>
@@ -55,7 +65,7 @@ fn matches(known: [Contact], typed: Str) -> List<Option> {
     known.filter(it => it.email.starts_with(address) or text_search.contains(it.name, typed))
   }
 
-  found.map(it => Option { value: it.email, label: it.name })
+  found.map(it => Option { value: it.email, label: "{it.name} ({it.email})" })
 }
 
 pub view PersonLabel(name: Str, detail: Str, plain_name: Str? = none) {
