@@ -15,6 +15,8 @@ None.
 | Someone who is out of it | What happened while they were in it, and who has read that | Mark that read, and take back their own messages. The host can also rejoin |
 | Staff and admins | Everyone's account, and no more of any conversation than anyone else | Invite people and disable accounts |
 
+Whatever you press to add, remove, correct or take back is done, or you're told that it wasn't.
+
 ### Messages
 - Nobody sees a message that was sent while they were out of the group, or before they first joined it.
 - That goes for a quotation too. They see that something was quoted, but not its words, its writer or its time.
@@ -84,6 +86,7 @@ None.
 - "New conversation" and "Add people" offer everyone whom you've ever been with in a conversation, even if they've left, each with their address. They never offer someone whom you've blocked, who can still be added by their whole address or by "Add back".
 - A name brings someone in only once their suggestion is pressed, or picked with Enter. "Start" or "Add" with a name that's only typed or pasted changes nothing, says why, and keeps what was entered.
 - An address that's typed or pasted with its @ is taken as it is. It's never completed to a contact's, or taken for a contact's name.
+- A press about another person or message is carried out, and asks first as usual, even while an earlier one is being saved. A second press on the same thing does nothing more. So "Add" leaves out those whom an earlier press is still adding.
 - A writer counts as having read their own message.
 - A conversation has up to 20 people at a time, a name of up to 60 characters, and messages of up to 4,000.
 - Only someone with a working account can be added. If one address in a list can't be, nobody in that list is. Repeats are passed over, but a list of over 100 is refused, and so is an address of over 1,000 bytes.

@@ -52,7 +52,7 @@ pub view Bubble(
           if details.is_present {
             <menus.MenuItem on.click={on.correct()}>"Correct"</menus.MenuItem>
           }
-          <menus.MenuItem on.click={take_back(details.id, line.position)}>
+          <menus.MenuItem on.click={take_back((details.id, line.position))}>
             "Take back"
           </menus.MenuItem>
         </menus.Menu>
@@ -84,9 +84,10 @@ view Byline(line: Line, is_continued: Bool) {
   </p>
 }
 
-action take_back(id: Text, position: Position) {
-  skip if running
+action take_back(message: (Text, Position)) {
+  skip if running for message
 
+  (id, position) = message
   detail = "Its words will go for everyone, even those who have left, though they may have read them already. This can't be undone."
   if await dialog.confirm(
     "Take this message back?",

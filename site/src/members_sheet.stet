@@ -1,30 +1,31 @@
 // Who is in a conversation. Its host adds and removes people here.
 import icons { Icon }
+import notices { Notices }
 import widgets/dialog
 import widgets/toasts
-import ../../src/conversations { Details, Member }
+import ../../src/conversations { Details }
 import ./people_picker { Choice, PeoplePicker, PersonLabel }
 
 pub view MembersSheet(details: Details, on.close) {
-  action remove(person: Member) {
-    skip if running
+  action remove(person_id: Text, name: Text) {
+    skip if running for person_id
 
     detail = "They'll keep what they have, but they'll never see what's sent while they're out."
     if await dialog.confirm(
-      "Remove {person.name}?",
+      "Remove {name}?",
       detail: detail,
       accept: "Remove",
       is_destructive: true,
     ) {
-      await Server.conversations.remove_person(details.id, person.id)
+      await Server.conversations.remove_person(details.id, person_id)
     }
   }
 
-  action add_back(person: Member) {
-    skip if running
+  action add_back(email: Text, name: Text) {
+    skip if running for email
 
-    await Server.conversations.add_people(details.id, [person.email])
-    toasts.show("{person.name} is back.", kind: :success)
+    await Server.conversations.add_people(details.id, [email])
+    toasts.show("{name} is back.", kind: :success)
   }
 
   <dialog.Sheet
@@ -55,7 +56,7 @@ pub view MembersSheet(details: Details, on.close) {
               <button
                 class="ghost small"
                 aria-label="Remove {person.name}"
-                on.click={remove(person)}
+                on.click={remove(person.id, person.name)}
               >
                 "Remove"
               </button>
@@ -69,7 +70,11 @@ pub view MembersSheet(details: Details, on.close) {
           for person in details.former {
             <div class="member">
               <PersonLabel name={person.plain_name} detail={person.email}/>
-              <button class="small" aria-label="Add {person.name} back" on.click={add_back(person)}>
+              <button
+                class="small"
+                aria-label="Add {person.name} back"
+                on.click={add_back(person.email, person.name)}
+              >
                 "Add back"
               </button>
             </div>
@@ -83,12 +88,18 @@ pub view MembersSheet(details: Details, on.close) {
 view AddForm(details: Details) {
   var choice = Choice {}
 
-  <form
-    on.submit={
-      await Server.conversations.add_people(details.id, @choice.emails())
-      @choice.chips = []
-    }
-  >
+  // The form doesn't wait for this, or it would take nobody else until these were saved.
+  action add() {
+    overlap if running
+
+    on_their_way = Server.conversations.add_people.pending.flat_map(call => call.args.emails)
+    emails = @choice.emails().filter(it => not on_their_way.has(it))
+    if emails.is_empty() and not @choice.chips.is_empty() { return }
+    await Server.conversations.add_people(details.id, emails)
+    @choice.chips.retain(it => not emails.has(it.value))
+  }
+
+  <form on.submit={add()}>
     <PeoplePicker
       label="Add people"
       choice={edit @choice}
@@ -98,5 +109,6 @@ view AddForm(details: Details) {
       <small class="muted">"They'll see only what's sent from now on."</small>
       <button class="primary">"Add"</button>
     </div>
+    <Notices class="form-error"/>
   </form>
 }

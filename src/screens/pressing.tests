@@ -194,3 +194,27 @@ test "if one of two people can't be added, the host is told which, and the other
     }
   })
 }
+
+test "a failure is still told once “People” is closed, and after the next question is answered" {
+  set_time_limit(3m)
+  play(() => {
+    (ann, _, _, di) = everyone()
+    id = started(ann, ["di"])
+    block(di, id)
+    for (press, address) in [(Press.add_back, "di@example.com"), (Press.add, "flo@example.com")] {
+      _ = write(ann, id, "two")
+      tab = ann.open_tab("/c/{id}")
+      tab.set_network(:late_request(3s))
+      make(tab, press, 0)
+      wait(600ms)
+      tab.click("Close")
+      tab.click("Change two")
+      tab.click("Take back")
+      wait(5s)
+      tab.click("Take it back")
+      expect tab.screen().contains("Nobody can be reached here at {address}.")
+      expect tab.texts(css(".words")) == []
+      tab.close()
+    }
+  })
+}
