@@ -2,9 +2,9 @@
 import test_tabs { BrowserTab, css, open_blank_tab }
 import server/scenarios { TestClient, wait }
 import ../account { sign_in_by_form }
-import ../conversations { started }
+import ../conversations { add, remove, started }
 import ../main { play }
-import ../messages
+import ../messages { reword, write }
 import ./correcting { everyone }
 import ./writing { is_in_view }
 
@@ -56,5 +56,89 @@ test "the first unread message stays where it is, however many more come" {
     expect is_in_view(tab, "Note 360.")
     write_notes(bo, id, 361, 361)
     expect is_in_view(tab, "Note 361.") and tab.is_visible("361 unread messages")
+  })
+}
+
+// The ways to leave the end of a history of 100 notes.
+type Leaving = wheel | wheel_twice | wheel_offline | first_unread | earlier | quotation | search
+
+fn leave_end(tab: BrowserTab, way: Leaving) {
+  match way {
+    :wheel => tab.scroll_by(css(".timeline"), 0.0, -2_000.0)
+    :wheel_twice => {
+      for distance in [-500.0, 500.0, -2_000.0] { tab.scroll_by(css(".timeline"), 0.0, distance) }
+    }
+    :wheel_offline => {
+      tab.set_network(:offline)
+      tab.scroll_by(css(".timeline"), 0.0, -2_000.0)
+    }
+    :first_unread => tab.click(css(".unread-bar .link"))
+    :earlier => {
+      tab.click("Show earlier messages")
+      tab.scroll_by(css(".timeline"), 0.0, 300.0)  // past the message that's about to be corrected
+    }
+    :quotation => tab.click(css(".quotation"))
+    :search => {
+      tab.click("Search")
+      tab.type("Search this conversation", "Note 70.")
+      tab.click(css(".match"))
+    }
+  }
+
+  wait(5s)
+}
+
+test "however a reader leaves the end, no line moves their view, and at the end it follows" {
+  set_time_limit(5m)
+  way = Leaving.all[each(0..Leaving.all.size)]
+  play(() => {
+    (ann, bo, cy, _) = everyone()
+    id = started(bo, ["ann"])
+    write_notes(bo, id, 1, 52)
+    above = write(bo, id, "Above")
+    write_notes(bo, id, 53, 60)
+    quoted = write(bo, id, "Quoted")
+    write_notes(bo, id, 61, 99)
+    _ = write(bo, id, "Note 100.", quoting: quoted)
+    tab = ann.open_tab("/c/{id}")
+    leave_end(tab, way)
+    before = in_view(tab)
+    expect before.size > 5 and tab.is_visible("Jump to latest")
+
+    add(bo, id, "cy")
+    remove(bo, id, cy)
+    _ = (write(bo, id, "A reply", quoting: above), reword(bo, id, above, "Long\nand\nlonger"))
+    write_notes(bo, id, 101, 110)
+    tab.set_network(:ok)
+    wait(10s)
+    expect is_in_place(tab, before) and tab.is_visible("114 unread messages")
+
+    // The page can hold all of these, and then can't.
+    tab.scroll_by(css(".timeline"), 0.0, 100_000.0)
+    for (first, last) in [(111, 111), (112, 320), (321, 321)] {
+      write_notes(bo, id, first, last)
+      expect is_in_view(tab, "Note {last}.") and not tab.is_visible("Jump to latest")
+    }
+  })
+}
+
+// A browser scrolls by whole pixels.
+fn is_in_place(tab: BrowserTab, before: [(Text, F64)]) -> Bool {
+  now = in_view(tab)
+  now.size == before.size
+    and before.all(was => now.any(it => it.0 == was.0 and (it.1 - was.1).abs() < 1.0))
+}
+
+test "having scrolled up makes no difference to where a reload opens" {
+  set_time_limit(3m)
+  play(() => {
+    (ann, bo, _, _) = everyone()
+    id = started(bo, ["ann"])
+    write_notes(bo, id, 1, 50)
+    tab = ann.open_tab("/c/{id}")
+    leave_end(tab, :wheel)
+    write_notes(bo, id, 51, 60)
+    tab.reload()
+    expect is_in_view(tab, "Note 60.") and tab.count(css(".words")) == 50
   })
 }
