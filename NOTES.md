@@ -68,6 +68,7 @@ Whatever you press to add, remove, correct or take back is done, or you're told 
 
 ## Other rules
 - Opening a conversation doesn't mark it read. Pressing "Mark as read" marks all of it, up to that screen's last line. Writing in it does the same, but only if the screen goes back to the first unread message and is scrolled to its end. "Mark these as read", on an older page, marks only what's on that page.
+- While you're scrolled away from the end, new lines leave what you're looking at in place, however many come, and your unread count keeps up. A page holds 200 lines, and the rest are behind "Show later messages". At the end, or after "Jump to latest", the view follows new lines.
 - Someone who is out of a conversation sees its name and its people as they were when they left.
 - Another person is shown as "Sam (lee@example.com)" if their name is "you", the reader's, or that of anyone else whom the reader has ever been with in that conversation. Capitals and spaces at the ends are ignored. That goes wherever a conversation gives a name without its address, and everyone else keeps their plain name.
 - A name that imitates an address isn't refused. Someone can join as "Sam (lee@example.com)", and is then shown just as Lee is when he has a namesake. "People" has their real addresses.

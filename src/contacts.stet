@@ -37,7 +37,10 @@ export query mine(user: User, db: State) -> List<Contact> {
 
   blocked = Set.of(db.blocked_by(user))
   offered = ids.keys().filter(id => not blocked.has(id))
-  prove every other: Text { offered.has(other) == (ids.has(other) and not db.has_blocked(user.id, other)) }
+  prove every other: Text {
+    offered.has(other) == (ids.has(other) and not db.has_blocked(user.id, other))
+  }
+
   contacts = offered.map(id => contact(db, id))
   prove every other: Text { contacts.any(it => it.id == other) == offered.has(other) }
   contacts.sorted_by(it => (unicode.lower(it.name), it.email))

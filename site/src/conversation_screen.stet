@@ -1,4 +1,5 @@
 // One conversation: its history, and a place to write.
+import calls
 import icons { Icon }
 import ../../src/conversations
 import ../../src/history { Line }
@@ -18,7 +19,17 @@ view ConversationScreen(
   edit show: Position? = none,
 ) at "/c/{id}" in Shell {
   live details = await Server.conversations.details(id)
-  live page = await Server.history.page(id, @start)
+  live opened = await Server.history.page(id, @start)
+
+  // With no `start`, each new line pushes the oldest off the page. So a reader who scrolls away
+  // from the end has it held at its first line. That's kept out of the address, or a reload would
+  // open there. While nothing is held, these two queries are one call.
+  var held_at: Position? = none
+  live wanted = Server.history.page(id, @start else @held_at)
+  live shown = calls.keep_previous(@wanted)
+  live page = @shown.value else @opened
+
+  live first_shown = @page.lines.first()?.position
   live last_shown = @page.lines.last()?.position
   var target: Position? = none  // the line to scroll to and point out
   var returns = 0               // how many times the timeline has been sent back to its end
@@ -29,17 +40,23 @@ view ConversationScreen(
   // A read position covers everything before it, including what's too old to be on this page.
   live has_first_unread = @page.lines.any(line => line.position == @page.first_unread)
 
+  fn start_at(position: Position?) {
+    @start = position
+    @held_at = none
+  }
+
   fn go_to(position: Position) {
     @target = position
     if @page.lines.any(line => line.position == position) {
       Window.scroll_to("line-{position}")
     } else {
-      @start = position
+      start_at(position)
     }
   }
 
   fn go_to_latest() {
-    @start = none
+    start_at(none)
+    @is_at_end = true
     @target = none
     @returns += 1
   }
@@ -47,6 +64,26 @@ view ConversationScreen(
   fn show_replies(message: Position) {
     @replied_to = message
     Server.refresh()  // A screen that had fallen behind would have an older count than the list.
+  }
+
+  task hold_page {
+    run while not @is_at_end and @start is none and @held_at is none
+
+    @held_at = @opened.lines.first()?.position
+  }
+
+  // For a reader at the end, the next line lets go of a held page. One that has a `start` is kept
+  // until it's too full to take another.
+  task follow_new_lines {
+    run while @is_at_end
+    restart on @first_shown
+
+    if @page.later is not none { return }  // This is only the end of an older page.
+    last = @last_shown
+    await until @last_shown != last or @page.later is not none
+    @held_at = none
+    await until @page.later is not none
+    @start = none
   }
 
   task follow_link {
@@ -65,7 +102,7 @@ view ConversationScreen(
       target={@target}
       returns={@returns}
       is_at_end={edit @is_at_end}
-      on.show_earlier={@start = value}
+      on.show_earlier={start_at(value)}
       on.go_to={go_to(value)}
       on.go_to_latest={go_to_latest()}
       on.quote={
