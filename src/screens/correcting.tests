@@ -245,3 +245,22 @@ test "a half-made correction isn't stored, and goes when its writer's session en
     expect tab.texts(css(".words")) == ["Hello"] and not tab.screen().contains("half a thought")
   })
 }
+
+test "the words that a dialog opened with are saved, if the message has been corrected since" {
+  set_time_limit(3m)
+  play(() => {
+    (ann, bo, _, _) = everyone()
+    id = started(ann, ["bo"])
+    plan = write(ann, id, "We leave at 6")
+    (anns, bos) = (ann.open_tab("/c/{id}"), bo.open_tab("/c/{id}"))
+    choose(anns, "We leave at 6", "Correct")
+    _ = reword(ann, id, plan, "We leave at 7")
+    save(anns, "We leave at 6")
+    expect bos.texts(css(".words, .mark")) == ["We leave at 6", "Corrected"]
+    expect bos.count(css(".correction")) == 2
+
+    choose(anns, "We leave at 6", "Correct")
+    save(anns, "We leave at 6")
+    expect bos.count(css(".correction")) == 2 and not anns.is_visible("New words")
+  })
+}
