@@ -264,3 +264,43 @@ test "the words that a dialog opened with are saved, if the message has been cor
     expect bos.count(css(".correction")) == 2 and not anns.is_visible("New words")
   })
 }
+
+test "whatever its dialog had seen, a message ends up with the words that were saved" {
+  set_time_limit(5m)
+  is_behind = each(false, true)
+  play(() => {
+    (ann, _, _, _) = everyone()
+    histories: List<List<Text>> = [["At 6"], ["At 6", "At 7"], ["At 6", "At 7", "At 6"]]
+    for wordings in histories {
+      for words in ["At 6", "At 7", "At 8"] {
+        id = started(ann, [])
+        plan = write(ann, id, "At 6")
+        tab = ann.open_tab("/c/{id}")
+        choose(tab, "At 6", "Correct")
+        if is_behind { tab.set_network(:offline) }
+        for wording in wordings[1..] { _ = reword(ann, id, plan, wording) }
+        save(tab, words)
+        tab.set_network(:ok)
+        wait(10s)
+
+        expected = if wordings.last() == words { wordings } else { wordings + [Text(words)] }
+        expect ann.send(Server.history.wordings(id, plan)).map(it => it.text) == expected
+        expect not tab.is_visible("New words")
+        tab.close()
+      }
+    }
+  })
+}
+
+test "saving a message untouched corrects nothing, even if a script left spaces round it" {
+  set_time_limit(3m)
+  play(() => {
+    (ann, _, _, _) = everyone()
+    id = started(ann, [])
+    _ = write(ann, id, " At 6 ")
+    tab = ann.open_tab("/c/{id}")
+    choose(tab, "At 6", "Correct")
+    tab.click("Save")
+    expect not tab.is_visible("New words") and lines_of(ann, id).size == 2
+  })
+}
