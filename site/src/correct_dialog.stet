@@ -32,7 +32,10 @@ pub view CorrectDialog(details: Details, position: Position, message: Message, o
       on.submit={
         text = MessageText.of(Text(@typed.trim()))
           else fail calls.invalid("Write a message of up to 4,000 characters.")
-        if text != message.text.trim() { await Server.messages.correct(details.id, position, text) }
+
+        // Only the server knows the newest words. It would take trimming them for a correction.
+        words = if text == message.text.trim() { message.text } else { text }
+        await Server.messages.correct(details.id, position, words)
         on.close()
       }
     >
