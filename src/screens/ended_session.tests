@@ -5,6 +5,8 @@ import server/scenarios { wait }
 import ../account { joined, sign_in_by_form, signed_in }
 import ../conversations { started }
 import ../main { play }
+import ../messages { write }
+import ./correcting { choose }
 import ./writing { say }
 
 with scenarios, test_tabs
@@ -56,4 +58,116 @@ test "nor do messages that were still being sent" {
     tab.reload()
     expect tab.count(css(".words")) == 0
   })
+}
+
+// Ways to leave words unsent. Each begins and ends in a conversation.
+type Step = write_words | switch | go_home | go_back | fail_here | fail_elsewhere | drop_correction
+
+// What's going on when the session ends.
+type Ending =
+  | idle
+  | writing
+  | sending
+  | sending_and_going
+  | correcting
+  | saving
+  | typing_while_saving
+
+fn take_step(tab: BrowserTab, step: Step, words: Str) {
+  (here, there) = if tab.texts(css("h1")) == ["Busy"] {
+    ("Busy", "Other")
+  } else {
+    ("Other", "Busy")
+  }
+
+  match step {
+    :write_words => tab.type("Message", words)
+    :switch => {
+      tab.type("Message", words)
+      open(tab, there)
+    }
+    :go_home => {
+      tab.click("Alcove")
+      open(tab, here)
+    }
+    :go_back => {
+      open(tab, there)
+      tab.type("Message", words)
+      tab.back()
+    }
+    :fail_here | :fail_elsewhere => {
+      tab.set_network(:offline)
+      say(tab, words)
+      if step is :fail_elsewhere { tab.click("Alcove") }
+      wait(1m)
+      tab.set_network(:ok)
+      wait(10s)
+      open(tab, there)
+    }
+    :drop_correction => {
+      open(tab, there)
+      choose(tab, "Hello", "Correct")
+      tab.type("New words", words)
+      tab.back()
+    }
+  }
+}
+
+fn begin(tab: BrowserTab, ending: Ending) {
+  if ending is :writing | :sending | :sending_and_going { tab.type("Message", "last secret") }
+  if ending is :correcting | :saving | :typing_while_saving {
+    choose(tab, "Hello", "Correct")
+    tab.type("New words", "last secret")
+  }
+
+  if ending is :sending | :sending_and_going | :saving | :typing_while_saving {
+    tab.set_network(:late_request(2s))
+    tab.click(if ending is :sending | :sending_and_going { "Send" } else { "Save" })
+  }
+
+  if ending is :sending_and_going { tab.click("Alcove") }
+  if ending is :typing_while_saving { tab.type("New words", "one more secret") }
+}
+
+fn tour_after(steps: [Step], ending: Ending) {
+  ann = joined("ann")
+  ids = [started(ann, [], "Busy"), started(ann, [], "Other")]
+  for id in ids { _ = write(ann, id, "Hello") }
+  tab = ann.open_tab("/c/{ids[1]}")
+  open(tab, "Busy")
+  for number, step in steps { take_step(tab, step, "secret {number}") }
+  begin(tab, ending)
+  change_password_elsewhere()
+  expect_no_secret(tab, () => {
+    tab.type("Find a conversation", " ")  // Typing something new mustn't let the old words out.
+    if steps.last() is some(:go_back | :drop_correction) and ending is not :sending_and_going {
+      tab.forward()
+    }
+
+    tab.back()
+    for title in ["Busy", "Other", "Busy"] { open(tab, title) }
+  })
+
+  // What's typed in the new session is still quoted if it's lost.
+  tab.set_network(:offline)
+  say(tab, "New words")
+  tab.click("Alcove")
+  wait(1m)
+  expect tab.screen().contains("You had typed: “New words”")
+}
+
+test "however words were left unsent, and whatever was going on, none outlasts its session" {
+  set_time_limit(5m)
+  (steps, ending): (List<Step>, Ending) = each(
+    ([:write_words], :typing_while_saving),
+    ([:switch], :sending_and_going),
+    ([:go_home], :sending),
+    ([:go_back], :correcting),
+    ([:fail_here], :saving),
+    ([:fail_elsewhere], :writing),
+    ([:drop_correction], :idle),
+    ([:write_words, :go_home, :fail_here, :switch, :drop_correction, :go_back], :idle),
+    ([:go_back, :fail_elsewhere, :drop_correction, :switch, :switch, :write_words], :sending),
+  )
+  play(() => tour_after(steps, ending))
 }
