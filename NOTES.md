@@ -81,7 +81,7 @@ Whatever you press to add, remove, correct or take back is done, or you're told 
 - People are found by email address, and there's no directory. So a signed-in person can learn whether an address has an account, and people who share a conversation see each other's addresses.
 - A disabled account stays in its conversations. Messages wait for it to read them, and it sees them all if it's enabled again.
 - Each conversation keeps its unsent words and quotation in the tab's memory, until they're sent or cleared, the tab is reloaded or closed, or the person is signed out. A message that fails goes back there. Someone who is out of it sees their words under "Not sent", and can discard them.
-- A session that ends by itself counts as being signed out, so drafts and a half-made correction go when it expires, the password is changed elsewhere or the account is disabled. They don't come back if the same person signs in again, and nor does a message that was refused for that reason.
+- A session that ends by itself counts as being signed out, so drafts and a half-made correction go when it expires, the password is changed elsewhere or the account is disabled. They don't come back if the same person signs in again, in a field or in a notice, and nor does a message that was still being sent or had failed.
 - There's no outbox. If a tab is closed or reloaded while it says "Sending", the next page says that the message wasn't saved, but its words are gone.
 - There's no quota, and nothing is ever deleted but the words of a message that's taken back.
 - "New conversation" and "Add people" offer everyone whom you've ever been with in a conversation, even if they've left, each with their address. They never offer someone whom you've blocked, who can still be added by their whole address or by "Add back".

@@ -81,6 +81,7 @@ For sending and marking read, these proofs cover the whole call. For the rest th
 - That a press to add, remove, correct or take back is done once while another is being saved, for each pair of them, and that a refusal is told.
 - That new lines don't move the view of someone who has left the end, whichever way they left it, and that it follows them again at the end.
 - That the page sends a correction, whatever other corrections its dialog had or hadn't seen.
+- That unsent words are nowhere on the page once their session has ended. Stet quotes lost typing in notices of its own, which site/src/lost_typing.stet dismisses. The words stay in the tab's memory until it's reloaded.
 - Accounts, and the rest of the page, including how far it asks to mark read. That only staff set someone else's name is checked at each change.
 
 Two leaks are known, and neither shows what was said:

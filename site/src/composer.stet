@@ -6,6 +6,7 @@ import widgets/toasts
 import ../../src/conversations { Details }
 import ../../src/history { Line }
 import ../../src/messages { MessageText, Position }
+import ./lost_typing { NoteWhenGone }
 import ./unsent { Draft, Quoting }
 import ./wording
 
@@ -55,6 +56,7 @@ pub view Composer(details: Details, lines: [Line], seen_through: Position?, on.s
         on.keydown.enter.prevent={send()}
         on.keydown.escape={unsent.set_quoting(details.id, none)}
       ></textarea>
+      <NoteWhenGone words={@draft.text}/>
       <button class="primary icon" aria-label="Send" disabled={@draft.text.is_blank()}>
         <Icon name={icons.arrow_up}/>
       </button>

@@ -2,11 +2,11 @@
 import calls
 import icons { Icon }
 import locale
-import notices
 import widgets/dialog
 import ../../src/conversations { Details }
 import ../../src/history { Message }
 import ../../src/messages { MessageText, Position }
+import ./lost_typing { NoteWhenGone }
 
 // `message` is as it was when the dialog opened, and may have left the page since.
 pub view CorrectDialog(details: Details, position: Position, message: Message, on.close) {
@@ -20,7 +20,6 @@ pub view CorrectDialog(details: Details, position: Position, message: Message, o
   task close_when_signed_out {
     run while Server.session_ended
 
-    @dropped = @typed
     on.close()
   }
 
@@ -49,6 +48,7 @@ pub view CorrectDialog(details: Details, position: Position, message: Message, o
         hidden={@is_taken_back}
         value={edit @typed}
       ></textarea>
+      <NoteWhenGone words={@typed}/>
       if @is_taken_back {
         <p role="status">"There's nothing left to correct, since you took this message back."</p>
       } else if not @absent.is_empty() {
@@ -64,18 +64,4 @@ pub view CorrectDialog(details: Details, position: Position, message: Message, o
       </footer>
     </form>
   </dialog.Dialog>
-}
-
-var dropped: Text? = none  // what had been typed when the session ended
-
-// Stet would otherwise quote those words in a notice, if their writer signed in again.
-task withhold_dropped_words {
-  run while @dropped is not none
-  restart on notices.all
-
-  if notices.all.first_where(it => it.kind is :text_removed and it.quote.trim() == @dropped?.trim())
-      is some(notice) {
-    notice.choose(:dismiss)
-    @dropped = none
-  }
 }

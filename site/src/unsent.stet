@@ -3,6 +3,7 @@
 import ../../src/history { Line }
 import ../../src/messages { Position }
 import ../../src/names { Participant }
+import ./lost_typing
 
 // This has no copy of the quoted words, which may be taken back while the draft waits.
 pub data Quoting {
@@ -37,6 +38,7 @@ pub fn clear(id: Str) { _ = @drafts.swap_remove(id) }
 
 // For a message that couldn't be sent. Whatever has been written or quoted since is kept too.
 pub fn put_back(id: Str, failed: Draft) {
+  lost_typing.note(failed.text)
   if Server.session_ended { return }
 
   since = draft_in(id)
