@@ -3,6 +3,7 @@ import icons { Icon }
 import notices { Notices }
 import widgets/dialog
 import widgets/toasts
+import ../../src/contacts { Emails }
 import ../../src/conversations { Details }
 import ./people_picker { Choice, PeoplePicker, PersonLabel }
 
@@ -93,7 +94,7 @@ view AddForm(details: Details) {
     overlap if running
 
     on_their_way = Server.conversations.add_people.pending.flat_map(call => call.args.emails)
-    emails = @choice.emails().filter(it => not on_their_way.has(it))
+    emails: Emails = @choice.emails().filter(it => not on_their_way.has(it))
     if emails.is_empty() and not @choice.chips.is_empty() { return }
     await Server.conversations.add_people(details.id, emails)
     @choice.chips.retain(it => not emails.has(it.value))
