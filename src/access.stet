@@ -206,6 +206,33 @@ pub fn State.companions(self, viewer: Viewer) -> List<Text> {
   @everyone_in(id).filter(other => @has_meeting(id, user_id, other))
 }
 
+spec fn State.is_companion(self, id: Str, person_id: Str, other_id: Str) -> Bool {
+  other_id != person_id and @was_ever_in(id, other_id) and @were_together(id, person_id, other_id)
+}
+
+// Everyone else whom the user has ever been with, in any conversation.
+pub fn State.all_companions(self, user: User) -> Set<Text> {
+  claim every other: Text {
+    result.has(other) == any id: Text {
+      @was_ever_in(id, user.id) and @is_companion(id, user.id, other)
+    }
+  }
+
+  viewers = @viewers(user)
+  var met = Set<Text>()
+  for done, viewer in viewers {
+    invariant every other: Text {
+      met.has(other) == viewers[..done].any(it => @is_companion(it.conversation_id, user.id, other))
+    }
+
+    // The same people are in many of them, and looking for a meeting is most of the work.
+    id = viewer.conversation_id
+    met.extend(@everyone_in(id).filter(it => not met.has(it) and @has_meeting(id, user.id, it)))
+  }
+
+  met
+}
+
 fn State.has_meeting(self, id: Text, person_id: Text, other_id: Text) -> Bool {
   claim result == (person_id != other_id and @were_together(id, person_id, other_id))
 

@@ -25,24 +25,10 @@ export query mine(user: User, db: State) -> List<Contact> {
       })
   }
 
-  viewers = db.viewers(user)
-  var ids = Set<Text>()
-  for done, viewer in viewers {
-    invariant every other: Text {
-      ids.has(other) == viewers[..done].any(it => db.companions(it).has(other))
-    }
-
-    ids.extend(db.companions(viewer))
-  }
-
   blocked = Set.of(db.blocked_by(user))
-  offered = ids.keys().filter(id => not blocked.has(id))
-  prove every other: Text {
-    offered.has(other) == (ids.has(other) and not db.has_blocked(user.id, other))
-  }
-
-  contacts = offered.map(id => contact(db, id))
-  prove every other: Text { contacts.any(it => it.id == other) == offered.has(other) }
+  ids = db.all_companions(user).keys().filter(id => not blocked.has(id))
+  contacts = ids.map(id => contact(db, id))
+  prove every other: Text { contacts.any(it => it.id == other) == ids.has(other) }
   contacts.sorted_by(it => (unicode.lower(it.name), it.email))
 }
 
