@@ -64,7 +64,7 @@ For sending and marking read, these proofs cover the whole call. For the rest th
 - While you're in a conversation you see its name and its people. While you're out you see the name that you left it with, and only people whom you've been in some conversation with. Its list of former members is empty for all but the host, while they're in it.
 - The lines from which your unread counts are taken are only other people's messages and corrections that you were there for, and that haven't been taken back. The numbers themselves are only tested.
 
-**About the page:** once what's typed in the people picker has an @, no other address is offered, and each suggestion's label ends with its address. A picker gives no addresses while it holds a name that wasn't picked, and otherwise just those of its chips. Which of your contacts it offers, and how typing becomes a chip, are only tested.
+**About the page:** once what's typed in the people picker has an @, no other address is offered, and each suggestion's label ends with its address. A picker gives its form just the addresses of its chips, and refuses while its field or a chip has words with no @. Up to 100 chips with addresses, and an empty field, are accepted. Which of your contacts it offers, how typing becomes a chip, and that the forms send what it gives, are only tested.
 
 ## What's only tested
 - That an unread count is exact, that a page of a history skips no line and isn't empty, and that someone who is out sees just the people whom they left. These use a range of an index, which the prover doesn't follow. Each is compared with a scan of every entry, on generated histories.

@@ -11,7 +11,13 @@ pub data Choice { chips: List<Option> = [], typed: Text = "" }
 // The addresses to send. Anyone can take a friend's name, so a name that wasn't picked is refused.
 pub fn Choice.emails(self) -> Emails {
   claim if succeeds { result == @chips.map(it => it.value) }
-  claim if is_name(@typed) or @chips.any(it => is_name(it.value)) { fails }
+  claim if succeeds { @typed.is_blank() or @typed.has('@') }
+  claim if succeeds {
+    every email in result { email.is_blank() or email.has('@') }
+  }
+
+  spec are_addresses = @chips.all(it => it.value.has('@') and it.value.size <= 1_000)
+  claim if @typed.is_blank() and @chips.size <= 100 and are_addresses { succeeds }
 
   emails = @chips.map(it => it.value)
   if ([@typed] + emails).first_where(it => is_name(it)) is some(name) {
