@@ -1,5 +1,7 @@
 # Reviews
 
+These have since been mended: the second review's bug 1 and its gap about the picker, and the first review's bugs 1 and 2 and its gap about new messages. The rest are open.
+
 ## 2027-01-08, second review, at 48f0adc
 
 Three more small bugs, all on the page, and none on the server. I looked where the review below didn't. The code hasn't changed since, so its three bugs are still open.
