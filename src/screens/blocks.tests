@@ -8,6 +8,7 @@ import ../history { lines_of, texts_of }
 import ../inbox
 import ../main { play }
 import ../messages { write }
+import ./helpers { notices_in }
 
 with scenarios, test_tabs
 
@@ -43,7 +44,7 @@ test "blocking a host clears a flood from the list and keeps him away, until he'
     kill()
     start([])
     mals = mal.open_tab("/c/{last}")
-    expect mals.texts(css(".notice span")) == ["You started the conversation with Bo", "Bo left"]
+    expect notices_in(mals) == ["You started the conversation with Bo", "Bo left"]
     mals.click("People")
     mals.click("Add Bo back")
     expect mals.has_text(css("body"), nobody_there)
@@ -92,7 +93,7 @@ test "someone who is out is asked before they block, and a host is offered neith
     for control in ["More", "Block", "Block"] { tab.click(control) }
     expect titles_under(tab, "All") == [] and not tab.is_visible("More")
     expect tab.has_text(css(".way-back"), "You've blocked Mal")
-    expect tab.texts(css(".notice span"))[1..] == ["Mal removed you"]
+    expect notices_in(tab)[1..] == ["Mal removed you"]
 
     mals = mal.open_tab("/c/{id}")
     mals.click("More")

@@ -1,30 +1,17 @@
-// Correcting a message, through the page. The cases are the ticket's.
+// Correcting a message, through the page.
 import test_tabs { BrowserTab, css }
-import server/scenarios { TestClient, wait }
-import ../account { joined_as, sign_in_by_form, signed_in }
+import server/scenarios { wait }
+import ../account { sign_in_by_form }
 import ../conversations { add, started }
 import ../history { lines_of }
 import ../main { play }
 import ../messages { all_shown_to, reword, write }
 import ../receipts { unread_count }
-import ./drafts { is_stored }
-import ./writing { is_in_view, say }
+import ./helpers { change_password_elsewhere, choose, everyone, is_in_view, is_stored, say }
 
 with scenarios, test_tabs
 
-pub fn everyone() -> (TestClient, TestClient, TestClient, TestClient) {
-  (joined_as("ann", "Ann"), joined_as("bo", "Bo"), joined_as("cy", "Cy"), joined_as("di", "Di"))
-}
-
-// This first lets the others' changes arrive, since the page ignores a click on what has just
-// moved.
-pub fn choose(tab: BrowserTab, words: Str, item: Str) {
-  wait(2s)
-  tab.click("Change {words}")
-  tab.click(item)
-}
-
-pub fn save(tab: BrowserTab, words: Str) {
+fn save(tab: BrowserTab, words: Str) {
   tab.type("New words", "")
   tab.paste("New words", words)
   tab.click("Save")
@@ -238,8 +225,7 @@ test "a half-made correction isn't stored, and goes when its writer's session en
       tab.click("Save")
     }
 
-    _ = signed_in("ann").post_call(Server.account.change_password("a-password", "another-password"))
-    wait(5s)
+    change_password_elsewhere("ann")
     expect tab.is_visible("Your session has ended.") and not tab.screen().contains("half a thought")
     sign_in_by_form(tab, "ann", "another-password")
     expect tab.texts(css(".words")) == ["Hello"] and not tab.screen().contains("half a thought")

@@ -1,14 +1,13 @@
 // Words and quotations that haven't been sent yet.
-import test_tabs { BrowserTab, TabStorageArea, css }
+import test_tabs { BrowserTab, css }
 import server/scenarios { wait }
-import ../account { joined, sign_in_by_form, signed_in }
+import ../account { joined, sign_in_by_form }
 import ../conversations { add, remove, started }
 import ../main { play }
 import ../messages { write }
+import ./helpers { change_password_elsewhere, is_stored, open_row }
 
 with scenarios, test_tabs
-
-fn open(tab: BrowserTab, title: Str) { tab.click(css(".summary strong", text: title)) }
 
 // What's in the field, and the words of what's being quoted.
 fn draft_in(tab: BrowserTab) -> (Text, List<Text>) {
@@ -24,23 +23,23 @@ test "each conversation keeps its own words and quotation, until they're sent or
     tab = bo.open_tab("/c/{busy}")
     tab.click("Quote Lunch?")
     tab.type("Message", "half a thought")
-    open(tab, "Other")
+    open_row(tab, "Other")
     expect draft_in(tab) == ("", [])
     tab.type("Message", "hello")
 
-    open(tab, "Busy")
+    open_row(tab, "Busy")
     expect draft_in(tab) == ("half a thought", ["Lunch?"])
     tab.click("Send")
     expect tab.texts(css(".mine :is(.quoted-words, .words)")) == ["Lunch?", "half a thought"]
-    open(tab, "Other")
+    open_row(tab, "Other")
     expect draft_in(tab) == ("hello", [])
-    open(tab, "Busy")
+    open_row(tab, "Busy")
     expect draft_in(tab) == ("", [])
 
     tab.click("Account menu")
     tab.click("Sign out")
     sign_in_by_form(tab, "cy", "a-password")
-    open(tab, "Other")
+    open_row(tab, "Other")
     expect draft_in(tab) == ("", []) and not tab.screen().contains("hello")
   })
 }
@@ -56,13 +55,13 @@ test "a message that fails goes back to its own conversation, with its quotation
     tab.type("Message", "Yes please")
     tab.set_network(:late_request(1500ms))
     tab.click("Send")
-    open(tab, "Other")
+    open_row(tab, "Other")
     remove(ann, busy, bo)
     wait(3s)
     expect tab.texts(css("h1")) == ["Other"] and draft_in(tab) == ("", [])
 
     add(ann, busy, "bo")
-    open(tab, "Busy")
+    open_row(tab, "Busy")
     expect draft_in(tab) == ("Yes please", ["Lunch?"])
   })
 }
@@ -93,7 +92,7 @@ test "drafts go when their writer's session is ended from elsewhere" {
     (busy, _) = (started(bo, [], "Busy"), started(bo, [], "Other"))
     tab = bo.open_tab("/c/{busy}")
     tab.type("Message", "half a thought")
-    open(tab, "Other")
+    open_row(tab, "Other")
     tab.type("Message", "hello")
     is_sending = each(false, true)
     if is_sending {
@@ -101,12 +100,11 @@ test "drafts go when their writer's session is ended from elsewhere" {
       tab.click("Send")
     }
 
-    _ = signed_in("bo").post_call(Server.account.change_password("a-password", "another-password"))
-    wait(5s)
+    change_password_elsewhere("bo")
     expect tab.is_visible("Your session has ended.") and not tab.screen().contains("hello")
     sign_in_by_form(tab, "bo", "another-password")
     expect draft_in(tab) == ("", [])
-    open(tab, "Busy")
+    open_row(tab, "Busy")
     expect draft_in(tab) == ("", [])
   })
 }
@@ -162,7 +160,7 @@ test "whatever its writer does, a draft is as they left it, and is never stored"
         }
         :switch => {
           room = if room is :busy { :other } else { :busy }
-          open(tab, room.name)
+          open_row(tab, room.name)
         }
         :go_home_and_back => {
           tab.click("Alcove")
@@ -185,11 +183,4 @@ test "whatever its writer does, a draft is as they left it, and is never stored"
 
     expect not is_stored(tab, "secret") and not is_stored(tab, "news")
   })
-}
-
-pub fn is_stored(tab: BrowserTab, words: Str) -> Bool {
-  TabStorageArea.all.any(
-    area => tab.stored_keys(area)
-      .any(key => tab.stored(area, key) is some(value) and value.contains(words))
-  )
 }

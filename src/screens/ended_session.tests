@@ -2,21 +2,13 @@
 import sim { always }
 import test_tabs { BrowserTab, css }
 import server/scenarios { wait }
-import ../account { joined, sign_in_by_form, signed_in }
+import ../account { joined, sign_in_by_form }
 import ../conversations { started }
 import ../main { play }
 import ../messages { write }
-import ./correcting { choose }
-import ./writing { say }
+import ./helpers { change_password_elsewhere, choose, open_row, say }
 
 with scenarios, test_tabs
-
-fn open(tab: BrowserTab, title: Str) { tab.click(css(".summary strong", text: title)) }
-
-fn change_password_elsewhere() {
-  _ = signed_in("ann").post_call(Server.account.change_password("a-password", "another-password"))
-  wait(5s)
-}
 
 // Signs in again and takes the steps, and fails if "secret" is on the page at any moment.
 fn expect_no_secret(tab: BrowserTab, steps: fn()) {
@@ -37,10 +29,10 @@ test "a draft in a conversation that wasn't on screen doesn't come back in a not
     (busy, _) = (started(ann, [], "Busy"), started(ann, [], "Other"))
     tab = ann.open_tab("/c/{busy}")
     tab.type("Message", "my secret")
-    open(tab, "Other")
-    change_password_elsewhere()
+    open_row(tab, "Other")
+    change_password_elsewhere("ann")
     is_by_row = each(false, true)
-    expect_no_secret(tab, () => if is_by_row { open(tab, "Busy") } else { tab.back() })
+    expect_no_secret(tab, () => if is_by_row { open_row(tab, "Busy") } else { tab.back() })
     expect tab.texts(css("h1")) == ["Busy"] and tab.value("Message") == ""
   })
 }
@@ -52,7 +44,7 @@ test "nor do messages that were still being sent" {
     tab = ann.open_tab("/c/{started(ann, [])}")
     tab.set_network(:late_request(2s))
     for words in ["first secret", "second secret"] { say(tab, words) }
-    change_password_elsewhere()
+    change_password_elsewhere("ann")
     expect_no_secret(tab, () => {})
     expect tab.value("Message") == ""
     tab.reload()
@@ -84,14 +76,14 @@ fn take_step(tab: BrowserTab, step: Step, words: Str) {
     :write_words => tab.type("Message", words)
     :switch => {
       tab.type("Message", words)
-      open(tab, there)
+      open_row(tab, there)
     }
     :go_home => {
       tab.click("Alcove")
-      open(tab, here)
+      open_row(tab, here)
     }
     :go_back => {
-      open(tab, there)
+      open_row(tab, there)
       tab.type("Message", words)
       tab.back()
     }
@@ -102,10 +94,10 @@ fn take_step(tab: BrowserTab, step: Step, words: Str) {
       wait(1m)
       tab.set_network(:ok)
       wait(10s)
-      open(tab, there)
+      open_row(tab, there)
     }
     :drop_correction => {
-      open(tab, there)
+      open_row(tab, there)
       choose(tab, "Hello", "Correct")
       tab.type("New words", words)
       tab.back()
@@ -134,10 +126,10 @@ fn tour_after(steps: [Step], ending: Ending) {
   ids = [started(ann, [], "Busy"), started(ann, [], "Other")]
   for id in ids { _ = write(ann, id, "Hello") }
   tab = ann.open_tab("/c/{ids[1]}")
-  open(tab, "Busy")
+  open_row(tab, "Busy")
   for number, step in steps { take_step(tab, step, "secret {number}") }
   begin(tab, ending)
-  change_password_elsewhere()
+  change_password_elsewhere("ann")
   expect_no_secret(tab, () => {
     tab.type("Find a conversation", " ")  // Typing something new mustn't let the old words out.
     if steps.last() is some(:go_back | :drop_correction) and ending is not :sending_and_going {
@@ -145,7 +137,7 @@ fn tour_after(steps: [Step], ending: Ending) {
     }
 
     tab.back()
-    for title in ["Busy", "Other", "Busy"] { open(tab, title) }
+    for title in ["Busy", "Other", "Busy"] { open_row(tab, title) }
   })
 
   // What's typed in the new session is still quoted if it's lost.

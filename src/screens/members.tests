@@ -1,11 +1,11 @@
 // Coming, going and what the host can do, through the page.
 import test_tabs { BrowserTab, css }
-import server/scenarios { becomes_true, wait }
+import server/scenarios { wait }
 import ../account { joined }
 import ../conversations { remove, started }
 import ../history { texts_of }
 import ../main { play }
-import ./writing { say }
+import ./helpers { notices_in, say }
 
 with scenarios, test_tabs
 
@@ -34,7 +34,7 @@ test "the host adds someone, removes someone, and adds them back" {
     expect roster(tab) == ["In the conversation", "ann", "Host", "bo", "cy"]
     tab.click("Close")
     expect tab.is_visible("With bo and cy")
-    expect tab.texts(css(".notice span"))[1..] == ["You added cy", "You removed bo", "You added bo"]
+    expect notices_in(tab)[1..] == ["You added cy", "You removed bo", "You added bo"]
   })
 }
 

@@ -6,7 +6,7 @@ import ../blocks { block }
 import ../conversations { started }
 import ../inbox
 import ../main { play }
-import ./correcting { everyone }
+import ./helpers { everyone }
 
 with scenarios, test_tabs
 

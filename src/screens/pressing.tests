@@ -6,11 +6,9 @@ import ../blocks { block }
 import ../conversations { remove, started }
 import ../main { play }
 import ../messages { write }
-import ./correcting { everyone }
+import ./helpers { everyone, notices_in }
 
 with scenarios, test_tabs
-
-fn notices_in(tab: BrowserTab) -> List<Text> { tab.texts(css(".notice span")) }
 
 test "a second person is added back, or removed, while the first is being saved" {
   set_time_limit(3m)

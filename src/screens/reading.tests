@@ -7,7 +7,7 @@ import ../history
 import ../main { play }
 import ../messages { write }
 import ../receipts { unread_count }
-import ./writing { is_in_view, say }
+import ./helpers { is_in_view, say }
 
 with scenarios, test_tabs
 

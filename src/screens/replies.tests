@@ -1,15 +1,14 @@
 // The replies to a message, through the page.
 import test_server
-import test_tabs { BrowserTab, css, open_blank_tab }
+import test_tabs { BrowserTab, css }
 import server/scenarios { becomes_true, wait }
-import ../account { joined, joined_as, sign_in_by_form }
+import ../account { joined, joined_as }
 import ../conversations { started }
 import ../history { lines_of }
 import ../main { play }
 import ../messages { all_shown_to, reword, write }
 import ../receipts { unread_count }
-import ./correcting { everyone }
-import ./writing { is_in_view, say }
+import ./helpers { everyone, is_in_view, open_phone, say }
 
 with scenarios, test_tabs
 
@@ -108,15 +107,6 @@ test "on a phone, a reply leads far down the history, and leaves the draft and w
     expect tab.is_visible("301 unread messages") and tab.value("Message") == "half a thought"
     expect unread_count(ann) == 301 and [all_shown_to(ann, id), all_shown_to(bo, id)] == before
   })
-}
-
-fn open_phone(id: Str) -> BrowserTab {
-  tab = open_blank_tab(browser: "phone")
-  tab.add_touch_screen()
-  tab.resize(360, 740)
-  tab.visit("/c/{id}")
-  sign_in_by_form(tab, "ann", "a-password")
-  tab
 }
 
 test "a list has the last 50 replies, and stays open when they push its message off the page" {

@@ -1,12 +1,10 @@
 // What new lines do to the place that someone is reading.
-import test_tabs { BrowserTab, css, open_blank_tab }
+import test_tabs { BrowserTab, css }
 import server/scenarios { TestClient, wait }
-import ../account { sign_in_by_form }
 import ../conversations { add, remove, started }
 import ../main { play }
 import ../messages { reword, write }
-import ./correcting { everyone }
-import ./writing { is_in_view }
+import ./helpers { everyone, is_in_view, open_phone }
 
 with scenarios, test_tabs
 
@@ -33,17 +31,10 @@ test "the first unread message stays where it is, however many more come" {
   set_time_limit(5m)
   is_phone = each(false, true)
   play(() => {
-    (_, bo, _, _) = everyone()
+    (ann, bo, _, _) = everyone()
     id = started(bo, ["ann"])
     write_notes(bo, id, 1, 50)
-    tab = open_blank_tab()
-    if is_phone {
-      tab.add_touch_screen()
-      tab.resize(360, 740)
-    }
-
-    tab.visit("/c/{id}")
-    sign_in_by_form(tab, "ann", "a-password")
+    tab = if is_phone { open_phone(id) } else { ann.open_tab("/c/{id}") }
     tab.click("50 unread messages")
     expect is_in_view(tab, "Note 1.")
     before = in_view(tab)

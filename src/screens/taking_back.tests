@@ -1,14 +1,12 @@
 // Taking a message back, through the page.
-import test_tabs { BrowserTab, css, open_blank_tab }
+import test_tabs { BrowserTab, css }
 import server/scenarios { becomes_true, kill, start, wait }
-import ../account { sign_in_by_form }
 import ../conversations { add, started }
 import ../history { messages_in, lines_of, texts_of }
 import ../main { play }
 import ../messages { reword, write }
 import ../receipts { unread_count }
-import ./correcting { choose, everyone }
-import ./writing { say }
+import ./helpers { choose, everyone, open_phone, open_row, say }
 
 with scenarios, test_tabs
 
@@ -104,10 +102,10 @@ test "an unsent quotation loses the words when they're off the page, or in anoth
     expect tab.texts(css(".quote-preview span")) == ["PIN 4821", "since corrected"]
 
     is_elsewhere = each(false, true)
-    if is_elsewhere { tab.click(css(".summary strong", text: "Other")) }
+    if is_elsewhere { open_row(tab, "Other") }
     ann.send(Server.messages.take_back(id, pin))
     wait(2s)
-    if is_elsewhere { tab.click(css(".summary strong", text: "Trip")) }
+    if is_elsewhere { open_row(tab, "Trip") }
     expect not tab.screen().contains("PIN") and tab.value("Message") == "Wrong group?"
   })
 }
@@ -179,11 +177,7 @@ test "a long message can be corrected and taken back on a phone" {
     (ann, _, _, _) = everyone()
     id = started(ann, ["bo"])
     _ = write(ann, id, "W".repeat(4_000))
-    tab = open_blank_tab(browser: "phone")
-    tab.add_touch_screen()
-    tab.resize(360, 740)
-    tab.visit("/c/{id}")
-    sign_in_by_form(tab, "ann", "a-password")
+    tab = open_phone(id)
     tab.tap("Change {"W".repeat(60)}")
     tab.tap("Correct")
     tab.type("New words", "M".repeat(300))

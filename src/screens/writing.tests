@@ -1,19 +1,14 @@
-// Reading a history, writing and quoting, through the page. A timeline needs real layout, so these
-// run in Chromium, which takes longer.
-import test_tabs { BrowserTab, css, open_blank_tab }
+// Reading a history, writing and quoting, through the page.
+import test_tabs { css, open_blank_tab }
 import server/scenarios { becomes_true, wait }
 import ../account { joined, sign_in_by_form }
 import ../conversations { add, remove, started }
 import ../history { texts_of }
 import ../main { play }
 import ../messages { write }
+import ./helpers { everyone, is_in_view, notices_in, say }
 
 with scenarios, test_tabs
-
-pub fn say(tab: BrowserTab, text: Str) {
-  tab.type("Message", text)
-  tab.press_in("Message", "enter")
-}
 
 test "messages appear for everyone, and a quotation only for those who were there" {
   set_time_limit(3m)
@@ -60,7 +55,7 @@ test "a gap says when its reader was away, in their own time zone" {
     expect tab.texts(css(".gap > *"))
       == ["You were away", "Feb 28, 2027, 11:10 PM to Mar 1, 2027, 12:10 AM"]
     expect tab.texts(css(".day")) == ["Sunday, February 28, 2027", "Monday, March 1, 2027"]
-    expect tab.texts(css(".notice span"))
+    expect notices_in(tab)
       == ["ann started the conversation with you", "ann removed you", "ann added you"]
     expect tab.is_visible("Message") and tab.is_enabled("Quote Hello")
   })
@@ -134,13 +129,6 @@ test "a quotation leads to its message, however far back that is" {
     tab.click("Jump to latest")
     expect is_in_view(tab, "See above")
   })
-}
-
-pub fn is_in_view(tab: BrowserTab, text: Str) -> Bool {
-  becomes_true(
-    2s,
-    () => tab.bounding_box(css(".words", text: text)).overlaps(tab.bounding_box(css(".timeline"))),
-  )
 }
 
 test "a stranger who opens the address is told only that it wasn't found" {
