@@ -2,7 +2,7 @@ import server/scenarios { TestClient, wait }
 import ./account { joined }
 import ./conversations { add, remove, started }
 import ./main { play }
-import ./messages { reword, write }
+import ./messages { reword, write, write_notes }
 
 with scenarios
 
@@ -146,17 +146,15 @@ test "the last 50 replies are listed, whichever wordings they quote and whicheve
     plan = write(ann, id, "At 6")
     seven = reword(ann, id, plan, "At 7")
     for number in 1..=110 {
-      bo.send(
-        Server.messages.send(id, "{number}", if number % 2 == 0 { plan } else { seven }, none)
-      )
+      write_notes(bo, id, number, number, quoting: if number % 2 == 0 { plan } else { seven })
     }
 
-    expect replies_of(ann, id, plan) == List.filled_by(50, i => "{61 + i}")
+    expect replies_of(ann, id, plan) == List.filled_by(50, i => "Note {61 + i}.")
     expect count_under(ann, id, plan) == 110
 
     bo.send(Server.messages.take_back(id, write(bo, id, "Oops", quoting: plan)))
     bo.send(Server.messages.take_back(id, lines_of(bo, id)[48].position))
-    expect replies_of(ann, id, plan) == List.filled_by(50, i => "{60 + i}")
+    expect replies_of(ann, id, plan) == List.filled_by(50, i => "Note {60 + i}.")
     expect count_under(ann, id, plan) == 109
 
     ann.send(Server.messages.take_back(id, plan))
@@ -168,18 +166,19 @@ test "a long history can be walked in both directions, and no line is skipped" {
   play(() => {
     ann = joined("ann")
     id = started(ann, [])
-    for number in 1..=260 { ann.send(Server.messages.send(id, "{number}", none, none)) }
+    write_notes(ann, id, 1, 260)
 
     var history = ann.send(Server.history.page(id, none))
     for (first, last) in [(211, 260), (161, 260), (111, 260), (61, 260), (11, 210)] {
       expect messages_in(history.lines).map(it => it.text)
-        == List.filled_by(last - first + 1, i => "{first + i}")
+        == List.filled_by(last - first + 1, i => "Note {first + i}.")
       expect (history.later is none) == (last == 260)
       history = ann.send(Server.history.page(id, history.earlier))
     }
 
     expect history.lines[0].content is :started(_) and history.earlier is none
-    expect messages_in(ann.send(Server.history.page(id, history.later)).lines)[0].text == "200"
+    expect messages_in(ann.send(Server.history.page(id, history.later)).lines)[0].text
+      == "Note 200."
     expect ann.send(Server.history.page(id, Int.max_value())).lines.is_empty()
   })
 }

@@ -20,6 +20,13 @@ pub fn write(
   lines_of(writer, id).last()?.position else panic("it was just written")
 }
 
+// Writes "Note 1.", "Note 2." and so on.
+pub fn write_notes(writer: TestClient, id: Str, first: Int, last: Int, quoting: Position? = none) {
+  for number in first..=last {
+    writer.send(Server.messages.send(id, "Note {number}.", quoting, none))
+  }
+}
+
 // Returns the position of the message's newest wording.
 pub fn reword(writer: TestClient, id: Str, message: Position, text: MessageText) -> Position {
   writer.send(Server.messages.correct(id, message, text))

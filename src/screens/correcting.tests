@@ -5,7 +5,7 @@ import ../account { sign_in_by_form }
 import ../conversations { add, started }
 import ../history { lines_of }
 import ../main { play }
-import ../messages { all_shown_to, reword, write }
+import ../messages { all_shown_to, reword, write, write_notes }
 import ../receipts { unread_count }
 import ./helpers { change_password_elsewhere, choose, everyone, is_in_view, is_stored, say }
 
@@ -195,7 +195,7 @@ test "a correction's line leads to its message from the history and the list, ho
     (ann, bo, _, _) = everyone()
     id = started(ann, ["bo"])
     plan = write(ann, id, "We leave at 6")
-    for number in 1..=each(30, 60) { ann.send(Server.messages.send(id, "{number}", none, none)) }
+    write_notes(ann, id, 1, each(30, 60))
     _ = reword(ann, id, plan, "We leave at 7")
 
     tab = bo.open_tab("/")

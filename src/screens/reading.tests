@@ -5,7 +5,7 @@ import ../account { joined }
 import ../conversations { add, remove, started }
 import ../history
 import ../main { play }
-import ../messages { write }
+import ../messages { write, write_notes }
 import ../receipts { unread_count }
 import ./helpers { is_in_view, say }
 
@@ -86,9 +86,9 @@ test "a reply doesn't mark messages that its writer's screen never had" {
   play(() => {
     (ann, bo) = (joined("ann"), joined("bo"))
     id = started(ann, ["bo"])
-    for number in 1..=51 { ann.send(Server.messages.send(id, "{number}", none, none)) }
+    write_notes(ann, id, 1, 51)
     tab = bo.open_tab("/c/{id}")
-    expect not tab.texts(css(".words")).has("1")
+    expect not tab.texts(css(".words")).has("Note 1.")
     say(tab, "I'll catch up tonight")
     expect unread_count(bo) == 51
 
@@ -104,7 +104,7 @@ test "wherever a screen starts, a reply or “Mark these” marks nothing but wh
   play(() => {
     (ann, bo) = (joined("ann"), joined("bo"))
     id = started(ann, ["bo"])
-    for number in 1..=205 { ann.send(Server.messages.send(id, "{number}", none, none)) }
+    write_notes(ann, id, 1, 205)
     lines = bo.send(Server.history.page(id, 0)).lines
     bo.send(Server.messages.mark_read(id, lines[read_count].position))
 
@@ -116,7 +116,7 @@ test "wherever a screen starts, a reply or “Mark these” marks nothing but wh
       tab.click("Mark these as read")
     }
 
-    unread = List.filled_by(205 - read_count, i => "{read_count + 1 + i}")
+    unread = List.filled_by(205 - read_count, i => "Note {read_count + 1 + i}.")
     marked = unread[..unread.size - unread_count(bo)]
     expect marked.filter(it => not shown.has(it)) == []
     expect not shown.has(unread[marked.size])  // It went as far as it could.
@@ -128,10 +128,7 @@ test "a reply to the first unread message leaves those below it unread" {
   play(() => {
     (ann, bo) = (joined("ann"), joined("bo"))
     id = started(ann, ["bo"])
-    for number in 1..=40 {
-      ann.send(Server.messages.send(id, "Note {number}.", none, none))
-    }
-
+    write_notes(ann, id, 1, 40)
     tab = bo.open_tab("/c/{id}")
     tab.click("40 unread messages")
     expect is_in_view(tab, "Note 1.")

@@ -6,7 +6,7 @@ import ../account { joined, joined_as }
 import ../conversations { started }
 import ../history { lines_of }
 import ../main { play }
-import ../messages { all_shown_to, reword, write }
+import ../messages { all_shown_to, reword, write, write_notes }
 import ../receipts { unread_count }
 import ./helpers { everyone, is_in_view, open_phone, say }
 
@@ -91,7 +91,7 @@ test "on a phone, a reply leads far down the history, and leaves the draft and w
     (ann, bo, _, _) = everyone()
     id = started(ann, ["bo", "cy"])
     question = write(ann, id, "Who can drive?")
-    for number in 1..=300 { bo.send(Server.messages.send(id, "{number}", none, none)) }
+    write_notes(bo, id, 1, 300)
     _ = write(bo, id, "I can", quoting: question)
     before = [all_shown_to(ann, id), all_shown_to(bo, id)]
 
@@ -115,19 +115,16 @@ test "a list has the last 50 replies, and stays open when they push its message 
     (ann, bo, _, _) = everyone()
     id = started(ann, ["bo", "cy"])
     question = write(ann, id, "Who can drive?")
-    _ = write(bo, id, "Reply 1", quoting: question)
+    write_notes(bo, id, 1, 1, quoting: question)
     tab = ann.open_tab("/c/{id}")
     open_replies(tab, question)
-    for number in 2..=60 {
-      bo.send(Server.messages.send(id, "Reply {number}", question, none))
-      if number == 50 {
-        wait(2s)
-        expect listed(tab).size == 50 and not tab.screen().contains("Showing the last")
-      }
-    }
-
+    write_notes(bo, id, 2, 50, quoting: question)
     wait(2s)
-    expect counts(tab) == [] and listed(tab) == List.filled_by(50, i => "Reply {11 + i}")
+    expect listed(tab).size == 50 and not tab.screen().contains("Showing the last")
+
+    write_notes(bo, id, 51, 60, quoting: question)
+    wait(2s)
+    expect counts(tab) == [] and listed(tab) == List.filled_by(50, i => "Note {11 + i}.")
     expect tab.is_visible("Showing the last 50 of 60")
     tab.click("Close")
     tab.click("Show earlier messages")
@@ -141,24 +138,23 @@ test "a reply that's on the page is scrolled to each time, and an unsent quotati
     (ann, bo, _, _) = everyone()
     id = started(ann, ["bo"])
     question = write(ann, id, "Who can drive?")
-    for number in 1..=40 {
-      bo.send(
-        Server.messages.send(id, "{number}", if number == 20 { question } else { none }, none)
-      )
-    }
+    write_notes(bo, id, 1, 19)
+    _ = write(bo, id, "Note 20.", quoting: question)
+    write_notes(bo, id, 21, 40)
 
     tab = ann.open_tab("/c/{id}")
-    tab.click("Quote 40")
+    tab.click("Quote Note 40.")
     for _ in 0..2 {
       tab.click(css(".timeline .quotation"))
-      expect is_in_view(tab, "Who can drive?") and not is_in_view(tab, "20")
+      expect is_in_view(tab, "Who can drive?") and not is_in_view(tab, "Note 20.")
       open_replies(tab, question)
       tab.click(css(".replies .match"))
       wait(1s)
-      expect is_in_view(tab, "20") and not is_in_view(tab, "Who can drive?")
+      expect is_in_view(tab, "Note 20.") and not is_in_view(tab, "Who can drive?")
     }
 
-    expect tab.texts(css(".quote-preview .quoted-words")) == ["40"] and unread_count(ann) == 40
+    expect tab.texts(css(".quote-preview .quoted-words")) == ["Note 40."]
+      and unread_count(ann) == 40
   })
 }
 
@@ -210,18 +206,17 @@ test "someone who is out can follow the replies that they saw, to the middle of 
     (ann, bo, _, _) = everyone()
     id = started(ann, ["bo"])
     question = write(ann, id, "Who can drive?")
-    for number in 1..=300 {
-      quoting: Int? = if number == 210 { question } else { none }
-      ann.send(Server.messages.send(id, "{number}", quoting, none))
-    }
+    write_notes(ann, id, 1, 209)
+    _ = write(ann, id, "Note 210.", quoting: question)
+    write_notes(ann, id, 211, 300)
 
     bo.send(Server.conversations.leave(id))
     _ = write(ann, id, "Not Bo, then", quoting: question)
     tab = bo.open_tab("/c/{id}?show={question}")
     open_replies(tab, question)
-    expect counts(tab) == ["Who can drive?", "1 reply"] and listed(tab) == ["210"]
+    expect counts(tab) == ["Who can drive?", "1 reply"] and listed(tab) == ["Note 210."]
     tab.click(css(".replies .match"))
     wait(1s)
-    expect is_in_view(tab, "210") and not tab.received_text().contains("Not Bo")
+    expect is_in_view(tab, "Note 210.") and not tab.received_text().contains("Not Bo")
   })
 }

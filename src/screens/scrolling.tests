@@ -1,20 +1,12 @@
 // What new lines do to the place that someone is reading.
 import test_tabs { BrowserTab, css }
-import server/scenarios { TestClient, wait }
+import server/scenarios { wait }
 import ../conversations { add, remove, started }
 import ../main { play }
-import ../messages { reword, write }
+import ../messages { reword, write, write_notes }
 import ./helpers { everyone, is_in_view, open_phone }
 
 with scenarios, test_tabs
-
-fn write_notes(writer: TestClient, id: Str, first: Int, last: Int) {
-  for number in first..=last {
-    writer.send(Server.messages.send(id, "Note {number}.", none, none))
-  }
-
-  wait(2s)
-}
 
 // Each message that's in view, with how far down the window it is.
 fn in_view(tab: BrowserTab) -> List<(Text, F64)> {
@@ -40,12 +32,14 @@ test "the first unread message stays where it is, however many more come" {
     before = in_view(tab)
     for (first, last) in [(51, 60), (61, 360)] {
       write_notes(bo, id, first, last)
+      wait(2s)
       expect in_view(tab) == before and tab.is_visible("{last} unread messages")
     }
 
     tab.click("Jump to latest")
     expect is_in_view(tab, "Note 360.")
     write_notes(bo, id, 361, 361)
+    wait(2s)
     expect is_in_view(tab, "Note 361.") and tab.is_visible("361 unread messages")
   })
 }
@@ -100,6 +94,7 @@ test "however a reader leaves the end, no line moves their view, and at the end 
     remove(bo, id, cy)
     _ = (write(bo, id, "A reply", quoting: above), reword(bo, id, above, "Long\nand\nlonger"))
     write_notes(bo, id, 101, 110)
+    wait(2s)
     tab.set_network(:ok)
     wait(10s)
     expect is_in_place(tab, before) and tab.is_visible("114 unread messages")
@@ -108,6 +103,7 @@ test "however a reader leaves the end, no line moves their view, and at the end 
     tab.scroll_by(css(".timeline"), 0.0, 100_000.0)
     for (first, last) in [(111, 111), (112, 320), (321, 321)] {
       write_notes(bo, id, first, last)
+      wait(2s)
       expect is_in_view(tab, "Note {last}.") and not tab.is_visible("Jump to latest")
     }
   })
@@ -129,6 +125,7 @@ test "having scrolled up makes no difference to where a reload opens" {
     tab = ann.open_tab("/c/{id}")
     leave_end(tab, :wheel)
     write_notes(bo, id, 51, 60)
+    wait(2s)
     tab.reload()
     expect is_in_view(tab, "Note 60.") and tab.count(css(".words")) == 50
   })

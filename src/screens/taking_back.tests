@@ -4,7 +4,7 @@ import server/scenarios { becomes_true, kill, start, wait }
 import ../conversations { add, started }
 import ../history { messages_in, lines_of, texts_of }
 import ../main { play }
-import ../messages { reword, write }
+import ../messages { reword, write, write_notes }
 import ../receipts { unread_count }
 import ./helpers { choose, everyone, open_phone, open_row, say }
 
@@ -97,7 +97,7 @@ test "an unsent quotation loses the words when they're off the page, or in anoth
     tab.click("Quote PIN 4821")
     tab.type("Message", "Wrong group?")
     _ = reword(ann, id, pin, "PIN 1234")
-    for number in 1..=50 { ann.send(Server.messages.send(id, "{number}", none, none)) }
+    write_notes(ann, id, 1, 50)
     wait(2s)
     expect tab.texts(css(".quote-preview span")) == ["PIN 4821", "since corrected"]
 
