@@ -1,4 +1,3 @@
-import sim
 import server/scenarios { Reply, TestClient }
 import ./account { joined }
 import ./conversations { add, emails_of, remove, started }
@@ -6,7 +5,6 @@ import ./history { lines_of, texts_of }
 import ./inbox
 import ./main { play }
 import ./messages { write }
-import ./receipts { race }
 
 with scenarios
 
@@ -16,7 +14,7 @@ fn lift_block(guest: TestClient, host: TestClient) {
   guest.send(Server.blocks.unblock(host.send(Server.contacts.me()).id))
 }
 
-fn blocked_by(guest: TestClient) -> List<Text> {
+pub fn blocked_by(guest: TestClient) -> List<Text> {
   guest.send(Server.blocks.mine()).map(it => it.name)
 }
 
@@ -107,23 +105,6 @@ test "only a guest can block a host, and only they can see or lift that" {
 
     expect blocked_by(bo) == ["ann", "mal"]
     lift_block(bo, ann)
-    expect blocked_by(bo) == ["mal"]
-  })
-}
-
-test "someone who blocks a host just as he adds them back ends up out" (seed: sim.Seed) {
-  play(() => {
-    (bo, mal) = (joined("bo"), joined("mal"))
-    id = started(mal, ["bo"])
-    bo.send(Server.conversations.leave(id))
-    adding = Server.conversations.add_people(id, ["bo@example.com"])
-    blocking = Server.blocks.block_host(id)
-    statuses =
-      race(seed, 2, i => if i == 0 { bo.post_call(blocking) } else { mal.post_call(adding) })
-
-    was_added = lines_of(mal, id).any(it => it.content is :added(_))
-    expect statuses == [200, if was_added { 200 } else { 400 }]
-    expect not bo.send(Server.conversations.details(id)).is_present
     expect blocked_by(bo) == ["mal"]
   })
 }

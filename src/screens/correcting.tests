@@ -1,13 +1,12 @@
 // Correcting a message, through the page.
 import test_tabs { BrowserTab, css }
 import server/scenarios { wait }
-import ../account { sign_in_by_form }
 import ../conversations { add, started }
 import ../history { lines_of }
 import ../main { play }
 import ../messages { all_shown_to, reword, write, write_notes }
 import ../receipts { unread_count }
-import ./helpers { change_password_elsewhere, choose, everyone, is_in_view, is_stored, say }
+import ./helpers { choose, everyone, is_in_view, say }
 
 with scenarios, test_tabs
 
@@ -206,29 +205,6 @@ test "a correction's line leads to its message from the history and the list, ho
     tab.click(css(".correction"))
     expect is_in_view(tab, "We leave at 7")
       and tab.texts(css(".target .words")) == ["We leave at 7"]
-  })
-}
-
-test "a half-made correction isn't stored, and goes when its writer's session ends" {
-  set_time_limit(3m)
-  play(() => {
-    (ann, _, _, _) = everyone()
-    id = started(ann, [])
-    _ = write(ann, id, "Hello")
-    tab = ann.open_tab("/c/{id}")
-    choose(tab, "Hello", "Correct")
-    tab.paste("New words", "half a thought \n".repeat(200))
-    wait(2s)
-    expect not is_stored(tab, "half a thought")
-    if each(false, true) {
-      tab.set_network(:late_request(1500ms))
-      tab.click("Save")
-    }
-
-    change_password_elsewhere("ann")
-    expect tab.is_visible("Your session has ended.") and not tab.screen().contains("half a thought")
-    sign_in_by_form(tab, "ann", "another-password")
-    expect tab.texts(css(".words")) == ["Hello"] and not tab.screen().contains("half a thought")
   })
 }
 

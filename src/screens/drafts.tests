@@ -1,18 +1,13 @@
 // Words and quotations that haven't been sent yet.
-import test_tabs { BrowserTab, css }
+import test_tabs { css }
 import server/scenarios { wait }
 import ../account { joined, sign_in_by_form }
 import ../conversations { add, remove, started }
 import ../main { play }
 import ../messages { write }
-import ./helpers { change_password_elsewhere, is_stored, open_row }
+import ./helpers { draft_in, is_stored, open_row }
 
 with scenarios, test_tabs
-
-// What's in the field, and the words of what's being quoted.
-fn draft_in(tab: BrowserTab) -> (Text, List<Text>) {
-  (tab.value("Message"), tab.texts(css(".quote-preview .quoted-words")))
-}
 
 test "each conversation keeps its own words and quotation, until they're sent or their writer signs out" {
   set_time_limit(3m)
@@ -82,30 +77,6 @@ test "someone who is removed as they write can still read their words, or discar
     add(ann, id, "bo")
     wait(2s)
     expect tab.value("Message") == if is_discarded { "" } else { "half a thought" }
-  })
-}
-
-test "drafts go when their writer's session is ended from elsewhere" {
-  set_time_limit(3m)
-  play(() => {
-    bo = joined("bo")
-    (busy, _) = (started(bo, [], "Busy"), started(bo, [], "Other"))
-    tab = bo.open_tab("/c/{busy}")
-    tab.type("Message", "half a thought")
-    open_row(tab, "Other")
-    tab.type("Message", "hello")
-    is_sending = each(false, true)
-    if is_sending {
-      tab.set_network(:late_request(1500ms))
-      tab.click("Send")
-    }
-
-    change_password_elsewhere("bo")
-    expect tab.is_visible("Your session has ended.") and not tab.screen().contains("hello")
-    sign_in_by_form(tab, "bo", "another-password")
-    expect draft_in(tab) == ("", [])
-    open_row(tab, "Busy")
-    expect draft_in(tab) == ("", [])
   })
 }
 

@@ -6,7 +6,7 @@ import ../account { joined, sign_in_by_form }
 import ../conversations { started }
 import ../main { play }
 import ../messages { write }
-import ./helpers { change_password_elsewhere, choose, open_row, say }
+import ./helpers { change_password_elsewhere, choose, draft_in, everyone, is_stored, open_row, say }
 
 with scenarios, test_tabs
 
@@ -162,4 +162,51 @@ test "however words were left unsent, and whatever was going on, none outlasts i
     ([:go_back, :fail_elsewhere, :drop_correction, :switch, :switch, :write_words], :sending),
   )
   play(() => tour_after(steps, ending))
+}
+
+test "drafts go when their writer's session is ended from elsewhere" {
+  set_time_limit(3m)
+  play(() => {
+    bo = joined("bo")
+    (busy, _) = (started(bo, [], "Busy"), started(bo, [], "Other"))
+    tab = bo.open_tab("/c/{busy}")
+    tab.type("Message", "half a thought")
+    open_row(tab, "Other")
+    tab.type("Message", "hello")
+    is_sending = each(false, true)
+    if is_sending {
+      tab.set_network(:late_request(1500ms))
+      tab.click("Send")
+    }
+
+    change_password_elsewhere("bo")
+    expect tab.is_visible("Your session has ended.") and not tab.screen().contains("hello")
+    sign_in_by_form(tab, "bo", "another-password")
+    expect draft_in(tab) == ("", [])
+    open_row(tab, "Busy")
+    expect draft_in(tab) == ("", [])
+  })
+}
+
+test "a half-made correction isn't stored, and goes when its writer's session ends" {
+  set_time_limit(3m)
+  play(() => {
+    (ann, _, _, _) = everyone()
+    id = started(ann, [])
+    _ = write(ann, id, "Hello")
+    tab = ann.open_tab("/c/{id}")
+    choose(tab, "Hello", "Correct")
+    tab.paste("New words", "half a thought \n".repeat(200))
+    wait(2s)
+    expect not is_stored(tab, "half a thought")
+    if each(false, true) {
+      tab.set_network(:late_request(1500ms))
+      tab.click("Save")
+    }
+
+    change_password_elsewhere("ann")
+    expect tab.is_visible("Your session has ended.") and not tab.screen().contains("half a thought")
+    sign_in_by_form(tab, "ann", "another-password")
+    expect tab.texts(css(".words")) == ["Hello"] and not tab.screen().contains("half a thought")
+  })
 }

@@ -58,3 +58,8 @@ pub fn is_stored(tab: BrowserTab, words: Str) -> Bool {
       .any(key => tab.stored(area, key) is some(value) and value.contains(words))
   )
 }
+
+// What's in the field, and the words of what's being quoted.
+pub fn draft_in(tab: BrowserTab) -> (Text, List<Text>) {
+  (tab.value("Message"), tab.texts(css(".quote-preview .quoted-words")))
+}

@@ -1,7 +1,7 @@
 // Choosing people, in "New conversation" and "Add people".
 import test_tabs { BrowserTab, css }
 import server/scenarios { TestClient, wait }
-import ../account { joined_as }
+import ../account { joined, joined_as }
 import ../blocks { block }
 import ../conversations { started }
 import ../inbox
@@ -121,5 +121,53 @@ test "with nobody picked, an address brings in its owner, and a name is refused 
         tab.close()
       }
     }
+  })
+}
+
+test "people are picked by name or by address, and a wrong address is explained" {
+  play(() => {
+    (ann, _, _) = (joined("ann"), joined("bo"), joined("cy"))
+    _ = started(ann, ["bo"])
+    tab = ann.open_tab("/new")
+    tab.type("Name", "Books")
+    tab.type("People", "o@example.com")
+    expect tab.count(css("[role=option]")) == 0
+    tab.type("People", "b")
+    tab.click(css("[role=option]"))
+    tab.type("People", "sy@example.com,")
+    tab.click("Start")
+    expect tab.has_text(css("form"), "Nobody can be reached here at sy@example.com.")
+
+    tab.click("sy@example.com")
+    tab.type("People", "cy@example.com")
+    tab.click("Start")
+    expect tab.address().starts_with("/c/")
+    tab.visit("/")
+    expect tab.is_visible("You started the conversation with bo and cy")
+  })
+}
+
+test "Enter takes an address as it was typed, though a contact's begins with it" {
+  play(() => {
+    (ann, stranger) = (joined("ann"), joined("bo"))
+    _ = started(stranger, ["ann"])
+    tab = ann.open_tab("/new")
+    tab.type("Name", "Secrets")
+    tab.type("People", "bo@example.co")
+    tab.press_in("People", "enter")
+    tab.click("Start")
+    expect stranger.send(Server.inbox.list()).summaries.map(it => it.title) == ["Trip"]
+    expect tab.has_text(css("form"), "Nobody can be reached here at bo@example.co.")
+  })
+}
+
+test "someone who is picked by name is shown with their address, since anyone can use any name" {
+  play(() => {
+    ann = joined("ann")
+    _ = started(joined("bo"), ["ann"])
+    tab = ann.open_tab("/new")
+    tab.type("People", "bo")
+    tab.press_in("People", "enter")
+    expect tab.has_text(css(".picker"), "bo (bo@example.com)")
   })
 }

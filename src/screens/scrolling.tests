@@ -1,6 +1,7 @@
-// What new lines do to the place that someone is reading.
+// A reader's place in a history: how they move it, and what new lines do to it.
 import test_tabs { BrowserTab, css }
 import server/scenarios { wait }
+import ../account { joined }
 import ../conversations { add, remove, started }
 import ../main { play }
 import ../messages { reword, write, write_notes }
@@ -128,5 +129,28 @@ test "having scrolled up makes no difference to where a reload opens" {
     wait(2s)
     tab.reload()
     expect is_in_view(tab, "Note 60.") and tab.count(css(".words")) == 50
+  })
+}
+
+test "a quotation leads to its message, however far back that is" {
+  set_time_limit(3m)
+  play(() => {
+    ann = joined("ann")
+    id = started(ann, [])
+    first = write(ann, id, "The plan")
+    write_notes(ann, id, 1, 210)
+    _ = write(ann, id, "See above", quoting: first)
+
+    tab = ann.open_tab("/c/{id}")
+    expect tab.count(css(".words")) == 50 and is_in_view(tab, "See above")
+    tab.click("Show earlier messages")
+    expect tab.count(css(".words")) == 100 and is_in_view(tab, "Note 162.")
+    tab.click(css(".quotation"))
+    expect is_in_view(tab, "The plan")
+    tab.click("Show later messages")
+    expect is_in_view(tab, "Note 200.")
+    tab.click(css(".quotation"))
+    tab.click("Jump to latest")
+    expect is_in_view(tab, "See above")
   })
 }

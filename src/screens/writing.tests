@@ -5,8 +5,8 @@ import ../account { joined, sign_in_by_form }
 import ../conversations { add, remove, started }
 import ../history { texts_of }
 import ../main { play }
-import ../messages { write, write_notes }
-import ./helpers { everyone, is_in_view, notices_in, say }
+import ../messages { write }
+import ./helpers { everyone, notices_in, say }
 
 with scenarios, test_tabs
 
@@ -105,29 +105,6 @@ test "a message that fails after its writer has moved on isn't lost" {
     tab.click("Alcove")
     wait(1m)
     expect tab.has_text(css("body"), "Carefully chosen words")
-  })
-}
-
-test "a quotation leads to its message, however far back that is" {
-  set_time_limit(3m)
-  play(() => {
-    ann = joined("ann")
-    id = started(ann, [])
-    first = write(ann, id, "The plan")
-    write_notes(ann, id, 1, 210)
-    _ = write(ann, id, "See above", quoting: first)
-
-    tab = ann.open_tab("/c/{id}")
-    expect tab.count(css(".words")) == 50 and is_in_view(tab, "See above")
-    tab.click("Show earlier messages")
-    expect tab.count(css(".words")) == 100 and is_in_view(tab, "Note 162.")
-    tab.click(css(".quotation"))
-    expect is_in_view(tab, "The plan")
-    tab.click("Show later messages")
-    expect is_in_view(tab, "Note 200.")
-    tab.click(css(".quotation"))
-    tab.click("Jump to latest")
-    expect is_in_view(tab, "See above")
   })
 }
 
