@@ -4,63 +4,18 @@ messages, kills the server, and reads everything back. Then a page of them is co
 limit and taken back, someone comes and goes thousands of times, one person's list is flooded until
 they block its host, one message gets thousands of replies, and a small server's memory is filled.
 It prints how long reads take."""
-import json
-import os
-import re
-import subprocess
 import time
 import urllib.error
-import urllib.request
-import uuid
 from concurrent.futures import ThreadPoolExecutor
-from contextlib import contextmanager
 from itertools import cycle
-from pathlib import Path
 
-URL = os.environ["URL"].rstrip("/")
-LOG = Path("server.log")
-EMAILS = [f"person{number}@example.com" for number in range(20)]
+from built_server import call, email_of, join, server
+
+EMAILS = [email_of(number) for number in range(20)]
 MESSAGE_COUNT = 5_100
 FLOOD_COUNT = 12_000
 RETURN_COUNT = 2_500
 REPLY_COUNT = 5_500
-
-
-def eventually(attempt):
-    for _ in range(600):
-        try:
-            return attempt()
-        except (OSError, IndexError):
-            time.sleep(0.1)
-    return attempt()
-
-
-@contextmanager
-def server(**more_settings):
-    settings = {**os.environ, "SMTP": "log", **more_settings}
-    with LOG.open("w") as log:
-        process = subprocess.Popen([os.environ["PROGRAM"]], env=settings, stdout=log, stderr=log)
-    try:
-        eventually(lambda: urllib.request.urlopen(f"{URL}/healthz"))
-        yield
-    finally:
-        process.kill()
-        process.wait()
-
-
-def post(cookie, export, **arguments):
-    headers = {
-        "Content-Type": "application/json",
-        "Cookie": cookie,
-        "Idempotency-Key": str(uuid.uuid4()),
-        "Origin": URL,
-    }
-    body = json.dumps(arguments).encode()
-    return urllib.request.urlopen(urllib.request.Request(f"{URL}/_calls/{export}", body, headers))
-
-
-def call(cookie, export, **arguments):
-    return json.load(post(cookie, export, **arguments))
 
 
 def timed(cookie, export, **arguments):
@@ -68,14 +23,6 @@ def timed(cookie, export, **arguments):
     result = call(cookie, export, **arguments)
     print(f"{export}: {(time.monotonic() - start) * 1000:.0f} ms")
     return result
-
-
-def join(number, email):
-    """Returns the session's cookie. The code to join is in the mail that the server logs."""
-    account = {"name": f"Person {number % 10}", "email": email, "password": "a-password"}
-    call("", "account/join", **account, code=None)
-    code = eventually(lambda: re.findall(r"\b\w{4}-\w{4}-\w{4}\b", LOG.read_text())[number])
-    return post("", "account/join", **account, code=code).headers["Set-Cookie"].split(";")[0]
 
 
 def write(cookie, conversation, number, quoting=None):
@@ -106,7 +53,7 @@ def fill_memory(cookies, conversation):
 
 
 with server():
-    host, reader, *_, wanderer = [join(number, email) for number, email in enumerate(EMAILS)]
+    host, reader, *_, wanderer = map(join, range(20))
     conversation = call(host, "conversations/start", title="Full", emails=EMAILS)
     with ThreadPoolExecutor(8) as pool:
         list(pool.map(lambda number: write(host, conversation, number), range(MESSAGE_COUNT)))
@@ -167,7 +114,7 @@ with server():
 
 # The replies are spread over all of a message's wordings, and the latecomer got only the first.
 with server(DATA="replies"):
-    host, reader, *_, latecomer = [join(number, email) for number, email in enumerate(EMAILS)]
+    host, reader, *_, latecomer = map(join, range(20))
     conversation = call(host, "conversations/start", title="Replies", emails=EMAILS)
     write(host, conversation, 0)
     question = call(host, "history/page", id=conversation, start=None)["lines"][-1]["position"]
@@ -194,7 +141,7 @@ with server(DATA="replies"):
 
 # People can still leave, block the host, take back or be removed when there's no room for messages.
 with server(DATA="small", STET_MEMORY="64M", STET_CORES="1"):
-    cookies = [join(number, EMAILS[number]) for number in range(4)]
+    cookies = [join(number) for number in range(4)]
     host, leaver, removed, blocker = cookies
     conversation = call(host, "conversations/start", title="Small", emails=EMAILS[:4])
     removed_id = call(removed, "contacts/me")["id"]

@@ -1,45 +1,10 @@
 #!/usr/bin/env python3
 """Starts the built server on data that earlier releases saved. Ann, Bo and Cy are Person 0, 1 and 2,
 and what they're first expected to see here is what that release showed them."""
-import json
-import os
-import subprocess
 import tarfile
-import time
-import urllib.request
-import uuid
-from contextlib import contextmanager
 from pathlib import Path
 
-URL = os.environ["URL"].rstrip("/")
-
-
-def post(cookie, export, **arguments):
-    headers = {
-        "Content-Type": "application/json",
-        "Cookie": cookie,
-        "Idempotency-Key": str(uuid.uuid4()),
-        "Origin": URL,
-    }
-    body = json.dumps(arguments).encode()
-    return urllib.request.urlopen(urllib.request.Request(f"{URL}/_calls/{export}", body, headers))
-
-
-def call(cookie, export, **arguments):
-    return json.load(post(cookie, export, **arguments))
-
-
-def wait_for_server():
-    for _ in range(600):
-        try:
-            return urllib.request.urlopen(f"{URL}/healthz")
-        except OSError:
-            time.sleep(0.1)
-
-
-def sign_in(number):
-    reply = post("", "account/sign_in", email=f"person{number}@example.com", password="a-password")
-    return reply.headers["Set-Cookie"].split(";")[0]
+from built_server import call, server, sign_in
 
 
 def shown_to(cookie, conversation):
@@ -56,18 +21,10 @@ def shown_to(cookie, conversation):
     return shown
 
 
-@contextmanager
 def server_on(name):
     with tarfile.open(Path(__file__).parent / f"saved/{name}.tar.xz") as saved:
         saved.extractall(name)
-    settings = {**os.environ, "SMTP": "log", "DATA": f"{name}/data"}
-    server = subprocess.Popen([os.environ["PROGRAM"]], env=settings)
-    try:
-        wait_for_server()
-        yield
-    finally:
-        server.kill()
-        server.wait()
+    return server(DATA=f"{name}/data")
 
 
 # Ann wrote "We leave at 6" to Bo, who read it. She added Cy, Bo quoted her and wrote "Fine", and
