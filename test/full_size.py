@@ -43,7 +43,6 @@ def pester(cookie, email):
 
 
 def fill_memory(cookies, conversation):
-    """They take turns, since Stet stops anyone with 1,000 writes before memory is full."""
     message = {"id": conversation, "text": "🙂" * 4_000, "quoting": None, "seen_through": None}
     try:
         for cookie in cycle(cookies):
@@ -140,13 +139,19 @@ with server(DATA="replies"):
     assert call(reader, "history/replies", id=conversation, message=question)["count"] == 0
 
 # People can still leave, block the host, take back or be removed when there's no room for messages.
+# That holds for the busy one too, who has made over 1,000 changes that day.
 with server(DATA="small", STET_MEMORY="64M", STET_CORES="1"):
-    cookies = [join(number) for number in range(4)]
+    *cookies, busy = map(join, range(5))
     host, leaver, removed, blocker = cookies
     conversation = call(host, "conversations/start", title="Small", emails=EMAILS[:4])
     removed_id = call(removed, "contacts/me")["id"]
     call(leaver, "messages/send", id=conversation, text="PIN", quoting=None, seen_through=None)
     pin = call(leaver, "history/page", id=conversation, start=None)["lines"][-1]["position"]
+    chatter = call(host, "conversations/start", title="Chatter", emails=EMAILS[4:5])
+    for _ in range(1_100):
+        call(busy, "messages/send", id=chatter, text="Hi", quoting=None, seen_through=None)
+    last = call(busy, "history/page", id=chatter, start=None)["lines"][-1]["position"]
+
     fill_memory(cookies, conversation)
     call(leaver, "conversations/leave", id=conversation)
     for _ in range(2):
@@ -157,3 +162,10 @@ with server(DATA="small", STET_MEMORY="64M", STET_CORES="1"):
         call(blocker, "blocks/block_host", id=conversation)
     assert len(call(host, "conversations/details", id=conversation)["present"]) == 1
     assert call(blocker, "inbox/list")["summaries"] == []
+
+    call(busy, "messages/take_back", id=chatter, position=last)
+    call(busy, "conversations/leave", id=chatter)
+    call(busy, "blocks/block_host", id=chatter)
+    assert call(host, "history/wordings", id=chatter, message=last) == []
+    assert len(call(host, "conversations/details", id=chatter)["present"]) == 1
+    assert len(call(busy, "blocks/mine")) == 1
