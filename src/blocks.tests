@@ -10,7 +10,7 @@ with scenarios
 
 pub fn block(guest: TestClient, id: Str) { guest.send(Server.blocks.block_host(id)) }
 
-fn lift_block(guest: TestClient, host: TestClient) {
+pub fn lift_block(guest: TestClient, host: TestClient) {
   guest.send(Server.blocks.unblock(host.send(Server.contacts.me()).id))
 }
 

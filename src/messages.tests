@@ -21,9 +21,16 @@ pub fn write(
 }
 
 // Writes "Note 1.", "Note 2." and so on.
-pub fn write_notes(writer: TestClient, id: Str, first: Int, last: Int, quoting: Position? = none) {
+pub fn write_notes(
+  writer: TestClient,
+  id: Str,
+  first: Int,
+  last: Int,
+  quoting: Position? = none,
+  word: Str = "Note",
+) {
   for number in first..=last {
-    writer.send(Server.messages.send(id, "Note {number}.", quoting, none))
+    writer.send(Server.messages.send(id, "{word} {number}.", quoting, none))
   }
 }
 

@@ -8,7 +8,7 @@ import ../history { lines_of, texts_of }
 import ../inbox
 import ../main { play }
 import ../messages { write }
-import ./helpers { notices_in }
+import ./helpers { everyone, notices_in, roster }
 
 with scenarios, test_tabs
 
@@ -142,5 +142,26 @@ test "a press of “Add back” that's already on its way is refused once there'
     wait(3s)
     expect tab.has_text(css("body"), nobody_there)
     expect not bo.send(Server.conversations.details(id)).is_present
+  })
+}
+
+test "someone who has blocked a host can leave her other conversation, and is told the way back" {
+  set_time_limit(3m)
+  play(() => {
+    (ann, bo, _, _) = everyone()
+    trip = started(ann, ["bo", "cy"], "Trip")
+    block(bo, started(ann, ["bo"], "Other"))
+    tab = bo.open_tab("/c/{trip}")
+    tab.click("More")
+    expect tab.texts(css("[role=menuitem]")) == ["Leave conversation"]
+    tab.click("Leave conversation")
+    expect tab.has_text(
+      css("dialog"),
+      "Only Ann can add you back, and only once you've unblocked them.",
+    )
+
+    tab.click("Leave")
+    tab.click("People")
+    expect roster(tab) == ["In it when you left", "Ann", "Host", "Cy"]
   })
 }

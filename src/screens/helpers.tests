@@ -63,3 +63,6 @@ pub fn is_stored(tab: BrowserTab, words: Str) -> Bool {
 pub fn draft_in(tab: BrowserTab) -> (Text, List<Text>) {
   (tab.value("Message"), tab.texts(css(".quote-preview .quoted-words")))
 }
+
+// What "People" lists: its headings, the names and the badges.
+pub fn roster(tab: BrowserTab) -> List<Text> { tab.texts(css(".roster :is(h3, .person-name, .badge)")) }

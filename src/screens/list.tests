@@ -5,7 +5,7 @@ import ../account { joined, signed_in }
 import ../conversations { Title, remove, started }
 import ../inbox
 import ../main { play }
-import ../messages { write }
+import ../messages { write, write_notes }
 
 with scenarios, test_tabs
 
@@ -106,5 +106,17 @@ test "a conversation is started once, and opened, whatever the network does" {
     tab.click("Start")
     wait(20s)
     expect tab.texts(css(".summary strong, h1")) == ["Trip", "Trip"]
+  })
+}
+
+test "a filter that leaves nothing says why" {
+  play(() => {
+    (ann, _) = (joined("ann"), joined("bo"))
+    write_notes(ann, started(ann, ["bo"]), 1, 21)
+    tab = ann.open_tab("/")
+    tab.click("Unread")
+    expect tab.is_visible("You're all caught up.")
+    tab.click("Past")
+    expect tab.is_visible("Conversations that you're no longer in are listed here.")
   })
 }

@@ -5,11 +5,9 @@ import ../account { joined }
 import ../conversations { remove, started }
 import ../history { texts_of }
 import ../main { play }
-import ./helpers { notices_in, say }
+import ./helpers { everyone, notices_in, roster, say }
 
 with scenarios, test_tabs
-
-fn roster(tab: BrowserTab) -> List<Text> { tab.texts(css(".roster :is(h3, .person-name, .badge)")) }
 
 fn leave(tab: BrowserTab) {
   tab.click("More")
@@ -86,5 +84,16 @@ test "the host renames the conversation" {
     tab.click("Save")
     expect tab.texts(css("h1, .summary strong")) == ["Lake", "Lake"]
     expect tab.is_visible("You renamed the conversation to “Lake”")
+  })
+}
+
+test "saving the same name adds no line" {
+  set_time_limit(3m)
+  play(() => {
+    (ann, _, _, _) = everyone()
+    tab = ann.open_tab("/c/{started(ann, ["bo", "cy"])}")
+    for control in ["More", "Rename", "Save"] { tab.click(control) }
+    expect not tab.is_visible("Rename this conversation")
+    expect notices_in(tab) == ["You started the conversation with Bo and Cy"]
   })
 }

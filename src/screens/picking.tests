@@ -2,8 +2,9 @@
 import test_tabs { BrowserTab, css }
 import server/scenarios { TestClient, wait }
 import ../account { joined, joined_as }
-import ../blocks { block }
+import ../blocks { block, lift_block }
 import ../conversations { started }
+import ../history { lines_of }
 import ../inbox
 import ../main { play }
 import ./helpers { everyone }
@@ -169,5 +170,51 @@ test "someone who is picked by name is shown with their address, since anyone ca
     tab.type("People", "bo")
     tab.press_in("People", "enter")
     expect tab.has_text(css(".picker"), "bo (bo@example.com)")
+  })
+}
+
+fn offered_names(tab: BrowserTab, field: Str, words: Str) -> List<Text> {
+  tab.type(field, "")
+  wait(2s)
+  tab.type(field, words)
+  tab.texts(css("[role=option] .person-name"))
+}
+
+test "suggestions go by name, and leave out whoever is in it already or is blocked" {
+  set_time_limit(3m)
+  play(() => {
+    (ann, bo, _, _) = everyone()
+    _ = (joined_as("zed", "bea"), joined_as("bob", "Bob"))
+    _ = started(ann, ["zed", "bob", "cy"], "Old")
+    (trip, bos) = (started(ann, ["bob"], "Trip"), started(bo, ["ann"], "Bo's"))
+    tab = ann.open_tab("/new")
+    expect offered_names(tab, "People", "b") == ["bea", "Bo", "Bob"]
+
+    tab.visit("/c/{trip}")
+    tab.click("People")
+    tab.click("Add")
+    expect tab.is_visible("Choose someone to add.") and lines_of(ann, trip).size == 1
+    expect offered_names(tab, "Add people", "b") == ["bea", "Bo"]
+    block(ann, bos)
+    expect offered_names(tab, "Add people", "b") == ["bea"]
+    lift_block(ann, bo)
+    expect offered_names(tab, "Add people", "b") == ["bea", "Bo"]
+  })
+}
+
+test "someone who has blocked the host is still offered, and is refused as if he had no account" {
+  set_time_limit(3m)
+  play(() => {
+    (ann, bo, _, _) = everyone()
+    block(bo, started(ann, ["bo"], "Old"))
+    tab = ann.open_tab("/new")
+    tab.type("Name", "Again")
+    expect offered_names(tab, "People", "Bo") == ["Bo"]
+    tab.press_in("People", "enter")
+    tab.click("Start")
+    expect tab.is_visible(
+      "Nobody can be reached here at bo@example.com. Check the address, or ask them to join."
+    )
+    expect tab.texts(css(".chip")) == ["Bo (bo@example.com) ×"] and titles(ann) == ["Old"]
   })
 }

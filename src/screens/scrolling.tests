@@ -5,7 +5,8 @@ import ../account { joined }
 import ../conversations { add, remove, started }
 import ../main { play }
 import ../messages { reword, write, write_notes }
-import ./helpers { everyone, is_in_view, open_phone }
+import ../receipts { unread_count }
+import ./helpers { everyone, is_in_view, open_phone, open_row, say }
 
 with scenarios, test_tabs
 
@@ -152,5 +153,55 @@ test "a quotation leads to its message, however far back that is" {
     tab.click(css(".quotation"))
     tab.click("Jump to latest")
     expect is_in_view(tab, "See above")
+  })
+}
+
+test "a reader catches up a page at a time, and writing takes them to the end but marks nothing" {
+  set_time_limit(3m)
+  play(() => {
+    (ann, bo, _, _) = everyone()
+    id = started(bo, ["ann"])
+    write_notes(bo, id, 1, 50)
+    tab = ann.open_tab("/c/{id}")
+    tab.click("50 unread messages")
+    expect is_in_view(tab, "Note 1.")
+    write_notes(bo, id, 51, 260)
+    wait(2s)
+    expect tab.is_visible("Show later messages")
+
+    tab.click("Mark these as read")
+    expect is_in_view(tab, "Note 1.") and unread_count(ann) == 60
+    tab.click("60 unread messages")
+    expect is_in_view(tab, "Note 201.")
+    say(tab, "hi")
+    expect is_in_view(tab, "hi") and unread_count(ann) == 60
+  })
+}
+
+test "a place in one conversation isn't carried to another, or kept for coming back" {
+  set_time_limit(3m)
+  play(() => {
+    (ann, bo, _, _) = everyone()
+    other = started(bo, ["ann"], "Other")
+    write_notes(bo, other, 1, 60, word: "Old")
+    busy = started(bo, ["ann"], "Busy")
+    write_notes(bo, busy, 1, 50)
+    tab = ann.open_tab("/c/{busy}")
+    tab.click("50 unread messages")
+    expect is_in_view(tab, "Note 1.")
+    write_notes(bo, busy, 51, 60)
+    wait(2s)
+
+    open_row(tab, "Other")
+    expect tab.count(css(".words")) == 50 and is_in_view(tab, "Old 60.")
+    expect not tab.is_visible("Jump to latest")
+    _ = write(bo, other, "Old 61.")
+    wait(2s)
+    expect is_in_view(tab, "Old 61.")
+
+    open_row(tab, "Busy")
+    expect is_in_view(tab, "Note 60.")
+    expect tab.texts(css(".summary :is(strong, .count)"))
+      == ["Other", "61 unread", "Busy", "60 unread"]
   })
 }

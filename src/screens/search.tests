@@ -4,7 +4,7 @@ import server/scenarios
 import ../account { joined }
 import ../conversations { add, started }
 import ../main { play }
-import ../messages { write }
+import ../messages { write, write_notes }
 
 with scenarios, test_tabs
 
@@ -29,5 +29,24 @@ test "a search finds only what its reader was there for, and leads to it" {
     expect tab.texts(css(".match .quoted-words")) == ["Which cafe?", "Café at ten?"]
     tab.click(css(".match .quoted-words", text: "Café at ten?"))
     expect tab.texts(css(".target .words")) == ["Café at ten?"]
+  })
+}
+
+test "a search shows the last 20 matches, and says so just if there may be more" {
+  set_time_limit(3m)
+  play(() => {
+    (ann, _) = (joined("ann"), joined("bo"))
+    id = started(ann, ["bo"])
+    write_notes(ann, id, 1, 21)
+    remark = "The search stopped before it reached the oldest messages."
+    tab = ann.open_tab("/c/{id}")
+    tab.click("Search")
+    tab.type("Search this conversation", "note")
+    expect tab.texts(css(".match .quoted-words")) == List.filled_by(20, i => "Note {21 - i}.")
+    expect tab.is_visible(remark)
+
+    tab.type("Search this conversation", "Note 2")
+    expect tab.texts(css(".match .quoted-words")) == ["Note 21.", "Note 20.", "Note 2."]
+    expect not tab.is_visible(remark)
   })
 }

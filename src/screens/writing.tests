@@ -1,5 +1,5 @@
 // Reading a history, writing and quoting, through the page.
-import test_tabs { css, open_blank_tab }
+import test_tabs { BrowserTab, css, open_blank_tab }
 import server/scenarios { becomes_true, wait }
 import ../account { joined, sign_in_by_form }
 import ../conversations { add, remove, started }
@@ -128,5 +128,32 @@ test "a long name and a long word both fit on a phone" {
     tab.resize(360, 740)
     for part in ["html", ".timeline"] { expect not tab.overflows_horizontally(css(part)) }
     expect tab.bounding_box(css("h1")).width > 140.0
+  })
+}
+
+// Each message, after its writer and its time if those are in sight.
+fn with_headings(tab: BrowserTab) -> Text {
+  tab.texts(css(".message :is(.byline:not(.sr-only) > *, .bubble)")).join(" ")
+}
+
+test "messages in quick succession share a heading, unless one was taken back" {
+  set_time_limit(3m)
+  play(() => {
+    (ann, bo, _, _) = everyone()
+    id = started(bo, ["ann"])
+    _ = write(bo, id, "One")
+    wait(4m)
+    two = write(bo, id, "Two")
+    wait(4m)
+    _ = write(bo, id, "Three")
+    wait(6m)
+    _ = write(bo, id, "Four")
+    tab = ann.open_tab("/c/{id}")
+    expect with_headings(tab) == "Bo 9:00 AM One Two Three Bo 9:14 AM Four"
+
+    bo.send(Server.messages.take_back(id, two))
+    wait(2s)
+    expect with_headings(tab)
+      == "Bo 9:00 AM One Bo 9:04 AM Message taken back Bo 9:08 AM Three Bo 9:14 AM Four"
   })
 }
