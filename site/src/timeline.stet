@@ -2,75 +2,44 @@
 import icons { Icon }
 import locale
 import ../../src/conversations { Details }
-import ../../src/history { Gap, History, Line }
+import ../../src/history { Gap, Line }
 import ../../src/messages { Position }
 import ./bubble { Bubble, TakenBack }
+import ./reading_place { line_id, reading_place }
 import ./wording
 
 pub view Timeline(
   details: Details,
-  page: History,
-  target: Position?,
-  returns: Int,
-  edit is_at_end: Bool,
-  on.show_earlier: Position,
-  on.go_to: Position,
-  on.go_to_latest,
+  place: reading_place,
   on.quote: Line,
   on.correct: Line,
   on.show_replies: Position,
 ) {
-  var old_top: Position? = none
-  live top = page.lines.first()?.position
-  live has_target = page.lines.any(line => line.position == target)
-
-  // When earlier lines arrive, the reader stays at the one that was at the top.
-  task keep_place {
-    run while @old_top is not none and @old_top != @top
-
-    if @old_top is some(position) { Window.scroll_to("line-{position}") }
-    @old_top = none
-  }
-
-  // A line that's far back can only be scrolled to once its page has come.
-  task show_target {
-    run while @has_target
-    restart on target
-
-    // A box that was at its end goes back there when the new lines are laid out, so wait for that.
-    for _ in 0..2 { _ = await Window.next_frame() }
-    if target is some(position) { Window.scroll_to("line-{position}") }
-  }
+  live page = place.page
 
   <div
     class="timeline"
     role="log"
     aria-label="Messages"
     tabindex="0"
-    follow={returns}
-    on.scroll={@is_at_end = event.is_following}
+    follow={place.jumps_to_latest}
+    on.scroll={place.scrolled(event.is_following)}
   >
     <div class="lines">
-      if page.earlier is some(earlier) {
-        <button
-          class="small more"
-          on.click={
-            @old_top = @top
-            on.show_earlier(earlier)
-          }
-        >
+      if @page.earlier is some(earlier) {
+        <button class="small more" on.click={place.show_earlier(earlier)}>
           "Show earlier messages"
         </button>
       }
-      for i, line in page.lines {
-        previous: read Line? = page.lines[..i].last()
+      for i, line in @page.lines {
+        previous: read Line? = @page.lines[..i].last()
         if line.gap_before is some(gap) { <GapBefore gap={gap} until={line.at}/> }
         if starts_day(line, previous) { <h2 class="day">{locale.moment_date(line.at, :full)}</h2> }
         <div
-          id="line-{line.position}"
+          id={line_id(line.position)}
           class="line"
-          class.target={line.position == target}
-          class.first-unread={line.position == page.first_unread}
+          class.target={line.position == place.target}
+          class.first-unread={line.position == @page.first_unread}
         >
           if line.content is :message(message) {
             <Bubble
@@ -81,13 +50,13 @@ pub view Timeline(
               on.quote={on.quote(line)}
               on.correct={on.correct(line)}
               on.show_replies={on.show_replies(line.position)}
-              on.go_to={on.go_to(value)}
+              on.go_to={place.go_to(value)}
             />
           } else if line.content is :taken_back {
             <TakenBack line={line}/>
           } else if line.content is :corrected(message, _) {
             <p class="notice">
-              <button class="plain correction" on.click={on.go_to(message)}>
+              <button class="plain correction" on.click={place.go_to(message)}>
                 <span>{wording.describe(line)}</span><time>{locale.moment_time(line.at)}</time>
               </button>
             </p>
@@ -98,16 +67,16 @@ pub view Timeline(
           }
         </div>
       }
-      if page.later is some(later) {
-        <button class="small more" on.click={on.go_to(later)}>"Show later messages"</button>
+      if @page.later is some(later) {
+        <button class="small more" on.click={place.go_to(later)}>"Show later messages"</button>
       } else if not details.is_present {
         <GapBand title="You're away" detail="Anything sent now stays with those who are there."/>
       }
     </div>
   </div>
-  if not @is_at_end or page.later is not none or page.lines.is_empty() {
+  if not place.is_at_end or not place.has_newest_line or @page.lines.is_empty() {
     <div class="to-latest">
-      <button class="small" on.click={on.go_to_latest()}>
+      <button class="small" on.click={place.jump_to_latest()}>
         <Icon name={icons.arrow_down}/>"Jump to latest"
       </button>
     </div>

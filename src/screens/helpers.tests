@@ -65,4 +65,6 @@ pub fn draft_in(tab: BrowserTab) -> (Text, List<Text>) {
 }
 
 // What "People" lists: its headings, the names and the badges.
-pub fn roster(tab: BrowserTab) -> List<Text> { tab.texts(css(".roster :is(h3, .person-name, .badge)")) }
+pub fn roster(tab: BrowserTab) -> List<Text> {
+  tab.texts(css(".roster :is(h3, .person-name, .badge)"))
+}
