@@ -6,8 +6,8 @@ import widgets/toasts
 import ../../src/conversations { Details }
 import ../../src/history { Line }
 import ../../src/messages { MessageText, Position }
-import ./lost_typing { NoteWhenGone }
-import ./unsent { Draft, Quoting }
+import ./quoting { Quoting }
+import ./unsent { Draft, WordsField }
 import ./wording
 
 pub view Composer(details: Details, lines: [Line], seen_through: Position?, on.sent) {
@@ -34,7 +34,7 @@ pub view Composer(details: Details, lines: [Line], seen_through: Position?, on.s
   for call in Server.messages.send.pending key call.number {
     if call.args.id == details.id { <p class="sending clipped">"Sending: {call.args.text}"</p> }
   }
-  <form class="composer" key={details.id} data-never-store="" autocomplete="off" on.submit={send()}>
+  <form class="composer" key={details.id} on.submit={send()}>
     if @draft.quoting is some(quoting) {
       <QuotePreview
         details={details}
@@ -44,19 +44,17 @@ pub view Composer(details: Details, lines: [Line], seen_through: Position?, on.s
       />
     }
     <div class="compose-row">
-      <textarea
+      <WordsField
         id="draft"
         aria-label="Message"
         placeholder="Write a message"
-        dir="auto"
         rows="1"
         enterkeyhint="send"
-        value={@draft.text}
+        words={@draft.text}
         on.input={unsent.set_text(details.id, value)}
         on.keydown.enter.prevent={send()}
         on.keydown.escape={unsent.set_quoting(details.id, none)}
-      ></textarea>
-      <NoteWhenGone words={@draft.text}/>
+      />
       <button class="primary icon" aria-label="Send" disabled={@draft.text.is_blank()}>
         <Icon name={icons.arrow_up}/>
       </button>

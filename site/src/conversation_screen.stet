@@ -5,11 +5,12 @@ import ../../src/messages { Position }
 import ./composer { Composer, NotSent }
 import ./conversation_header { ConversationHeader, WayBack }
 import ./message_dialogs { MessageDialogs, message_dialogs }
+import ./quoting { Quoting }
 import ./reading_place { reading_place }
 import ./shell { ScreenTitle, Shell }
 import ./timeline { Timeline }
 import ./unread_bar { UnreadBar }
-import ./unsent { Quoting }
+import ./unsent
 
 // `start` is the line that the page begins at, and `show` is a message to go to once it has opened.
 view ConversationScreen(

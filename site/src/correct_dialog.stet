@@ -6,7 +6,7 @@ import widgets/dialog
 import ../../src/conversations { Details }
 import ../../src/history { Message }
 import ../../src/messages { MessageText, Position }
-import ./lost_typing { NoteWhenGone }
+import ./unsent { WordsField }
 
 // `message` is as it was when the dialog opened, and may have left the page since.
 pub view CorrectDialog(details: Details, position: Position, message: Message, on.close) {
@@ -16,18 +16,9 @@ pub view CorrectDialog(details: Details, position: Position, message: Message, o
   live wordings = Server.history.wordings(details.id, position)
   live is_taken_back = @wordings?.is_empty() == true
 
-  // What's typed here goes with the session, as a draft does.
-  task close_when_signed_out {
-    run while Server.session_ended
-
-    on.close()
-  }
-
   <dialog.Dialog aria-label="Correct this message" on.close={on.close()}>
     <h2>"Correct this message"</h2>
     <form
-      data-never-store=""
-      autocomplete="off"
       on.submit={
         text = MessageText.of(Text(@typed.trim()))
           else fail calls.invalid("Write a message of up to 4,000 characters.")
@@ -40,15 +31,15 @@ pub view CorrectDialog(details: Details, position: Position, message: Message, o
     >
       // Its writer may take it back in another tab. If the field were then emptied or removed, Stet
       // would quote what had been typed in a notice, and with it the message's words.
-      <textarea
+      <WordsField
         class="new-words"
         aria-label="New words"
-        dir="auto"
         autofocus
         hidden={@is_taken_back}
-        value={edit @typed}
-      ></textarea>
-      <NoteWhenGone words={@typed}/>
+        words={@typed}
+        on.input={@typed = value}
+        on.session_end={on.close()}
+      />
       if @is_taken_back {
         <p role="status">"There's nothing left to correct, since you took this message back."</p>
       } else if not @absent.is_empty() {
