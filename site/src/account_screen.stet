@@ -3,8 +3,8 @@ import ../../src/account
 import ../../src/blocks
 import ../../src/contacts { Contact }
 import ./layout { BackToList, Field }
-import ./people_picker { PersonLabel }
 import ./shell { ScreenTitle, Shell }
+import ./person_label { PersonLabel }
 
 view AccountScreen() at "/account" in Shell {
   live me = await Server.contacts.me()

@@ -7,8 +7,8 @@ import widgets/menus
 import ../../src/conversations { Details }
 import ../../src/history { Line, Message, Quote }
 import ../../src/messages { Position }
+import ./phrases
 import ./receipt { ReceiptLine }
-import ./wording
 
 pub view Bubble(
   line: Line,
@@ -60,7 +60,7 @@ pub view Bubble(
     </div>
     if message.reply_count > 0 {
       <button class="plain reply-count" aria-haspopup="dialog" on.click={on.show_replies()}>
-        <Icon name={icons.message_square_reply}/>{wording.reply_count(message.reply_count)}
+        <Icon name={icons.message_square_reply}/>{phrases.reply_count(message.reply_count)}
       </button>
     }
     <ReceiptLine receipt={message.receipt} details={details}/>
@@ -79,7 +79,7 @@ view Byline(line: Line, is_continued: Bool) {
     <Avatar name={line.author.plain_name} aria-hidden="true"/>
   }
   <p class="byline" class.sr-only={is_continued}>
-    <strong>{wording.subject(line.author)}</strong>
+    <strong>{phrases.subject(line.author)}</strong>
     <time>{locale.moment_time(line.at)}</time>
   </p>
 }
@@ -117,7 +117,7 @@ view EarlierWordings(id: Str, message: Position, shown: Position) {
 view Quotation(quote: Quote, on.go_to: Position) {
   match quote {
     :shown(excerpt) => <button class="plain quotation" on.click={on.go_to(excerpt.position)}>
-      <strong>{wording.subject(excerpt.author)}</strong>
+      <strong>{phrases.subject(excerpt.author)}</strong>
       <span class="quoted-words" dir="auto">{excerpt.text}</span>
       if excerpt.is_since_corrected { <span class="mark">"since corrected"</span> }
     </button>

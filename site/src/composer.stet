@@ -6,9 +6,9 @@ import widgets/toasts
 import ../../src/conversations { Details }
 import ../../src/history { Line }
 import ../../src/messages { MessageText, Position }
+import ./phrases
 import ./quoting { Quoting }
 import ./unsent { Draft, WordsField }
-import ./wording
 
 pub view Composer(details: Details, lines: [Line], seen_through: Position?, on.sent) {
   live draft = unsent.draft_in(details.id)
@@ -97,7 +97,7 @@ view QuotePreview(details: Details, quoting: Quoting, lines: [Line], on.cancel) 
 
   <div class="quote-preview">
     <div class="quotation">
-      <strong>{@namesake?.name else wording.subject(quoting.author)}</strong>
+      <strong>{@namesake?.name else phrases.subject(quoting.author)}</strong>
       <span class="quoted-words">{@words else ""}</span>
       if @wordings?.any(it => it.position > quoting.wording) == true {
         <span class="mark">"since corrected"</span>

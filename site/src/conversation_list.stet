@@ -6,7 +6,7 @@ import widgets/relative_time { RelativeTime }
 import widgets/tabs
 import ../../src/inbox { Filter, ListPage, Summary }
 import ../../src/search { SearchText }
-import ./wording
+import ./phrases
 
 table label_of(filter: Filter) -> Str {
   :every_one => "All"
@@ -100,7 +100,7 @@ view SummaryLink(summary: Summary) {
     <strong class="clipped">{summary.title}</strong>
     <RelativeTime at={summary.last_line.at} is_past={true}/>
     <span class="summary-foot">
-      <span class="preview clipped">{wording.describe(summary.last_line)}</span>
+      <span class="preview clipped">{phrases.describe(summary.last_line)}</span>
       if summary.unread_count > 0 {
         <span class="count">"{summary.unread_count}"<span class="sr-only">" unread"</span></span>
       }

@@ -5,7 +5,8 @@ import widgets/dialog
 import widgets/toasts
 import ../../src/contacts { Emails }
 import ../../src/conversations { Details }
-import ./people_picker { Choice, PeoplePicker, PersonLabel }
+import ./people_picker { Choice, PeoplePicker }
+import ./person_label { PersonLabel }
 
 pub view MembersSheet(details: Details, on.close) {
   action remove(person_id: Text, name: Text) {

@@ -1,9 +1,9 @@
 // A field that takes people whom the user knows by name, and anyone else by email address.
-import avatar { Avatar }
 import calls
 import text_search
 import widgets/combobox { MultiSelect, Option }
 import ../../src/contacts { Contact, Emails }
+import ./person_label { PersonLabel }
 
 // What's in a picker: its chips, and whatever has been typed after them.
 pub data Choice { chips: List<Option> = [], typed: Text = "" }
@@ -72,14 +72,4 @@ fn matches(known: [Contact], typed: Str) -> List<Option> {
   }
 
   found.map(it => Option { value: it.email, label: "{it.name} ({it.email})" })
-}
-
-pub view PersonLabel(name: Str, detail: Str, plain_name: Str? = none) {
-  <span class="person">
-    <Avatar name={plain_name else name} aria-hidden="true"/>
-    <span class="person-text">
-      <span class="person-name">{name}</span>
-      if not detail.is_empty() { <small class="muted">{detail}</small> }
-    </span>
-  </span>
 }

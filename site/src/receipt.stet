@@ -4,8 +4,8 @@ import widgets/menus
 import ../../src/conversations { Details }
 import ../../src/names { Participant }
 import ../../src/receipts { Receipt }
-import ./people_picker { PersonLabel }
-import ./wording
+import ./person_label { PersonLabel }
+import ./phrases
 
 pub view ReceiptLine(receipt: Receipt, details: Details) {
   if receipt.read_by.is_empty() and receipt.waiting_for.is_empty() {
@@ -19,7 +19,7 @@ pub view ReceiptLine(receipt: Receipt, details: Details) {
         if not receipt.read_by.is_empty() {
           <Icon name={if receipt.is_read_by_all { icons.check_check } else { icons.check }}/>
         }
-        <span>{wording.describe_receipt(receipt)}</span>
+        <span>{phrases.describe_receipt(receipt)}</span>
       }
       <div class="stack">
         <Readers title="Read by" people={receipt.read_by} details={details}/>
@@ -30,7 +30,7 @@ pub view ReceiptLine(receipt: Receipt, details: Details) {
     </menus.Popover>
   }
   if not receipt.missed_by.is_empty() {
-    <p class="mark missed">"{wording.a_few_names(receipt.missed_by)} missed the correction"</p>
+    <p class="mark missed">"{phrases.a_few_names(receipt.missed_by)} missed the correction"</p>
   }
 }
 

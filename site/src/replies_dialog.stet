@@ -4,7 +4,7 @@ import locale
 import widgets/dialog
 import ../../src/history
 import ../../src/messages { Position }
-import ./wording
+import ./phrases
 
 // This isn't a popover on the message, which new replies may push off the page.
 pub view RepliesDialog(id: Str, message: Position, on.pick: Position, on.close) {
@@ -14,7 +14,7 @@ pub view RepliesDialog(id: Str, message: Position, on.pick: Position, on.close) 
   <dialog.Dialog class="replies" aria-label="Replies" on.close={on.close()}>
     <div class="row">
       <h2>
-        {if @count > 0 { wording.reply_count(@count) } else { "Replies" }}
+        {if @count > 0 { phrases.reply_count(@count) } else { "Replies" }}
       </h2>
       <button class="ghost icon end" aria-label="Close" on.click={on.close()}>
         <Icon name={icons.x}/>
@@ -38,7 +38,7 @@ pub view RepliesDialog(id: Str, message: Position, on.pick: Position, on.close) 
               }
             >
               <small class="muted">
-                "{wording.subject(reply.author)} · {locale.date_time(reply.at)}"
+                "{phrases.subject(reply.author)} · {locale.date_time(reply.at)}"
               </small>
               <span class="quoted-words" dir="auto">{reply.text}</span>
             </button>

@@ -5,7 +5,7 @@ import widgets/combobox { Combobox }
 import widgets/dialog
 import ../../src/messages { Position }
 import ../../src/search { SearchText }
-import ./wording
+import ./phrases
 
 pub view SearchDialog(id: Str, on.pick: Position, on.close) {
   var words: SearchText = ""
@@ -31,7 +31,7 @@ pub view SearchDialog(id: Str, on.pick: Position, on.close) {
       view row(excerpt) {
         <span class="match">
           <small class="muted">
-            "{wording.subject(excerpt.author)} · {locale.date_time(excerpt.at)}"
+            "{phrases.subject(excerpt.author)} · {locale.date_time(excerpt.at)}"
           </small>
           <span class="quoted-words">{excerpt.text}</span>
         </span>

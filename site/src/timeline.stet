@@ -5,8 +5,8 @@ import ../../src/conversations { Details }
 import ../../src/history { Gap, Line }
 import ../../src/messages { Position }
 import ./bubble { Bubble, TakenBack }
+import ./phrases
 import ./reading_place { line_id, reading_place }
-import ./wording
 
 pub view Timeline(
   details: Details,
@@ -57,12 +57,12 @@ pub view Timeline(
           } else if line.content is :corrected(message, _) {
             <p class="notice">
               <button class="plain correction" on.click={place.go_to(message)}>
-                <span>{wording.describe(line)}</span><time>{locale.moment_time(line.at)}</time>
+                <span>{phrases.describe(line)}</span><time>{locale.moment_time(line.at)}</time>
               </button>
             </p>
           } else {
             <p class="notice">
-              <span>{wording.describe(line)}</span><time>{locale.moment_time(line.at)}</time>
+              <span>{phrases.describe(line)}</span><time>{locale.moment_time(line.at)}</time>
             </p>
           }
         </div>
@@ -103,7 +103,7 @@ view GapBefore(gap: Gap, until: Moment) {
       title="Before you joined"
       detail="Anything sent earlier stays with those who were there."
     />
-    :away(since) => <GapBand title="You were away" detail={wording.period(since, until)}/>
+    :away(since) => <GapBand title="You were away" detail={phrases.period(since, until)}/>
   }
 }
 

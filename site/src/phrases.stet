@@ -1,4 +1,4 @@
-// Puts people and events into words.
+// What the page says about people, events and receipts.
 import locale
 import ../../src/history { Line }
 import ../../src/names { Participant }
