@@ -52,7 +52,9 @@ pub view Bubble(
           if details.is_present {
             <menus.MenuItem on.click={on.correct()}>"Correct"</menus.MenuItem>
           }
-          <menus.MenuItem on.click={take_back((details.id, line.position))}>
+          <menus.MenuItem
+            on.click={take_back(MessageId { conversation_id: details.id, position: line.position })}
+          >
             "Take back"
           </menus.MenuItem>
         </menus.Menu>
@@ -84,10 +86,12 @@ view Byline(line: Line, is_continued: Bool) {
   </p>
 }
 
-action take_back(message: (Text, Position)) {
+// `running for` takes just one parameter, and two conversations can have the same position.
+data MessageId { conversation_id: Text, position: Position }
+
+action take_back(message: MessageId) {
   skip if running for message
 
-  (id, position) = message
   detail = "Its words will go for everyone, even those who have left, though they may have read them already. This can't be undone."
   if await dialog.confirm(
     "Take this message back?",
@@ -95,7 +99,7 @@ action take_back(message: (Text, Position)) {
     accept: "Take it back",
     is_destructive: true,
   ) {
-    await Server.messages.take_back(id, position)
+    await Server.messages.take_back(message.conversation_id, message.position)
   }
 }
 

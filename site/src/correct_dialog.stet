@@ -20,12 +20,7 @@ pub view CorrectDialog(details: Details, position: Position, message: Message, o
     <h2>"Correct this message"</h2>
     <form
       on.submit={
-        text = MessageText.of(Text(@typed.trim()))
-          else fail calls.invalid("Write a message of up to 4,000 characters.")
-
-        // Only the server knows the newest words. It would take trimming them for a correction.
-        words = if text == message.text.trim() { message.text } else { text }
-        await Server.messages.correct(details.id, position, words)
+        await Server.messages.correct(details.id, position, words_to_save(@typed, message.text))
         on.close()
       }
     >
@@ -55,4 +50,13 @@ pub view CorrectDialog(details: Details, position: Position, message: Message, o
       </footer>
     </form>
   </dialog.Dialog>
+}
+
+// What's typed is trimmed, but a message that a script sent may have spaces at its ends. If its
+// words weren't changed they're sent back just as they were, or the server would see a difference
+// and save a correction. They still have to be sent, since there may be a newer wording by now.
+fn words_to_save(typed: Str, original: Text) -> MessageText {
+  trimmed = MessageText.of(Text(typed.trim()))
+    else fail calls.invalid("Write a message of up to 4,000 characters.")
+  if trimmed == original.trim() { original } else { trimmed }
 }

@@ -95,8 +95,12 @@ view AddForm(details: Details) {
     overlap if running
 
     on_their_way = Server.conversations.add_people.pending.flat_map(call => call.args.emails)
-    emails: Emails = @choice.emails().filter(it => not on_their_way.has(it))
-    if emails.is_empty() and not @choice.chips.is_empty() { return }
+    chosen = @choice.emails()
+    is_second_press = not chosen.is_empty() and chosen.all(it => on_their_way.has(it))
+    if is_second_press { return }
+
+    // If nobody was chosen, the server says so.
+    emails: Emails = chosen.filter(it => not on_their_way.has(it))
     await Server.conversations.add_people(details.id, emails)
     @choice.chips.retain(it => not emails.has(it.value))
   }
