@@ -1,5 +1,9 @@
 // Who may see and do what. State's tables are private, so queries get their rows from these
-// functions, and don't test the caller themselves.
+// functions, and don't test the caller themselves. Nor do wordings.stet, replies.stet, paging.stet
+// and meetings.stet, which only work on what these let through.
+//
+// `rejoin`, `block_host` and `mark_read` each have a refusal of their own besides, and
+// `State.rules` tests the caller again after every change.
 part of state
 
 // ## Seeing
@@ -10,67 +14,6 @@ pub spec fn State.was_ever_in(self, id: Str, person_id: Str) -> Bool {
 
 pub spec fn State.was_there(self, id: Str, person_id: Str, position: Position) -> Bool {
   @entries.row((id, position)) is some(saved) and saved.audience.has(person_id)
-}
-
-pub spec fn State.is_taken_back(self, id: Str, position: Position) -> Bool {
-  @entries.row((id, position))?.is_taken_back == true
-}
-
-pub spec fn State.is_correction(self, id: Str, position: Position, message: Position) -> Bool {
-  @entries.row((id, position))?.event == Event.corrected(message)
-}
-
-// Whether this is the message itself or a correction of it, and the person was there for it.
-pub spec fn State.got_wording(
-  self,
-  id: Str,
-  person_id: Str,
-  message: Position,
-  wording: Position,
-) -> Bool {
-  (wording == message or @is_correction(id, wording, message))
-    and @was_there(id, person_id, wording)
-}
-
-pub spec fn State.is_newest_wording(
-  self,
-  id: Str,
-  person_id: Str,
-  message: Position,
-  wording: Position,
-) -> Bool {
-  @got_wording(id, person_id, message, wording) and every other: Position {
-    if @got_wording(id, person_id, message, other) { other <= wording }
-  }
-}
-
-// Whether the person saw this reply and got the wording that it quotes, and neither is taken back.
-pub spec fn State.sees_reply(
-  self,
-  id: Str,
-  person_id: Str,
-  message: Position,
-  reply: Position,
-) -> Bool {
-  @entries.row((id, reply))?.event is some(:wrote(some(wording)))
-    and @was_there(id, person_id, reply)
-    and @got_wording(id, person_id, message, wording)
-    and not @is_taken_back(id, reply)
-    and not @is_taken_back(id, message)
-}
-
-// Whether both were there for some line, in any conversation.
-pub spec fn State.have_met(self, person_id: Str, other_id: Str) -> Bool {
-  any key: EntryKey {
-    @was_there(key.0, person_id, key.1) and @was_there(key.0, other_id, key.1)
-  }
-}
-
-// Whether they've been in this conversation at the same time, going only by lines that both saw.
-pub spec fn State.were_together(self, id: Str, person_id: Str, other_id: Str) -> Bool {
-  any position: Position {
-    @entries.row((id, position)) is some(saved) and saved.brings_together(person_id, other_id)
-  }
 }
 
 pub spec fn State.has_blocked(self, person_id: Str, host_id: Str) -> Bool {
@@ -193,53 +136,6 @@ pub fn State.former_members(self, viewer: Viewer) -> List<Text> {
   @everyone_in(viewer.conversation_id).filter(id => not conversation.present.has(id))
 }
 
-// Everyone else whom the viewer has ever been with in the conversation.
-pub fn State.companions(self, viewer: Viewer) -> List<Text> {
-  claim every other: Text {
-    result.has(other)
-      == (other != viewer.user_id
-        and @was_ever_in(viewer.conversation_id, other)
-        and @were_together(viewer.conversation_id, viewer.user_id, other))
-  }
-
-  (id, user_id) = (viewer.conversation_id, viewer.user_id)
-  @everyone_in(id).filter(other => @has_meeting(id, user_id, other))
-}
-
-spec fn State.is_companion(self, id: Str, person_id: Str, other_id: Str) -> Bool {
-  other_id != person_id and @was_ever_in(id, other_id) and @were_together(id, person_id, other_id)
-}
-
-// Everyone else whom the user has ever been with, in any conversation.
-pub fn State.all_companions(self, user: User) -> Set<Text> {
-  claim every other: Text {
-    result.has(other) == any id: Text {
-      @was_ever_in(id, user.id) and @is_companion(id, user.id, other)
-    }
-  }
-
-  viewers = @viewers(user)
-  var met = Set<Text>()
-  for done, viewer in viewers {
-    invariant every other: Text {
-      met.has(other) == viewers[..done].any(it => @is_companion(it.conversation_id, user.id, other))
-    }
-
-    // The same people are in many of them, and looking for a meeting is most of the work.
-    id = viewer.conversation_id
-    met.extend(@everyone_in(id).filter(it => not met.has(it) and @has_meeting(id, user.id, it)))
-  }
-
-  met
-}
-
-fn State.has_meeting(self, id: Text, person_id: Text, other_id: Text) -> Bool {
-  claim result == (person_id != other_id and @were_together(id, person_id, other_id))
-
-  pair = if person_id < other_id { (id, person_id, other_id) } else { (id, other_id, person_id) }
-  @entries.count_by(it => it.meetings, pair) > 0
-}
-
 fn State.everyone_in(self, id: Str) -> List<Text> {
   claim every person_id: Text { result.has(person_id) == @was_ever_in(id, person_id) }
 
@@ -256,145 +152,6 @@ fn State.entry_for(self, user_id: Str, key: EntryKey) -> Entry? {
 
   entry = try @entries.get(key)
   if entry.audience.has(user_id) { entry } else { none }
-}
-
-pub data Correction { position: Position, audience: List<Text> }
-
-// The corrections of a message that the viewer got, oldest first.
-pub fn State.corrections(self, viewer: Viewer, message: Position) -> List<Correction> {
-  spec id = viewer.conversation_id
-  claim every position: Position {
-    result.any(it => it.position == position)
-      == (@is_correction(id, position, message) and @was_there(id, viewer.user_id, position))
-  }
-
-  claim every it in result { @saved_entry(id, it.position)?.audience == it.audience }
-
-  @corrections_of(viewer.conversation_id, message).filter_map(position => {
-    @entry(viewer, position).map(entry => Correction { position, audience: entry.audience })
-  })
-}
-
-// The wordings that the viewer got of one of the messages in their history, oldest first.
-pub fn State.wordings(self, viewer: Viewer, message: Position) -> List<Position> {
-  claim if @was_there(viewer.conversation_id, viewer.user_id, message) {
-    every wording: Position {
-      result.has(wording) == @got_wording(viewer.conversation_id, viewer.user_id, message, wording)
-    }
-  }
-
-  first: List<Position> = [message]
-  first + @corrections(viewer, message).map(it => it.position)
-}
-
-pub fn State.newest_wording(self, viewer: Viewer, message: Position) -> Position {
-  claim if @was_there(viewer.conversation_id, viewer.user_id, message) {
-    @is_newest_wording(viewer.conversation_id, viewer.user_id, message, result)
-  }
-
-  @wordings(viewer, message).max() else panic("the message is its own first wording")
-}
-
-fn State.corrections_of(self, id: Str, message: Position) -> List<Position> {
-  claim every position: Position {
-    result.has(position) == @is_correction(id, position, message)
-  }
-
-  @entries.all_with_key(it => it.corrections, (id, message)).keys().map(key => key.1)
-}
-
-// How many replies the viewer sees to one of the messages in their history.
-pub fn State.reply_count(self, viewer: Viewer, message: Position) -> Int {
-  spec id = viewer.conversation_id
-  claim if @was_there(id, viewer.user_id, message) {
-    (result > 0) == any reply: Position { @sees_reply(id, viewer.user_id, message, reply) }
-  }
-
-  claim result == @quotable_wordings(viewer, message).sum(it => @number_indexed(viewer, it))
-
-  wordings = @quotable_wordings(viewer, message)
-  count = wordings.sum(wording => @count_replies_to(viewer, wording))
-  prove (count > 0) == wordings.any(wording => @count_replies_to(viewer, wording) > 0)
-  count
-}
-
-// The last `limit` of those replies, oldest first.
-pub fn State.last_replies(self, viewer: Viewer, message: Position, limit: u8) -> List<Position> {
-  claim every reply in result {
-    @sees_reply(viewer.conversation_id, viewer.user_id, message, reply)
-  }
-
-  claim result.is_sorted()
-  claim result.size == min(@reply_count(viewer, message), limit)
-
-  wordings = @quotable_wordings(viewer, message)
-  var found = List<Position>()
-  for done, wording in wordings {
-    invariant every reply in found {
-      @sees_reply(viewer.conversation_id, viewer.user_id, message, reply)
-    }
-
-    invariant min(found.size, limit)
-      == min(wordings[..done].sum(it => @number_indexed(viewer, it)), limit)
-
-    found += @last_replies_to(viewer, wording, limit)
-  }
-
-  found.sort()
-  found[max(found.size - limit, 0)..]
-}
-
-// Replies to any other wording are left out, or they'd show that the viewer had missed one.
-fn State.quotable_wordings(self, viewer: Viewer, message: Position) -> List<Position> {
-  spec id = viewer.conversation_id
-  claim every wording: Position {
-    result.has(wording)
-      == (@was_there(id, viewer.user_id, message)
-        and not @is_taken_back(id, message)
-        and @got_wording(id, viewer.user_id, message, wording))
-  }
-
-  if @entry(viewer, message)?.is_taken_back == false { @wordings(viewer, message) } else { [] }
-}
-
-// The store's counts stop at 2^50.
-spec fn State.number_indexed(self, viewer: Viewer, wording: Position) -> Int {
-  key = (viewer.conversation_id, wording, viewer.user_id)
-  min(@entries.rows_with(it => it.replies, key).size(), 1 << 50)
-}
-
-fn State.count_replies_to(self, viewer: Viewer, wording: Position) -> Size {
-  claim result == @number_indexed(viewer, wording)
-  claim (result > 0) == any reply: Position {
-    @entries.row((viewer.conversation_id, reply)) is some(saved)
-      and saved.is_reply_for(viewer.user_id, wording)
-  }
-
-  @replies_to(viewer, wording).count()
-}
-
-fn State.last_replies_to(self, viewer: Viewer, wording: Position, limit: u8) -> List<Position> {
-  claim every reply in result {
-    @entries.row((viewer.conversation_id, reply)) is some(saved)
-      and saved.is_reply_for(viewer.user_id, wording)
-  }
-
-  claim result.size == min(@number_indexed(viewer, wording), limit)
-
-  @replies_to(viewer, wording).reversed().limit(limit).keys().map(key => key.1)
-}
-
-fn State.replies_to(self, viewer: Viewer, wording: Position) -> EntryWalk {
-  from self
-  claim not result.has_started and result.plan.is_exact and not result.plan.is_limited
-  claim every key: EntryKey {
-    result.plan.rows.has(key)
-      == (key.0 == viewer.conversation_id
-        and @entries.row(key) is some(saved)
-        and saved.is_reply_for(viewer.user_id, wording))
-  }
-
-  @entries.all_with_key(it => it.replies, (viewer.conversation_id, wording, viewer.user_id))
 }
 
 // This is the only way to a message's words, as main.stet claims.
@@ -418,20 +175,12 @@ pub fn State.text(self, viewer: Viewer, position: Position) -> Text? {
   Text(try stored.read(private_rows.read_as(viewer.conversation_id)))
 }
 
-// Up to `limit` positions from the viewer's history, oldest first.
-pub fn State.positions_from(self, viewer: Viewer, first: Position, limit: Int) -> List<Position> {
-  @seen_by(viewer).from((viewer.conversation_id, first)).limit(limit).keys().map(key => key.1)
-}
-
-// The same for those just before `end`, or else the newest.
-pub fn State.positions_before(self, viewer: Viewer, end: Position?, limit: Int) -> List<Position> {
-  earlier = @seen_by(viewer).before((viewer.conversation_id, end else Int.max_value()))
-  earlier.reversed().limit(limit).keys().map(key => key.1).reversed()
-}
+// ## Seeing by an index
+//
+// Each of these has the viewer's id in its key, so it never has to step over what they missed.
 
 type EntryWalk = store.Iter<EntryKey, Entry, store.InMemory, store.ByIndex<EntryKey>>
 
-// This goes by an index, so it never has to step over what the viewer missed.
 fn State.seen_by(self, viewer: Viewer) -> EntryWalk {
   from self
   claim not result.has_started
@@ -440,6 +189,44 @@ fn State.seen_by(self, viewer: Viewer) -> EntryWalk {
   }
 
   @entries.all_with_key(it => it.seen_by, viewer.user_id).under(viewer.conversation_id)
+}
+
+fn State.unread(self, viewer: Viewer) -> EntryWalk {
+  from self
+  claim not result.has_started
+
+  // Nothing is counted but other people's wordings that the viewer was there for, each once. The
+  // prover doesn't follow `under` or `after` on an index, so state.tests checks the exact count.
+  claim result.plan.is_exact
+  claim every key: EntryKey {
+    if result.plan.rows.has(key) {
+      @entries.row(key) is some(saved) and saved.is_message_to(viewer.user_id)
+    }
+  }
+
+  id = viewer.conversation_id
+  received = @entries.all_with_key(it => it.sent_to, viewer.user_id).under(id)
+  received.after((id, @read_through(id, viewer.user_id)))
+}
+
+fn State.replies_to(self, viewer: Viewer, wording: Position) -> EntryWalk {
+  from self
+  claim not result.has_started and result.plan.is_exact and not result.plan.is_limited
+  claim every key: EntryKey {
+    result.plan.rows.has(key)
+      == (key.0 == viewer.conversation_id
+        and @entries.row(key) is some(saved)
+        and saved.is_reply_for(viewer.user_id, wording))
+  }
+
+  @entries.all_with_key(it => it.replies, (viewer.conversation_id, wording, viewer.user_id))
+}
+
+fn State.has_meeting(self, id: Text, person_id: Text, other_id: Text) -> Bool {
+  claim result == (person_id != other_id and @were_together(id, person_id, other_id))
+
+  pair = if person_id < other_id { (id, person_id, other_id) } else { (id, other_id, person_id) }
+  @entries.count_by(it => it.meetings, pair) > 0
 }
 
 // ## Doing

@@ -70,21 +70,3 @@ pub fn State.unread_count(self, viewer: Viewer) -> Int { @unread(viewer).count()
 pub fn State.first_unread(self, viewer: Viewer) -> Position? {
   @unread(viewer).limit(1).keys().first()?.1
 }
-
-fn State.unread(self, viewer: Viewer) -> EntryWalk {
-  from self
-  claim not result.has_started
-
-  // Nothing is counted but other people's wordings that the viewer was there for, each once. The
-  // prover doesn't follow `under` or `after` on an index, so state.tests checks the exact count.
-  claim result.plan.is_exact
-  claim every key: EntryKey {
-    if result.plan.rows.has(key) {
-      @entries.row(key) is some(saved) and saved.is_message_to(viewer.user_id)
-    }
-  }
-
-  id = viewer.conversation_id
-  received = @entries.all_with_key(it => it.sent_to, viewer.user_id).under(id)
-  received.after((id, @read_through(id, viewer.user_id)))
-}

@@ -4,8 +4,12 @@ part access
 part blocking
 part changes
 part correcting
+part meetings
+part paging
 part reading
+part replies
 part rules
+part wordings
 
 import calls { CallError, Edit }
 import server/backend { User }
