@@ -222,8 +222,8 @@ fn State.replies_to(self, viewer: Viewer, wording: Position) -> EntryWalk {
   @entries.all_with_key(it => it.replies, (viewer.conversation_id, wording, viewer.user_id))
 }
 
-fn State.has_meeting(self, id: Text, person_id: Text, other_id: Text) -> Bool {
-  claim result == (person_id != other_id and @were_together(id, person_id, other_id))
+fn State.met_by_index(self, id: Text, person_id: Text, other_id: Text) -> Bool {
+  claim result == (person_id != other_id and @met_in(id, person_id, other_id))
 
   pair = if person_id < other_id { (id, person_id, other_id) } else { (id, other_id, person_id) }
   @entries.count_by(it => it.meetings, pair) > 0

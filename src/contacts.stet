@@ -13,7 +13,7 @@ pub fn contact(db: State, id: Str) -> Contact {
 
 export query me(user: User, db: State) -> Contact { contact(db, user.id) }
 
-// The people whom the user has ever been with in a conversation and hasn't blocked, by name.
+// The people whom the user has met in any conversation and hasn't blocked, by name.
 export query mine(user: User, db: State) -> List<Contact> {
   // Only lines that the user saw count, and only their own blocks, so it shows nothing of others'.
   claim succeeds and every other: Text {
@@ -21,12 +21,12 @@ export query mine(user: User, db: State) -> List<Contact> {
       == (other != user.id and not db.has_blocked(user.id, other) and any id: Text {
         db.was_ever_in(id, user.id)
           and db.was_ever_in(id, other)
-          and db.were_together(id, user.id, other)
+          and db.met_in(id, user.id, other)
       })
   }
 
   blocked = Set.of(db.blocked_by(user))
-  ids = db.all_companions(user).keys().filter(id => not blocked.has(id))
+  ids = db.people_met_anywhere(user).keys().filter(id => not blocked.has(id))
   contacts = ids.map(id => contact(db, id))
   prove every other: Text { contacts.any(it => it.id == other) == ids.has(other) }
   contacts.sorted_by(it => (unicode.lower(it.name), it.email))

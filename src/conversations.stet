@@ -35,7 +35,7 @@ export query details(user: User, db: State, id: Text) -> Details {
       and result.is_present == db.is_present(id, user.id)
   }
 
-  // Someone who is in it sees who else is. Someone who is out only sees people whom they have met.
+  // Someone who is in it sees who else is. Someone who is out sees no stranger.
   claim if succeeds and result.is_present {
     every other: Text {
       result.present.any(it => it.id == other) == db.is_present(id, other)
@@ -43,7 +43,7 @@ export query details(user: User, db: State, id: Text) -> Details {
   }
 
   claim if succeeds and not result.is_present {
-    every other in result.present { db.have_met(user.id, other.id) }
+    every other in result.present { db.shared_any_line(user.id, other.id) }
   }
 
   claim if succeeds and not db.is_in_charge(id, user.id) { result.former.is_empty() }
@@ -54,13 +54,13 @@ export query details(user: User, db: State, id: Text) -> Details {
   }
 
   claim if succeeds {
-    every person in result.namesakes { db.were_together(id, user.id, person.id) }
+    every person in result.namesakes { db.met_in(id, user.id, person.id) }
   }
 
   viewer = db.viewer(user, id)
   conversation = db.conversation(viewer)
   known = Names.known_to(db, viewer)
-  companions = db.companions(viewer).map(it => member(db, known, it))
+  met = db.people_met(viewer).map(it => member(db, known, it))
   is_present = conversation.present.has(user.id)
   has_blocked_host = db.has_blocked_host(viewer)
   Details {
@@ -70,7 +70,7 @@ export query details(user: User, db: State, id: Text) -> Details {
     host: member(db, known, conversation.host_id),
     present: conversation.present.map(it => member(db, known, it)),
     former: db.former_members(viewer).map(it => member(db, known, it)),
-    namesakes: companions.filter(it => it.name != it.plain_name),
+    namesakes: met.filter(it => it.name != it.plain_name),
     is_present,
     may_manage: conversation.is_managed_by(user.id),
     may_rejoin: not is_present and conversation.host_id == user.id,

@@ -31,7 +31,7 @@ pub fn Names.known_to(db: State, viewer: Viewer) -> Names {
   own: List<Bearer> = [Bearer { id: viewer.user_id, name_key: "you" }, bearer(db, viewer.user_id)]
   Names {
     reader_id: viewer.user_id,
-    bearers: own + db.companions(viewer).map(id => bearer(db, id)),
+    bearers: own + db.people_met(viewer).map(id => bearer(db, id)),
   }
 }
 

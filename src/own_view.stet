@@ -60,7 +60,7 @@ pub spec fn could_be_mistaken(db: State, id: Str, user_id: Str, person_id: Str) 
   key == "you" or key == name_key_of(db, user_id) or any other_id: Text {
     other_id != person_id
       and db.was_ever_in(id, other_id)
-      and db.were_together(id, user_id, other_id)
+      and db.met_in(id, user_id, other_id)
       and name_key_of(db, other_id) == key
   }
 }

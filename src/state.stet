@@ -96,7 +96,7 @@ spec fn Entry.is_reply_for(self, person_id: Str, wording: Position) -> Bool {
 }
 
 // Any two people who have been in a conversation together were both there for such a line.
-spec fn Entry.brings_together(self, person_id: Str, other_id: Str) -> Bool {
+spec fn Entry.is_meeting_of(self, person_id: Str, other_id: Str) -> Bool {
   @audience.has(person_id) and @audience.has(other_id) and match @event {
     :started => true
     :added(ids) => ids.has(person_id) or ids.has(other_id)
@@ -105,7 +105,7 @@ spec fn Entry.brings_together(self, person_id: Str, other_id: Str) -> Bool {
 }
 
 // `seen_by` finds a person's own history, and `sent_to` just the wordings that they have to read.
-// `meetings` finds the lines that brought two people together, without a walk through the history.
+// `meetings` finds the lines at which two people met, without a walk through the history.
 // `replies` has a key for each reader, so that theirs are counted without visiting any.
 data EntryIndexes {
   seen_by: store.Index<Text>,
@@ -128,7 +128,7 @@ EntryIndexes is store.Indexes<EntryKey, Entry> {
     claim every pair: (Text, Text, Text) {
       @meetings.has(pair)
         == (old @meetings.has(pair)
-          or (pair.0 == key.0 and pair.1 < pair.2 and entry.brings_together(pair.1, pair.2)))
+          or (pair.0 == key.0 and pair.1 < pair.2 and entry.is_meeting_of(pair.1, pair.2)))
     }
 
     claim every message: EntryKey {
@@ -168,7 +168,7 @@ EntryIndexes is store.Indexes<EntryKey, Entry> {
 
 fn Entry.pairs_who_meet(self) -> List<(Text, Text)> {
   claim every pair: (Text, Text) {
-    result.has(pair) == (pair.0 < pair.1 and @brings_together(pair.0, pair.1))
+    result.has(pair) == (pair.0 < pair.1 and @is_meeting_of(pair.0, pair.1))
   }
 
   newcomers = match @event {

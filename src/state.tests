@@ -510,7 +510,9 @@ fn make_move(edit db: State, viewer: Viewer, act: Act) {
 }
 
 // Each step adds those whose bits are set, if any of them is out, and otherwise sees the first out.
-test "someone's companions are all who were there for any line that they saw" (steps: [u8; 16]) {
+test "the people whom someone has met are all who were there for any line that they saw" (
+  steps: [u8; 16],
+) {
   var db = State {}
   (hosts, guests) = (saved_state.fake_tx("host", Moment.epoch()), ["ann", "bo", "cy", "zed"])
   for place in Place.all { db.start(hosts, place.name, "Trip", ["ann"]) }
@@ -530,7 +532,7 @@ test "someone's companions are all who were there for any line that they saw" (s
   for (id, user_id) in db.memberships.all().keys() {
     seen = db.entries.all().under(id).values().filter(it => it.audience.has(user_id))
     met = seen.flat_map(it => it.audience)
-    expect db.companions(Viewer { user_id, conversation_id: id })
+    expect db.people_met(Viewer { user_id, conversation_id: id })
       == ["ann", "bo", "cy", "host", "zed"]
         .filter(it => it != user_id and met.has(it))
         .map(it => Text(it))
