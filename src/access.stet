@@ -147,6 +147,11 @@ pub fn State.entry(self, viewer: Viewer, position: Position) -> Entry? {
   @entry_for(viewer.user_id, (viewer.conversation_id, position))
 }
 
+// Whether there's a message at this position, and not just a correction, that the viewer got.
+pub fn State.sees_message(self, viewer: Viewer, position: Position) -> Bool {
+  @entry(viewer, position)?.event is some(:wrote(_))
+}
+
 fn State.entry_for(self, user_id: Str, key: EntryKey) -> Entry? {
   claim (result is not none) == (@entries.row(key) is some(saved) and saved.audience.has(user_id))
 

@@ -172,10 +172,7 @@ export query replies(user: User, db: State, id: Text, message: Position) -> Repl
 // The refusal is the same for a message that the user missed as for none at all.
 fn viewer_of_message(db: State, user: User, id: Str, message: Position) -> Viewer {
   viewer = db.viewer(user, id)
-  if db.entry(viewer, message)?.event is not some(:wrote(_)) {
-    fail calls.not_found("We couldn't find that message.")
-  }
-
+  if not db.sees_message(viewer, message) { fail calls.not_found("We couldn't find that message.") }
   viewer
 }
 

@@ -50,14 +50,13 @@ export query find(user: User, db: State, id: Text, words: SearchText) -> Matches
 fn messages_at(db: State, viewer: Viewer, positions: [Position]) -> List<Position> {
   claim every it in result { db.entry(viewer, it)?.event is some(:wrote(_)) }
 
-  messages = positions.filter_map(it => message_at(db, viewer, it))
-  Set.of(messages).into_list().sorted()
-}
+  messages = positions.filter_map(position => {
+    entry = try db.entry(viewer, position)
 
-fn message_at(db: State, viewer: Viewer, position: Position) -> Position? {
-  match db.entry(viewer, position)?.event {
-    some(:wrote(_)) => position
-    some(:corrected(message)) if db.entry(viewer, message)?.event is some(:wrote(_)) => message
-    else => none
-  }
+    // Whoever got a correction got its message. The proof can't suppose that, so it's looked up.
+    if entry.event is :corrected(message) and not db.sees_message(viewer, message) { return none }
+    entry.message(position)
+  })
+
+  Set.of(messages).into_list().sorted()
 }
