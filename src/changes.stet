@@ -139,8 +139,7 @@ pub fn State.remove_person(edit self, tx: Tx, id: Str, person_id: Str) {
 
 pub fn State.leave(edit self, tx: Tx, id: Str) {
   // Nobody is ever stuck in a conversation, or takes anyone with them.
-  claim succeeds == (old @memberships.has((id, tx.user_id)) and old @is_present(id, tx.user_id))
-  claim if old @is_valid() { succeeds == old @is_present(id, tx.user_id) }
+  claim succeeds == (old @was_ever_in(id, tx.user_id) and old @is_present(id, tx.user_id))
   claim if succeeds {
     every other: Text {
       @is_present(id, other) == (old @is_present(id, other) and other != tx.user_id)

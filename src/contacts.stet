@@ -19,9 +19,7 @@ export query mine(user: User, db: State) -> List<Contact> {
   claim succeeds and every other: Text {
     result.any(it => it.id == other)
       == (other != user.id and not db.has_blocked(user.id, other) and any id: Text {
-        db.was_ever_in(id, user.id)
-          and db.was_ever_in(id, other)
-          and db.met_in(id, user.id, other)
+        db.was_ever_in(id, user.id) and db.was_ever_in(id, other) and db.met_in(id, user.id, other)
       })
   }
 

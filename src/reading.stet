@@ -4,10 +4,7 @@ part of state
 // Someone who is out of the conversation may do this too, for the messages that they were sent.
 pub fn State.mark_read(edit self, tx: Tx, id: Str, through: Position) {
   // It always works for something that the user can see, and goes just that far, but never back.
-  claim succeeds
-    == (old @memberships.has((id, tx.user_id))
-      and old @entry_for(tx.user_id, (id, through)) is not none)
-  claim if old @is_valid() { succeeds == old @was_there(id, tx.user_id, through) }
+  claim succeeds == (old @was_ever_in(id, tx.user_id) and old @was_there(id, tx.user_id, through))
   claim if succeeds {
     @read_through(id, tx.user_id) == max(old @read_through(id, tx.user_id), through)
   }

@@ -34,25 +34,7 @@ pub fn receipt_for(
     }
   }
 
-  // Nobody is said to have read it who hasn't, or to be keeping it waiting who wasn't sent it.
-  claim every reader in result.read_by {
-    entry.audience.has(reader.id)
-      and db.is_read_by(conversation_id, viewer.user_id, reader.id, position)
-  }
-
-  claim every other in result.waiting_for {
-    entry.audience.has(other.id)
-      and not db.is_read_by(conversation_id, viewer.user_id, other.id, position)
-  }
-
-  // Nobody who was sent it is left off both lists.
-  claim every id in entry.audience {
-    id == entry.author_id
-      or result.read_by.any(it => it.id == id)
-      or result.waiting_for.any(it => it.id == id)
-  }
-
-  // The same, in terms of the saved read positions.
+  // Each list has just the people that it should, so nobody who was sent it is left off.
   claim is_receipt_of(db, conversation_id, viewer.user_id, position, entry, wording, result)
 
   shown = db.entry(viewer, wording) else panic("the wording is one that the viewer got")
