@@ -57,7 +57,7 @@ Nobody can do more than this, and a stranger can't tell that a conversation exis
 - Unsent words go with their session, whether its owner signs out, it expires, the password is changed elsewhere or the account is disabled. That covers drafts, a half-made correction, and messages that had failed or were being sent. They don't come back if the same person signs in again, in a field or in a notice.
 - Each of your own messages, however old, has a menu with "Correct" and "Take back". Correcting first names who will keep the earlier words, and leaves a draft alone. Taking back asks first.
 - A correction from an old screen goes on top of any that the screen hadn't seen, and to whoever is there by then. Someone who missed one correction can still get the next.
-- A corrected message stays in its place, marked "Corrected", which opens the earlier wordings that you got, with their times. Each correction also has a line, "Ann corrected a message: We leave at 7", which leads to the message from the history and the list. It's one unread for all but its writer, and can't be quoted.
+- A corrected message stays in its place, marked "Corrected", which opens the earlier wordings that you got, with their times. Each correction also has a line, "Ann corrected a message: We leave at 7", which leads to the message from the history and the list (README.md has a known limit on that). It's one unread for all but its writer, and can't be quoted.
 - A message that was taken back keeps its place, its writer and its time, and says "Message taken back", with no receipt, quotation or count of replies. Its corrections' lines lose their words, and it can't be found. Quotations of it that weren't hidden say "Quotes a message that was taken back".
 - An unsent quotation of a message that's taken back is dropped, with a notice. A reply that quotes it from an old screen is refused. Either way, the reply's own words stay in the field.
 - A receipt has no tick while nobody has read the message.

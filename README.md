@@ -1,89 +1,77 @@
 # Alcove
 
-Private conversations for small groups whose members come and go. You see only what was sent while you were in the group, with a gap for each time that you weren't, and each message says who has read it and who still hasn't. You can correct your own messages, or take them back, and a message that's been quoted leads to its replies. NOTES.md has the rules.
+Alcove is a web app for private conversations in small groups whose members come and go. You see only what was sent while you were in the group, with a gap for each time that you weren't. Each message says who has read it and who still hasn't. You can quote a message, follow its replies, and correct or take back your own.
 
-    stet run --watch    # serves it at http://127.0.0.1:8081, and needs Node 22.15 or later
-    stet prove
-    stet test --scripts
+Staff invite people and disable accounts, and admins give roles and can demote or disable each other. Neither can open other people's conversations. Messages aren't encrypted, though, so whoever has the server's disk can read them.
 
-To try it, create two accounts in different browsers. `stet run` prints the codes that it would mail. Then start a conversation with the other's address. Staff can invite people and disable accounts, and admins give roles and can demote or disable each other. Neither can open other people's conversations, but messages aren't encrypted, so whoever has the server's disk can read them.
+## Try it
+Start the server from this folder. It needs Node 22.15 or later, and prints the mail that it would send.
+
+    stet run --watch
+
+Open http://127.0.0.1:8081 in two browsers, or in one ordinary window and one private one. One is Ann's, and the other is Bo's.
+
+1. Ann presses "Create an account", and enters `ann@example.com`, `Ann` and the password `a-password`. She presses "Join", copies the code from the terminal into "Code", and presses "Join" again. Bo does the same with `bo@example.com` and `Bo`.
+2. Ann presses "New", types `Trip` under "Name" and `bo@example.com` under "People", and presses "Start".
+3. She writes `We leave at 6` and presses Enter. Under it she sees "Not read yet by Bo".
+4. Bo opens "Trip" from his list, and presses "Mark as read". Ann's receipt changes to "Read by all · Bo".
+5. Bo opens "More", the three dots at the top right, and chooses "Leave conversation" and then "Leave".
+6. Ann writes `Bo's cake is ready`. Its receipt says "Only you were here".
+7. Ann opens "People", the faces at the top right, presses "Add back" beside Bo, and closes the panel. She writes `Welcome back`.
+8. Bo now sees "We leave at 6", a gap that says "You were away", and "Welcome back". He never sees the message about the cake.
+
+To check a change, run `stet prove --thorough` and then `stet test --thorough --scripts`.
 
 ## How it works
-Each message is saved with its *audience*, the people who were there, which never changes. What you see, what you can quote and whom a receipt waits for all follow from that. A quotation saves only a position, which each reader looks up for themselves.
+A *line* is anything in a history: a message, a correction, a new name, or someone coming or going. Each is saved with its *audience*, the people who were there. What you see, what you can quote and whom a receipt waits for all follow from that. The *host* is whoever started the conversation.
 
-A correction is a line of its own, with its own words and audience. It and its message are both *wordings*. You're shown the newest that you got, and a quotation saves the position of one. Taking a message back marks each of its wordings and removes their words, and is the only change that's ever made to a saved line.
+A message and its corrections are its *wordings*, and each has its own words and audience. A quotation saves only a wording's position, which each reader looks up for themselves. Two people have *met* in a conversation if both saw a line that brought one of them in.
 
-Replies aren't saved with the message that they quote. An index has each one under the wording that it quotes, once for each person in its audience. So your count adds up a number for each wording that you got, however many replies there are, and the list reads only the last 50 of each.
-
-Names aren't unique, so src/names.stet adds the address to one that its reader could take for someone else's. Names that only look alike aren't caught, such as "Sam" with a Cyrillic "а" or an invisible character, or one that has an address typed into it. "People" gives the real address of everyone who is there.
-
-Start at src/state.stet, which has the data and its rules. Its tables are private to its parts: access.stet says who may see and do what, and changes.stet, correcting.stet, reading.stet and blocking.stet make the changes. The other files in src/ export what the screens in site/src/ call, and src/screens/ tests those screens.
+Start at src/state.stet, which has the data and its rules. Only its parts can reach its tables, and of those, access.stet says who may see and do what. The other files in src/ export what the page in site/src/ calls. AGENTS.md says where new code and tests go, and NOTES.md has the rules that aren't here or in SPEC.md.
 
 ## What's proved
-All but the last of these are about the server. What the page shows, and that a press sends the right call, are only tested. The proofs are about calls that return, so they don't rule out a panic. They trust Stet's store, and that sign-in finds the right user.
+The proofs are about calls that return, so they don't rule out a panic. They trust Stet's store, and that sign-in finds the right user.
 
-A *line* is anything in a history: a message, a correction, a new name, or someone coming or going. The *host* is whoever started the conversation.
+**Every change to the data keeps these rules,** including any that's added later (`State.rules` and `State.invariants`).
+- A message's audience is just those who are there, including its writer. Nobody quotes a wording that they missed.
+- Only its writer corrects a message, while they're there. The correction goes to just those who were there for the message and are there now.
+- New lines go at the end, and only taking back changes an old one. Only a message's writer can do that. It removes the words of every wording for good, and the message can't then be corrected or quoted.
+- The host never changes. Only they add or remove others or rename the conversation, and only while in it.
+- Each coming, going or new name has a line that says just what changed. Those who go keep the name that the conversation had then. Whenever someone is added, the people are put in an order that doesn't show who came last.
+- Nobody is brought in by someone whom they've blocked. Only you change your blocks, and you can't block yourself.
+- Only you move your read position, never backward, and only to something that you can see.
+- The host and everyone present or in an audience is a member of a conversation that exists, and a wording has its words until it's taken back.
 
-**For every call that changes the data,** including any that's added later (`State.rules` and `State.invariants`, which also run at each change):
-- A message's audience is just the people in the conversation at that moment, and its writer is one of them.
-- Only its writer corrects a message, and only while they're there. The correction's audience is just those who were there for the message and are there now.
-- History is never rewritten, but for taking back, and what's new goes at its end.
-- Only its writer takes a message back, and all its corrections go with it. Their words are removed, and can't be put back. It can't then be corrected or quoted.
-- Only the host adds or removes other people or renames the conversation, and only while in it. The host never changes.
-- Nobody comes or goes without a line that names just those who did, and a new name has a line that gives it.
-- Whenever someone is added, the people are put in an order that doesn't show who came last.
-- Someone who leaves or is removed keeps the name that the conversation had then.
-- Nobody is brought into a conversation by someone whom they've blocked. Only you change your blocks, and you can't block yourself.
-- Nobody quotes a wording that they weren't there for.
-- A read position never moves backward. Only its owner moves it, and only to something that they can see.
-- The host, everyone present and everyone in an audience is on record as a member, of a conversation that exists. Each wording has its words until it's taken back. A new release checks the saved data for this.
+**Valid requests work,** if the store has room. For sending and marking read, the proof covers the whole call. For the rest it covers the method that makes the change, and the few lines that call it are partly proved and partly tested.
+- Anyone who is there can send a message, and quote any wording that they got and that isn't taken back. It's saved as it was sent. Sending and marking read move your position just as far as you asked, unless you were further.
+- A writer who is there can correct a message just 10 times. That saves the words that were sent, unless they're the newest already, and moves no read position.
+- A writer can take a message back, even twice or once they're out, and nothing else changes.
+- Anyone can start a conversation with up to 19 others, or leave one. A host who is in it can remove anyone, or add people up to 20 in all, and one who is out can rejoin if there's room. Each of these moves just the people that it names, and brings in only those who haven't blocked the host.
+- Anyone else who was ever in a conversation can block its host, and is then out of it. That adds just that block, and changes no read position or other conversation. Unblocking only lifts it.
 
-**That valid requests work,** if the store has room (changes.stet, correcting.stet, reading.stet and blocking.stet):
-- Anyone who is there can send a message, and quote any wording that they got, unless it's been taken back. It's saved with the words and the quotation that were sent, and marks no more read than was asked.
-- A writer who is there can correct their message 10 times, and no more. That saves the words that were sent, changes nothing if they're the newest already, and moves no read position.
-- A writer can take their message back, even once they're out, and more than once. That adds no line, and changes no other line, no read position and no conversation.
-- Anyone can start a conversation with up to 19 others. While its host is in it, they can remove anyone, and add people up to 20 in all. Both starting and adding take only people who haven't blocked the host. Anyone can leave, and a host who has left can rejoin if there's room. Each of these moves just the people that it names.
-- Anyone can mark read what they were there for. That goes just as far as was asked, unless they were further already.
-- Anyone who was ever in a conversation, but for its host, can block the host, and is then out of it. That adds just that block, moves no read position and changes no other conversation. Unblocking lifts just that block, and changes nothing else.
+**The server sends you only your own view** (the queries' claims, with own_view.stet and secrecy.stet).
+- You can open and search just the conversations that you were ever in. With no filter or search, your list has just those, less any whose host you've blocked, newest first, in pages of 50 that skip none.
+- Your blocked list is exact, and your contacts are just the others whom you've met, less those on it.
+- Every line and search match is one that you were there for, with its own writer and time. A message has the newest wording that you got, and offers only others that you got. A correction's line has its own words. The one function that reads saved words gives none that were taken back.
+- A quotation shows the wording that was quoted, marked "since corrected" just when you got a later one. It's hidden from just those who missed that wording, even once it's taken back.
+- A message has a count just when you saw a reply to a wording of it that you got, and neither is taken back. Its list has only such replies, oldest first, each with its writer, its time and the start of your newest wording. For the same data it has as many rows as the count, up to 50.
+- A message is "read by all" exactly when everyone in its audience but its writer has read it, and each correction that they and you both got. Its receipt says just who has, who hasn't, and who missed the wording that you see.
+- Another person's name has their address just when it's "you", yours, or that of someone else whom you've met in that conversation.
+- Your histories and your list, and any refusal to show them, would be the same whatever the wordings that you missed had said.
+- While you're in a conversation you see its name and people. While you're out you see the name that you left it with, and only people with whom you've shared a line somewhere. Only a host who is in it sees its former members.
+- Unread counts are taken only from other people's wordings that you got and that aren't taken back.
 
-For sending and marking read, these proofs cover the whole call. For the rest they cover the method that makes the change, and the few lines that call it are partly proved and partly tested. Finding accounts by their addresses, and accepting a valid new name, are only tested.
-
-**About what the server sends you** (the queries' claims, with own_view.stet and secrecy.stet):
-- With no filter or search, your list has just the conversations that you're in or once were, less those whose host you've blocked. It's in pages of up to 50 that skip none, with the newest line first. That each row shows the *last* line that you saw is only tested.
-- You can open and search just the conversations that you were ever in, even if you've blocked their host.
-- Your list of blocked people has just those whom you've blocked.
-- Your contacts are just the others whom you've met in some conversation, less those whom you've blocked. So who came or went while you were out, and who has blocked you, make no difference to who they are.
-- Every line in a history or the list, and every match of a search, is one that you were there for, with its own writer and time. A message has the newest wording that you got, and offers only earlier ones that you got. A correction's line has that correction's words. That a history leaves nothing out, that its gaps are right, and that a search finds what it should, are only tested.
-- The one function that reads saved words gives none of a wording that's been taken back.
-- A quotation shows the wording that was quoted, and is marked "since corrected" just when you got a later one. It's hidden just from those who missed that wording, and stays hidden from them if the message is taken back.
-- A message has a count of replies just when you saw a reply that quotes a wording of it that you got, and neither has been taken back. Its list has only such replies, oldest first, each with its own writer and time and the start of the newest wording that you got. So it never shows what a hidden quotation is of.
-- For the same saved data, the count under a message is the one that its list gives, and the list has that many rows, up to 50. That each reply is counted and listed once, and that those 50 are the last, are only tested.
-- A message is "read by all" exactly when everyone in its audience but its writer has read it, along with each correction that they and you both got. Its receipt rightly lists each of them as having read it or not, and says just which of them missed the wording that you see.
-- Another person's address is added to their name just when that name is "you", yours, or that of someone else whom you've met in that conversation. You've met if you both saw a line that brought one of you in, so someone who came and went while you were out makes no difference.
-- Whatever the messages and corrections that you missed had said, your histories and your list would be the same, and so would any refusal to show them. That you can't tell *whether* you missed any is only tested, and has two known leaks (below).
-- While you're in a conversation you see its name and its people. While you're out you see the name that you left it with, and only people whom you've been in some conversation with. Its list of former members is empty for all but the host, while they're in it.
-- The lines from which your unread counts are taken are only other people's messages and corrections that you were there for, and that haven't been taken back. The numbers themselves are only tested.
-
-**About the page:** once what's typed in the people picker has an @, no other address is offered, and each suggestion's label ends with its address. A picker gives its form just the addresses of its chips, and refuses while its field or a chip has words with no @. Up to 100 chips with addresses, and an empty field, are accepted. Which of your contacts it offers, how typing becomes a chip, and that the forms send what it gives, are only tested.
+**On the page, only the people picker has proofs.** Each suggestion's label ends with its address, and once you've typed an @, no other address is offered. It gives its form just its chips' addresses, and refuses while its field or a chip has words with no @. It accepts up to 100 chips with addresses, if its field is empty.
 
 ## What's only tested
-- That an unread count is exact, that a page of a history skips no line and isn't empty, and that someone who is out sees just the people whom they left. These use a range of an index, which the prover doesn't follow. Each is compared with a scan of every entry, on generated histories.
-- That a count of replies is exact and its list has the last of them, which is compared with a scan too. The page has tests that both keep up, and that looking at them marks nothing read and leaves a draft alone.
-- That the people whom you've met are all who were there for any line that you saw, which is compared with a scan too, and that the page shows the name with the address wherever it should.
-- Histories, wordings, quotations, replies, receipts, unread counts, searches and the list's last line match a plain model, as four people come, go, correct and take back at random. Gaps, what the list's filters keep, the total in the tab's title and the names of accounts have tests of their own.
-- That no reply shows *whether* anything happened while you were out: a message, a new name, or people coming and going. The same goes for whether a conversation exists and when it was started, and for missed words in the other routes' replies. Timing isn't compared.
-- That no reply shows *whether* there was a correction that you didn't get, that a message which you never saw was taken back, or when one that you saw was. The same goes for open screens dropping the words, and for a repeated call not bringing them back.
-- That the data of the last releases without corrections and without counts of replies still opens, and that its replies are counted (test/old_data.py).
-- That a blocked host is refused just as for an address with no account, and that no other reply shows a block to anyone else.
-- Disabled accounts, old screens, lost replies, crashes and disk faults, and seven races with 128 seeds each.
-- The built server, with 20 people and 5,100 messages of the greatest length, with a page of them corrected 10 times and taken back, with 5,000 comings and goings, with 5,500 replies to one message, with 12,000 conversations in one list and their host blocked, and with its memory full (test/full_size.py).
-- That drafts stay with their conversations and off the device, which is compared with a model as someone types, quotes, sends, moves about and reloads at random.
-- That a press to add, remove, correct or take back is done once while another is being saved, for each pair of them, and that a refusal is told.
-- That new lines don't move the view of someone who has left the end, whichever way they left it, and that it follows them again at the end.
-- That the page sends a correction, whatever other corrections its dialog had or hadn't seen.
-- That unsent words are nowhere on the page once their session has ended. Stet quotes lost typing in notices of its own, which site/src/lost_typing.stet dismisses. The words stay in the tab's memory until it's reloaded.
-- Accounts, and the rest of the page, including how far it asks to mark read. That only staff set someone else's name is checked at each change.
+- A scan of every entry, on generated histories, checks that counts of unread messages and replies are exact, and that a list has the last replies, once each. It also checks that a page of a history skips no line, that someone who is out sees just the people whom they left, and that you've met everyone who shared a line with you.
+- A plain model checks histories, wordings, quotations, replies, receipts, unread counts, searches and the list's last line, as four people act at random. Gaps, the list's filters, the title's total, renaming and finding an account by its address have tests of their own.
+- Scenes that are played twice check that no reply shows *whether* anything happened that you missed, or when a message was taken back. They also cover missed words in the other routes, a block, and whether a conversation exists and when it began. Timing isn't compared.
+- Other scenes cover accounts, old screens, lost and repeated calls, crashes, disk faults and seven races. That only staff set someone else's name is checked at each change.
+- Scripts in test/ run the built server on earlier releases' data, with its memory full, and with 20 people, 5,100 of the longest messages, 5,500 replies and 12,000 conversations.
+- The rest of the page is tested in src/screens/. That includes what it shows, whom the picker offers, which call a press sends, how far it marks read, keeping a reader's place, and keeping drafts off the device and dropping them with their session.
 
+## Known leaks
 Two leaks are known, and neither shows what was said:
 - A position goes by the millisecond, or else is the next free one. So if you're added while positions are ahead of the clock, your line's position can show how many lines you missed. They get ahead when lines come faster than one a millisecond, which a member's script can bring about for a short while, or when the server's clock is set back. A correction that you miss doesn't move the next line that's for everyone. It can show in a position only if the clock is set back just after it, or if the next line is a correction that you get and someone else who is there doesn't, or if 100 come in a row. The last two also take positions that aren't behind the clock.
 - A conversation from a release that didn't yet make ids at random has the time that it was started in its id.
@@ -95,6 +83,17 @@ Its words are removed from the store at once, and are never sent again. They are
 - **Backups and other copies of the data** keep them for as long as you keep those. That includes any made before the store's files were rewritten. Restoring one from before the message was taken back shows it to its readers again, and nothing records that it has to go.
 - **Its writer, its time, its audience** and the lines of its corrections stay for good. When it was taken back isn't saved with it, but the log has the time of each call, with its caller and its conversation.
 - **A browser** that's offline shows the words until it's back, and a hidden tab holds them for up to a minute or so. Back and Forward can show a screen as it last was, until the server answers. Nothing recalls what someone has copied, or typed into a message of their own.
+
+## Known limits
+- The people picker doesn't suggest a contact by an address that has a capital, such as Lee@example.com. Typing the whole address still adds them.
+- On a phone, the picker's suggestions can cover "Add". A press there picks the suggestion, and adds nobody.
+- Right-to-left text at the end of a line, such as a Hebrew name after "You added", gets mixed up with that line's time. A name that ends in a right-to-left override (U+202E) turns the rest of a receipt backward.
+- Back or a reload can put you at the end of a history that you were catching up on. Writing there can then mark read the messages that you skipped.
+- Two replies that fail come back to the field as one, under the first one's quotation.
+- A notice that quotes your own unsent words stays until you dismiss it, even if you then send them and take them back. Nobody else sees it.
+- A correction in the list doesn't lead to its message if that's among the last 50 lines. The conversation opens at its end, unless it was open already. This shows in a real browser, but not in the scenes, whose test of it passes.
+- Names that only look alike get no address beside them, such as "Sam" with a Cyrillic "а" or an invisible character. Nor does a name that has an address typed into it. "People" gives everyone's real address, though that can have such letters too.
+- Unsent words are off the page once their session has ended, but stay in the tab's memory until it's reloaded.
 
 ## Stet's parts
 The page uses the look, icons, avatar, dialog, menus, tabs, toasts, tooltips, relative_time and combobox. It leaves out these:
@@ -108,7 +107,7 @@ The page uses the look, icons, avatar, dialog, menus, tabs, toasts, tooltips, re
 ## Putting it online
 Stet's pages are experimental, and `stet doc KNOWN.pages` lists their known bugs.
 
-**Close joining wherever strangers can reach the server,** by setting `anyone_may_join` to false in share/joining.stet. Staff then invite everyone. There's no quota and no message is ever deleted, so one account can store several GB a day, and a few accounts can fill the server's memory, after which nobody can write.
+**Close joining wherever strangers can reach the server,** by setting `anyone_may_join` to false in share/joining.stet. Staff then invite everyone. There's no quota and no message is ever deleted, so one account can store several GB a day, and a few accounts can fill the server's memory, after which nobody can write or mark anything read.
 
 **Back up before you deploy corrections.** Earlier releases refuse the data once a message has been corrected or taken back.
 
